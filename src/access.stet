@@ -1,15 +1,24 @@
 // Who may do what. A handler's first parameter is one of the callers below.
 import json { Json }
 import server/http
+import server/verbs
+
+const writer_rank = 1
+const editor_rank = 2
 
 // A higher rank includes the lower ones. Ranks are saved with the accounts, so don't renumber them.
 pub table Role | rank: Int {
   outsider     | 0
-  writer       | 1
-  editor       | 2
+  writer       | writer_rank
+  editor       | editor_rank
   chief        | 3
 }
 
 pub Role is Json
 
+pub fn role_of(rank: Int) -> Role {
+  Role.all.first_where(role => role.rank == rank) else panic("only a role's rank is ever saved")
+}
+
+pub type AtLeastWriter = verbs.HasRole<Text, writer_rank>
 pub type Chief = http.Staff<Text>

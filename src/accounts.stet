@@ -1,4 +1,5 @@
-// Signing up and logging in.
+// Signing up and logging in. Anyone may sign up, but is an outsider until the chief gives them a
+// role.
 import server/http { Anyone, NoLimit, Request, Response, SignedIn }
 import server/members
 import server/verbs { Verbs }

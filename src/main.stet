@@ -11,10 +11,12 @@ import server/saved_state
 import ./access { Role }
 import ./accounts
 import ./page_routes
+import ./people_routes
 import ./state { database }
 
 fn add_routes(edit router: http.Router<Text>) {
   accounts.add_routes(edit router)
+  people_routes.add_routes(edit router)
   page_routes.add_routes(edit router)
   router.health("/healthz", () => true)
 }

@@ -16,10 +16,44 @@ fn log_in(name: Str) -> TestClient {
     .with_login(anonymous().post("/login", "name={name}&password={name}+password", :form))
 }
 
+fn set_role(by: TestClient, name: Str, role: Str) -> Reply {
+  by.put("/people/{name}/role", json.object().put("role", role).finish())
+}
+
+fn hire(chief: TestClient, name: Str, role: Str) -> TestClient {
+  person = sign_up(name)
+  expect set_role(chief, name, role).status() == 200
+  person
+}
+
 fn at(clock: Str) -> Text { "2027-03-01T{clock}:00.000Z" }
 
 fn post_page(client: TestClient, name: Str, closes: Str) -> Reply {
   client.post("/pages", json.object().put("name", name).put("closes_at", at(closes)).finish())
+}
+
+// ## People
+
+test "someone sees nothing until the chief takes them on, or once they're let go" with scenarios {
+  with_server(() => {
+    (chief, ann) = (log_in("chief"), sign_up("ann"))
+    expect ann.get("/people").status() == 403
+    expect set_role(chief, "ann", "writer").text_at("role") == "writer"
+    expect ann.get("/people").int_at("people.size") == 2
+    expect set_role(chief, "ann", "outsider").status() == 200
+    expect ann.get("/people").status() == 403
+  })
+}
+
+test "only the chief gives roles, and can't make or unmake a chief" with scenarios {
+  with_server(() => {
+    chief = log_in("chief")
+    ann = hire(chief, "ann", "editor")
+    expect set_role(ann, "ann", "writer").status() == 403
+    expect set_role(chief, "ann", "chief").status() == 400
+    expect set_role(chief, "chief", "writer").status() == 403
+    expect set_role(chief, "nobody", "writer").status() == 404
+  })
 }
 
 // ## Pages

@@ -1,0 +1,40 @@
+// The routes by which the chief takes people on and lets them go.
+import error
+import json { Json }
+import server/http { Request, Response }
+import server/members
+import server/verbs { Verbs }
+import ./access { AtLeastWriter, Chief, Role }
+import ./state { database }
+
+pub fn add_routes(edit router: http.Router<Text>) {
+  router.read("GET /people", list)
+  router.write("PUT /people/:name/role", set_role)
+}
+
+data PersonView is Json { name: Text, role: Role }
+data People is Json { people: List<PersonView>, next: Text? }
+data Wanted is http.Query { from: Text = "" }
+
+fn list(_: AtLeastWriter, wanted: Wanted) -> People {
+  found = database.members().list(wanted.from, limit: 200)
+  People {
+    people: found.items.map(it => PersonView { name: it.name, role: access.role_of(it.role) }),
+    next: found.next,
+  }
+}
+
+data NewRole is Json { role: Role }
+
+fn set_role(chief: Chief, request: Request, name: Str, new: NewRole) -> Response {
+  // One chief can't demote another, so this would be a mistake that nobody could undo.
+  if new.role is :chief {
+    fail error.bad_request("A chief is named in the server's settings.")
+  }
+
+  database.write(request, chief, (_, tx) => {
+    member = error.found(tx.members.by_name(name))
+    members.set_role(edit tx, member.id, new.role.rank, members.as_staff(chief), database)
+    http.json_of(200, PersonView { name: member.name, role: new.role })
+  })
+}
