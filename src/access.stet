@@ -1,6 +1,8 @@
 // Who may do what. A handler's first parameter is one of the callers below.
+import error
 import json { Json }
 import server/http
+import server/saved_state { Tx }
 import server/verbs
 
 const writer_rank = 1
@@ -22,3 +24,10 @@ pub fn role_of(rank: Int) -> Role {
 
 pub type AtLeastWriter = verbs.HasRole<Text, writer_rank>
 pub type Chief = http.Staff<Text>
+
+pub fn is_chief(tx: Tx) -> Bool { tx.role >= Role.chief.rank }
+
+// Fails with 403 unless the change is being made by this member or by the chief.
+pub fn permit_self_or_chief(tx: Tx, member_id: Str) {
+  if tx.user_id != member_id and not is_chief(tx) { fail error.forbidden() }
+}

@@ -13,11 +13,13 @@ import ./accounts
 import ./page_routes
 import ./people_routes
 import ./state { database }
+import ./story_routes
 
 fn add_routes(edit router: http.Router<Text>) {
   accounts.add_routes(edit router)
   people_routes.add_routes(edit router)
   page_routes.add_routes(edit router)
+  story_routes.add_routes(edit router)
   router.health("/healthz", () => true)
 }
 

@@ -32,6 +32,19 @@ fn post_page(client: TestClient, name: Str, closes: Str) -> Reply {
   client.post("/pages", json.object().put("name", name).put("closes_at", at(closes)).finish())
 }
 
+fn add_page(chief: TestClient, name: Str, closes: Str) -> Text {
+  post_page(chief, name, closes).text_at("id")
+}
+
+fn post_story(writer: TestClient, page: Str, words: Size) -> Reply {
+  body = json.object().put("title", "Dean quits").put("text", "word ".repeat(words)).finish()
+  writer.post("/pages/{page}/stories", body)
+}
+
+fn file(writer: TestClient, page: Str, words: Size) -> Text {
+  post_story(writer, page, words).text_at("id")
+}
+
 // ## People
 
 test "someone sees nothing until the chief takes them on, or once they're let go" with scenarios {
@@ -67,5 +80,46 @@ test "only the chief lists a page, which needs a name and a closing time" with s
     expect post_page(chief, "Front", "25:00").status() == 400
     expect post_page(sign_up("ann"), "Front", "11:00").status() == 403
     expect post_page(anonymous(), "Front", "11:00").status() == 401
+  })
+}
+
+// ## Stories
+
+test "a story is filed to a page, and its words are counted" with scenarios {
+  with_server(() => {
+    chief = log_in("chief")
+    (wes, page) = (hire(chief, "wes", "writer"), add_page(chief, "Front", "11:00"))
+    story = chief.get("/stories/{file(wes, page, 3)}")
+    expect story.int_at("words") == 3 and story.text_at("author") == "wes"
+    expect story.text_at("text") == "word word word "
+    expect wes.get("/pages/{page}").text_at("stories.0.id") == story.text_at("id")
+
+    expect post_story(wes, page, 0).status() == 400
+    expect post_story(wes, page, 20_000).status() == 201
+    expect post_story(wes, page, 20_001).status() == 400
+    expect post_story(wes, "no-such-page", 3).status() == 404
+  })
+}
+
+test "a page holds 30 stories" with scenarios {
+  with_server(() => {
+    chief = log_in("chief")
+    page = add_page(chief, "Briefs", "11:00")
+    for _ in 0..30 { expect post_story(chief, page, 1).status() == 201 }
+    expect post_story(chief, page, 1).text_at("error") == "page_full"
+  })
+}
+
+test "only its author or the chief withdraws a story" with scenarios {
+  with_server(() => {
+    chief = log_in("chief")
+    (wes, ann) = (hire(chief, "wes", "writer"), hire(chief, "ann", "editor"))
+    page = add_page(chief, "Front", "11:00")
+    (first, second) = (file(wes, page, 3), file(wes, page, 3))
+    expect ann.delete("/stories/{first}").status() == 403
+    expect wes.delete("/stories/{first}").status() == 204
+    expect wes.get("/stories/{first}").status() == 404
+    expect chief.delete("/stories/{second}").status() == 204
+    expect wes.get("/pages/{page}").int_at("stories.size") == 0
   })
 }

@@ -1,17 +1,17 @@
 // The routes by which the chief lists pages.
+import error
 import json { Json }
 import server/http { Created, Reply, Request, Response }
 import server/verbs { Verbs }
-import ./access { Chief }
-import ./page { Line, Page }
+import ./access { AtLeastWriter, Chief }
+import ./page { Page }
 import ./state { database }
+import ./story { Line }
+import ./views { page_view, PageView }
 
-pub fn add_routes(edit router: http.Router<Text>) { router.write("POST /pages", create) }
-
-data PageView is Json { id: Text, name: Text, closes_at: Moment }
-
-fn view(id: Str, page: Page) -> PageView {
-  PageView { id, name: page.name, closes_at: page.closes_at }
+pub fn add_routes(edit router: http.Router<Text>) {
+  router.write("POST /pages", create)
+  router.read("GET /pages/:id", show)
 }
 
 data Listing is Json { name: Line, closes_at: Moment }
@@ -20,6 +20,11 @@ fn create(chief: Chief, request: Request, listing: Listing) -> Response {
   database.write(request, chief, (state, tx) => {
     (id, page) = (tx.new_id(), Page(listing.name, listing.closes_at))
     state.pages.insert(id, page)
-    Created(view(id, page)).respond()
+    Created(page_view(tx.members, id, page)).respond()
   })
+}
+
+fn show(_: AtLeastWriter, id: Str) -> PageView {
+  page = error.found(database.state().pages.get(id))
+  page_view(database.members(), id, page)
 }

@@ -1,0 +1,50 @@
+// The routes by which writers file stories.
+import error
+import json { Json }
+import server/http { Created, Reply, Request, Response }
+import server/verbs { Verbs }
+import ./access { AtLeastWriter }
+import ./state { database, Manuscript }
+import ./story { count_words, Line, max_text_size, Story }
+import ./views { StoryView }
+
+pub fn add_routes(edit router: http.Router<Text>) {
+  // JSON can take six bytes to write one.
+  router.with(http.Options { max_body: 7 * max_text_size }, group => {
+    group.write("POST /pages/:id/stories", file)
+  })
+
+  router.read("GET /stories/:id", show)
+  router.write("DELETE /stories/:id", withdraw)
+}
+
+data Filing is Json { title: Line, text: Text }
+
+fn file(writer: AtLeastWriter, request: Request, id: Str, filing: Filing) -> Response {
+  words = error.check_field("text", count_words(filing.text), "must be words, up to 100,000 bytes")
+  database.write(request, writer.caller, (state, tx) => {
+    var page = error.found(state.pages.get(id))
+    story = Story(tx.new_id(), filing.title, tx.user_id, words)
+    page.file(story)
+    state.pages.put(id, page)
+    state.manuscripts.insert(story.id, Manuscript { page_id: id, text: filing.text })
+    Created(views.story_view(tx.members, story)).respond()
+  })
+}
+
+fn show(_: AtLeastWriter, id: Str) -> StoryView {
+  state = database.state()
+  story = state.locate(id).story()
+  StoryView { ..views.story_view(database.members(), story), text: state.text_of(id) }
+}
+
+fn withdraw(writer: AtLeastWriter, request: Request, id: Str) -> Response {
+  database.write(request, writer.caller, (state, tx) => {
+    var found = state.locate(id)
+    access.permit_self_or_chief(tx, found.story().author)
+    found.page.withdraw(found.position)
+    state.pages.put(found.page_id, found.page)
+    state.manuscripts.remove(id)
+    http.empty(204)
+  })
+}
