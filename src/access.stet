@@ -23,6 +23,7 @@ pub fn role_of(rank: Int) -> Role {
 }
 
 pub type AtLeastWriter = verbs.HasRole<Text, writer_rank>
+pub type AtLeastEditor = verbs.HasRole<Text, editor_rank>
 pub type Chief = http.Staff<Text>
 
 pub fn is_chief(tx: Tx) -> Bool { tx.role >= Role.chief.rank }

@@ -10,6 +10,7 @@ import server/members
 import server/saved_state
 import ./access { Role }
 import ./accounts
+import ./editor_routes
 import ./page_routes
 import ./people_routes
 import ./state { database }
@@ -20,6 +21,7 @@ fn add_routes(edit router: http.Router<Text>) {
   people_routes.add_routes(edit router)
   page_routes.add_routes(edit router)
   story_routes.add_routes(edit router)
+  editor_routes.add_routes(edit router)
   router.health("/healthz", () => true)
 }
 

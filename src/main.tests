@@ -45,6 +45,21 @@ fn file(writer: TestClient, page: Str, words: Size) -> Text {
   post_story(writer, page, words).text_at("id")
 }
 
+fn put_shifts(by: TestClient, name: Str, shifts: [(Str, Str)]) -> Reply {
+  items = shifts.map(((from, to)) => {
+    json.object().put("starts_at", at(from)).put("ends_at", at(to)).finish()
+  })
+
+  by.put("/editors/{name}/shifts", "\{\"shifts\":[{items.join(",")}]}")
+}
+
+// Hires an editor who is on shift from now on.
+fn on_shift(chief: TestClient, name: Str, until: Str) -> TestClient {
+  editor = hire(chief, name, "editor")
+  expect put_shifts(editor, name, [("09:00", until)]).status() == 200
+  editor
+}
+
 // ## People
 
 test "someone sees nothing until the chief takes them on, or once they're let go" with scenarios {
@@ -121,5 +136,36 @@ test "only its author or the chief withdraws a story" with scenarios {
     expect wes.get("/stories/{first}").status() == 404
     expect chief.delete("/stories/{second}").status() == 204
     expect wes.get("/pages/{page}").int_at("stories.size") == 0
+  })
+}
+
+// ## Shifts
+
+test "an editor lists their shifts in any order, with gaps between them" with scenarios {
+  with_server(() => {
+    ann = hire(log_in("chief"), "ann", "editor")
+    listed = put_shifts(ann, "ann", [("12:00", "13:00"), ("09:00", "10:00")])
+    expect listed.text_at("shifts.0.ends_at") == at("10:00")
+    expect listed.int_at("seconds_per_1000_words") == 1200
+    expect listed.int_at("seconds_per_headline") == 180
+
+    expect put_shifts(ann, "ann", [("10:00", "10:00")]).status() == 400
+    touching = put_shifts(ann, "ann", [("10:00", "11:00"), ("09:00", "10:00")])
+    expect touching.text_at("error") == "shifts_overlap"
+    expect ann.get("/editors").int_at("editors.0.shifts.size") == 2
+  })
+}
+
+test "only editors have shifts, which they or the chief can set" with scenarios {
+  with_server(() => {
+    chief = log_in("chief")
+    (ann, wes) = (on_shift(chief, "ann", "10:00"), hire(chief, "wes", "writer"))
+    expect put_shifts(ann, "chief", []).status() == 403
+    expect put_shifts(wes, "wes", []).status() == 403
+    expect put_shifts(chief, "wes", []).text_at("error") == "not_an_editor"
+    expect put_shifts(chief, "ann", [("09:00", "09:30")]).status() == 200
+
+    expect set_role(chief, "ann", "writer").status() == 200
+    expect chief.get("/editors").int_at("editors.size") == 0
   })
 }

@@ -32,9 +32,10 @@ fn set_role(chief: Chief, request: Request, name: Str, new: NewRole) -> Response
     fail error.bad_request("A chief is named in the server's settings.")
   }
 
-  database.write(request, chief, (_, tx) => {
+  database.write(request, chief, (state, tx) => {
     member = error.found(tx.members.by_name(name))
     members.set_role(edit tx, member.id, new.role.rank, members.as_staff(chief), database)
+    if new.role is not :editor { state.editors.remove(member.id) }
     http.json_of(200, PersonView { name: member.name, role: new.role })
   })
 }

@@ -3,14 +3,18 @@ import error
 import server/saved_state { Tx }
 import server/store
 import ./access
+import ./editor { Editor }
 import ./page { Page }
 import ./story { Story }
+
+const max_editors = 100
 
 pub data Manuscript { page_id: Text, text: Text }
 
 pub type State {
   pub pages: store.Table<Text, Page> = store.Table(),
   pub manuscripts: store.Table<Text, Manuscript> = store.Table(),  // by story id
+  pub editors: store.Table<Text, Editor> = store.Table(),          // by member id
 }
 
 pub State is store.Tables
@@ -34,16 +38,29 @@ pub fn State.text_of(self, story_id: Str) -> Text {
   @manuscripts.get(story_id)?.text else panic("every story has a manuscript")
 }
 
+// An editor has no row until they first list their shifts.
+pub fn State.editor(self, id: Str) -> Editor { @editors.get(id) else Editor() }
+
 pub State is saved_state.Stored {
   keeps_members = true
 
   fn rules(before: State, after: State, edit tx: Tx) {
-    State { pages, manuscripts: _ } = after  // A new table won't compile until it's listed here.
+    // A new table won't compile until it's listed here.
+    State { pages, manuscripts: _, editors } = after
 
     same_decisions = pages.all_changes(before.pages, (_, was, now) => {
       was is some(a) and now is some(b) and a.name == b.name and a.closes_at == b.closes_at
     })
 
     tx.guard_rule("only the chief decides about pages", same_decisions or access.is_chief(tx))
+
+    only_own_row = editors.all_changes(before.editors, (id, _, _) => id == tx.user_id)
+    tx.guard_rule("only the chief speaks for another editor", only_own_row or access.is_chief(tx))
+
+    tx.guard_rule(
+      "there are at most 100 editors",
+      editors.size() <= max_editors,
+      message: "The desk already has 100 editors.",
+    )
   }
 }

@@ -1,0 +1,38 @@
+// An editor's shifts and pace.
+import error
+import json { Json }
+import server/store
+import ./pace { Pace }
+
+pub const max_shifts = 12
+
+pub data Shift { starts_at: Moment, ends_at: Moment }
+  where starts_at < ends_at, "must end after it starts"
+
+pub Shift is Json
+
+pub type Editor {
+  pub readonly shifts: List<Shift> = [],  // in order, with a gap after each
+  pub readonly reading_pace: Pace = Pace(500, 10m),
+  pub readonly headline_pace: Pace = Pace(1, 3m),
+}
+
+pub Editor is store.Row
+
+// Returns an editor who has no shifts, and whose pace hasn't been measured.
+pub fn Editor.new() -> Editor { Editor {} }
+
+pub fn Editor.set_shifts(edit self, shifts: [Shift]) {
+  if shifts.size > max_shifts {
+    fail error.bad_request("An editor has at most {max_shifts} shifts.", code: "too_many_shifts")
+  }
+
+  in_order = shifts.sorted_by(shift => shift.starts_at)
+  for i in 1..in_order.size {
+    if in_order[i].starts_at <= in_order[i - 1].ends_at {
+      fail error.bad_request("List shifts that touch or overlap as one.", code: "shifts_overlap")
+    }
+  }
+
+  @shifts = in_order
+}

@@ -1,0 +1,63 @@
+// The routes by which editors say when they can work.
+import error
+import json { Json }
+import time
+import server/http { Request, Response }
+import server/saved_state { Tx }
+import server/verbs { Verbs }
+import ./access { AtLeastEditor, AtLeastWriter, Role }
+import ./editor { Editor, Shift }
+import ./state { database }
+import ./views { name_of }
+
+pub fn add_routes(edit router: http.Router<Text>) {
+  router.read("GET /editors", list)
+  router.write("PUT /editors/:name/shifts", set_shifts)
+}
+
+data EditorView is Json {
+  name: Text,
+  shifts: List<Shift>,
+  seconds_per_1000_words: time.Seconds,
+  seconds_per_headline: time.Seconds,
+}
+
+fn view(name: Str, editor: Editor) -> EditorView {
+  EditorView {
+    name,
+    shifts: editor.shifts,
+    seconds_per_1000_words: editor.reading_pace.rate().time_for(1000),
+    seconds_per_headline: editor.headline_pace.rate().time_for(1),
+  }
+}
+
+data Editors is Json { editors: List<EditorView> }
+
+fn list(_: AtLeastWriter) -> Editors {
+  rows = database.state().editors.all().to_list()
+  people = database.members()
+  Editors { editors: rows.map(((id, editor)) => view(name_of(people, id), editor)) }
+}
+
+// Returns the id of the editor who has this name, if the caller may speak for them.
+fn editor_named(tx: Tx, name: Str) -> Text {
+  member = error.found(tx.members.by_name(name))
+  access.permit_self_or_chief(tx, member.id)
+  if member.role < Role.editor.rank {
+    fail error.conflict("That person isn't an editor.", code: "not_an_editor")
+  }
+
+  member.id
+}
+
+data NewShifts is Json { shifts: List<Shift> }
+
+fn set_shifts(by: AtLeastEditor, request: Request, name: Str, new: NewShifts) -> Response {
+  database.write(request, by.caller, (state, tx) => {
+    id = editor_named(tx, name)
+    var editor = state.editor(id)
+    editor.set_shifts(new.shifts)
+    state.editors.put(id, editor)
+    http.json_of(200, view(name_of(tx.members, id), editor))
+  })
+}

@@ -1,0 +1,25 @@
+test "an estimate is in proportion to the words, and rounds up to a second" {
+  rate = Pace(500, 10m).rate()
+  expect rate.time_for(500) == 10m and rate.time_for(1500) == 30m
+  expect rate.time_for(1) == 2s
+}
+
+test "a measurement counts by its length" {
+  var pace = Pace(500, 10m)
+  pace.record(1500, 10m)
+  expect pace.rate().time_for(1000) == 10m
+}
+
+test "only the last ten measurements count" {
+  var pace = Pace(500, 10m)
+  for _ in 0..9 { pace.record(500, 5m) }
+  expect pace.rate().time_for(500) == 330s
+  pace.record(500, 5m)
+  expect pace.rate().time_for(500) == 5m
+}
+
+test "no task is estimated to take no time, even if the clock ran backward" {
+  var pace = Pace(500, 10m)
+  for _ in 0..10 { pace.record(100_000, -1h) }
+  expect pace.rate().time_for(1) == 1s
+}
