@@ -3,6 +3,8 @@ import error
 import json { Json }
 import server/store
 import ./pace { Pace }
+import ./story { WordCount }
+import ./task { Task }
 
 pub const max_shifts = 12
 
@@ -35,4 +37,21 @@ pub fn Editor.set_shifts(edit self, shifts: [Shift]) {
   }
 
   @shifts = in_order
+}
+
+pub fn Editor.estimate(self, task: Task, words: WordCount) -> Duration {
+  if task.is_reading() {
+    @reading_pace.rate().time_for(words)
+  } else {
+    @headline_pace.rate().time_for(1)
+  }
+}
+
+pub fn Editor.record(edit self, task: Task, words: WordCount, took: Duration) {
+  if task.is_reading() { @reading_pace.record(words, took) } else { @headline_pace.record(1, took) }
+}
+
+// Returns the shift that has begun by `from` and lasts until `to`.
+pub fn Editor.shift_covering(self, from: Moment, to: Moment) -> Shift? {
+  @shifts.first_where(shift => shift.starts_at <= from and to <= shift.ends_at)
 }

@@ -9,7 +9,7 @@ pub type Units = WordCount
 
 data Sample { units: Units, took: Duration }
 
-pub type Pace { samples: List<Sample> }
+pub type Pace { samples: List<Sample> } where not samples.is_empty()
 pub Pace is store.Row
 
 // A newcomer starts with one made-up sample. It steadies their first few measurements, and is

@@ -1,6 +1,9 @@
-// A story that has been filed.
+// A story that has been filed, and who may do which of its tasks.
+import error
 import unicode
 import server/store
+import ./editor { Editor }
+import ./task { Finished, Hold, Progress, Task }
 
 pub type Line = Text
   where not it.is_blank() and it.char_count() <= 200, "must have 1 to 200 characters"
@@ -24,10 +27,132 @@ pub type Story {
   pub readonly title: Line,
   pub readonly author: Text,
   pub readonly words: WordCount,
+  pub readonly first_reading: Progress = :waiting,
+  pub readonly second_reading: Progress = :waiting,
+  pub readonly headlining: Progress = :waiting,
+  pub readonly headline: Line? = none,
 }
+  // Nobody reads their own story.
+  claim assignee(@first_reading) != @author and assignee(@second_reading) != @author
+  // Its two readings go to different editors.
+  claim assignee(@first_reading) is none or assignee(@first_reading) != assignee(@second_reading)
+  // The headline's task can't be done without writing one.
+  claim (@headlining is :done(_)) == (@headline is not none)
 
 pub Story is store.Row
 
+// This is for the claims alone, so that a mistake in the code's own test makes their proof fail.
+fn assignee(progress: Progress) -> Text? {
+  match progress {
+    :waiting => none
+    :held(Hold { editor, .. }) | :done(Finished { editor, .. }) => editor
+  }
+}
+
 pub fn Story.new(take id: Text, take title: Line, take author: Text, words: WordCount) -> Story {
   Story { id, title, author, words }
+}
+
+pub fn Story.progress(self, task: Task) -> Progress {
+  match task {
+    :first_reading => @first_reading
+    :second_reading => @second_reading
+    :headline => @headlining
+  }
+}
+
+pub fn Story.is_done(self) -> Bool {
+  @first_reading is :done(_) and @second_reading is :done(_) and @headlining is :done(_)
+}
+
+fn Story.allows(self, task: Task, editor_id: Str) -> Bool {
+  match task {
+    :first_reading => editor_id != @author and not @second_reading.is_by(editor_id)
+    :second_reading => editor_id != @author and not @first_reading.is_by(editor_id)
+    :headline => true
+  }
+}
+
+// Gives the task to this editor, or returns false if a rule forbids that.
+pub fn Story.give(edit self, task: Task, editor_id: Str, editor: Editor, now: Moment) -> Bool {
+  spec finish = now + editor.estimate(task, (old self).words)
+  spec fits = any shift in editor.shifts { shift.starts_at <= now and finish <= shift.ends_at }
+
+  // No editor is given a task that's estimated to run past the end of their shift.
+  claim if result {
+    fits and @progress(task) is :held(hold) and hold.editor == editor_id
+  }
+
+  // Nor is anyone turned away for no reason.
+  claim result
+    == (fits and (old self).progress(task).is_open(now) and (old self).allows(task, editor_id))
+
+  // A task is never taken from someone who has done it, or who has it and is still on shift.
+  claim match (old self).progress(task) {
+    :waiting => true
+    :held(hold) => not result or hold.shift_ends_at < now
+    :done(_) => not result
+  }
+
+  claim result or identical(self, old self)
+
+  if not @progress(task).is_open(now) or not @allows(task, editor_id) { return false }
+  due_at = now + editor.estimate(task, @words)
+  shift = editor.shift_covering(now, due_at) else return false
+  hold = Hold { editor: editor_id, given_at: now, due_at, shift_ends_at: shift.ends_at }
+  match task {
+    :first_reading => @first_reading = :held(hold)
+    :second_reading => @second_reading = :held(hold)
+    :headline => @headlining = :held(hold)
+  }
+
+  true
+}
+
+// Marks the task as done by its holder, and returns the hold that they had.
+pub fn Story.finish(edit self, task: Task, editor_id: Str, headline: Line?, now: Moment) -> Hold {
+  // Only the editor who was given a task can finish it.
+  claim if succeeds {
+    (old self).progress(task) is :held(hold)
+      and hold.editor == editor_id
+      and @progress(task) is :done(_)
+  }
+
+  claim if fails { identical(self, old self) }
+
+  hold = @hold_on(task) else fail not_yours()
+  if hold.editor != editor_id { fail not_yours() }
+  if task.is_reading() == (headline is not none) {
+    fail error.bad_request("Send a headline for that task, and for no other.", code: "bad_headline")
+  }
+
+  done: Progress = :done(Finished { editor: editor_id, at: now })
+  match task {
+    :first_reading => @first_reading = done
+    :second_reading => @second_reading = done
+    :headline => {
+      @headlining = done
+      @headline = headline
+    }
+  }
+
+  hold
+}
+
+fn not_yours() -> error.Error {
+  error.conflict("You don't have that task.", code: "not_yours")
+}
+
+pub fn Story.hold_on(self, task: Task) -> Hold? {
+  if @progress(task) is :held(hold) { hold } else { none }
+}
+
+// Puts the task back, if someone has it.
+pub fn Story.release(edit self, task: Task) {
+  if @hold_on(task) is none { return }
+  match task {
+    :first_reading => @first_reading = :waiting
+    :second_reading => @second_reading = :waiting
+    :headline => @headlining = :waiting
+  }
 }

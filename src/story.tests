@@ -1,0 +1,55 @@
+import ./editor { Shift }
+
+fn minute(n: Int) -> Moment { Moment.epoch() + n * 1m }
+
+fn editor_between(start: Int, end: Int) -> Editor {
+  var editor = Editor()
+  editor.set_shifts([Shift { starts_at: minute(start), ends_at: minute(end) }])
+  editor
+}
+
+// A newcomer is estimated to read this in ten minutes.
+fn story_by(author: Str) -> Story { Story("id", "Dean quits", author, 500) }
+
+test "an author may write the headline, but not read" {
+  var story = story_by("ann")
+  for task in Task.all {
+    expect story.give(task, "ann", editor_between(0, 60), minute(0)) == (task is :headline)
+  }
+}
+
+test "whoever has or did one reading isn't given the other" {
+  var story = story_by("wes")
+  editor = editor_between(0, 60)
+  expect story.give(:second_reading, "ann", editor, minute(0))
+  expect not story.give(:first_reading, "ann", editor, minute(0))
+  _ = story.finish(:second_reading, "ann", none, minute(5))
+  expect not story.give(:first_reading, "ann", editor, minute(5))
+  expect story.give(:first_reading, "bo", editor, minute(5))
+}
+
+test "a task may end just as the shift does, but no later, and not start before it" {
+  var story = story_by("wes")
+  editor = editor_between(10, 30)
+  expect not story.give(:first_reading, "ann", editor, minute(9))
+  expect not story.give(:first_reading, "ann", editor, minute(20) + 1ms)
+  expect story.give(:first_reading, "ann", editor, minute(20))
+}
+
+test "a task goes to someone else once its holder's shift is over" {
+  var story = story_by("wes")
+  expect story.give(:first_reading, "ann", editor_between(0, 20), minute(0))
+  expect not story.give(:first_reading, "bo", editor_between(0, 60), minute(20))
+  expect story.give(:first_reading, "bo", editor_between(0, 60), minute(21))
+  expect story.finish(:first_reading, "ann", none, minute(22)) fails error.Error { status: 409, .. }
+}
+
+test "finished work stays done, and the headline's task needs a headline" {
+  var story = story_by("wes")
+  expect story.give(:headline, "ann", editor_between(0, 60), minute(0))
+  expect story.finish(:headline, "ann", none, minute(1)) fails error.Error { status: 400, .. }
+  _ = story.finish(:headline, "ann", "Dean out", minute(1))
+  story.release(:headline)
+  expect not story.give(:headline, "bo", editor_between(0, 60), minute(2))
+  expect story.headline == "Dean out"
+}
