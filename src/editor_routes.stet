@@ -6,6 +6,7 @@ import server/http { Request, Response }
 import server/saved_state { Tx }
 import server/verbs { Verbs }
 import ./access { AtLeastEditor, AtLeastWriter, Role }
+import ./desk
 import ./editor { Editor, Shift }
 import ./state { database }
 import ./views { name_of }
@@ -55,9 +56,7 @@ data NewShifts is Json { shifts: List<Shift> }
 fn set_shifts(by: AtLeastEditor, request: Request, name: Str, new: NewShifts) -> Response {
   database.write(request, by.caller, (state, tx) => {
     id = editor_named(tx, name)
-    var editor = state.editor(id)
-    editor.set_shifts(new.shifts)
-    state.editors.put(id, editor)
-    http.json_of(200, view(name_of(tx.members, id), editor))
+    desk.set_shifts(edit state, id, new.shifts, tx.now)
+    http.json_of(200, view(name_of(tx.members, id), state.editor(id)))
   })
 }

@@ -10,6 +10,7 @@ import server/members
 import server/saved_state
 import ./access { Role }
 import ./accounts
+import ./desk_routes
 import ./editor_routes
 import ./page_routes
 import ./people_routes
@@ -22,6 +23,7 @@ fn add_routes(edit router: http.Router<Text>) {
   page_routes.add_routes(edit router)
   story_routes.add_routes(edit router)
   editor_routes.add_routes(edit router)
+  desk_routes.add_routes(edit router)
   router.health("/healthz", () => true)
 }
 

@@ -1,7 +1,8 @@
 // These tests run the real server on a simulated network, disk and clock. Each begins just after
 // 09:00 on 2027-03-01.
 import json
-import server/scenarios { Reply, TestClient, anonymous, as_user }
+import tasks
+import server/scenarios { Reply, TestClient, anonymous, as_user, move_clock }
 
 fn with_server(scene: fn()) {
   scenarios.run(main, settings: ["CHIEF_NAME=chief", "CHIEF_PASSWORD=chief password"], scene)
@@ -58,6 +59,28 @@ fn on_shift(chief: TestClient, name: Str, until: Str) -> TestClient {
   editor = hire(chief, name, "editor")
   expect put_shifts(editor, name, [("09:00", until)]).status() == 200
   editor
+}
+
+fn next(editor: TestClient) -> Reply { editor.post("/next", "") }
+
+fn task_path(handout: Reply) -> Text {
+  "/stories/{handout.text_at("story.id")}/{handout.text_at("task")}"
+}
+
+fn finish(editor: TestClient, handout: Reply) -> Reply {
+  body = if handout.text_at("task") == "headline" { `{"headline":"Dean out"}` } else { `{}` }
+  editor.post("{task_path(handout)}/finish", body)
+}
+
+// Has the editor do at once all that they're given, and returns the tasks' names.
+fn work(editor: TestClient) -> List<Text> {
+  var done = List<Text>()
+  loop {
+    handout = next(editor)
+    if handout.status() != 200 { return done }
+    expect finish(editor, handout).status() == 200
+    done.push(handout.text_at("task"))
+  }
 }
 
 // ## People
@@ -167,5 +190,125 @@ test "only editors have shifts, which they or the chief can set" with scenarios 
 
     expect set_role(chief, "ann", "writer").status() == 200
     expect chief.get("/editors").int_at("editors.size") == 0
+  })
+}
+
+// ## Tasks
+
+test "a story gets a headline, and readings by two editors who didn't write it" with scenarios {
+  with_server(() => {
+    chief = log_in("chief")
+    ann = on_shift(chief, "ann", "12:00")
+    story = file(ann, add_page(chief, "Front", "11:00"), 500)
+    expect work(ann) == ["headline"]
+    expect work(on_shift(chief, "bo", "12:00")).size == 1
+    expect work(on_shift(chief, "cy", "12:00")).size == 1
+
+    shown = chief.get("/stories/{story}")
+    readers = ["first", "second"].map(it => shown.text_at("tasks.{it}_reading.editor"))
+    expect readers.sorted() == ["bo", "cy"] and shown.text_at("headline") == "Dean out"
+  })
+}
+
+test "an editor keeps their task until they finish it, or they or the chief release it"
+    with scenarios {
+  with_server(() => {
+    chief = log_in("chief")
+    (ann, bo) = (on_shift(chief, "ann", "12:00"), on_shift(chief, "bo", "12:00"))
+    _ = file(chief, add_page(chief, "Front", "11:00"), 2)
+    handout = next(ann)
+    expect handout.text_at("story.text") == "word word " and next(ann).body == handout.body
+    expect finish(bo, handout).text_at("error") == "not_yours"
+
+    release = "{task_path(handout)}/release"
+    expect bo.post(release, "").status() == 403
+    expect chief.post(release, "").status() == 204
+    expect ann.post(release, "").text_at("error") == "not_held"
+    expect finish(ann, handout).text_at("error") == "not_yours"
+    expect ann.post("{task_path(next(ann))}/release", "").status() == 204
+  })
+}
+
+test "an editor who's about to leave only gets what they have time for" with scenarios {
+  with_server(() => {
+    chief = log_in("chief")
+    ann = on_shift(chief, "ann", "09:09")
+    _ = file(chief, add_page(chief, "Front", "11:00"), 500)
+    expect work(ann) == ["headline"]
+    expect next(ann).text_at("error") == "nothing_fits"
+    move_clock(10m)
+    expect next(ann).text_at("error") == "off_shift"
+  })
+}
+
+test "an editor's pace is measured, and their next estimate follows it" with scenarios {
+  with_server(() => {
+    chief = log_in("chief")
+    ann = on_shift(chief, "ann", "12:00")
+    page = add_page(chief, "Front", "12:00")
+    for _ in 0..2 { _ = file(chief, page, 500) }
+
+    var handout = next(ann)
+    while handout.text_at("task") == "headline" {
+      _ = finish(ann, handout)
+      handout = next(ann)
+    }
+
+    expect handout.is_time_near("due_at", 10m)
+    move_clock(30m)
+    _ = finish(ann, handout)
+    handout = next(ann)
+    while handout.text_at("task") == "headline" {
+      _ = finish(ann, handout)
+      handout = next(ann)
+    }
+
+    expect handout.is_time_near("due_at", 20m)
+  })
+}
+
+test "a task can be finished after the shift, until someone else is given it" with scenarios {
+  with_server(() => {
+    chief = log_in("chief")
+    (ann, bo) = (on_shift(chief, "ann", "09:15"), on_shift(chief, "bo", "09:15"))
+    _ = file(chief, add_page(chief, "Front", "11:00"), 500)
+    (anns, bos) = (next(ann), next(bo))
+    move_clock(1h)
+    expect next(ann).text_at("error") == "off_shift"
+    expect finish(ann, anns).status() == 200
+    expect ann.get("/editors").int_at("editors.0.seconds_per_1000_words") == 1200
+    expect ann.get("/editors").int_at("editors.1.seconds_per_1000_words") == 1200
+
+    expect work(on_shift(chief, "cy", "12:00")).size == 2
+    expect finish(bo, bos).text_at("error") == "not_yours"
+  })
+}
+
+test "a task is taken back if the shift gets too short for it, or the editor is let go"
+    with scenarios {
+  with_server(() => {
+    chief = log_in("chief")
+    ann = on_shift(chief, "ann", "09:15")
+    story = file(chief, add_page(chief, "Front", "11:00"), 500)
+    status = "tasks.{next(ann).text_at("task")}.status"
+    _ = put_shifts(ann, "ann", [("09:00", "09:11")])
+    expect chief.get("/stories/{story}").text_at(status) == "held"
+    _ = put_shifts(ann, "ann", [("09:00", "09:02"), ("09:03", "12:00")])
+    expect chief.get("/stories/{story}").text_at(status) == "waiting"
+
+    move_clock(5m)
+    expect next(ann).status() == 200
+    _ = set_role(chief, "ann", "writer")
+    expect not chief.get("/stories/{story}").contains("held")
+  })
+}
+
+test "editors who ask at the same time get different tasks, and one each" with scenarios {
+  with_server(() => {
+    chief = log_in("chief")
+    editors = [on_shift(chief, "ann", "12:00"), on_shift(chief, "bo", "12:00")]
+    _ = file(chief, add_page(chief, "Front", "11:00"), 500)
+    paths = simulate(only: [], () => tasks.map_index(4, i => task_path(next(editors[i % 2]))))
+    expect paths[0] == paths[2] and paths[1] == paths[3] and paths[0] != paths[1]
   })
 }

@@ -21,3 +21,11 @@ pub fn Page.file(edit self, take story: Story) {
 }
 
 pub fn Page.withdraw(edit self, position: Size) { _ = @stories.remove(position) }
+
+pub fn Page.change_story<R: Owned, E>(
+  edit self,
+  position: Size,
+  change: fn(edit Story) -> R fails E,
+) -> R {
+  change(edit @stories[position])
+}

@@ -5,6 +5,7 @@ import server/http { Request, Response }
 import server/members
 import server/verbs { Verbs }
 import ./access { AtLeastWriter, Chief, Role }
+import ./desk
 import ./state { database }
 
 pub fn add_routes(edit router: http.Router<Text>) {
@@ -35,7 +36,7 @@ fn set_role(chief: Chief, request: Request, name: Str, new: NewRole) -> Response
   database.write(request, chief, (state, tx) => {
     member = error.found(tx.members.by_name(name))
     members.set_role(edit tx, member.id, new.role.rank, members.as_staff(chief), database)
-    if new.role is not :editor { state.editors.remove(member.id) }
+    if new.role is not :editor { desk.remove_editor(edit state, member.id) }
     http.json_of(200, PersonView { name: member.name, role: new.role })
   })
 }

@@ -6,6 +6,7 @@ import ./access
 import ./editor { Editor }
 import ./page { Page }
 import ./story { Story }
+import ./task { Hold, Task }
 
 const max_editors = 100
 
@@ -34,12 +35,50 @@ pub fn State.locate(self, story_id: Str) -> Located {
   Located { page_id, page, position }
 }
 
+pub fn State.change_story<R: Owned, E>(
+  edit self,
+  id: Str,
+  change: fn(edit Story) -> R fails E,
+) -> R {
+  var found = @locate(id)
+  answer = found.page.change_story(found.position, change)
+  @pages.put(found.page_id, found.page)
+  answer
+}
+
 pub fn State.text_of(self, story_id: Str) -> Text {
   @manuscripts.get(story_id)?.text else panic("every story has a manuscript")
 }
 
 // An editor has no row until they first list their shifts.
 pub fn State.editor(self, id: Str) -> Editor { @editors.get(id) else Editor() }
+
+// Returns each page with its id, the first to close first.
+pub fn State.open_pages(self) -> List<(Text, Page)> {
+  @pages.all().to_list().sorted_by(((_, page)) => page.closes_at)
+}
+
+pub data HeldTask { story_id: Text, task: Task, hold: Hold }
+
+// This includes the ones that have lapsed.
+pub fn State.held_tasks(self) -> List<HeldTask> {
+  var held = List<HeldTask>()
+  for (_, page) in @open_pages() {
+    for story in page.stories {
+      for task in Task.all {
+        if story.hold_on(task) is some(hold) {
+          held.push(HeldTask { story_id: story.id, task, hold })
+        }
+      }
+    }
+  }
+
+  held
+}
+
+pub fn State.task_of(self, editor_id: Str) -> HeldTask? {
+  @held_tasks().first_where(held => held.hold.editor == editor_id)
+}
 
 pub State is saved_state.Stored {
   keeps_members = true

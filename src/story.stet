@@ -99,14 +99,26 @@ pub fn Story.give(edit self, task: Task, editor_id: Str, editor: Editor, now: Mo
   if not @progress(task).is_open(now) or not @allows(task, editor_id) { return false }
   due_at = now + editor.estimate(task, @words)
   shift = editor.shift_covering(now, due_at) else return false
-  hold = Hold { editor: editor_id, given_at: now, due_at, shift_ends_at: shift.ends_at }
+  @set_hold(task, Hold { editor: editor_id, given_at: now, due_at, shift_ends_at: shift.ends_at })
+  true
+}
+
+fn Story.set_hold(edit self, task: Task, take hold: Hold) {
+  proved require @allows(task, hold.editor) and @progress(task) is not :done(_)
+
   match task {
     :first_reading => @first_reading = :held(hold)
     :second_reading => @second_reading = :held(hold)
     :headline => @headlining = :held(hold)
   }
+}
 
-  true
+// Call this when the holder's shifts have changed. It puts the task back if it no longer fits.
+pub fn Story.follow_shifts(edit self, task: Task, holder: Editor, now: Moment) {
+  hold = @hold_on(task) else return
+  if hold.has_lapsed(now) { return }
+  shift = holder.shift_covering(now, max(now, hold.due_at)) else return @release(task)
+  @set_hold(task, Hold { ..hold, shift_ends_at: shift.ends_at })
 }
 
 // Marks the task as done by its holder, and returns the hold that they had.

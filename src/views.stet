@@ -3,12 +3,48 @@ import json { Json }
 import server/members { Members }
 import ./page { Page }
 import ./story { Story }
+import ./task { Progress }
 
 pub fn name_of(people: Members, id: Str) -> Text {
   people.get(id)?.name else panic("no account is ever removed")
 }
 
-pub data StoryView is Json { id: Text, title: Text, author: Text, words: Int, text: Text? = none }
+type TaskStatus = waiting | held | done
+
+data TaskView {
+  status: TaskStatus,
+  editor: Text? = none,
+  due_at: Moment? = none,
+  done_at: Moment? = none,
+}
+
+fn task_view(people: Members, progress: Progress) -> TaskView {
+  match progress {
+    :waiting => TaskView { status: :waiting }
+    :held(hold) => TaskView {
+      status: :held,
+      editor: name_of(people, hold.editor),
+      due_at: hold.due_at,
+    }
+    :done(done) => TaskView {
+      status: :done,
+      editor: name_of(people, done.editor),
+      done_at: done.at,
+    }
+  }
+}
+
+data TasksView { first_reading: TaskView, second_reading: TaskView, headline: TaskView }
+
+pub data StoryView is Json {
+  id: Text,
+  title: Text,
+  author: Text,
+  words: Int,
+  headline: Text?,
+  tasks: TasksView,
+  text: Text? = none,
+}
 
 pub fn story_view(people: Members, story: Story) -> StoryView {
   StoryView {
@@ -16,6 +52,12 @@ pub fn story_view(people: Members, story: Story) -> StoryView {
     title: story.title,
     author: name_of(people, story.author),
     words: story.words,
+    headline: story.headline,
+    tasks: TasksView {
+      first_reading: task_view(people, story.first_reading),
+      second_reading: task_view(people, story.second_reading),
+      headline: task_view(people, story.headlining),
+    },
   }
 }
 

@@ -1,0 +1,57 @@
+// The routes by which editors get tasks and finish them.
+import error
+import json { Json }
+import server/http { Request, Response }
+import server/verbs { Verbs }
+import ./access { AtLeastEditor }
+import ./desk
+import ./state { database }
+import ./story { Line }
+import ./task { Task }
+import ./views { story_view, StoryView }
+
+pub fn add_routes(edit router: http.Router<Text>) {
+  router.write("POST /next", next)
+  router.write("POST /stories/:id/:task/finish", finish)
+  router.write("POST /stories/:id/:task/release", release)
+}
+
+data Handout is Json { task: Task, due_at: Moment, page: Text, closes_at: Moment, story: StoryView }
+
+fn next(by: AtLeastEditor, request: Request) -> Response {
+  database.write(request, by.caller, (state, tx) => {
+    held = desk.next_task(edit state, tx.user_id, tx.now)
+    found = state.locate(held.story_id)
+    handout = Handout {
+      task: held.task,
+      due_at: held.hold.due_at,
+      page: found.page.name,
+      closes_at: found.page.closes_at,
+      story: StoryView {
+        ..story_view(tx.members, found.story()),
+        text: state.text_of(held.story_id),
+      },
+    }
+
+    http.json_of(200, handout)
+  })
+}
+
+data Work is Json { headline: Line? = none }
+
+fn finish(by: AtLeastEditor, request: Request, id: Str, task: Task, work: Work) -> Response {
+  database.write(request, by.caller, (state, tx) => {
+    desk.finish(edit state, id, task, tx.user_id, work.headline, tx.now)
+    http.json_of(200, story_view(tx.members, state.locate(id).story()))
+  })
+}
+
+fn release(by: AtLeastEditor, request: Request, id: Str, task: Task) -> Response {
+  database.write(request, by.caller, (state, tx) => {
+    hold = state.locate(id).story().hold_on(task)
+      else fail error.conflict("Nobody has that task.", code: "not_held")
+    access.permit_self_or_chief(tx, hold.editor)
+    state.change_story(id, it => it.release(task))
+    http.empty(204)
+  })
+}
