@@ -121,6 +121,75 @@ test "only the chief lists a page, which needs a name and a closing time" with s
   })
 }
 
+test "the chief revises a page, and deletes one that has no stories" with scenarios {
+  with_server(() => {
+    chief = log_in("chief")
+    (front, back) = (add_page(chief, "Front", "11:00"), add_page(chief, "Back", "12:00"))
+    revised = chief.patch("/pages/{front}", json.object().put("closes_at", at("13:00")).finish())
+    expect revised.text_at("name") == "Front" and revised.json_at("slipped") == "false"
+    expect chief.patch("/pages/{front}", `{"slipped":true}`).json_at("slipped") == "true"
+    expect chief.get("/pages").text_at("pages.0.id") == back
+
+    _ = file(chief, front, 3)
+    expect chief.delete("/pages/{front}").text_at("error") == "has_stories"
+    expect chief.delete("/pages/{back}").status() == 204
+    expect chief.get("/pages").int_at("pages.size") == 1
+  })
+}
+
+test "a page closes only when every task is done, and then it's fixed" with scenarios {
+  with_server(() => {
+    chief = log_in("chief")
+    (ann, bo) = (on_shift(chief, "ann", "12:00"), on_shift(chief, "bo", "12:00"))
+    page = add_page(chief, "Front", "11:00")
+    story = file(chief, page, 500)
+    expect work(ann).size == 2
+    last = next(bo)
+    expect chief.post("/pages/{page}/close", "").text_at("error") == "unfinished"
+    _ = finish(bo, last)
+    expect chief.post("/pages/{page}/close", "").is_time_near("closed_at", 0s)
+
+    for reply in [
+      post_story(ann, page, 3),
+      chief.delete("/stories/{story}"),
+      chief.patch("/pages/{page}", `{"name":"Back"}`),
+      chief.post("/pages/{page}/close", ""),
+      chief.delete("/pages/{page}"),
+    ] {
+      expect reply.text_at("error") == "page_closed"
+    }
+
+    expect ann.get("/pages").int_at("pages.size") == 0
+    expect ann.get("/pages?closed=true").text_at("pages.0.id") == page
+  })
+}
+
+test "a story that's filed as its page closes either stops that or is refused" with scenarios {
+  with_server(() => {
+    chief = log_in("chief")
+    page = add_page(chief, "Front", "11:00")
+    statuses = simulate(
+      only: [],
+      () => tasks.all(
+        () => chief.post("/pages/{page}/close", "").status(),
+        () => post_story(chief, page, 3).status(),
+      ),
+    )
+
+    expect statuses == (200, 409) or statuses == (409, 201)
+  })
+}
+
+test "64 pages can be open at once" with scenarios {
+  with_server(() => {
+    chief = log_in("chief")
+    pages = List.filled_by(64, _ => add_page(chief, "Page", "11:00"))
+    expect post_page(chief, "Extra", "11:00").status() == 409
+    _ = chief.post("/pages/{pages[0]}/close", "")
+    expect post_page(chief, "Extra", "11:00").status() == 201
+  })
+}
+
 // ## Stories
 
 test "a story is filed to a page, and its words are counted" with scenarios {

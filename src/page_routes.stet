@@ -1,4 +1,4 @@
-// The routes by which the chief lists pages.
+// The routes by which the chief lists pages, lets them slip and closes them.
 import error
 import json { Json }
 import server/http { Created, Reply, Request, Response }
@@ -11,7 +11,11 @@ import ./views { page_view, PageView }
 
 pub fn add_routes(edit router: http.Router<Text>) {
   router.write("POST /pages", create)
+  router.read("GET /pages", list)
   router.read("GET /pages/:id", show)
+  router.write("PATCH /pages/:id", revise)
+  router.write("POST /pages/:id/close", close)
+  router.write("DELETE /pages/:id", delete)
 }
 
 data Listing is Json { name: Line, closes_at: Moment }
@@ -27,4 +31,59 @@ fn create(chief: Chief, request: Request, listing: Listing) -> Response {
 fn show(_: AtLeastWriter, id: Str) -> PageView {
   page = error.found(database.state().pages.get(id))
   page_view(database.members(), id, page)
+}
+
+data Pages is Json { pages: List<PageView>, next: Text? }
+data Wanted is http.Query { closed: Bool = false, from: Text = "" }
+
+// Open pages come in order of their closing times, and closed ones with the latest first.
+fn list(_: AtLeastWriter, request: Request, wanted: Wanted) -> Pages {
+  people = database.members()
+  database.read(request, state => {
+    rows = if wanted.closed {
+      state.pages.all_by(it => it.closed).reversed()
+    } else {
+      state.pages.all_by(it => it.open)
+    }
+
+    found = rows.page(wanted.from, 64, (id, page) => page_view(people, id, page))
+    Pages { pages: found.items, next: found.next }
+  })
+}
+
+data Revision is Json { name: Line? = none, closes_at: Moment? = none, slipped: Bool? = none }
+
+fn revise(chief: Chief, request: Request, id: Str, new: Revision) -> Response {
+  database.write(request, chief, (state, tx) => {
+    var page = error.found(state.pages.get(id))
+    page.revise(
+      new.name else page.name,
+      new.closes_at else page.closes_at,
+      new.slipped else page.has_slipped,
+    )
+    state.pages.put(id, page)
+    http.json_of(200, page_view(tx.members, id, page))
+  })
+}
+
+fn close(chief: Chief, request: Request, id: Str) -> Response {
+  database.write(request, chief, (state, tx) => {
+    var page = error.found(state.pages.get(id))
+    page.close(tx.now)
+    state.pages.put(id, page)
+    http.json_of(200, page_view(tx.members, id, page))
+  })
+}
+
+fn delete(chief: Chief, request: Request, id: Str) -> Response {
+  database.write(request, chief, (state, _) => {
+    page = error.found(state.pages.get(id))
+    page.check_open()
+    if not page.stories.is_empty() {
+      fail error.conflict("Only a page with no stories can be deleted.", code: "has_stories")
+    }
+
+    state.pages.remove(id)
+    http.empty(204)
+  })
 }

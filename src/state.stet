@@ -9,11 +9,21 @@ import ./story { Story }
 import ./task { Hold, Task }
 
 const max_editors = 100
+const max_open_pages = 64
+
+// Closed pages pile up from one night to the next, so they're indexed apart from the open ones.
+pub data PageIndexes { open: store.Index<Moment>, closed: store.Index<Moment> }
+
+pub PageIndexes is store.Indexes<Text, Page> {
+  fn add_keys(edit self, _id: Text, page: Page) {
+    if page.is_closed() { @closed.add(page.closes_at) } else { @open.add(page.closes_at) }
+  }
+}
 
 pub data Manuscript { page_id: Text, text: Text }
 
 pub type State {
-  pub pages: store.Table<Text, Page> = store.Table(),
+  pub pages: store.Table<Text, Page, store.InMemory, PageIndexes> = store.Table(),
   pub manuscripts: store.Table<Text, Manuscript> = store.Table(),  // by story id
   pub editors: store.Table<Text, Editor> = store.Table(),          // by member id
 }
@@ -53,10 +63,8 @@ pub fn State.text_of(self, story_id: Str) -> Text {
 // An editor has no row until they first list their shifts.
 pub fn State.editor(self, id: Str) -> Editor { @editors.get(id) else Editor() }
 
-// Returns each page with its id, the first to close first.
-pub fn State.open_pages(self) -> List<(Text, Page)> {
-  @pages.all().to_list().sorted_by(((_, page)) => page.closes_at)
-}
+// Returns each open page with its id, the first to close first.
+pub fn State.open_pages(self) -> List<(Text, Page)> { @pages.all_by(it => it.open).to_list() }
 
 pub data HeldTask { story_id: Text, task: Task, hold: Hold }
 
@@ -88,13 +96,22 @@ pub State is saved_state.Stored {
     State { pages, manuscripts: _, editors } = after
 
     same_decisions = pages.all_changes(before.pages, (_, was, now) => {
-      was is some(a) and now is some(b) and a.name == b.name and a.closes_at == b.closes_at
+      was is some(a)
+        and now is some(b)
+        and (a.name, a.closes_at, a.has_slipped, a.closed_at)
+          == (b.name, b.closes_at, b.has_slipped, b.closed_at)
     })
 
     tx.guard_rule("only the chief decides about pages", same_decisions or access.is_chief(tx))
 
     only_own_row = editors.all_changes(before.editors, (id, _, _) => id == tx.user_id)
     tx.guard_rule("only the chief speaks for another editor", only_own_row or access.is_chief(tx))
+
+    tx.guard_rule(
+      "there are at most 64 open pages",
+      pages.all_by(it => it.open).count() <= max_open_pages,
+      message: "There are already 64 open pages.",
+    )
 
     tx.guard_rule(
       "there are at most 100 editors",

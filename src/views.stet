@@ -61,13 +61,22 @@ pub fn story_view(people: Members, story: Story) -> StoryView {
   }
 }
 
-pub data PageView is Json { id: Text, name: Text, closes_at: Moment, stories: List<StoryView> }
+pub data PageView is Json {
+  id: Text,
+  name: Text,
+  closes_at: Moment,
+  slipped: Bool,
+  closed_at: Moment?,
+  stories: List<StoryView>,
+}
 
 pub fn page_view(people: Members, id: Str, page: Page) -> PageView {
   PageView {
     id,
     name: page.name,
     closes_at: page.closes_at,
+    slipped: page.has_slipped,
+    closed_at: page.closed_at,
     stories: page.stories.map(story => story_view(people, story)),
   }
 }
