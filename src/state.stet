@@ -95,6 +95,21 @@ pub State is saved_state.Stored {
     // A new table won't compile until it's listed here.
     State { pages, manuscripts: _, editors } = after
 
+    closed_is_final = pages.all_old_rows(before.pages, page => page.closed_at is none)
+    kept_closed_is_final = tx.keeps_rule("a closed page never changes", closed_is_final)
+    proved require kept_closed_is_final
+
+    work_is_kept = pages.all_changes(before.pages, (_, was, now) => {
+      if was is some(a) and now is some(b) { keeps_finished_work(a, b) } else { true }
+    })
+
+    tx.guard_rule("finished work is never undone", work_is_kept)
+
+    held = after.held_tasks()
+    one_each = Set.of(held.map(it => it.hold.editor)).size == held.size
+    tx.guard_rule("an editor has one task at a time", one_each)
+    tx.guard_rule("a task fits in its editor's shift", holds_fit(before, after, tx.now))
+
     same_decisions = pages.all_changes(before.pages, (_, was, now) => {
       was is some(a)
         and now is some(b)
@@ -119,4 +134,27 @@ pub State is saved_state.Stored {
       message: "The desk already has 100 editors.",
     )
   }
+}
+
+// A story may be withdrawn, but while it's on the page its finished tasks stay as they are.
+fn keeps_finished_work(before: Page, after: Page) -> Bool {
+  before.stories.all(was => {
+    now = after.stories.first_where(it => it.id == was.id) else return true
+    Task.all.all(
+      task => was.progress(task) is not :done(_) or now.progress(task) == was.progress(task)
+    )
+  })
+}
+
+// Tests each task that this change hands out, and each whose holder's shifts it changes.
+fn holds_fit(before: State, after: State, now: Moment) -> Bool {
+  earlier = before.held_tasks()
+  after.held_tasks().all(held => {
+    hold = held.hold
+    shifts = after.editor(hold.editor).shifts
+    is_settled = hold.has_lapsed(now) or shifts == before.editor(hold.editor).shifts
+    (earlier.has(held) and is_settled) or shifts.any(shift => {
+      shift.starts_at <= now <= shift.ends_at and hold.due_at <= shift.ends_at
+    })
+  })
 }

@@ -1,0 +1,93 @@
+// These tests break each rule in `State.rules` on purpose. The routes never do, so nothing else
+// would notice if a rule were weakened or removed.
+import ./access { Role }
+import ./editor { Shift }
+
+const start = Moment.epoch()
+
+fn on_shift_for(length: Duration) -> Editor {
+  var editor = Editor()
+  editor.set_shifts([Shift { starts_at: start, ends_at: start + length }])
+  editor
+}
+
+fn page_with(story_id: Str) -> Page {
+  var page = Page("Front", start + 2h)
+  page.file(Story(story_id, "Dean quits", "wes", 500))
+  page
+}
+
+fn give(edit state: State, task: Task, editor_id: Str, editor: Editor) {
+  expect state.change_story("dean", it => it.give(task, editor_id, editor, start))
+}
+
+// One page is closed. On the other, Bo has written the headline and Ann has the first reading.
+fn night() -> State {
+  var state = State {}, closed = Page("Ads", start)
+  closed.close(start)
+  state.pages.put("ads", closed)
+  state.pages.put("front", page_with("dean"))
+  state.manuscripts.put("dean", Manuscript { page_id: "front", text: "word" })
+  for id in ["ann", "bo"] { state.editors.put(id, on_shift_for(1h)) }
+  give(edit state, :headline, "bo", on_shift_for(1h))
+  _ = state.change_story("dean", it => it.finish(:headline, "bo", "Dean out", start))
+  give(edit state, :first_reading, "ann", on_shift_for(1h))
+  state
+}
+
+// Returns the name of the rule that this edit breaks, or its message, or "" if there's none.
+fn broken_by(user_id: Str, role: Role, make_edit: fn(edit State)) -> Text {
+  before = night()
+  var after = copy before, tx = saved_state.fake_tx(user_id, start, role.rank)
+  make_edit(edit after)
+  saved_state.run_rules(before, after, edit tx)
+  if tx.broken_rule is some(broken) { "{broken.text()}" } else { "" }
+}
+
+test "not even the chief changes a closed page, or undoes finished work" {
+  expect broken_by("chief", :chief, it => it.pages.remove("ads")) == "a closed page never changes"
+  expect broken_by("chief", :chief, it => it.pages.put("front", page_with("dean")))
+    == "finished work is never undone"
+  expect broken_by("chief", :chief, it => it.pages.put("front", page_with("other"))) == ""
+}
+
+test "an editor has one task at a time" {
+  expect broken_by("bo", :editor, it => give(edit it, :second_reading, "bo", on_shift_for(1h)))
+    == ""
+  expect broken_by("chief", :chief, state => {
+    var page = page_with("other")
+    _ = page.change_story(0, it => it.give(:headline, "ann", on_shift_for(1h), start))
+    state.pages.put("back", page)
+  }) == "an editor has one task at a time"
+}
+
+test "a task has to fit in the shift that's saved" {
+  rule = "a task fits in its editor's shift"
+  expect broken_by("cy", :editor, it => give(edit it, :second_reading, "cy", on_shift_for(1h)))
+    == rule
+  expect broken_by("ann", :editor, it => it.editors.put("ann", on_shift_for(9m))) == rule
+  expect broken_by("ann", :editor, it => it.editors.put("ann", on_shift_for(10m))) == ""
+}
+
+test "only the chief decides about pages, or speaks for another editor" {
+  for role in [Role.editor, Role.chief] {
+    for broken in [
+      broken_by("ann", role, it => it.pages.remove("front")),
+      broken_by("ann", role, it => it.pages.put("back", page_with("other"))),
+      broken_by(
+        "ann",
+        role,
+        it => _ = it.pages.update("front", page => page.revise(page.name, page.closes_at, true)),
+      ),
+      broken_by("ann", role, it => it.editors.remove("bo")),
+    ] {
+      expect broken.is_empty() == (role is :chief)
+    }
+  }
+}
+
+test "there are at most 100 editors" {
+  expect broken_by("chief", :chief, it => for i in 0..98 { it.editors.put("{i}", Editor()) }) == ""
+  expect broken_by("chief", :chief, it => for i in 0..99 { it.editors.put("{i}", Editor()) })
+    == "The desk already has 100 editors."
+}
