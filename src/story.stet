@@ -73,6 +73,18 @@ fn Story.allows(self, task: Task, editor_id: Str) -> Bool {
   }
 }
 
+// Whether this editor could be given the task later. A hold that has lapsed doesn't bar them, since
+// it's released when they ask for more.
+pub fn Story.could_go_to(self, task: Task, editor_id: Str, now: Moment) -> Bool {
+  other = match task {
+    :first_reading => @second_reading
+    :second_reading => @first_reading
+    :headline => return true
+  }
+
+  editor_id != @author and (other.is_open(now) or not other.is_by(editor_id))
+}
+
 // Gives the task to this editor, or returns false if a rule forbids that.
 pub fn Story.give(edit self, task: Task, editor_id: Str, editor: Editor, now: Moment) -> Bool {
   spec finish = now + editor.estimate(task, (old self).words)

@@ -1,6 +1,5 @@
 import ./editor { Shift }
-
-fn minute(n: Int) -> Moment { Moment.epoch() + n * 1m }
+import ./made_up { minute }
 
 fn editor_between(start: Int, end: Int) -> Editor {
   var editor = Editor()
