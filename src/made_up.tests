@@ -1,4 +1,5 @@
 // Helpers that make up nights for the tests. Times are in minutes.
+import random
 import ./editor { Editor, Shift }
 import ./night { Night }
 import ./page { Page }
@@ -24,7 +25,7 @@ pub fn add_editor(edit state: State, id: Str, slowness: Int, shifts: [(Int, Int)
 }
 
 // Each story is an author and a count of words. Its id is the page's, with its position.
-pub fn add_page(edit state: State, id: Str, closes: Int, stories: [(Str, Int)]) {
+pub fn add_page(edit state: State, id: Str, closes: Int, stories: [(Text, Int)]) {
   var page = Page(id, minute(closes))
   for position, (author, words) in stories {
     story_id = "{id}{position}"
@@ -37,4 +38,47 @@ pub fn add_page(edit state: State, id: Str, closes: Int, stories: [(Str, Int)]) 
 
 pub fn night_at(state: State, now: Moment) -> Night {
   Night(state.open_pages(), state.editors.all().to_list(), now)
+}
+
+pub data MadeUpEditor { id: Text, slowness: Int, shifts: List<(Int, Int)> }
+pub data MadeUpPage { id: Text, closes: Int, stories: List<(Text, Int)> }
+pub data MadeUpNight { editors: List<MadeUpEditor>, pages: List<MadeUpPage> }
+
+// Returns a night of about `length` minutes. Editors write many of its stories.
+pub fn random_night(
+  seed: Int,
+  editors: Size,
+  pages: Size,
+  max_stories: Int,
+  length: Int,
+) -> MadeUpNight {
+  var rng = random.new(seed)
+  MadeUpNight {
+    editors: List.filled_by(editors, position => {
+      arrives = rng.below(2) * rng.below(length / 2)
+      leaves = arrives + rng.between(length / 8, length / 2)
+      returns = leaves + rng.between(1, length / 4)
+      var shifts: List<(Int, Int)> = [(arrives, leaves)]
+      if rng.chance(0.5) { shifts.push((returns, returns + rng.between(1, length / 2))) }
+      MadeUpEditor { id: "editor{position}", slowness: rng.between(1, 3), shifts }
+    }),
+    pages: List.filled_by(pages, position => MadeUpPage {
+      id: "page{position}-",
+      closes: 10 * rng.between(length / 40, length / 10),
+      stories: List.filled_by(Size(rng.between(1, max_stories)), _ => {
+        ("editor{rng.below(2 * editors)}", 200 * rng.between(1, 4))
+      }),
+    }),
+  }
+}
+
+pub fn MadeUpNight.state(self) -> State {
+  var state = State {}
+  for editor in @editors {
+    add_editor(edit state, editor.id, editor.slowness, editor.shifts)
+  }
+
+  for page in @pages { add_page(edit state, page.id, page.closes, page.stories) }
+
+  state
 }

@@ -1,0 +1,77 @@
+import ./made_up { add_editor, add_page, minute, night_at, random_night }
+import ./state { State }
+import ./story { Line }
+
+// Plans the night and returns the ids of the pages that are kept. It also carries the timetable
+// out, under the stories' own rules, to see that each of those pages is really done in time.
+fn kept_pages(start: State) -> List<Text> {
+  night = night_at(start, minute(0))
+  timetable = make_timetable(night)
+  var state = copy start, free_at = Map<Text, Moment>()
+  for booking in timetable.bookings(night) {
+    job = night.jobs[booking.job]
+    id = night.editor_ids[night.slots[booking.slot].editor]
+    editor = state.editor(id)
+    expect booking.starts_at >= (free_at.get(id) else minute(0))
+    expect state.change_story(job.story_id, it => it.give(job.task, id, editor, booking.starts_at))
+
+    headline: Line? = if job.task is :headline { "Headline" } else { none }
+    hold =
+      state.change_story(job.story_id, it => it.finish(job.task, id, headline, booking.ends_at))
+    expect hold.due_at == booking.ends_at <= state.locate(job.story_id).page.closes_at
+    free_at[id] = booking.ends_at
+  }
+
+  done = state.open_pages().filter(((_, page)) => page.is_done()).map(((id, _)) => id).sorted()
+  expect done == timetable.pages.map(page => night.pages[page].id).sorted()
+  done
+}
+
+// Each of them reads 100 words a minute.
+fn two_editors() -> State {
+  var state = State {}
+  for id in ["ann", "bo"] { add_editor(edit state, id, 1, [(0, 600)]) }
+
+  state
+}
+
+test "a page is kept if its work ends just as it closes" {
+  for closes in [11, 12] {
+    var state = two_editors()
+    add_page(edit state, "front", closes, [("wes", 1000)])
+    expect kept_pages(state).has("front") == (closes == 12)
+  }
+}
+
+test "a page isn't kept if only one editor may read one of its stories" {
+  var state = two_editors()
+  add_page(edit state, "front", 600, [("wes", 100), ("ann", 100)])
+  add_page(edit state, "back", 600, [("wes", 100)])
+  expect kept_pages(state) == ["back"]
+}
+
+test "a reading isn't split across a class" {
+  var state = State {}
+  add_editor(edit state, "ann", 1, [(0, 600)])
+  add_editor(edit state, "bo", 1, [(0, 9), (10, 19)])
+  add_page(edit state, "front", 600, [("wes", 1000)])
+  expect kept_pages(state).is_empty()
+}
+
+test "no time is planned for a page that the chief has let slip" {
+  var state = two_editors()
+  for id in ["a", "b"] { add_page(edit state, id, 12, [("wes", 1000)]) }
+  expect kept_pages(state) == ["a"]
+  _ = state.pages.update("a", page => page.revise("a", minute(12), has_slipped: true))
+  expect kept_pages(state) == ["b"]
+}
+
+test "a night with no editors or no pages has an empty plan" {
+  var state = State {}
+  add_page(edit state, "front", 60, [("wes", 100)])
+  expect kept_pages(state).is_empty() and kept_pages(two_editors()).is_empty()
+}
+
+test "every timetable can be carried out" (seed: Int) {
+  _ = kept_pages(random_night(seed, editors: 4, pages: 5, max_stories: 3, length: 120).state())
+}
