@@ -1,7 +1,6 @@
 // Helpers that make up nights for the tests. Times are in minutes.
 import random
 import ./editor { Editor, Shift }
-import ./night { Night }
 import ./page { Page }
 import ./state { Manuscript, State }
 import ./story { Story, WordCount }
@@ -34,10 +33,6 @@ pub fn add_page(edit state: State, id: Str, closes: Int, stories: [(Text, Int)])
   }
 
   state.pages.put(id, page)
-}
-
-pub fn night_at(state: State, now: Moment) -> Night {
-  Night(state.open_pages(), state.editors.all().to_list(), now)
 }
 
 pub data MadeUpEditor { id: Text, slowness: Int, shifts: List<(Int, Int)> }

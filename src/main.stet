@@ -14,6 +14,7 @@ import ./desk_routes
 import ./editor_routes
 import ./page_routes
 import ./people_routes
+import ./plan_routes
 import ./state { database }
 import ./story_routes
 
@@ -24,6 +25,7 @@ fn add_routes(edit router: http.Router<Text>) {
   story_routes.add_routes(edit router)
   editor_routes.add_routes(edit router)
   desk_routes.add_routes(edit router)
+  plan_routes.add_routes(edit router)
   router.health("/healthz", () => true)
 }
 

@@ -381,3 +381,53 @@ test "editors who ask at the same time get different tasks, and one each" with s
     expect paths[0] == paths[2] and paths[1] == paths[3] and paths[0] != paths[1]
   })
 }
+
+// ## The plan
+
+fn outlooks(client: TestClient) -> List<Text> {
+  plan = client.get("/plan")
+  List.filled_by(Size(plan.int_at("pages.size")), i => plan.text_at("pages.{i}.outlook"))
+}
+
+test "the plan follows a page from empty to ready" with scenarios {
+  with_server(() => {
+    chief = log_in("chief")
+    page = add_page(chief, "Front", "11:00")
+    expect outlooks(chief) == ["empty"]
+
+    _ = file(chief, page, 500)
+    ann = on_shift(chief, "ann", "12:00")
+    expect chief.get("/plan").text_at("let_slip.0.reason") == "nobody_in_time"
+
+    bo = on_shift(chief, "bo", "12:00")
+    plan = chief.get("/plan")
+    expect plan.int_at("let_slip.size") == 0 and plan.int_at("bookings.size") == 3
+    expect plan.is_time_near("pages.0.ready_at", 13m)
+
+    _ = work(ann)
+    last = next(bo)
+    expect chief.get("/plan").text_at("pages.0.ready_at") == last.text_at("due_at")
+    _ = finish(bo, last)
+    expect outlooks(chief) == ["ready"]
+  })
+}
+
+test "an overloaded night names a page to let slip, and the chief may choose another"
+    with scenarios {
+  with_server(() => {
+    chief = log_in("chief")
+    for name in ["ann", "bo"] { _ = on_shift(chief, name, "12:00") }
+    (arts, front) = (add_page(chief, "Arts", "09:20"), add_page(chief, "Front", "09:21"))
+    for page in [arts, front] { _ = file(chief, page, 500) }
+
+    plan = chief.get("/plan")
+    expect plan.int_at("let_slip.size") == 1 and plan.text_at("let_slip.0.name") == "Front"
+    expect plan.text_at("let_slip.0.reason") == "no_room"
+
+    _ = chief.patch("/pages/{arts}", `{"slipped":true}`)
+    expect outlooks(chief) == ["slipped", "on_time"]
+
+    move_clock(21m)
+    expect chief.get("/plan").text_at("let_slip.0.reason") == "past_closing"
+  })
+}

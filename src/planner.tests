@@ -1,11 +1,11 @@
-import ./made_up { add_editor, add_page, minute, night_at, random_night }
+import ./made_up { add_editor, add_page, minute, random_night }
 import ./state { State }
 import ./story { Line }
 
 // Plans the night and returns the ids of the pages that are kept. It also carries the timetable
 // out, under the stories' own rules, to see that each of those pages is really done in time.
 fn kept_pages(start: State) -> List<Text> {
-  night = night_at(start, minute(0))
+  night = start.night(minute(0))
   timetable = make_timetable(night)
   var state = copy start, free_at = Map<Text, Moment>()
   for booking in timetable.bookings(night) {

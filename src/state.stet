@@ -4,6 +4,7 @@ import server/saved_state { Tx }
 import server/store
 import ./access
 import ./editor { Editor }
+import ./night { Night }
 import ./page { Page }
 import ./story { Story }
 import ./task { Hold, Task }
@@ -65,6 +66,10 @@ pub fn State.editor(self, id: Str) -> Editor { @editors.get(id) else Editor() }
 
 // Returns each open page with its id, the first to close first.
 pub fn State.open_pages(self) -> List<(Text, Page)> { @pages.all_by(it => it.open).to_list() }
+
+pub fn State.night(self, now: Moment) -> Night {
+  Night(@open_pages(), @editors.all().to_list(), now)
+}
 
 pub data HeldTask { story_id: Text, task: Task, hold: Hold }
 
