@@ -1,12 +1,30 @@
 // Chooses the pages to keep, and makes a timetable for them.
+//
+// Keeping the most pages is NP-hard, so this is a search with a limit on its effort. It has no
+// clock and a fixed seed, so the same night always gets the same plan.
+import random { Rng }
 import ./night { Night }
 import ./timetable { Opening, Timetable }
 
-pub fn make_timetable(night: Night) -> Timetable {
-  var timetable = Timetable(night)
-  for page in contenders(night) { _ = timetable.add_page(night, page, soonest_done) }
+const max_rounds = 1000
 
-  timetable
+// In slots and bookings looked at. It keeps the search to some tens of milliseconds.
+const max_effort = 10_000_000
+
+pub fn make_timetable(night: Night) -> Timetable {
+  pages = contenders(night)
+  by_closing_time = timetable_of(night, pages, :soonest_done)
+  if by_closing_time.pages.size == pages.size { return by_closing_time }
+
+  smallest_first =
+    timetable_of(night, pages.sorted_by(page => least_work(night, page)), :least_work)
+  start = if smallest_first.pages.size > by_closing_time.pages.size {
+    smallest_first
+  } else {
+    by_closing_time
+  }
+
+  improve(night, pages, start)
 }
 
 // The pages that need an editor's time and might be kept, the first to close first.
@@ -17,4 +35,66 @@ fn contenders(night: Night) -> List<Size> {
   })
 }
 
-fn soonest_done(opening: Opening) -> Int { opening.ends_at.micros() }
+// The seconds that a page would take if the fastest editor did each job.
+fn least_work(night: Night, page: Size) -> Int {
+  night.pages[page].jobs.sum(job => {
+    costs = night.jobs[job].costs.filter_map(cost => cost)
+    (costs.min() else panic("a contender's jobs each have an editor")).seconds()
+  })
+}
+
+// How to choose among a job's openings.
+type Preference = soonest_done | least_work | latest_done
+
+table score(preference: Preference, opening: Opening) -> Int {
+  :soonest_done | _ => opening.ends_at.micros()
+  :least_work   | _ => opening.cost.micros()
+  :latest_done  | _ => -opening.ends_at.micros()
+}
+
+// Books as many of these pages as fit, trying them in order.
+fn timetable_of(night: Night, pages: [Size], preference: Preference) -> Timetable {
+  var timetable = Timetable(night)
+  for page in pages {
+    _ = timetable.add_page(night, page, it => score(preference, it))
+  }
+
+  timetable
+}
+
+// Each round takes a few pages out, and tries all the missing ones in a new order. It goes on from
+// there if that's no worse. The result only changes for a timetable that keeps more pages.
+fn improve(night: Night, pages: [Size], start: Timetable) -> Timetable {
+  var best = copy start, current = copy start, rng = random.new(1), effort = 0
+  work = Map.of(pages, page => (page, least_work(night, page)))
+  for _ in 0..max_rounds {
+    if best.pages.size == pages.size { break }
+
+    var trial = copy current
+    for page in rng.sample(current.pages, Size(rng.between(1, 4))) {
+      trial.remove_page(night, page)
+    }
+
+    var missing = pages
+      .filter(page => not trial.pages.has(page))
+      .map(page => { (work[page] * rng.between(10, 30), page) })
+
+    missing.sort()
+    for (_, page) in missing {
+      if effort > max_effort { return best }
+      effort += night.pages[page].jobs.size * (night.slots.size + night.jobs.size / 2)
+      add_somehow(night, edit trial, page, edit rng)
+      if trial.pages.size > best.pages.size { best = trial }
+    }
+
+    if trial.pages.size >= current.pages.size { current = trial }
+  }
+
+  best
+}
+
+fn add_somehow(night: Night, edit timetable: Timetable, page: Size, edit rng: Rng) {
+  preference = Preference.all[rng.below(Preference.all.size)]
+  noise = 1m * rng.below(20)
+  _ = timetable.add_page(night, page, it => score(preference, it) + rng.between(0, noise.micros()))
+}

@@ -1,3 +1,4 @@
+import ./exhaustive
 import ./made_up { add_editor, add_page, minute, random_night }
 import ./state { State }
 import ./story { Line }
@@ -74,4 +75,30 @@ test "a night with no editors or no pages has an empty plan" {
 
 test "every timetable can be carried out" (seed: Int) {
   _ = kept_pages(random_night(seed, editors: 4, pages: 5, max_stories: 3, length: 120).state())
+}
+
+test "one big page slips so that two small ones can close" {
+  var state = two_editors()
+  add_page(edit state, "big", 22, [("wes", 2000)])
+  for id in ["a", "b"] { add_page(edit state, id, 23, [("wes", 1000)]) }
+  expect kept_pages(state) == ["a", "b"]
+}
+
+test "the only editors who may read a story are saved for it" {
+  var state = State {}
+  for id in ["ann", "bo"] { add_editor(edit state, id, 1, [(0, 10)]) }
+  for id in ["cy", "di"] { add_editor(edit state, id, 1, [(1, 20)]) }
+  add_page(edit state, "a", 20, [("wes", 1000)])
+  add_page(edit state, "b", 20, [("cy", 1000)])
+  expect kept_pages(state) == ["a", "b"]
+}
+
+// The search doesn't promise this of every night, so these have fixed seeds. Three in four of them
+// are overloaded.
+test "on 500 small nights, no way of sharing out the work keeps more pages" {
+  set_time_limit(120s)
+  for seed in 0..500 {
+    night = random_night(seed, editors: 3, pages: 5, max_stories: 2, length: 80)
+    expect kept_pages(night.state()).size == exhaustive.most_pages(night)
+  }
 }
