@@ -1,12 +1,13 @@
 // Handing tasks out, and taking them back.
 import error
+import ./dispatch
 import ./editor { Shift }
+import ./planner
 import ./state { HeldTask, State }
 import ./story { Line }
 import ./task { Task }
 
-// Returns the task that the editor should work on. Asking again returns the same one. If there's
-// none it fails, so that the change is undone and they can still finish a task that has lapsed.
+// Returns the task that the editor should work on. Asking again returns the same one.
 pub fn next_task(edit state: State, editor_id: Str, now: Moment) -> HeldTask {
   current = state.task_of(editor_id)
   if current is some(held) and not held.hold.has_lapsed(now) { return held }
@@ -16,19 +17,18 @@ pub fn next_task(edit state: State, editor_id: Str, now: Moment) -> HeldTask {
     fail error.conflict("You aren't on shift.", code: "off_shift")
   }
 
-  if current is some(lapsed) { release(edit state, lapsed) }
+  night = state.night(now)
+  timetable = planner.make_timetable(night)
+  chosen = dispatch.choose_job(night, timetable, editor_id)
+    else fail error.conflict("There's no task for you just now.", code: "nothing_fits")
 
-  for (_, page) in state.open_pages() {
-    for story in page.stories {
-      for task in Task.all {
-        if state.change_story(story.id, it => it.give(task, editor_id, editor, now)) {
-          return state.task_of(editor_id) else panic("it has just been given")
-        }
-      }
-    }
+  if current is some(lapsed) { release(edit state, lapsed) }
+  job = night.jobs[chosen]
+  if not state.change_story(job.story_id, it => it.give(job.task, editor_id, editor, now)) {
+    panic("the planner chose a task that the story's rules forbid")
   }
 
-  fail error.conflict("There's no task for you just now.", code: "nothing_fits")
+  state.task_of(editor_id) else panic("it has just been given")
 }
 
 pub fn finish(

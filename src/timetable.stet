@@ -89,6 +89,8 @@ pub fn Timetable.remove_page(edit self, night: Night, page: Size) {
   }
 }
 
+pub fn Timetable.first_job(self, slot: Size) -> Size? { @queues[slot].entries.first()?.job }
+
 pub data Booking { job: Size, slot: Size, starts_at: Moment, ends_at: Moment }
 
 // Returns every booking, the first to start first.
