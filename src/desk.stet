@@ -2,7 +2,7 @@
 import error
 import ./dispatch
 import ./editor { Shift }
-import ./planner
+import ./plan { Plan }
 import ./state { HeldTask, State }
 import ./story { Line }
 import ./task { Task }
@@ -17,13 +17,13 @@ pub fn next_task(edit state: State, editor_id: Str, now: Moment) -> HeldTask {
     fail error.conflict("You aren't on shift.", code: "off_shift")
   }
 
-  night = state.night(now)
-  timetable = planner.make_timetable(night)
-  chosen = dispatch.choose_job(night, timetable, editor_id)
+  plan = Plan(state, now)
+  chosen = dispatch.choose_job(plan.night, plan.timetable, editor_id)
     else fail error.conflict("There's no task for you just now.", code: "nothing_fits")
 
   if current is some(lapsed) { release(edit state, lapsed) }
-  job = night.jobs[chosen]
+  plan.save(edit state)
+  job = plan.night.jobs[chosen]
   if not state.change_story(job.story_id, it => it.give(job.task, editor_id, editor, now)) {
     panic("the planner chose a task that the story's rules forbid")
   }

@@ -1,4 +1,4 @@
-import ./made_up { add_editor, add_page, minute }
+import ./made_up { add_editor, add_page, minute, random_night }
 
 // Returns the id of the story that the editor is given, or else "".
 fn ask(edit state: State, editor_id: Str, now: Int = 0) -> Text {
@@ -56,4 +56,68 @@ test "an editor who's back from class loses their old task as they get a new one
   add_page(edit state, "front", 100, [("wes", 1000)])
   expect ask(edit state, "ann", now: 60) == "front0"
   expect state.held_tasks().size == 1
+}
+
+// Plays a night in which editors ask for work whenever they're free, and take just as long as was
+// estimated. Returns the pages that were done by their closing times.
+fn play(take state: State, length: Int) -> Set<Text> {
+  var on_time = Set<Text>()
+  for n in 0..=length {
+    now = minute(n)
+    due = state.held_tasks().filter(held => held.hold.due_at == now)
+    for held in due {
+      headline: Line? = if held.task is :headline { "Headline" } else { none }
+      finish(edit state, held.story_id, held.task, held.hold.editor, headline, now)
+    }
+
+    for (id, page) in state.open_pages() {
+      if page.is_done() and now <= page.closes_at { on_time.add(id) }
+    }
+
+    has_arrival =
+      state.editors.all().values().any(it => it.shifts.any(shift => shift.starts_at == now))
+    if has_arrival or not due.is_empty() { ask_until_settled(edit state, n) }
+  }
+
+  on_time
+}
+
+fn ask_until_settled(edit state: State, now: Int) {
+  loop {
+    busy = state.held_tasks().size
+    for id in state.editors.all().keys() { _ = ask(edit state, id, now) }
+    if state.held_tasks().size == busy { return }
+  }
+}
+
+fn kept_pages(plan: Plan) -> Set<Text> {
+  Set.of(plan.timetable.pages.map(page => plan.night.pages[page].id))
+}
+
+fn busy_night(seed: Int) -> State {
+  random_night(seed, editors: 6, pages: 12, max_stories: 3, length: 160).state()
+}
+
+test "if the estimates hold, the pages of the first plan close on time, or else more do" {
+  set_time_limit(120s)
+  for seed in 0..30 {
+    state = busy_night(seed)
+    (promised, on_time) = (kept_pages(Plan(state, minute(0))), play(state, length: 160))
+    expect on_time == promised or on_time.size > promised.size
+  }
+}
+
+test "once the chief lets the proposed pages slip, all the others are on time" {
+  set_time_limit(120s)
+  for seed in 0..30 {
+    var state = busy_night(seed)
+    plan = Plan(state, minute(0))
+    kept = kept_pages(plan)
+    plan.save(edit state)
+    for id in state.pages.all().keys().filter(id => not kept.has(id)) {
+      _ = state.pages.update(id, page => page.revise(page.name, page.closes_at, has_slipped: true))
+    }
+
+    expect play(state, length: 160).has_all(kept)
+  }
 }

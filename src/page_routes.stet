@@ -5,6 +5,7 @@ import server/http { Created, Reply, Request, Response }
 import server/verbs { Verbs }
 import ./access { AtLeastWriter, Chief }
 import ./page { Page }
+import ./plan { Plan }
 import ./state { database }
 import ./story { Line }
 import ./views { page_view, PageView }
@@ -56,6 +57,9 @@ data Revision is Json { name: Line? = none, closes_at: Moment? = none, slipped: 
 fn revise(chief: Chief, request: Request, id: Str, new: Revision) -> Response {
   database.write(request, chief, (state, tx) => {
     var page = error.found(state.pages.get(id))
+
+    // The chief may be acting on the plan's proposal, so the next plan has to start from this one.
+    Plan(state, tx.now).save(edit state)
     page.revise(
       new.name else page.name,
       new.closes_at else page.closes_at,

@@ -6,7 +6,7 @@ import server/verbs { Verbs }
 import ./access { AtLeastWriter }
 import ./night { Night, Obstacle }
 import ./page { Page }
-import ./planner
+import ./plan { Plan }
 import ./state { database, State }
 import ./task { Task }
 import ./timetable { Booking }
@@ -40,8 +40,8 @@ fn show(_: AtLeastWriter, request: Request) -> PlanView {
 }
 
 fn plan_view(state: State, people: Members, now: Moment) -> PlanView {
-  night = state.night(now)
-  bookings = planner.make_timetable(night).bookings(night)
+  Plan { night, timetable } = Plan(state, now)
+  bookings = timetable.bookings(night)
   pages = List.filled_by(night.pages.size, position => {
     page = state.pages.get(night.pages[position].id) else panic("the night is made of these pages")
     forecast(night, position, page, bookings)

@@ -11,20 +11,19 @@ const max_rounds = 1000
 // In slots and bookings looked at. It keeps the search to some tens of milliseconds.
 const max_effort = 10_000_000
 
-pub fn make_timetable(night: Night) -> Timetable {
+// `last_slots` has each job's slot in the last plan, if it had one. The pages of that plan are only
+// given up if they no longer fit, or for a plan that keeps more.
+pub fn make_timetable(night: Night, last_slots: [Size?]) -> Timetable {
   pages = contenders(night)
   by_closing_time = timetable_of(night, pages, :soonest_done)
   if by_closing_time.pages.size == pages.size { return by_closing_time }
 
-  smallest_first =
-    timetable_of(night, pages.sorted_by(page => least_work(night, page)), :least_work)
-  start = if smallest_first.pages.size > by_closing_time.pages.size {
-    smallest_first
-  } else {
-    by_closing_time
-  }
-
-  improve(night, pages, start)
+  work = Map.of(pages, page => (page, least_work(night, page)))
+  smallest_first = timetable_of(night, pages.sorted_by(page => work[page]), :least_work)
+  var start = restore(night, pages, last_slots)
+  if by_closing_time.pages.size > start.pages.size { start = by_closing_time }
+  if smallest_first.pages.size > start.pages.size { start = smallest_first }
+  improve(night, work, start)
 }
 
 // The pages that need an editor's time and might be kept, the first to close first.
@@ -62,11 +61,25 @@ fn timetable_of(night: Night, pages: [Size], preference: Preference) -> Timetabl
   timetable
 }
 
+// Books the last plan's pages, with each job where it was if it still fits there.
+fn restore(night: Night, pages: [Size], last_slots: [Size?]) -> Timetable {
+  var timetable = Timetable(night)
+  for page in pages {
+    if night.pages[page].jobs.all(job => last_slots[job] is none) { continue }
+    _ = timetable.add_page(night, page, it => {
+      if last_slots[it.job] == it.slot { Int.min_value() } else { score(:soonest_done, it) }
+    })
+  }
+
+  timetable
+}
+
 // Each round takes a few pages out, and tries all the missing ones in a new order. It goes on from
 // there if that's no worse. The result only changes for a timetable that keeps more pages.
-fn improve(night: Night, pages: [Size], start: Timetable) -> Timetable {
+// `work` has the seconds that each contender needs.
+fn improve(night: Night, work: Map<Size, Int>, start: Timetable) -> Timetable {
   var best = copy start, current = copy start, rng = random.new(1), effort = 0
-  work = Map.of(pages, page => (page, least_work(night, page)))
+  pages = work.keys()
   for _ in 0..max_rounds {
     if best.pages.size == pages.size { break }
 

@@ -23,10 +23,14 @@ pub PageIndexes is store.Indexes<Text, Page> {
 
 pub data Manuscript { page_id: Text, text: Text }
 
+// The shift that a task was planned for.
+pub data Placement { editor: Text, shift_ends_at: Moment }
+
 pub type State {
   pub pages: store.Table<Text, Page, store.InMemory, PageIndexes> = store.Table(),
-  pub manuscripts: store.Table<Text, Manuscript> = store.Table(),  // by story id
-  pub editors: store.Table<Text, Editor> = store.Table(),          // by member id
+  pub manuscripts: store.Table<Text, Manuscript> = store.Table(),       // by story id
+  pub editors: store.Table<Text, Editor> = store.Table(),               // by member id
+  pub last_plan: store.Table<(Text, Text), Placement> = store.Table(),  // by story id and task
 }
 
 pub State is store.Tables
@@ -98,7 +102,7 @@ pub State is saved_state.Stored {
 
   fn rules(before: State, after: State, edit tx: Tx) {
     // A new table won't compile until it's listed here.
-    State { pages, manuscripts: _, editors } = after
+    State { pages, manuscripts: _, editors, last_plan: _ } = after
 
     closed_is_final = pages.all_old_rows(before.pages, page => page.closed_at is none)
     kept_closed_is_final = tx.keeps_rule("a closed page never changes", closed_is_final)

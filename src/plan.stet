@@ -1,0 +1,43 @@
+// The plan is made afresh whenever it's needed, starting from the last one that was saved. Many
+// plans are equally good, so without that the pages to let slip would keep changing.
+import ./night { Job, Night }
+import ./planner
+import ./state { Placement, State }
+import ./timetable { Timetable }
+
+pub data Plan { night: Night, timetable: Timetable }
+
+pub fn Plan.new(state: State, now: Moment) -> Plan {
+  night = state.night(now)
+  slots = Map.of(List.filled_by<Size>(night.slots.size, it => it), it => (placement(night, it), it))
+  last_slots = night.jobs.map<Size?>(job => slots.get(try state.last_plan.get(key_of(job))))
+  timetable = planner.make_timetable(night, last_slots)
+  Plan { night, timetable }
+}
+
+// Writes only the rows that differ, which are usually few.
+pub fn Plan.save(self, edit state: State) {
+  var placements = Map<(Text, Text), Placement>()
+  for position, job in @night.jobs {
+    if @timetable.slot_of[position] is some(slot) {
+      placements[key_of(job)] = placement(@night, slot)
+    }
+  }
+
+  for key in state.last_plan.all().keys() {
+    if not placements.has(key) { state.last_plan.remove(key) }
+  }
+
+  for key, place in placements {
+    if state.last_plan.get(key) != place { state.last_plan.put(key, place) }
+  }
+}
+
+fn key_of(job: Job) -> (Text, Text) { (job.story_id, job.task.name) }
+
+fn placement(night: Night, slot: Size) -> Placement {
+  Placement {
+    editor: night.editor_ids[night.slots[slot].editor],
+    shift_ends_at: night.slots[slot].ends_at,
+  }
+}
