@@ -51,6 +51,8 @@ pub fn Editor.record(edit self, task: Task, words: WordCount, took: Duration) {
   if task.is_reading() { @reading_pace.record(words, took) } else { @headline_pace.record(1, took) }
 }
 
+pub fn Editor.forget_pace(edit self) { self = Editor { shifts: @shifts } }
+
 // Returns the shift that has begun by `from` and lasts until `to`.
 pub fn Editor.shift_covering(self, from: Moment, to: Moment) -> Shift? {
   @shifts.first_where(shift => shift.starts_at <= from and to <= shift.ends_at)

@@ -1,4 +1,4 @@
-// The routes by which editors say when they can work.
+// The routes by which editors say when they can work, and see their pace.
 import error
 import json { Json }
 import time
@@ -14,6 +14,7 @@ import ./views { name_of }
 pub fn add_routes(edit router: http.Router<Text>) {
   router.read("GET /editors", list)
   router.write("PUT /editors/:name/shifts", set_shifts)
+  router.write("DELETE /editors/:name/pace", forget_pace)
 }
 
 data EditorView is Json {
@@ -58,5 +59,14 @@ fn set_shifts(by: AtLeastEditor, request: Request, name: Str, new: NewShifts) ->
     id = editor_named(tx, name)
     desk.set_shifts(edit state, id, new.shifts, tx.now)
     http.json_of(200, view(name_of(tx.members, id), state.editor(id)))
+  })
+}
+
+// A task that was left open over dinner can make an editor look too slow to be given another, and
+// then no later measurement would put that right.
+fn forget_pace(by: AtLeastEditor, request: Request, name: Str) -> Response {
+  database.write(request, by.caller, (state, tx) => {
+    _ = state.editors.update(editor_named(tx, name), editor => editor.forget_pace())
+    http.empty(204)
   })
 }

@@ -310,29 +310,33 @@ test "an editor who's about to leave only gets what they have time for" with sce
   })
 }
 
-test "an editor's pace is measured, and their next estimate follows it" with scenarios {
+// Does any headlines that come first.
+fn next_reading(editor: TestClient) -> Reply {
+  loop {
+    handout = next(editor)
+    if handout.text_at("task") != "headline" { return handout }
+    _ = finish(editor, handout)
+  }
+}
+
+test "an editor's estimates follow their measured pace, until it's forgotten" with scenarios {
   with_server(() => {
     chief = log_in("chief")
-    ann = on_shift(chief, "ann", "12:00")
+    (ann, bo) = (on_shift(chief, "ann", "12:00"), hire(chief, "bo", "editor"))
     page = add_page(chief, "Front", "12:00")
     for _ in 0..2 { _ = file(chief, page, 500) }
 
-    var handout = next(ann)
-    while handout.text_at("task") == "headline" {
-      _ = finish(ann, handout)
-      handout = next(ann)
-    }
-
-    expect handout.is_time_near("due_at", 10m)
+    first = next_reading(ann)
+    expect first.is_time_near("due_at", 10m)
     move_clock(30m)
-    _ = finish(ann, handout)
-    handout = next(ann)
-    while handout.text_at("task") == "headline" {
-      _ = finish(ann, handout)
-      handout = next(ann)
-    }
+    _ = finish(ann, first)
+    expect next_reading(ann).is_time_near("due_at", 20m)
 
-    expect handout.is_time_near("due_at", 20m)
+    expect bo.delete("/editors/ann/pace").status() == 403
+    expect ann.delete("/editors/ann/pace").status() == 204
+    editors = ann.get("/editors")
+    expect editors.int_at("editors.0.seconds_per_1000_words") == 1200
+    expect editors.int_at("editors.0.shifts.size") == 1
   })
 }
 
