@@ -1,3 +1,5 @@
+import server/saved_state
+import ./access { Role }
 import ./made_up { add_editor, add_page, minute, random_night }
 
 // Returns the id of the story that the editor is given, or else "".
@@ -119,5 +121,52 @@ test "once the chief lets the proposed pages slip, all the others are on time" {
     }
 
     expect play(state, length: 160).has_all(kept)
+  }
+}
+
+type Who = Int where 0 <= it <= 3
+type Minutes = Int where 1 <= it <= 40
+
+type Step =
+  | ask(Who)
+  | finish(Who)
+  | release(Who)
+  | change_shift(Who, Minutes)
+  | let_go(Who)
+  | wait(Minutes)
+  | set_clock_back(Minutes)
+
+fn take_step(edit state: State, edit now: Int, step: Step) {
+  match step {
+    :ask(who) => _ = ask(edit state, "editor{who}", now)
+    :finish(who) => if state.task_of("editor{who}") is some(held) {
+      headline: Line? = if held.task is :headline { "Headline" } else { none }
+      finish(edit state, held.story_id, held.task, "editor{who}", headline, minute(now))
+    }
+    :release(who) => if state.task_of("editor{who}") is some(held) { release(edit state, held) }
+    :change_shift(who, length) => {
+      shift = Shift { starts_at: minute(now), ends_at: minute(now + length) }
+      set_shifts(edit state, "editor{who}", [shift], minute(now))
+    }
+    :let_go(who) => remove_editor(edit state, "editor{who}")
+    :wait(length) => now += length
+    :set_clock_back(length) => now -= length
+  }
+}
+
+// The search in main.tests seldom gets as far as finishing a task, so this goes straight to the
+// desk.
+test "however editors come and go, the desk keeps the store's rules" (
+  seed: Int,
+  steps: List<Step>,
+) {
+  var state = random_night(seed, editors: 4, pages: 3, max_stories: 2, length: 80).state(), now = 0
+  ask_until_settled(edit state, now)
+  for step in steps {
+    before = copy state
+    take_step(edit state, edit now, step)
+    var tx = saved_state.fake_tx("chief", minute(now), Role.chief.rank)
+    saved_state.run_rules(before, state, edit tx)
+    expect tx.broken_rule is none
   }
 }

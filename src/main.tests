@@ -2,7 +2,9 @@
 // 09:00 on 2027-03-01.
 import json
 import tasks
-import server/scenarios { Reply, TestClient, anonymous, as_user, move_clock }
+import server/access_test { Customer }
+import server/request_search
+import server/scenarios { Reply, TestClient, anonymous, as_user, move_clock, power_loss, start }
 
 fn with_server(scene: fn()) {
   scenarios.run(main, settings: ["CHIEF_NAME=chief", "CHIEF_PASSWORD=chief password"], scene)
@@ -433,5 +435,97 @@ test "an overloaded night names a page to let slip, and the chief may choose ano
 
     move_clock(21m)
     expect chief.get("/plan").text_at("let_slip.0.reason") == "past_closing"
+  })
+}
+
+// ## Failures and misuse
+
+test "pages, stories, shifts, paces and tasks outlast a power cut" with scenarios {
+  with_server(() => {
+    chief = log_in("chief")
+    ann = on_shift(chief, "ann", "12:00")
+    _ = file(chief, add_page(chief, "Front", "11:00"), 500)
+    _ = finish(ann, next(ann))
+    before = (next(ann).body, ann.get("/pages").body, ann.get("/editors").body)
+
+    power_loss()
+    start([])
+    expect (next(ann).body, ann.get("/pages").body, ann.get("/editors").body) == before
+  })
+}
+
+// This runs many times, each with a different crash or disk fault inside `simulate`.
+test "whatever fails, acknowledged work is kept and a retry counts it once" with scenarios {
+  with_server(() => {
+    chief = log_in("chief")
+    ann = on_shift(chief, "ann", "12:00")
+    story = file(chief, add_page(chief, "Front", "11:00"), 500)
+    handout = next_reading(ann)
+    retrying = ann.with_header("idempotency-key", "finish")
+    move_clock(30m)
+
+    reply = simulate(() => finish(retrying, handout))
+    status = "tasks.{handout.text_at("task")}.status"
+    if reply.end is :status(200) { expect ann.get("/stories/{story}").text_at(status) == "done" }
+
+    // With the starting sample, one measurement makes 40 minutes, and two would make almost 47.
+    expect finish(retrying, handout).text_at(status) == "done"
+    expect 2400 <= ann.get("/editors").int_at("editors.0.seconds_per_1000_words") < 2800
+  })
+}
+
+// Takes a team through every route once, which gives the next two tests requests to vary.
+fn set_up_team(name: Str) -> Customer {
+  chief = log_in("chief")
+  (writer, outsider) = (hire(chief, "{name}-writer", "writer"), sign_up("{name}-outsider"))
+  (editor, other) = (on_shift(chief, "{name}-a", "12:00"), on_shift(chief, "{name}-b", "12:00"))
+
+  finished = add_page(chief, "{name} finished", "10:00")
+  _ = file(writer, finished, 50)
+  _ = (work(editor), work(other))
+  _ = chief.post("/pages/{finished}/close", "")
+
+  page = add_page(chief, "{name} front", "11:00")
+  story = file(writer, page, 500)
+  _ = editor.post("{task_path(next(editor))}/release", "")
+  _ = editor.delete("/editors/{name}-a/pace")
+  _ = chief.patch("/pages/{page}", `{"slipped":false}`)
+  _ = chief.delete("/pages/{add_page(chief, "{name} spare", "11:00")}")
+
+  // Teams share one desk, and the next has to be handed the same tasks as this one was.
+  _ = writer.delete("/stories/{story}")
+  for each_name in ["{name}-a", "{name}-b"] { _ = put_shifts(chief, each_name, []) }
+
+  spare = log_in("{name}-a")
+  chiefs_only: List<Text> = [
+    "POST PATCH DELETE /pages/* except /pages/:id/stories",
+    "PUT /people/*",
+  ]
+  editors_only: List<Text> = ["POST /next", "POST /stories/*", "PUT DELETE /editors/*"]
+  var refused: List<(TestClient, Text)> = [(outsider, "/* except /join /login /logout /healthz")]
+  for routes in chiefs_only { refused.push((editor, routes)) }
+  for routes in chiefs_only + editors_only { refused.push((writer, routes)) }
+
+  Customer {
+    people: [chief, editor, other, writer, outsider],
+    refused,
+    leavers: [(spare, spare.new_request("POST", "/logout", ""))],
+  }
+}
+
+test "each route refuses the roles that it isn't for" with scenarios {
+  set_time_limit(5m)
+  access_test.run(with_server, set_up_team, [:shared("/*")])
+}
+
+// This sends thousands of generated requests, and fails if one breaks a rule in state.stet, causes
+// a panic or gets a 500.
+test "no sequence of requests breaks a rule" (seed: request_search.Seed) with scenarios {
+  request_search.run(with_server, seed, name => {
+    team = set_up_team(name)
+    chief = team.people[0]
+    _ = put_shifts(chief, "{name}-a", [("09:00", "12:00")])
+    _ = file(chief, add_page(chief, "{name} back", "09:30"), 500)
+    team
   })
 }
