@@ -5,13 +5,14 @@ import server/http { Request, Response }
 import server/verbs { Verbs }
 import ./access { AtLeastEditor }
 import ./desk
+import ./plan { planning_limits }
 import ./state { database }
 import ./story { Line }
 import ./task { Task }
 import ./views { story_view, StoryView }
 
 pub fn add_routes(edit router: http.Router<Text>) {
-  router.write("POST /next", next)
+  router.with(planning_limits, group => group.write("POST /next", next))
   router.write("POST /stories/:id/:task/finish", finish)
   router.write("POST /stories/:id/:task/release", release)
 }

@@ -5,7 +5,7 @@ import server/http { Created, Reply, Request, Response }
 import server/verbs { Verbs }
 import ./access { AtLeastWriter, Chief }
 import ./page { Page }
-import ./plan { Plan }
+import ./plan { Plan, planning_limits }
 import ./state { database }
 import ./story { Line }
 import ./views { page_view, PageView }
@@ -14,7 +14,7 @@ pub fn add_routes(edit router: http.Router<Text>) {
   router.write("POST /pages", create)
   router.read("GET /pages", list)
   router.read("GET /pages/:id", show)
-  router.write("PATCH /pages/:id", revise)
+  router.with(planning_limits, group => group.write("PATCH /pages/:id", revise))
   router.write("POST /pages/:id/close", close)
   router.write("DELETE /pages/:id", delete)
 }

@@ -1,9 +1,14 @@
 // The plan is made afresh whenever it's needed, starting from the last one that was saved. Many
 // plans are equally good, so without that the pages to let slip would keep changing.
+import server/http
 import ./night { Job, Night }
 import ./planner
 import ./state { Placement, State }
 import ./timetable { Timetable }
+
+// The largest night takes about 100 ms to plan, which is too near the usual limit on a slow
+// machine.
+pub const planning_limits = http.Options { cpu: 1s }
 
 pub data Plan { night: Night, timetable: Timetable }
 

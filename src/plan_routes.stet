@@ -6,13 +6,15 @@ import server/verbs { Verbs }
 import ./access { AtLeastWriter }
 import ./night { Night, Obstacle }
 import ./page { Page }
-import ./plan { Plan }
+import ./plan { Plan, planning_limits }
 import ./state { database, State }
 import ./task { Task }
 import ./timetable { Booking }
 import ./views { name_of }
 
-pub fn add_routes(edit router: http.Router<Text>) { router.read("GET /plan", show) }
+pub fn add_routes(edit router: http.Router<Text>) {
+  router.with(planning_limits, group => group.read("GET /plan", show))
+}
 
 type Outlook = empty | ready | slipped | on_time | let_slip
 

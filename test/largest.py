@@ -1,0 +1,122 @@
+#!/usr/bin/env python3
+"""Runs the largest night that the limits allow through the built server, and kills it midway."""
+import http.client
+import json
+import os
+import random
+import subprocess
+import time
+from concurrent.futures import ThreadPoolExecutor
+from datetime import datetime, timedelta, timezone
+
+EDITORS, SHIFTS, PAGES, STORIES = 100, 12, 64, 30
+BEGAN = datetime.now(timezone.utc)
+slowest = {}
+
+
+def start():
+    settings = {**os.environ, "CHIEF_NAME": "chief", "CHIEF_PASSWORD": "a long password"}
+    server = subprocess.Popen([os.environ["PROGRAM"]], env=settings, stdout=subprocess.PIPE,
+                              stderr=open("server.log", "a"))
+    assert server.stdout.readline(), "the server didn't start"
+    return server
+
+
+def call(token, route, *path_values, body=None, status=200):
+    method, path = route.split()
+    headers = {"content-type": "application/json"}
+    if token:
+        headers["authorization"] = f"Bearer {token}"
+    connection = http.client.HTTPConnection("127.0.0.1", int(os.environ["PORT"]), timeout=60)
+    payload = None if body is None else json.dumps(body)
+    began = time.monotonic()
+    connection.request(method, path.format(*path_values), payload, headers)
+    reply = connection.getresponse()
+    text = reply.read()
+    slowest[route] = max(slowest.get(route, 0), time.monotonic() - began)
+    connection.close()
+    assert reply.status == status, (route, reply.status, text[:300])
+    return json.loads(text) if text else None
+
+
+def at(minutes):
+    return (BEGAN + timedelta(minutes=minutes)).isoformat()
+
+
+def hire(chief, name, rng):
+    login = {"name": name, "password": "another long password"}
+    token = call(None, "POST /join", body=login)["token"]
+    call(chief, "PUT /people/{}/role", name, body={"role": "editor"})
+    shifts = [{"starts_at": at(60 * i - 1), "ends_at": at(60 * i + rng.randint(30, 58))}
+              for i in range(SHIFTS)]
+    call(token, "PUT /editors/{}/shifts", name, body={"shifts": shifts})
+    return token
+
+
+def fill_page(chief, editors, number, rng):
+    listing = {"name": f"Page {number}", "closes_at": at(rng.randint(120, 720))}
+    page = call(chief, "POST /pages", body=listing, status=201)["id"]
+    for _ in range(STORIES):
+        story = {"title": "t" * 200, "text": "word " * rng.randint(100, 1400)}
+        call(rng.choice(editors), "POST /pages/{}/stories", page, body=story, status=201)
+    return page
+
+
+def open_pages(chief):
+    ids, cursor = [], ""
+    while cursor is not None:
+        reply = call(chief, "GET /pages?from={}", cursor)
+        ids += [page["id"] for page in reply["pages"]]
+        cursor = reply.get("next")
+    return ids
+
+
+def finish(editor, handout):
+    work = {"headline": "h" * 200} if handout["task"] == "headline" else {}
+    call(editor, "POST /stories/{}/{}/finish", handout["story"]["id"], handout["task"], body=work)
+
+
+def main():
+    rng = random.Random(1)
+    server = start()
+    try:
+        chief = call(None, "POST /login", body={"name": "chief", "password": "a long password"})["token"]
+        editors = [hire(chief, f"editor{i}", rng) for i in range(EDITORS)]
+        pages = [fill_page(chief, editors, i, rng) for i in range(PAGES)]
+
+        # One story gives way to the longest text, in the form that's longest as JSON.
+        last = call(chief, "GET /pages/{}", pages[0])["stories"][-1]["id"]
+        call(chief, "DELETE /stories/{}", last, status=204)
+        longest = {"title": "Longest", "text": "\x01" * 100_000}
+        story = call(chief, "POST /pages/{}/stories", pages[0], body=longest, status=201)["id"]
+        assert call(chief, "GET /stories/{}", story)["text"] == longest["text"]
+        assert sorted(open_pages(chief)) == sorted(pages)
+        assert len(call(chief, "GET /editors")["editors"]) == EDITORS
+
+        plan = call(chief, "GET /plan")
+        kept = PAGES - len(plan["let_slip"])
+        assert 0 < kept < PAGES and len(plan["bookings"]) == kept * STORIES * 3
+        call(chief, "PATCH /pages/{}", plan["let_slip"][0]["id"], body={"slipped": True})
+
+        with ThreadPoolExecutor(10) as pool:
+            handouts = list(pool.map(lambda editor: call(editor, "POST /next"), editors[:20]))
+        assert len({(it["story"]["id"], it["task"]) for it in handouts}) == 20
+
+        server.kill()
+        server.wait()
+        server = start()
+        for editor, handout in zip(editors, handouts):
+            assert call(editor, "POST /next")["due_at"] == handout["due_at"]
+            finish(editor, handout)
+
+        server.terminate()
+        assert server.wait(30) == 0, "the server didn't stop cleanly"
+    finally:
+        server.kill()
+
+    print(f"{kept} of {PAGES} pages kept")
+    for route, seconds in slowest.items():
+        print(f"{seconds * 1000:6.0f} ms  {route}")
+
+
+main()
