@@ -12,5 +12,19 @@
 3. A page closes only when all its stories' tasks are done, and it never changes after that.
 4. No editor is given a task that's estimated to run past the end of their shift.
 5. An editor has one task at a time, and finished work is never undone or handed out again.
-6. If the plan says that a page will be on time, its work really fits the shifts, and handing out a task doesn't cost that page its place.
+6. If the plan says that a page will be on time, its work really fits the shifts. While the estimates hold and nothing else changes, it's only given up so that more pages can close.
 7. Only the newspaper's staff see its stories, and only the chief decides about pages.
+
+## Other rules
+- A server is one newspaper. The chief is named in its settings, and can also write and edit.
+- The plan only knows of stories that have been filed. It leaves no margin, and takes every editor on shift to ask for work as soon as they're free.
+- A proposal changes nothing until the chief acts on it, but editors work on the kept pages first. Time that those can't use goes to the other pages by closing time, with the slipped ones last.
+- An editor who asks may get a task that the plan had for someone else, if its page is earlier than their own and nothing becomes late.
+- A word is anything between spaces. Editors don't change a story's text here, so a new draft is withdrawn and filed again, and its tasks start over.
+- A pace is the total of an editor's last ten readings, or headlines, each timed from hand-out to finish. A newcomer starts with one made-up measurement of each: 500 words in 10 minutes, and a headline in 3.
+- An editor who's overdue is planned as needing one more minute.
+- Once its holder's shift ends, a task can go to anyone. Until it does, or they're given another, it shows as theirs and they may finish it, but that doesn't count toward their pace.
+- A task is put back if its holder's new shifts leave no time for it. Someone who stops being an editor also loses their shifts and pace.
+- An editor's shifts can't touch or overlap, and a task is never split between two.
+- A page can be closed late, or with no stories. Closed pages are kept for good.
+- The limits are 64 open pages, 30 stories on a page, 100,000 bytes in a story, 200 characters in a page's name, a title or a headline, 100 editors, and 12 shifts for each.

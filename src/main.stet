@@ -1,4 +1,14 @@
-// A copy desk for print night. NOTES.md has the rules that must always hold.
+// A copy desk for print night. story.stet, page.stet and editor.stet have the things on the desk,
+// desk.stet hands out tasks, and plan.stet leads to the planner.
+//
+// What must never happen (see NOTES.md), and what stops it:
+// - Someone reads their own story, or does both its readings. The claims on Story.
+// - A page closes with work to do, or changes afterward. The claims on Page, and `State.rules`.
+// - An editor is given more than their shift has time for. `Story.give`, and `State.rules`.
+// - An editor has two tasks, or finished work is undone. `State.rules`.
+// - The plan promises a page that can't be done. planner.tests and desk.tests carry plans out.
+// - An outsider sees a story, or someone takes the chief's decisions. Each handler's caller, from
+//   access.stet, and `State.rules`.
 
 import cores
 import settings
