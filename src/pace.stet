@@ -7,7 +7,7 @@ const samples_kept = 10
 // A reading has a unit for each word, and a headline is one unit.
 pub type Units = WordCount
 
-data Sample { units: Units, took: Duration }
+data Sample { units: Units, took: Duration } where took >= 1s
 
 pub type Pace { samples: List<Sample> } where not samples.is_empty()
 pub Pace is store.Row
@@ -23,7 +23,7 @@ pub fn Pace.record(edit self, units: Units, took: Duration) {
 }
 
 // The samples' totals. Long stories count for more than briefs, whose times are mostly noise.
-pub data Rate { units: Int, took: Duration }
+pub data Rate { units: Int, took: Duration } where units >= 1 and took >= 1s
 
 pub fn Pace.rate(self) -> Rate {
   var took = 0s

@@ -49,6 +49,12 @@ fn assignee(progress: Progress) -> Text? {
   }
 }
 
+spec fn lasts_for_shift(hold: Hold, editor: Editor, now: Moment) -> Bool {
+  any shift in editor.shifts {
+    shift.starts_at <= now <= shift.ends_at and shift.ends_at == hold.shift_ends_at
+  }
+}
+
 pub fn Story.new(take id: Text, take title: Line, take author: Text, words: WordCount) -> Story {
   Story { id, title, author, words }
 }
@@ -95,7 +101,12 @@ pub fn Story.give(edit self, task: Task, editor_id: Str, editor: Editor, now: Mo
     fits and @progress(task) is :held(hold) and hold.editor == editor_id
   }
 
-  // Nor is anyone turned away for no reason.
+  // It stays theirs until that shift ends.
+  claim if result {
+    @progress(task) is :held(hold) and hold.due_at == finish and lasts_for_shift(hold, editor, now)
+  }
+
+  // Nobody is turned away for no reason.
   claim result
     == (fits and (old self).progress(task).is_open(now) and (old self).allows(task, editor_id))
 
@@ -127,6 +138,17 @@ fn Story.set_hold(edit self, task: Task, take hold: Hold) {
 
 // Call this when the holder's shifts have changed. It puts the task back if it no longer fits.
 pub fn Story.follow_shifts(edit self, task: Task, holder: Editor, now: Moment) {
+  claim if (old self).progress(task) is :held(was) and now <= was.shift_ends_at {
+    match @progress(task) {
+      :held(hold) => hold.editor == was.editor
+        and hold.due_at == was.due_at
+        and lasts_for_shift(hold, holder, now)
+      :waiting =>
+        not holder.shifts.any(it => it.starts_at <= now <= it.ends_at and was.due_at <= it.ends_at)
+      :done(_) => false
+    }
+  }
+
   hold = @hold_on(task) else return
   if hold.has_lapsed(now) { return }
   shift = holder.shift_covering(now, max(now, hold.due_at)) else return @release(task)

@@ -52,3 +52,11 @@ test "finished work stays done, and the headline's task needs a headline" {
   expect not story.give(:headline, "bo", editor_between(0, 60), minute(2))
   expect story.headline == "Dean out"
 }
+
+test "an editor who lengthens their shift keeps their task for longer" {
+  var story = story_by("wes")
+  expect story.give(:first_reading, "ann", editor_between(0, 20), minute(0))
+  story.follow_shifts(:first_reading, editor_between(15, 40), minute(15))
+  expect not story.give(:first_reading, "bo", editor_between(0, 60), minute(40))
+  expect story.give(:first_reading, "bo", editor_between(0, 60), minute(41))
+}
