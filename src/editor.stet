@@ -40,6 +40,16 @@ pub fn Editor.set_shifts(edit self, shifts: [Shift]) {
 }
 
 pub fn Editor.estimate(self, task: Task, words: WordCount) -> Duration {
+  spec seconds = match task {
+    :first_reading | :second_reading => @reading_pace.seconds_for(words)
+    :headline => @headline_pace.seconds_for(1)
+  }
+
+  // It comes from this editor's pace for that kind of task, and for a reading, from the words. No
+  // Duration is longer than 1 << 60 microseconds, which is 36,000 years.
+  claim result.micros() == min(seconds * 1_000_000, 1 << 60)
+  claim result >= 1s
+
   if task.is_reading() {
     @reading_pace.rate().time_for(words)
   } else {
@@ -48,6 +58,15 @@ pub fn Editor.estimate(self, task: Task, words: WordCount) -> Duration {
 }
 
 pub fn Editor.record(edit self, task: Task, words: WordCount, took: Duration) {
+  // A measurement goes to the pace for its own kind of task.
+  claim @shifts == old @shifts
+  claim match task {
+    :first_reading | :second_reading =>
+      @reading_pace.follows(old @reading_pace, words, took) and @headline_pace == old @headline_pace
+    :headline =>
+      @headline_pace.follows(old @headline_pace, 1, took) and @reading_pace == old @reading_pace
+  }
+
   if task.is_reading() { @reading_pace.record(words, took) } else { @headline_pace.record(1, took) }
 }
 

@@ -23,3 +23,9 @@ test "no task is estimated to take no time, even if the clock ran backward" {
   for _ in 0..10 { pace.record(100_000, -1h) }
   expect pace.rate().time_for(1) == 1s
 }
+
+test "a task that was left open for months doesn't make an estimate too short" {
+  pace = Pace(99_998, 11_528_846.572232s)
+  expect pace.rate().time_for(99_998) == 11_528_847s
+  expect Pace(100_000, 365 * 24h).rate().time_for(100_000) == 365 * 24h
+}
