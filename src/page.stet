@@ -24,6 +24,11 @@ pub type Page {
   claim every method {
     if (old @closed_at) is not none { identical(self, old self) }
   }
+  // An id names one story.
+  // allow(slow-guard): a page has at most 30 stories
+  claim every j in 0..@stories.size {
+    every i in 0..j { @stories[i].id != @stories[j].id }
+  }
 
 pub Page is store.Row
 
@@ -62,6 +67,8 @@ pub fn Page.close(edit self, now: Moment) {
 }
 
 pub fn Page.file(edit self, take story: Story) {
+  require @find_story(story.id) is none
+
   @check_open()
   if @stories.size >= max_stories {
     fail error.conflict("A page has at most {max_stories} stories.", code: "page_full")

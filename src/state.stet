@@ -112,7 +112,8 @@ pub State is saved_state.Stored {
       if was is some(a) and now is some(b) { keeps_finished_work(a, b) } else { true }
     })
 
-    tx.guard_rule("finished work is never undone", work_is_kept)
+    kept_work = tx.keeps_rule("finished work is never undone", work_is_kept)
+    proved require kept_work
 
     held = after.held_tasks()
     one_each = Set.of(held.map(it => it.hold.editor)).size == held.size
@@ -145,14 +146,10 @@ pub State is saved_state.Stored {
   }
 }
 
-// A story may be withdrawn, but while it's on the page its finished tasks stay as they are.
+// A story may be withdrawn, but while it's on the page its finished work stays as it is. That
+// includes the writer's.
 fn keeps_finished_work(before: Page, after: Page) -> Bool {
-  before.stories.all(was => {
-    now = after.stories.first_where(it => it.id == was.id) else return true
-    Task.all.all(
-      task => was.progress(task) is not :done(_) or now.progress(task) == was.progress(task)
-    )
-  })
+  before.stories.all(was => after.stories.all(now => now.id != was.id or now.keeps_work_of(was)))
 }
 
 // Tests each task that this change hands out, and each whose holder's shifts it changes.

@@ -2,6 +2,7 @@
 // would notice if a rule were weakened or removed.
 import ./access { Role }
 import ./editor { Shift }
+import ./story { Line, WordCount }
 
 const start = Moment.epoch()
 
@@ -49,6 +50,40 @@ test "not even the chief changes a closed page, or undoes finished work" {
   expect broken_by("chief", :chief, it => it.pages.put("front", page_with("dean")))
     == "finished work is never undone"
   expect broken_by("chief", :chief, it => it.pages.put("front", page_with("other"))) == ""
+}
+
+// Returns the rule that's broken by swapping a finished story for one that differs in these ways.
+fn broken_by_redoing(author: Str, words: Int, readers: [Str], headline: Line) -> Text {
+  var before = State {}, tx = saved_state.fake_tx("chief", start, Role.chief.rank)
+  before.pages.put("front", finished_page("wes", 500, ["ann", "bo"], "Dean out"))
+  var after = copy before
+  after.pages.put("front", finished_page(author, words, readers, headline))
+  saved_state.run_rules(before, after, edit tx)
+  if tx.broken_rule is some(broken) { "{broken.text()}" } else { "" }
+}
+
+fn finished_page(author: Str, words: Int, readers: [Str], headline: Line) -> Page {
+  var story = Story("dean", "Dean quits", author, WordCount(words))
+  for position, task in Task.all {
+    editor_id = readers.get(position) else "cy"
+    expect story.give(task, editor_id, on_shift_for(1h), start)
+    _ = story.finish(task, editor_id, if task is :headline { headline } else { none }, start)
+  }
+
+  var page = Page("Front", start + 2h)
+  page.file(story)
+  page
+}
+
+test "nobody rewrites who wrote or read a story, its length or its headline" {
+  rule = "finished work is never undone"
+  expect broken_by_redoing("wes", 500, ["ann", "bo"], "Dean out") == ""
+  expect broken_by_redoing("val", 500, ["ann", "bo"], "Dean out") == rule
+  expect broken_by_redoing("wes", 501, ["ann", "bo"], "Dean out") == rule
+  expect broken_by_redoing("wes", 500, ["di", "bo"], "Dean out") == rule
+  expect broken_by_redoing("wes", 500, ["ann", "di"], "Dean out") == rule
+  expect broken_by_redoing("wes", 500, ["ann", "bo", "di"], "Dean out") == rule
+  expect broken_by_redoing("wes", 500, ["ann", "bo"], "Dean in") == rule
 }
 
 test "an editor has one task at a time" {

@@ -38,6 +38,8 @@ pub type Story {
   claim assignee(@first_reading) is none or assignee(@first_reading) != assignee(@second_reading)
   // The headline's task can't be done without writing one.
   claim (@headlining is :done(_)) == (@headline is not none)
+  // Finished work is never undone.
+  claim every method { @keeps_work_of(old self) }
 
 pub Story is store.Row
 
@@ -69,6 +71,15 @@ pub fn Story.progress(self, task: Task) -> Progress {
 
 pub fn Story.is_done(self) -> Bool {
   @first_reading is :done(_) and @second_reading is :done(_) and @headlining is :done(_)
+}
+
+// Whether this is still the story that was filed, with all the work that had been finished on it.
+pub fn Story.keeps_work_of(self, earlier: Story) -> Bool {
+  (@id, @title, @author, @words) == (earlier.id, earlier.title, earlier.author, earlier.words)
+    and (earlier.first_reading is not :done(_) or @first_reading == earlier.first_reading)
+    and (earlier.second_reading is not :done(_) or @second_reading == earlier.second_reading)
+    and (earlier.headlining is not :done(_) or @headlining == earlier.headlining)
+    and (earlier.headline is none or @headline == earlier.headline)
 }
 
 fn Story.allows(self, task: Task, editor_id: Str) -> Bool {
