@@ -22,6 +22,8 @@ pub fn Plan.new(state: State, now: Moment) -> Plan {
 
 // Writes only the rows that differ, which are usually few.
 pub fn Plan.save(self, edit state: State) {
+  claim identical(state, State { ..old state, last_plan: state.last_plan })
+
   var placements = Map<(Text, Text), Placement>()
   for position, job in @night.jobs {
     if @timetable.slot_of[position] is some(slot) {

@@ -1,4 +1,6 @@
 // The stored data, and the rules that every change to it has to follow.
+part valid_state
+
 import error
 import server/saved_state { Tx }
 import server/store
@@ -44,6 +46,14 @@ pub fn Located.story(self) -> Story { @page.stories[@position] }
 
 // Fails with 404 if there's no such story.
 pub fn State.locate(self, story_id: Str) -> Located {
+  claim if succeeds {
+    @manuscripts.row(story_id)?.page_id == result.page_id
+      and @pages.row(result.page_id) == result.page
+      and result.position < result.page.stories.size
+      and result.page.stories[result.position].id == story_id
+      and @story(story_id) == result.page.stories[result.position]
+  }
+
   page_id = error.found(@manuscripts.read(story_id, it => it.page_id))
   page = @pages.get(page_id) else panic("a manuscript is removed with its page")
   position = page.find_story(story_id) else panic("a manuscript is removed with its story")
@@ -55,6 +65,10 @@ pub fn State.change_story<R: Owned, E>(
   id: Str,
   change: fn(edit Story) -> R fails E,
 ) -> R {
+  claim @only_advances(old self)
+  claim if (old self).finds_every_story() { @finds_every_story() }
+  claim every other: Text { other == id or @story(other) == (old self).story(other) }
+
   var found = @locate(id)
   answer = found.page.change_story(found.position, change)
   @pages.put(found.page_id, found.page)
@@ -69,7 +83,13 @@ pub fn State.text_of(self, story_id: Str) -> Text {
 pub fn State.editor(self, id: Str) -> Editor { @editors.get(id) else Editor() }
 
 // Returns each open page with its id, the first to close first.
-pub fn State.open_pages(self) -> List<(Text, Page)> { @pages.all_by(it => it.open).to_list() }
+pub fn State.open_pages(self) -> List<(Text, Page)> {
+  claim every id: Text, page: Page {
+    result.has((id, page)) == (@pages.row(id) == page and page.closed_at is none)
+  }
+
+  @pages.all_by(it => it.open).to_list()
+}
 
 pub fn State.night(self, now: Moment) -> Night {
   Night(@open_pages(), @editors.all().to_list(), now)
@@ -79,21 +99,52 @@ pub data HeldTask { story_id: Text, task: Task, hold: Hold }
 
 // This includes the ones that have lapsed.
 pub fn State.held_tasks(self) -> List<HeldTask> {
-  var held = List<HeldTask>()
-  for (_, page) in @open_pages() {
-    for story in page.stories {
-      for task in Task.all {
-        if story.hold_on(task) is some(hold) {
-          held.push(HeldTask { story_id: story.id, task, hold })
-        }
-      }
+  claim if @finds_every_story() {
+    every held in result {
+      @story(held.story_id)?.progress(held.task) == :held(held.hold)
     }
   }
 
-  held
+  claim every id: Text, task: Task {
+    if @story(id)?.progress(task) is some(:held(hold)) {
+      result.has(HeldTask { story_id: id, task, hold })
+    }
+  } by {
+    if @manuscripts.row(id) is some(manuscript)
+        and @pages.row(manuscript.page_id) is some(page)
+        and @story(id) is some(story)
+        and story.progress(task) is :held(hold) {
+      prove page.stories.has(story) and story.id == id
+      prove not page.is_closed()
+      prove @open_pages().has((manuscript.page_id, page))
+      prove held_tasks_of(story).has(HeldTask { story_id: id, task, hold })
+      prove page.stories
+        .flat_map(it => held_tasks_of(it))
+        .has(HeldTask { story_id: id, task, hold })
+    }
+  }
+
+  @open_pages().flat_map(((_, page)) => page.stories.flat_map(story => held_tasks_of(story)))
+}
+
+fn held_tasks_of(story: Story) -> List<HeldTask> {
+  claim every held: HeldTask {
+    result.has(held)
+      == (held.story_id == story.id and story.progress(held.task) == :held(held.hold))
+  }
+
+  Task.all.filter_map(task => HeldTask { story_id: story.id, task, hold: try story.hold_on(task) })
 }
 
 pub fn State.task_of(self, editor_id: Str) -> HeldTask? {
+  claim if @finds_every_story() {
+    match result {
+      some(held) => held.hold.editor == editor_id
+        and @story(held.story_id)?.progress(held.task) == :held(held.hold)
+      none => @is_free(editor_id)
+    }
+  }
+
   @held_tasks().first_where(held => held.hold.editor == editor_id)
 }
 
@@ -118,6 +169,12 @@ pub State is saved_state.Stored {
     held = after.held_tasks()
     one_each = Set.of(held.map(it => it.hold.editor)).size == held.size
     tx.guard_rule("an editor has one task at a time", one_each)
+
+    // This is the proof of that rule.
+    if not tx.skips_proof {
+      proved require if before.is_valid() { after.is_valid() }
+    }
+
     tx.guard_rule("a task fits in its editor's shift", holds_fit(before, after, tx.now))
 
     same_decisions = pages.all_changes(before.pages, (_, was, now) => {
