@@ -3,13 +3,13 @@ import error
 import ./dispatch
 import ./editor { Shift }
 import ./plan { Plan }
-import ./state { advances_add_up, HeldTask, State }
-import ./story { Line }
+import ./state { advances_add_up, HeldTask, is_same_handout, State }
+import ./story { lasts_for_shift, Line }
 import ./task { Task }
 
 // Returns the task that the editor should work on. Asking again returns the same one.
 pub fn next_task(edit state: State, editor_id: Str, now: Moment) -> HeldTask {
-  claim if succeeds and (old state).is_valid() { state.is_valid() }
+  claim if succeeds { state.keeps_desk_rules(old state, editor_id, now) }
   claim state.keeps_work_of(old state)
 
   if state.task_of(editor_id) is some(held) and not held.hold.has_lapsed(now) { return held }
@@ -22,32 +22,38 @@ pub fn next_task(edit state: State, editor_id: Str, now: Moment) -> HeldTask {
   chosen = dispatch.choose_job(plan.night, plan.timetable, editor_id)
     else fail error.conflict("There's no task for you just now.", code: "nothing_fits")
 
-  plan.save(edit state)
-  prove if (old state).is_valid() { state.is_valid() }
   job = plan.night.jobs[chosen]
-  release_task_of(edit state, editor_id)
-  prove state.only_advances(old state)
-  spec released = state
-  give(edit state, job.story_id, job.task, editor_id, now)
-  proof advances_add_up(old state, released, state)
+  hand_out(edit state, job.story_id, job.task, editor_id, now)
+  spec given = state
+  plan.save(edit state)
+  prove every id: Text { state.story(id) == given.story(id) }
   state.task_of(editor_id) else panic("it has just been given")
 }
 
-fn give(edit state: State, story_id: Str, task: Task, editor_id: Str, now: Moment) {
-  claim if succeeds and (old state).is_valid() and (old state).is_free(editor_id) {
-    state.is_valid()
-  }
+// The task takes the place of any that the editor had.
+fn hand_out(edit state: State, story_id: Str, task: Task, editor_id: Str, now: Moment) {
+  claim if succeeds { state.keeps_desk_rules(old state, editor_id, now) }
+  claim state.keeps_work_of(old state)
 
+  release_task_of(edit state, editor_id)
+  spec released = state
+  give(edit state, story_id, task, editor_id, now)
+  proof advances_add_up(old state, released, state)
+}
+
+fn give(edit state: State, story_id: Str, task: Task, editor_id: Str, now: Moment) {
   claim state.only_advances(old state)
+  claim if succeeds {
+    state.differs_only_in(old state, story_id, task)
+      and state.progress(story_id, task) is :held(hold)
+      and hold.editor == editor_id
+      and state.is_estimated(story_id, task, hold, now)
+      and lasts_for_shift(hold, state.editor(editor_id), now)
+  }
 
   editor = state.editor(editor_id)
   if not state.change_story(story_id, it => it.give(task, editor_id, editor, now)) {
     panic("the planner chose a task that the story's rules forbid")
-  }
-
-  prove every id: Text, each: Task {
-    is_given = id == story_id and each == task
-    state.holder(id, each) == if is_given { some(editor_id) } else { (old state).holder(id, each) }
   }
 }
 
@@ -59,10 +65,14 @@ pub fn finish(
   headline: Line?,
   now: Moment,
 ) {
-  claim if succeeds and (old state).is_valid() { state.is_valid() }
+  claim if succeeds { state.keeps_desk_rules(old state, editor_id, now) }
 
   (hold, words) =
     state.change_story(story_id, it => (it.finish(task, editor_id, headline, now), it.words))
+  prove state.differs_only_in(old state, story_id, task)
+  prove state.progress(story_id, task) is :done(finished) and finished.editor == editor_id
+  prove (old state).holder(story_id, task) == editor_id
+  spec finished = state
 
   // Once their shift is over, the time may include a class, so it says nothing about their pace.
   if not hold.has_lapsed(now) {
@@ -70,40 +80,95 @@ pub fn finish(
     editor.record(task, words, now - hold.given_at)
     state.editors.put(editor_id, editor)
   }
+
+  prove every id: Text { state.story(id) == finished.story(id) }
+  prove every id: Text { state.editor(id).shifts == finished.editor(id).shifts }
 }
 
-pub fn release(edit state: State, held: HeldTask) {
-  claim if succeeds and (old state).is_valid() { state.is_valid() }
+// Puts the task back, if someone has it.
+pub fn release(edit state: State, story_id: Str, task: Task) {
+  claim state.only_advances(old state)
   claim if succeeds {
-    every id: Text, task: Task {
-      is_released = id == held.story_id and task == held.task
-      state.holder(id, task) == if is_released { none } else { (old state).holder(id, task) }
+    was = (old state).progress(story_id, task)
+    state.differs_only_in(old state, story_id, task)
+      and state.progress(story_id, task) == if was is :held(_) { :waiting } else { was }
+  }
+
+  state.change_story(story_id, it => it.release(task))
+}
+
+fn release_task_of(edit state: State, editor_id: Str) {
+  claim state.only_advances(old state)
+  claim if succeeds and (old state).is_valid() {
+    state.differs_only_in_tasks(old state) and every id: Text, task: Task {
+      was_theirs = (old state).holder(id, task) == editor_id
+      state.progress(id, task) == if was_theirs { :waiting } else { (old state).progress(id, task) }
     }
   }
 
-  state.change_story(held.story_id, it => it.release(held.task))
+  if state.task_of(editor_id) is some(held) { release(edit state, held.story_id, held.task) }
 }
 
 // The editor keeps their task only if it still fits.
 pub fn set_shifts(edit state: State, editor_id: Str, shifts: [Shift], now: Moment) {
-  claim if succeeds and (old state).is_valid() { state.is_valid() }
+  claim if succeeds { state.keeps_desk_rules(old state, editor_id, now) }
 
   var editor = state.editor(editor_id)
   editor.set_shifts(shifts)
   state.editors.put(editor_id, editor)
+  prove every id: Text { state.story(id) == (old state).story(id) }
+  prove every id: Text {
+    id == editor_id or state.editor(id) == (old state).editor(id)
+  }
+
   if state.task_of(editor_id) is some(held) {
-    state.change_story(held.story_id, it => it.follow_shifts(held.task, editor, now))
+    prove if (old state).is_valid() {
+      every id: Text, task: Task {
+        ((old state).holder(id, task) == editor_id) == (id == held.story_id and task == held.task)
+      }
+    }
+
+    prove if (old state).is_valid() {
+      (old state).progress(held.story_id, held.task) == :held(held.hold)
+    }
+
+    follow_shifts(edit state, held, now)
+    prove every id: Text {
+      id == editor_id or state.editor(id) == (old state).editor(id)
+    }
+
+    prove every id: Text, task: Task {
+      (id == held.story_id and task == held.task)
+        or state.progress(id, task) == (old state).progress(id, task)
+    }
   }
 }
 
-pub fn remove_editor(edit state: State, editor_id: Str) {
-  release_task_of(edit state, editor_id)
-  state.editors.remove(editor_id)
+fn follow_shifts(edit state: State, held: HeldTask, now: Moment) {
+  claim if succeeds { state.differs_only_in(old state, held.story_id, held.task) }
+  claim if succeeds and (old state).progress(held.story_id, held.task) == :held(held.hold) {
+    match state.progress(held.story_id, held.task) {
+      :waiting => true
+      :held(hold) => if now > held.hold.shift_ends_at {
+        hold == held.hold
+      } else {
+        is_same_handout(hold, held.hold) and lasts_for_shift(hold, state.editor(hold.editor), now)
+      }
+      :done(_) => false
+    }
+  }
+
+  editor = state.editor(held.hold.editor)
+  state.change_story(held.story_id, it => it.follow_shifts(held.task, editor, now))
 }
 
-fn release_task_of(edit state: State, editor_id: Str) {
-  claim if succeeds and (old state).is_valid() { state.is_valid() and state.is_free(editor_id) }
-  claim state.only_advances(old state)
+pub fn remove_editor(edit state: State, editor_id: Str) {
+  claim if succeeds {
+    every user_id: Text, now: Moment { state.keeps_desk_rules(old state, user_id, now) }
+  }
 
-  if state.task_of(editor_id) is some(held) { release(edit state, held) }
+  release_task_of(edit state, editor_id)
+  spec released = state
+  state.editors.remove(editor_id)
+  prove every id: Text { state.story(id) == released.story(id) }
 }

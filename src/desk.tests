@@ -143,7 +143,9 @@ fn take_step(edit state: State, edit now: Int, step: Step) {
       headline: Line? = if held.task is :headline { "Headline" } else { none }
       finish(edit state, held.story_id, held.task, "editor{who}", headline, minute(now))
     }
-    :release(who) => if state.task_of("editor{who}") is some(held) { release(edit state, held) }
+    :release(who) => if state.task_of("editor{who}") is some(held) {
+      release(edit state, held.story_id, held.task)
+    }
     :change_shift(who, length) => {
       shift = Shift { starts_at: minute(now), ends_at: minute(now + length) }
       set_shifts(edit state, "editor{who}", [shift], minute(now))

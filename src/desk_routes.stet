@@ -52,7 +52,7 @@ fn release(by: AtLeastEditor, request: Request, id: Str, task: Task) -> Response
     hold = state.locate(id).story().hold_on(task)
       else fail error.conflict("Nobody has that task.", code: "not_held")
     access.permit_self_or_chief(tx, hold.editor)
-    state.change_story(id, it => it.release(task))
+    desk.release(edit state, id, task)
     http.empty(204)
   })
 }

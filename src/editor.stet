@@ -25,6 +25,8 @@ pub Editor is store.Row
 pub fn Editor.new() -> Editor { Editor {} }
 
 pub fn Editor.set_shifts(edit self, shifts: [Shift]) {
+  claim (@reading_pace, @headline_pace) == (old @reading_pace, old @headline_pace)
+
   if shifts.size > max_shifts {
     fail error.bad_request("An editor has at most {max_shifts} shifts.", code: "too_many_shifts")
   }

@@ -8,8 +8,8 @@ import ./access
 import ./editor { Editor }
 import ./night { Night }
 import ./page { Page }
-import ./story { Story }
-import ./task { Hold, Task }
+import ./story { lasts_for_shift, Story }
+import ./task { Hold, Progress, Task }
 
 const max_editors = 100
 const max_open_pages = 64
@@ -73,6 +73,20 @@ pub fn State.change_story<R: Owned, E>(
   answer = found.page.change_story(found.position, change)
   @pages.put(found.page_id, found.page)
   answer
+}
+
+pub fn State.withdraw(edit self, id: Str) {
+  claim if succeeds and (old self).finds_every_story() { @finds_every_story() }
+  claim if succeeds {
+    every each: Text {
+      @story(each) == if each == id { none } else { (old self).story(each) }
+    }
+  }
+
+  var found = @locate(id)
+  found.page.withdraw(found.position)
+  @pages.put(found.page_id, found.page)
+  @manuscripts.remove(id)
 }
 
 pub fn State.text_of(self, story_id: Str) -> Text {
@@ -169,13 +183,12 @@ pub State is saved_state.Stored {
     held = after.held_tasks()
     one_each = Set.of(held.map(it => it.hold.editor)).size == held.size
     tx.guard_rule("an editor has one task at a time", one_each)
-
-    // This is the proof of that rule.
-    if not tx.skips_proof {
-      proved require if before.is_valid() { after.is_valid() }
-    }
-
     tx.guard_rule("a task fits in its editor's shift", holds_fit(before, after, tx.now))
+
+    // Those two are also proved, in the words of valid_state.stet.
+    if not tx.skips_proof {
+      proved require after.keeps_desk_rules(before, tx.user_id, tx.now)
+    }
 
     same_decisions = pages.all_changes(before.pages, (_, was, now) => {
       was is some(a)

@@ -51,7 +51,7 @@ fn assignee(progress: Progress) -> Text? {
   }
 }
 
-spec fn lasts_for_shift(hold: Hold, editor: Editor, now: Moment) -> Bool {
+pub spec fn lasts_for_shift(hold: Hold, editor: Editor, now: Moment) -> Bool {
   any shift in editor.shifts {
     shift.starts_at <= now <= shift.ends_at and shift.ends_at == hold.shift_ends_at
   }

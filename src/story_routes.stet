@@ -40,11 +40,8 @@ fn show(_: AtLeastWriter, id: Str) -> StoryView {
 
 fn withdraw(writer: AtLeastWriter, request: Request, id: Str) -> Response {
   database.write(request, writer.caller, (state, tx) => {
-    var found = state.locate(id)
-    access.permit_self_or_chief(tx, found.story().author)
-    found.page.withdraw(found.position)
-    state.pages.put(found.page_id, found.page)
-    state.manuscripts.remove(id)
+    access.permit_self_or_chief(tx, state.locate(id).story().author)
+    state.withdraw(id)
     http.empty(204)
   })
 }

@@ -20,9 +20,14 @@ pub spec fn State.finds_every_story(self) -> Bool {
   }
 }
 
+// The tasks of a story that hasn't been filed count as waiting.
+pub spec fn State.progress(self, story_id: Str, task: Task) -> Progress {
+  @story(story_id)?.progress(task) else :waiting
+}
+
 // Who has this task, even if their hold has lapsed.
 pub spec fn State.holder(self, story_id: Str, task: Task) -> Text? {
-  if (try @story(story_id)).progress(task) is :held(hold) { hold.editor } else { none }
+  if @progress(story_id, task) is :held(hold) { hold.editor } else { none }
 }
 
 pub spec fn State.is_free(self, editor_id: Str) -> Bool {
@@ -35,6 +40,62 @@ pub spec fn State.has_one_task_each(self) -> Bool {
     if @holder(id, task) is some(editor_id) and @holder(other_id, other_task) == editor_id {
       id == other_id and task == other_task
     }
+  }
+}
+
+// What's proved of each change that's made to a valid state, for this user at this time.
+pub spec fn State.keeps_desk_rules(self, earlier: State, user_id: Str, now: Moment) -> Bool {
+  not earlier.is_valid()
+    or (@is_valid() and @keeps_shifts(earlier, now) and @finishes_own_work(earlier, user_id))
+}
+
+// No editor is given a task that's estimated to run past the end of their shift. A Hold's `where`
+// says that it's due by its `shift_ends_at`, so this ties those two times to what's saved.
+spec fn State.keeps_shifts(self, earlier: State, now: Moment) -> Bool {
+  every id: Text, task: Task {
+    if @progress(id, task) is :held(hold) {
+      (was, editor) = (earlier.progress(id, task), @editor(hold.editor))
+      had_it = was is :held(old_hold) and is_same_handout(hold, old_hold)
+      same_shifts = editor.shifts == earlier.editor(hold.editor).shifts
+      is_settled = was == :held(hold) and (same_shifts or now > hold.shift_ends_at)
+      (had_it or @is_estimated(id, task, hold, now))
+        and (is_settled or lasts_for_shift(hold, editor, now))
+    }
+  }
+}
+
+pub spec fn is_same_handout(hold: Hold, other: Hold) -> Bool {
+  (hold.editor, hold.given_at, hold.due_at) == (other.editor, other.given_at, other.due_at)
+}
+
+// Whether the task was given just now, and is due when its holder's saved pace and its words say.
+pub spec fn State.is_estimated(self, story_id: Str, task: Task, hold: Hold, now: Moment) -> Bool {
+  @story(story_id) is some(story)
+    and hold.given_at == now
+    and hold.due_at == now + @editor(hold.editor).estimate(task, story.words)
+}
+
+// A task is only finished by its holder, and in their name.
+spec fn State.finishes_own_work(self, earlier: State, user_id: Str) -> Bool {
+  every id: Text, task: Task {
+    if @progress(id, task) is :done(finished) and earlier.progress(id, task) is not :done(_) {
+      earlier.holder(id, task) == user_id and finished.editor == user_id
+    }
+  }
+}
+
+pub spec fn State.differs_only_in_tasks(self, earlier: State) -> Bool {
+  identical(@editors, earlier.editors)
+    and (@finds_every_story() or not earlier.finds_every_story())
+    and every id: Text {
+      (@story(id)?.words, @story(id)?.author)
+        == (earlier.story(id)?.words, earlier.story(id)?.author)
+    }
+}
+
+pub spec fn State.differs_only_in(self, earlier: State, story_id: Str, task: Task) -> Bool {
+  @differs_only_in_tasks(earlier) and every id: Text, each: Task {
+    (id == story_id and each == task) or @progress(id, each) == earlier.progress(id, each)
   }
 }
 
