@@ -83,6 +83,10 @@ pub fn Story.keeps_work_of(self, earlier: Story) -> Bool {
 }
 
 fn Story.allows(self, task: Task, editor_id: Str) -> Bool {
+  // Only the two rules about readings bar anyone.
+  spec other = if task is :first_reading { @second_reading } else { @first_reading }
+  claim result == (task is :headline or (editor_id != @author and assignee(other) != editor_id))
+
   match task {
     :first_reading => editor_id != @author and not @second_reading.is_by(editor_id)
     :second_reading => editor_id != @author and not @first_reading.is_by(editor_id)
@@ -90,9 +94,23 @@ fn Story.allows(self, task: Task, editor_id: Str) -> Bool {
   }
 }
 
+// For the claim below: the story once this editor has asked for more, and so lost a lapsed hold.
+fn Story.after_asking(self, editor_id: Str, now: Moment) -> Story {
+  var story = copy self
+  for task in Task.all {
+    hold = story.hold_on(task) else continue
+    if hold.editor == editor_id and now > hold.shift_ends_at { story.release(task) }
+  }
+
+  story
+}
+
 // Whether this editor could be given the task later. A hold that has lapsed doesn't bar them, since
 // it's released when they ask for more.
 pub fn Story.could_go_to(self, task: Task, editor_id: Str, now: Moment) -> Bool {
+  // The planner asks this and `give` asks `allows`, so they have to agree.
+  claim result == @after_asking(editor_id, now).allows(task, editor_id)
+
   other = match task {
     :first_reading => @second_reading
     :second_reading => @first_reading
