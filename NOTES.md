@@ -22,7 +22,7 @@
 - An editor who asks may get a task that the plan had for someone else, if its page is earlier than their own and nothing becomes late.
 - A word is anything between spaces. Editors don't change a story's text here, so a new draft is withdrawn and filed again, and its tasks start over.
 - A pace is the total of an editor's last ten readings, or headlines, each timed from hand-out to finish. A newcomer starts with one made-up measurement of each: 500 words in 10 minutes, and a headline in 3.
-- An editor who's overdue is planned as needing one more minute.
+- An editor who's overdue is planned as needing one more minute, or the rest of their shift if that's less.
 - Once its holder's shift ends, a task can go to anyone. Until it does, or they're given another, it shows as theirs and they may finish it, but that doesn't count toward their pace.
 - A task is put back if its holder's new shifts leave no time for it. Someone who stops being an editor also loses their shifts and pace.
 - An editor's shifts can't touch or overlap, and a task is never split between two.

@@ -73,9 +73,9 @@ pub fn Night.new(pages: [(Text, Page)], editors: [(Text, Editor)], now: Moment) 
   night
 }
 
-// An editor who's overdue is taken to need one more minute.
+// An editor who's overdue is taken to need one more minute, but isn't counted on after their shift.
 fn expected_finish(hold: Hold, now: Moment) -> Moment {
-  if now <= hold.due_at { hold.due_at } else { now + 1m }
+  if now <= hold.due_at { hold.due_at } else { min(now + 1m, hold.shift_ends_at) }
 }
 
 fn Night.add_readings(edit self, story: Story, editors: [(Text, Editor)]) {

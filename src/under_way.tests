@@ -1,0 +1,51 @@
+// Helpers that make up nights which are already under way.
+import error
+import random
+import ./desk
+import ./editor { Shift }
+import ./made_up { add_page, minute, random_night }
+import ./state { HeldTask, State }
+import ./story { Line }
+
+// Finishes the task, but leaves its holder's pace as it was, so that the estimates go on holding.
+pub fn finish_at(edit state: State, held: HeldTask, now: Moment) {
+  editor = state.editor(held.hold.editor)
+  headline: Line? = if held.task is :headline { "Headline" } else { none }
+  desk.finish(edit state, held.story_id, held.task, held.hold.editor, headline, now)
+  state.editors.put(held.hold.editor, editor)
+}
+
+// Returns a busy night and the minute that it has reached. Its editors ask late, run over, change
+// their shifts and leave with tasks in hand, while stories come in and pages slip.
+pub fn night_under_way(seed: Int) -> (State, Int) {
+  var state = random_night(seed, editors: 6, pages: 8, max_stories: 2, length: 160).state()
+  var rng = random.new(seed), now = 0
+  for step in 0..rng.between(10, 80) {
+    id = "editor{rng.below(6)}"
+    match rng.below(20) {
+      0..=8 => _ = desk.next_task(
+        edit state,
+        id,
+        minute(now),
+      ) catch error.Error { status: 409, .. } {}
+      9..=12 => if state.task_of(id) is some(held) { finish_at(edit state, held, minute(now)) }
+      13..=16 => now += rng.between(1, 8)
+      17 => {
+        leaves = now + rng.between(1, 15)
+        shifts = [(now, leaves), (leaves + rng.between(1, 10), leaves + 60)].map(
+          ((from, to)) => Shift { starts_at: minute(from), ends_at: minute(to) }
+        )
+        desk.set_shifts(edit state, id, shifts, minute(now))
+      }
+      18 => {
+        stories = List.filled_by(Size(rng.below(3)), _ => (id, 200 * rng.between(1, 4)))
+        add_page(edit state, "late{step}-", now + rng.between(5, 80), stories)
+      }
+      else => _ = state.pages.update("page{rng.below(8)}-", page => {
+        page.revise(page.name, page.closes_at, not page.has_slipped)
+      })
+    }
+  }
+
+  (state, now)
+}
