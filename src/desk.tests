@@ -1,6 +1,8 @@
 import server/saved_state
 import ./access { Role }
+import ./forecast { Schedule }
 import ./made_up { add_editor, add_page, minute, random_night }
+import ./under_way { finish_at, night_under_way }
 
 // Returns the id of the story that the editor is given, or else "".
 fn ask(edit state: State, editor_id: Str, now: Int = 0) -> Text {
@@ -61,11 +63,18 @@ test "an editor who's back from class loses their old task as they get a new one
 }
 
 // Plays a night in which editors ask for work whenever they're free, and take just as long as was
-// estimated. Returns the pages that were done by their closing times.
-fn play(take state: State, length: Int) -> Set<Text> {
+// estimated, or a minute more if they start out overdue. Returns the pages that were done by their
+// closing times.
+fn play(take state: State, length: Int, from: Int = 0) -> Set<Text> {
   var on_time = Set<Text>()
-  for n in 0..=length {
+  for n in from..=from + length {
     now = minute(n)
+    overdue = state.held_tasks().filter(held => {
+      held.hold.due_at < now and now == min(minute(from + 1), held.hold.shift_ends_at)
+    })
+
+    for held in overdue { finish_at(edit state, held, now) }
+
     due = state.held_tasks().filter(held => held.hold.due_at == now)
     for held in due {
       headline: Line? = if held.task is :headline { "Headline" } else { none }
@@ -78,7 +87,9 @@ fn play(take state: State, length: Int) -> Set<Text> {
 
     has_arrival =
       state.editors.all().values().any(it => it.shifts.any(shift => shift.starts_at == now))
-    if has_arrival or not due.is_empty() { ask_until_settled(edit state, n) }
+    if n == from or has_arrival or not (due + overdue).is_empty() {
+      ask_until_settled(edit state, n)
+    }
   }
 
   on_time
@@ -86,9 +97,9 @@ fn play(take state: State, length: Int) -> Set<Text> {
 
 fn ask_until_settled(edit state: State, now: Int) {
   loop {
-    busy = state.held_tasks().size
+    held = state.held_tasks()
     for id in state.editors.all().keys() { _ = ask(edit state, id, now) }
-    if state.held_tasks().size == busy { return }
+    if state.held_tasks() == held { return }
   }
 }
 
@@ -106,6 +117,18 @@ test "if the estimates hold, the pages of the first plan close on time, or else 
     state = busy_night(seed)
     (promised, on_time) = (kept_pages(Plan(state, minute(0))), play(state, length: 160))
     expect on_time == promised or on_time.size > promised.size
+  }
+}
+
+test "that's also true of the pages that are shown as on time partway through a night" {
+  set_time_limit(120s)
+  for seed in 0..100 {
+    (state, now) = night_under_way(seed)
+    shown = Schedule(state, minute(now)).pages
+    promised = shown.filter(it => it.outlook is :on_time).map(it => it.id)
+    done = play(state, length: 200, from: now)
+    on_time = shown.filter(it => it.outlook is :on_time | :let_slip and done.has(it.id))
+    expect on_time.map(it => it.id) == promised or on_time.size > promised.size
   }
 }
 
