@@ -9,13 +9,15 @@ import ./task { Hold, Task }
 // The part of a shift that's still free.
 pub data Slot { editor: Size, starts_at: Moment, ends_at: Moment }
 
+pub type Cost = Duration where it > 0s
+
 // A task that can be given to someone.
 pub data Job {
   page: Size,
   story_id: Text,
   task: Task,
-  costs: List<Duration?>,  // how long each editor would take, or none if they mustn't do it
-  other_reading: Size?,    // the story's other reading, if that's a job too
+  costs: List<Cost?>,    // how long each editor would take, or none if they mustn't do it
+  other_reading: Size?,  // the story's other reading, if that's a job too
 }
 
 pub data PageWork {
@@ -32,6 +34,21 @@ pub data Night {
   slots: List<Slot> = [],
   pages: List<PageWork> = [],  // in order of their closing times
   jobs: List<Job> = [],
+}
+
+pub spec fn Job.cost_for(self, slot: Slot) -> Cost? { try @costs.get(slot.editor) }
+
+pub spec fn Night.is_in_time(self, page: Size, micros: Int) -> Bool {
+  @pages.get(page) is some(work) and micros <= work.closes_at.micros()
+}
+
+// Whether these jobs are the two readings of a story.
+pub spec fn Night.are_paired(self, job: Size, other: Size) -> Bool {
+  job != other
+    and @jobs.get(job) is some(first)
+    and @jobs.get(other) is some(second)
+    and first.other_reading == other
+    and second.other_reading == job
 }
 
 pub fn Night.new(pages: [(Text, Page)], editors: [(Text, Editor)], now: Moment) -> Night {
@@ -93,7 +110,7 @@ fn Night.add_job(
   other_reading: Size?,
 ) {
   if not story.progress(task).is_open(@now) { return }
-  costs = editors.map<Duration?>(((id, editor)) => {
+  costs = editors.map<Cost?>(((id, editor)) => {
     if story.could_go_to(task, id, @now) { editor.estimate(task, story.words) } else { none }
   })
 

@@ -14,6 +14,8 @@ const max_effort = 10_000_000
 // `last_slots` has each job's slot in the last plan, if it had one. The pages of that plan are only
 // given up if they no longer fit, or for a plan that keeps more.
 pub fn make_timetable(night: Night, last_slots: [Size?]) -> Timetable {
+  claim result.is_sound(night)
+
   pages = contenders(night)
   by_closing_time = timetable_of(night, pages, :soonest_done)
   if by_closing_time.pages.size == pages.size { return by_closing_time }
@@ -53,6 +55,8 @@ table score(preference: Preference, opening: Opening) -> Int {
 
 // Books as many of these pages as fit, trying them in order.
 fn timetable_of(night: Night, pages: [Size], preference: Preference) -> Timetable {
+  claim result.is_sound(night)
+
   var timetable = Timetable(night)
   for page in pages {
     _ = timetable.add_page(night, page, it => score(preference, it))
@@ -63,6 +67,8 @@ fn timetable_of(night: Night, pages: [Size], preference: Preference) -> Timetabl
 
 // Books the last plan's pages, with each job where it was if it still fits there.
 fn restore(night: Night, pages: [Size], last_slots: [Size?]) -> Timetable {
+  claim result.is_sound(night)
+
   var timetable = Timetable(night)
   for page in pages {
     if night.pages[page].jobs.all(job => last_slots[job] is none) { continue }
@@ -78,6 +84,9 @@ fn restore(night: Night, pages: [Size], last_slots: [Size?]) -> Timetable {
 // there if that's no worse. The result only changes for a timetable that keeps more pages.
 // `work` has the seconds that each contender needs.
 fn improve(night: Night, work: Map<Size, Int>, start: Timetable) -> Timetable {
+  proved require start.is_sound(night)
+  claim result.is_sound(night)
+
   var best = copy start, current = copy start, rng = random.new(1), effort = 0
   pages = work.keys()
   for _ in 0..max_rounds {
@@ -107,6 +116,8 @@ fn improve(night: Night, work: Map<Size, Int>, start: Timetable) -> Timetable {
 }
 
 fn add_somehow(night: Night, edit timetable: Timetable, page: Size, edit rng: Rng) {
+  claim if (old timetable).is_sound(night) { timetable.is_sound(night) }
+
   preference = Preference.all[rng.below(Preference.all.size)]
   noise = 1m * rng.below(20)
   _ = timetable.add_page(night, page, it => score(preference, it) + rng.between(0, noise.micros()))
