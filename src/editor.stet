@@ -14,10 +14,15 @@ pub data Shift { starts_at: Moment, ends_at: Moment }
 pub Shift is Json
 
 pub type Editor {
-  pub readonly shifts: List<Shift> = [],  // in order, with a gap after each
+  pub readonly shifts: List<Shift> = [],
   pub readonly reading_pace: Pace = Pace(500, 10m),
   pub readonly headline_pace: Pace = Pace(1, 3m),
 }
+  // The shifts are in order, with a gap after each.
+  // allow(slow-guard): an editor has at most 12 shifts
+  claim every j in 0..@shifts.size {
+    every i in 0..j { @shifts[i].ends_at < @shifts[j].starts_at }
+  }
 
 pub Editor is store.Row
 
@@ -26,6 +31,7 @@ pub fn Editor.new() -> Editor { Editor {} }
 
 pub fn Editor.set_shifts(edit self, shifts: [Shift]) {
   claim (@reading_pace, @headline_pace) == (old @reading_pace, old @headline_pace)
+  claim if succeeds { is_permutation(@shifts, shifts) }
 
   if shifts.size > max_shifts {
     fail error.bad_request("An editor has at most {max_shifts} shifts.", code: "too_many_shifts")

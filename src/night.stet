@@ -1,8 +1,11 @@
 // The night as the planner sees it at one moment: the work that's left, and the time for it.
 // Everything here refers to everything else by its position in the Night's lists.
+part true_night
+
 import json { Json }
 import ./editor { Editor }
 import ./page { Page }
+import ./state { held_tasks_of, HeldTask, State }
 import ./story { Story }
 import ./task { Hold, Task }
 
@@ -31,63 +34,138 @@ pub data PageWork {
 pub data Night {
   now: Moment,
   editor_ids: List<Text>,
-  slots: List<Slot> = [],
-  pages: List<PageWork> = [],  // in order of their closing times
-  jobs: List<Job> = [],
+  slots: List<Slot>,
+  pages: List<PageWork>,  // in order of their closing times
+  jobs: List<Job>,
 }
 
-pub spec fn Job.cost_for(self, slot: Slot) -> Cost? { try @costs.get(slot.editor) }
+pub fn Night.new(state: State, now: Moment) -> Night {
+  claim result.now == now
+  claim if state.is_valid() { result.is_true_to(state) }
 
-pub spec fn Night.is_in_time(self, page: Size, micros: Int) -> Bool {
-  @pages.get(page) is some(work) and micros <= work.closes_at.micros()
-}
-
-// Whether these jobs are the two readings of a story.
-pub spec fn Night.are_paired(self, job: Size, other: Size) -> Bool {
-  job != other
-    and @jobs.get(job) is some(first)
-    and @jobs.get(other) is some(second)
-    and first.other_reading == other
-    and second.other_reading == job
-}
-
-pub fn Night.new(pages: [(Text, Page)], editors: [(Text, Editor)], now: Moment) -> Night {
-  var night = Night { now, editor_ids: editors.map(((id, _)) => id) }
-  var busy_until = Map<Text, Moment>()
-  for (id, page) in pages.sorted_by(((_, page)) => page.closes_at) {
-    holds = page.stories
-      .flat_map(story => Task.all.filter_map(task => story.hold_on(task)))
-      .filter(hold => not hold.has_lapsed(now))
-    for hold in holds { busy_until[hold.editor] = expected_finish(hold, now) }
-
-    first_job = night.jobs.size
-    for story in page.stories.sorted_by(story => -story.words) {
-      night.add_readings(story, editors)
+  (editors, pages) = (state.editors.all().to_list(), state.open_pages())
+  var work = List<PageWork>(), jobs = List<Job>()
+  for position, (id, page) in pages {
+    invariant work.size == position and every i in 0..position {
+      work[i].id == pages[i].0 and work[i].has_work_of(pages[i].1, i, jobs, now)
     }
 
-    for story in page.stories {
-      night.add_job(story, :headline, editors, other_reading: none)
+    invariant every job in jobs {
+      job.page < position and job.is_on(pages[job.page].1, editors, now)
     }
 
-    night.pages.push(PageWork {
-      id,
-      closes_at: page.closes_at,
-      has_slipped: page.has_slipped,
-      jobs: List.filled_by(night.jobs.size - first_job, i => first_job + i),
-      held_until: holds.map(hold => expected_finish(hold, now)).max(),
-    })
+    invariant if state.is_valid() { are_distinct(jobs, 0) }
+
+    first_job = jobs.size
+    added = jobs_of(page, position, first_job, editors, now)
+    prove if state.is_valid() {
+      every i in 0..pages.size {
+        every story in pages[i].1.stories { state.manuscripts.row(story.id)?.page_id == pages[i].0 }
+      }
+    } by {
+      prove every i in 0..pages.size { state.pages.row(pages[i].0) == pages[i].1 }
+    }
+
+    prove if state.is_valid() {
+      every job in jobs {
+        state.manuscripts.row(job.story_id)?.page_id == pages[job.page].0
+      }
+    }
+
+    prove if state.is_valid() {
+      every job in added { state.manuscripts.row(job.story_id)?.page_id == id }
+    }
+
+    prove if state.is_valid() {
+      every job in jobs {
+        every other in added { job.story_id != other.story_id }
+      }
+    }
+
+    jobs.append(added)
+    work.push(PageWork(id, page, position, first_job, jobs, now))
   }
 
-  for position, (id, editor) in editors {
-    for shift in editor.shifts {
-      starts_at = max(shift.starts_at, busy_until.get(id) else now)
-      if starts_at < shift.ends_at {
-        night.slots.push(Slot { editor: position, starts_at, ends_at: shift.ends_at })
+  slots = free_slots(editors, state.held_tasks(), now)
+  Night { now, editor_ids: editors.map(((id, _)) => id), slots, pages: work, jobs }
+}
+
+// The page's jobs are the last in `jobs`.
+fn PageWork.new(
+  take id: Text,
+  page: Page,
+  position: Size,
+  first_job: Size,
+  jobs: [Job],
+  now: Moment,
+) -> PageWork {
+  proved require first_job <= jobs.size and has_jobs_of(jobs[first_job..], page, position, now)
+  claim result.id == old id and result.has_work_of(page, position, jobs, now)
+
+  held = page.stories.flat_map(story => held_tasks_of(story))
+  prove every story in page.stories {
+    every task: Task {
+      if story.progress(task) is :held(hold) {
+        held_tasks_of(story).has(HeldTask { story_id: story.id, task, hold })
+          and held.has(HeldTask { story_id: story.id, task, hold })
       }
     }
   }
 
-  night
+  positions = List.filled_by<Size>(jobs.size - first_job, i => first_job + i)
+  prove every at in first_job..jobs.size { positions[at - first_job] == at }
+  prove every story in page.stories {
+    every task: Task {
+      if story.progress(task).is_open(now) {
+        any at in first_job..jobs.size {
+          jobs[at].story_id == story.id and jobs[at].task == task and jobs[at].page == position
+        }
+      }
+    }
+  }
+
+  PageWork {
+    id,
+    closes_at: page.closes_at,
+    has_slipped: page.has_slipped,
+    jobs: positions,
+    held_until: busy_until(held, now),
+  }
+}
+
+fn free_slots(editors: [(Text, Editor)], held: [HeldTask], now: Moment) -> List<Slot> {
+  claim are_free(result, editors, held, now)
+
+  var slots = List<Slot>()
+  for position, (id, editor) in editors {
+    invariant are_free(slots, editors, held, now) and every slot in slots { slot.editor < position }
+
+    free_at = busy_until(held.filter(it => it.hold.editor == id), now) else now
+    slots.append(slots_of(position, editor, free_at))
+  }
+
+  slots
+}
+
+fn slots_of(position: Size, editor: Editor, free_at: Moment) -> List<Slot> {
+  claim are_apart(result)
+  claim every slot in result {
+    slot.editor == position and slot.starts_at >= free_at and slot.is_in_shift(editor)
+  }
+
+  editor.shifts.filter(shift => free_at < shift.ends_at).map(shift => {
+    Slot { editor: position, starts_at: max(shift.starts_at, free_at), ends_at: shift.ends_at }
+  })
+}
+
+// When these tasks should be done, or none if their holds have all lapsed.
+fn busy_until(held: [HeldTask], now: Moment) -> Moment? {
+  claim if result is some(until) { until >= now }
+  claim every it in held {
+    now > it.hold.shift_ends_at or (result is some(until) and is_over_by(it.hold, until, now))
+  }
+
+  held.filter(it => not it.hold.has_lapsed(now)).map(it => expected_finish(it.hold, now)).max()
 }
 
 // An editor who's overdue is taken to need one more minute, but isn't counted on after their shift.
@@ -95,26 +173,79 @@ fn expected_finish(hold: Hold, now: Moment) -> Moment {
   if now <= hold.due_at { hold.due_at } else { min(now + 1m, hold.shift_ends_at) }
 }
 
-fn Night.add_readings(edit self, story: Story, editors: [(Text, Editor)]) {
-  are_both_open = story.first_reading.is_open(@now) and story.second_reading.is_open(@now)
-  first = @jobs.size
-  @add_job(story, :first_reading, editors, if are_both_open { first + 1 } else { none })
-  @add_job(story, :second_reading, editors, if are_both_open { first } else { none })
+// The page is at `position` in the night, and its jobs will start at `first_job`.
+fn jobs_of(
+  page: Page,
+  position: Size,
+  first_job: Size,
+  editors: [(Text, Editor)],
+  now: Moment,
+) -> List<Job> {
+  claim are_distinct(result, first_job)
+  claim has_jobs_of(result, page, position, now)
+  claim every job in result { job.is_on(page, editors, now) }
+
+  var jobs = List<Job>()
+  longest_first = page.stories.sorted_by(story => -story.words)
+  for done, story in longest_first {
+    invariant are_distinct(jobs, first_job)
+    invariant every job in jobs { job.page == position and job.is_on(page, editors, now) }
+    invariant every i, each in longest_first {
+      every task: Task {
+        has_job(jobs, each.id, task)
+          == (i < done and task is not :headline and each.progress(task).is_open(now))
+      }
+    }
+
+    (is_first_open, is_second_open) =
+      (story.first_reading.is_open(now), story.second_reading.is_open(now))
+    next = first_job + jobs.size
+    if is_first_open {
+      other: Size? = if is_second_open { next + 1 } else { none }
+      jobs.push(Job(position, story, :first_reading, other, editors, now))
+    }
+
+    if is_second_open {
+      other: Size? = if is_first_open { next } else { none }
+      jobs.push(Job(position, story, :second_reading, other, editors, now))
+    }
+  }
+
+  for done, story in page.stories {
+    invariant are_distinct(jobs, first_job)
+    invariant every job in jobs { job.page == position and job.is_on(page, editors, now) }
+    invariant every i, each in page.stories {
+      every task: Task {
+        has_job(jobs, each.id, task)
+          == ((i < done or task is not :headline) and each.progress(task).is_open(now))
+      }
+    }
+
+    if story.headlining.is_open(now) {
+      jobs.push(Job(position, story, :headline, none, editors, now))
+    }
+  }
+
+  jobs
 }
 
-fn Night.add_job(
-  edit self,
+fn Job.new(
+  page: Size,
   story: Story,
   task: Task,
-  editors: [(Text, Editor)],
   other_reading: Size?,
-) {
-  if not story.progress(task).is_open(@now) { return }
+  editors: [(Text, Editor)],
+  now: Moment,
+) -> Job {
+  claim (result.page, result.story_id, result.task, result.other_reading)
+    == (page, story.id, task, other_reading)
+  claim result.has_costs_of(story, editors, now)
+
   costs = editors.map<Cost?>(((id, editor)) => {
-    if story.could_go_to(task, id, @now) { editor.estimate(task, story.words) } else { none }
+    if story.could_go_to(task, id, now) { editor.estimate(task, story.words) } else { none }
   })
 
-  @jobs.push(Job { page: @pages.size, story_id: story.id, task, costs, other_reading })
+  Job { page, story_id: story.id, task, costs, other_reading }
 }
 
 // Why a page won't close on time.

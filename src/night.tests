@@ -1,5 +1,4 @@
 import ./made_up { add_editor, add_page, minute }
-import ./state { State }
 
 // Ann has the first reading of Bo's story, and is due to finish it at minute 10.
 fn under_way(closes: Int) -> State {
@@ -14,26 +13,26 @@ fn under_way(closes: Int) -> State {
 }
 
 test "a job has a cost only for the editors who may do it" {
-  jobs = under_way(90).night(minute(5)).jobs
+  jobs = Night(under_way(90), minute(5)).jobs
   expect jobs.map(job => job.task) == [:second_reading, :headline]
   expect jobs[0].costs == [none, none, some(20m)]
   expect jobs[1].costs == [some(2m), some(2m), some(4m)]
 }
 
 test "an editor is free once their task is due, or in a minute if it's overdue" {
-  starts = under_way(90).night(minute(5)).slots.map(slot => slot.starts_at)
+  starts = Night(under_way(90), minute(5)).slots.map(slot => slot.starts_at)
   expect starts == [minute(10), minute(60), minute(5), minute(20)]
-  expect under_way(90).night(minute(15)).slots[0].starts_at == minute(16)
+  expect Night(under_way(90), minute(15)).slots[0].starts_at == minute(16)
 }
 
 test "a task whose holder has left is a job again, and they may have either reading" {
-  jobs = under_way(90).night(minute(31)).jobs
+  jobs = Night(under_way(90), minute(31)).jobs
   expect jobs.map(job => job.other_reading) == [some(1), some(0), none]
   expect jobs.all(job => job.costs[0] is not none)
 }
 
 fn obstacle(closes: Int, now: Int) -> Obstacle? {
-  night = under_way(closes).night(minute(now))
+  night = Night(under_way(closes), minute(now))
   night.obstacle(night.pages[0])
 }
 

@@ -13,7 +13,7 @@ pub const planning_limits = http.Options { cpu: 1s }
 pub data Plan { night: Night, timetable: Timetable }
 
 pub fn Plan.new(state: State, now: Moment) -> Plan {
-  night = state.night(now)
+  night = Night(state, now)
   slots = Map.of(List.filled_by<Size>(night.slots.size, it => it), it => (placement(night, it), it))
   last_slots = night.jobs.map<Size?>(job => slots.get(try state.last_plan.get(key_of(job))))
   timetable = planner.make_timetable(night, last_slots)

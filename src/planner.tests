@@ -6,7 +6,7 @@ import ./story { Line }
 // Plans the night and returns the ids of the pages that are kept. It also carries the timetable
 // out, under the stories' own rules, to see that each of those pages is really done in time.
 fn kept_pages(start: State) -> List<Text> {
-  night = start.night(minute(0))
+  night = Night(start, minute(0))
   timetable = make_timetable(night, night.jobs.map<Size?>(_ => none))
   var state = copy start, free_at = Map<Text, Moment>()
   for booking in timetable.bookings(night) {

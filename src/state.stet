@@ -6,7 +6,6 @@ import server/saved_state { Tx }
 import server/store
 import ./access
 import ./editor { Editor }
-import ./night { Night }
 import ./page { Page }
 import ./story { lasts_for_shift, Story }
 import ./task { Hold, Progress, Task }
@@ -102,11 +101,19 @@ pub fn State.open_pages(self) -> List<(Text, Page)> {
     result.has((id, page)) == (@pages.row(id) == page and page.closed_at is none)
   }
 
-  @pages.all_by(it => it.open).to_list()
-}
+  claim every j in 0..result.size {
+    every i in 0..j { result[i].0 != result[j].0 }
+  }
 
-pub fn State.night(self, now: Moment) -> Night {
-  Night(@open_pages(), @editors.all().to_list(), now)
+  // A Set keeps the order, and shows a proof that no page comes twice.
+  ids = Set.of(@pages.all_by(it => it.open).keys()).keys()
+  pages = ids.map(id => (id, @pages.get(id) else panic("the index has just listed it")))
+  prove every i in 0..ids.size { pages[i].0 == ids[i] and @pages.row(ids[i]) == pages[i].1 }
+  prove every id: Text {
+    ids.has(id) == (@pages.row(id) is some(page) and page.closed_at is none)
+  }
+
+  pages
 }
 
 pub data HeldTask { story_id: Text, task: Task, hold: Hold }
@@ -141,7 +148,7 @@ pub fn State.held_tasks(self) -> List<HeldTask> {
   @open_pages().flat_map(((_, page)) => page.stories.flat_map(story => held_tasks_of(story)))
 }
 
-fn held_tasks_of(story: Story) -> List<HeldTask> {
+pub fn held_tasks_of(story: Story) -> List<HeldTask> {
   claim every held: HeldTask {
     result.has(held)
       == (held.story_id == story.id and story.progress(held.task) == :held(held.hold))

@@ -1,0 +1,137 @@
+// What's proved of a Night: it has all of the work that's left, and only time that's really free.
+part of night
+
+pub spec fn Night.is_true_to(self, state: State) -> Bool {
+  (editors, pages) = (state.editors.all().to_list(), state.open_pages())
+  @editor_ids == editors.map(((id, _)) => id)
+    and are_free(@slots, editors, state.held_tasks(), @now)
+    and @pages.size == pages.size
+    and (every i, work in @pages {
+      work.id == pages[i].0 and work.has_work_of(pages[i].1, i, @jobs, @now)
+    })
+    and (every job in @jobs {
+      job.page < pages.size and job.is_on(pages[job.page].1, editors, @now)
+    })
+    and are_distinct(@jobs, 0)
+}
+
+// ## Slots
+
+pub spec fn are_free(
+  slots: [Slot],
+  editors: [(Text, Editor)],
+  held: [HeldTask],
+  now: Moment,
+) -> Bool {
+  are_apart(slots) and every slot in slots {
+    editors.get(slot.editor) is some((id, editor))
+      and slot.starts_at >= now
+      and slot.is_in_shift(editor)
+      and every it in held {
+        it.hold.editor != id
+          or now > it.hold.shift_ends_at
+          or is_over_by(it.hold, slot.starts_at, now)
+      }
+  }
+}
+
+spec fn Slot.is_in_shift(self, editor: Editor) -> Bool {
+  any shift in editor.shifts { shift.starts_at <= @starts_at and shift.ends_at == @ends_at }
+}
+
+spec fn are_apart(slots: [Slot]) -> Bool {
+  every j in 0..slots.size {
+    every i in 0..j {
+      slots[i].editor != slots[j].editor or slots[i].ends_at <= slots[j].starts_at
+    }
+  }
+}
+
+// Whether a task in hand should be done by this time. An overdue one gets another minute, or else
+// the rest of the shift.
+pub spec fn is_over_by(hold: Hold, time: Moment, now: Moment) -> Bool {
+  hold.due_at <= time and (now <= hold.due_at or now + 1m <= time or hold.shift_ends_at <= time)
+}
+
+// ## Pages and jobs
+
+// Whether each of the page's tasks is done, is one of these jobs, or is covered by `held_until`.
+spec fn PageWork.has_work_of(self, page: Page, position: Int, jobs: [Job], now: Moment) -> Bool {
+  @closes_at == page.closes_at and every story in page.stories {
+    every task: Task {
+      match story.progress(task) {
+        :done(_) => true
+        :held(hold) if now <= hold.shift_ends_at =>
+          @held_until is some(until) and is_over_by(hold, until, now)
+        else => any at in @jobs {
+          jobs.get(at) is some(job)
+            and job.page == position
+            and job.story_id == story.id
+            and job.task == task
+        }
+      }
+    }
+  }
+}
+
+spec fn has_jobs_of(jobs: [Job], page: Page, position: Size, now: Moment) -> Bool {
+  (every job in jobs { job.page == position }) and every story in page.stories {
+    every task: Task {
+      has_job(jobs, story.id, task) or not story.progress(task).is_open(now)
+    }
+  }
+}
+
+spec fn has_job(jobs: [Job], story_id: Str, task: Task) -> Bool {
+  any job in jobs { job.story_id == story_id and job.task == task }
+}
+
+// Whether this is an open task of one of the page's stories.
+spec fn Job.is_on(self, page: Page, editors: [(Text, Editor)], now: Moment) -> Bool {
+  any story in page.stories {
+    story.id == @story_id
+      and story.progress(@task).is_open(now)
+      and @has_costs_of(story, editors, now)
+  }
+}
+
+spec fn Job.has_costs_of(self, story: Story, editors: [(Text, Editor)], now: Moment) -> Bool {
+  opaque
+  @costs.size == editors.size and every i, (id, editor) in editors {
+    if @costs[i] is some(cost) {
+      story.could_go_to(@task, id, now) and cost == editor.estimate(@task, story.words)
+    }
+  }
+}
+
+// No task is there twice, and a story's two readings name each other. In the night, these jobs
+// start at `first_job`.
+spec fn are_distinct(jobs: [Job], first_job: Int) -> Bool {
+  every i, job in jobs {
+    every j, other in jobs {
+      if i != j and job.story_id == other.story_id {
+        job.task != other.task
+          and (job.task is :headline
+            or other.task is :headline
+            or (job.other_reading is some(at) and at == first_job + j))
+      }
+    }
+  }
+}
+
+// ## Terms for a timetable's claims
+
+pub spec fn Job.cost_for(self, slot: Slot) -> Cost? { try @costs.get(slot.editor) }
+
+pub spec fn Night.is_in_time(self, page: Size, micros: Int) -> Bool {
+  @pages.get(page) is some(work) and micros <= work.closes_at.micros()
+}
+
+// Whether these jobs are the two readings of a story.
+pub spec fn Night.are_paired(self, job: Size, other: Size) -> Bool {
+  job != other
+    and @jobs.get(job) is some(first)
+    and @jobs.get(other) is some(second)
+    and first.other_reading == other
+    and second.other_reading == job
+}
