@@ -57,6 +57,7 @@ pub fn Editor.estimate(self, task: Task, words: WordCount) -> Duration {
   // Duration is longer than 1 << 60 microseconds, which is 36,000 years.
   claim result.micros() == min(seconds * 1_000_000, 1 << 60)
   claim result >= 1s
+  claim never panics
 
   if task.is_reading() {
     @reading_pace.rate().time_for(words)

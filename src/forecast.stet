@@ -1,10 +1,12 @@
 // What the plan means for each page, and who is booked to do what.
-import ./night { Night, Obstacle }
+part true_schedule, proofs/forecast
+
+import ./night { is_free_by, is_over_by, Night, Obstacle }
 import ./page { Page }
 import ./plan { Plan }
 import ./state { State }
-import ./task { Task }
-import ./timetable { Booking }
+import ./task { Progress, Task }
+import ./timetable { Booking, Timetable }
 
 pub type Outlook = empty | ready | slipped | on_time | let_slip
 
@@ -24,17 +26,27 @@ pub data Assignment { editor: Text, story: Text, task: Task, starts_at: Moment, 
 pub data Schedule { pages: List<Forecast>, assignments: List<Assignment> }
 
 pub fn Schedule.new(state: State, now: Moment) -> Schedule {
+  // If the plan says that a page will be on time, its work really fits the shifts.
+  claim if state.is_valid() {
+    result.can_be_done(state, now) and result.keeps_promises(state, now)
+  }
+
   Plan { night, timetable } = Plan(state, now)
   bookings = timetable.bookings(night)
+  assignments = bookings.map(booking => assignment(night, booking))
   pages = List.filled_by(night.pages.size, position => {
     page = state.pages.get(night.pages[position].id) else panic("the night is made of these pages")
-    forecast(night, position, page, bookings)
+    forecast(night, timetable, position, page, bookings)
   })
 
-  Schedule { pages, assignments: bookings.map(booking => assignment(night, booking)) }
+  schedule = Schedule { pages, assignments }
+  proof schedule_is_true(state, night, timetable, bookings, schedule)
+  schedule
 }
 
 fn assignment(night: Night, booking: Booking) -> Assignment {
+  claim result.shows(booking, night)
+
   Assignment {
     editor: night.editor_ids[night.slots[booking.slot].editor],
     story: night.jobs[booking.job].story_id,
@@ -44,16 +56,28 @@ fn assignment(night: Night, booking: Booking) -> Assignment {
   }
 }
 
-fn forecast(night: Night, position: Size, page: Page, bookings: [Booking]) -> Forecast {
+fn forecast(
+  night: Night,
+  timetable: Timetable,
+  position: Size,
+  page: Page,
+  bookings: [Booking],
+) -> Forecast {
+  claim (result.outlook is :ready) == (not page.stories.is_empty() and page.is_done())
+  claim if timetable.is_listed_in(night, bookings) { result.follows(night, position, bookings) }
+
   work = night.pages[position]
   slip = Forecast { id: work.id, name: page.name, closes_at: page.closes_at, outlook: :let_slip }
   if page.stories.is_empty() { return Forecast { ..slip, outlook: :empty } }
   if page.is_done() { return Forecast { ..slip, outlook: :ready } }
   if page.has_slipped { return Forecast { ..slip, outlook: :slipped } }
   if night.obstacle(work) is some(reason) { return Forecast { ..slip, reason } }
+  if work.jobs.any(job => timetable.slot_of[job] is none) {
+    return Forecast { ..slip, reason: :no_room }
+  }
 
   var ends = bookings.filter(it => night.jobs[it.job].page == position).map(it => it.ends_at)
-  if ends.size < work.jobs.size { return Forecast { ..slip, reason: :no_room } }
   if work.held_until is some(until) { ends.push(until) }
-  Forecast { ..slip, outlook: :on_time, ready_at: ends.max() }
+  ready_at = ends.max() else panic("a page that isn't done has a job or a task in hand")
+  Forecast { ..slip, outlook: :on_time, ready_at }
 }

@@ -86,7 +86,14 @@ pub fn Night.new(state: State, now: Moment) -> Night {
     work.push(PageWork(id, page, position, first_job, jobs, now))
   }
 
-  slots = free_slots(editors, state.held_tasks(), now)
+  prove every i in 0..pages.size { state.pages.row(pages[i].0) == pages[i].1 }
+  prove if state.is_valid() {
+    every i in 0..pages.size {
+      every story in pages[i].1.stories { state.story(story.id) == story }
+    }
+  }
+
+  slots = free_slots(state, now)
   Night { now, editor_ids: editors.map(((id, _)) => id), slots, pages: work, jobs }
 }
 
@@ -133,14 +140,24 @@ fn PageWork.new(
   }
 }
 
-fn free_slots(editors: [(Text, Editor)], held: [HeldTask], now: Moment) -> List<Slot> {
-  claim are_free(result, editors, held, now)
+fn free_slots(state: State, now: Moment) -> List<Slot> {
+  claim are_apart(result) and every slot in result { slot.is_free(state, now) }
 
+  (editors, held) = (state.editors.all().to_list(), state.held_tasks())
   var slots = List<Slot>()
   for position, (id, editor) in editors {
-    invariant are_free(slots, editors, held, now) and every slot in slots { slot.editor < position }
+    invariant are_apart(slots)
+    invariant every slot in slots { slot.editor < position and slot.is_free(state, now) }
 
-    free_at = busy_until(held.filter(it => it.hold.editor == id), now) else now
+    theirs = held.filter(it => it.hold.editor == id)
+    free_at = busy_until(theirs, now) else now
+    prove every story_id: Text, task: Task {
+      if state.progress(story_id, task) is :held(hold) and hold.editor == id {
+        theirs.has(HeldTask { story_id, task, hold })
+      }
+    }
+
+    prove is_free_by(state, id, free_at, now)
     slots.append(slots_of(position, editor, free_at))
   }
 
@@ -255,6 +272,8 @@ pub Obstacle is Json
 // Returns what would keep a page with work left from being on time, even if every other page
 // slipped.
 pub fn Night.obstacle(self, page: PageWork) -> Obstacle? {
+  claim if result is none and page.held_until is some(until) { until <= page.closes_at }
+
   if @now > page.closes_at { return :past_closing }
   if page.held_until is some(until) and until > page.closes_at { return :nobody_in_time }
   for position in page.jobs {

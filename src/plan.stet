@@ -13,6 +13,9 @@ pub const planning_limits = http.Options { cpu: 1s }
 pub data Plan { night: Night, timetable: Timetable }
 
 pub fn Plan.new(state: State, now: Moment) -> Plan {
+  claim result.night.now == now and result.timetable.is_sound(result.night)
+  claim if state.is_valid() { result.night.is_true_to(state) }
+
   night = Night(state, now)
   slots = Map.of(List.filled_by<Size>(night.slots.size, it => it), it => (placement(night, it), it))
   last_slots = night.jobs.map<Size?>(job => slots.get(try state.last_plan.get(key_of(job))))

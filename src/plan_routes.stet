@@ -27,6 +27,9 @@ fn show(_: AtLeastWriter, request: Request) -> PlanView {
 }
 
 fn plan_view(schedule: Schedule, people: Members) -> PlanView {
+  claim result.pages == schedule.pages
+  claim result.let_slip == schedule.pages.filter(page => page.outlook is :let_slip)
+
   PlanView {
     let_slip: schedule.pages.filter(page => page.outlook is :let_slip),
     pages: schedule.pages,

@@ -101,7 +101,7 @@ pub spec fn Timetable.is_listed_in(self, night: Night, bookings: [Booking]) -> B
     }
 }
 
-spec fn Timetable.has_booking(self, night: Night, booking: Booking) -> Bool {
+pub spec fn Timetable.has_booking(self, night: Night, booking: Booking) -> Bool {
   booking.job < @slot_of.size and @slot_of[booking.job] == booking.slot and booking.fits(night)
 }
 

@@ -2,36 +2,34 @@
 part of night
 
 pub spec fn Night.is_true_to(self, state: State) -> Bool {
-  (editors, pages) = (state.editors.all().to_list(), state.open_pages())
+  editors = state.editors.entries()
   @editor_ids == editors.map(((id, _)) => id)
-    and are_free(@slots, editors, state.held_tasks(), @now)
-    and @pages.size == pages.size
+    and are_apart(@slots)
+    and (every slot in @slots { slot.is_free(state, @now) })
     and (every i, work in @pages {
-      work.id == pages[i].0 and work.has_work_of(pages[i].1, i, @jobs, @now)
+      state.pages.row(work.id) is some(page) and work.has_work_of(page, i, @jobs, @now)
     })
     and (every job in @jobs {
-      job.page < pages.size and job.is_on(pages[job.page].1, editors, @now)
+      state.story(job.story_id) is some(story) and job.is_of(story, editors, @now)
     })
     and are_distinct(@jobs, 0)
 }
 
 // ## Slots
 
-pub spec fn are_free(
-  slots: [Slot],
-  editors: [(Text, Editor)],
-  held: [HeldTask],
-  now: Moment,
-) -> Bool {
-  are_apart(slots) and every slot in slots {
-    editors.get(slot.editor) is some((id, editor))
-      and slot.starts_at >= now
-      and slot.is_in_shift(editor)
-      and every it in held {
-        it.hold.editor != id
-          or now > it.hold.shift_ends_at
-          or is_over_by(it.hold, slot.starts_at, now)
-      }
+spec fn Slot.is_free(self, state: State, now: Moment) -> Bool {
+  state.editors.entries().get(@editor) is some((id, editor))
+    and @starts_at >= now
+    and @is_in_shift(editor)
+    and is_free_by(state, id, @starts_at, now)
+}
+
+// Whether the editor should have finished any task that they have now.
+pub spec fn is_free_by(state: State, editor_id: Str, time: Moment, now: Moment) -> Bool {
+  every id: Text, task: Task {
+    if state.progress(id, task) is :held(hold) and hold.editor == editor_id {
+      now > hold.shift_ends_at or is_over_by(hold, time, now)
+    }
   }
 }
 
@@ -88,11 +86,13 @@ spec fn has_job(jobs: [Job], story_id: Str, task: Task) -> Bool {
 
 // Whether this is an open task of one of the page's stories.
 spec fn Job.is_on(self, page: Page, editors: [(Text, Editor)], now: Moment) -> Bool {
-  any story in page.stories {
-    story.id == @story_id
-      and story.progress(@task).is_open(now)
-      and @has_costs_of(story, editors, now)
-  }
+  any story in page.stories { @is_of(story, editors, now) }
+}
+
+spec fn Job.is_of(self, story: Story, editors: [(Text, Editor)], now: Moment) -> Bool {
+  story.id == @story_id
+    and story.progress(@task).is_open(now)
+    and @has_costs_of(story, editors, now)
 }
 
 spec fn Job.has_costs_of(self, story: Story, editors: [(Text, Editor)], now: Moment) -> Bool {

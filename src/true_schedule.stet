@@ -1,0 +1,61 @@
+// What's proved of the schedule that the chief is shown, in terms of the saved pages and editors.
+part of forecast
+
+spec fn Schedule.can_be_done(self, state: State, now: Moment) -> Bool {
+  every it in @assignments {
+    it.can_be_done(state, now) and every other in @assignments { it.can_go_with(other) }
+  }
+}
+
+// The task is open, and the editor may have it. It takes as long as their pace says, lies within
+// one of their shifts, and starts once they've finished any task that they have now.
+spec fn Assignment.can_be_done(self, state: State, now: Moment) -> Bool {
+  opaque
+  state.story(@story) is some(story)
+    and state.editors.row(@editor) is some(editor)
+    and is_left(story.progress(@task), now)
+    and story.could_go_to(@task, @editor, now)
+    and @ends_at - @starts_at == editor.estimate(@task, story.words)
+    and now <= @starts_at
+    and (any shift in editor.shifts { shift.starts_at <= @starts_at and @ends_at <= shift.ends_at })
+    and is_free_by(state, @editor, @starts_at, now)
+}
+
+spec fn is_left(progress: Progress, now: Moment) -> Bool {
+  progress is :waiting or (progress is :held(hold) and now > hold.shift_ends_at)
+}
+
+// No task goes to two editors, and no editor has two tasks at once, or both readings of a story.
+spec fn Assignment.can_go_with(self, other: Assignment) -> Bool {
+  opaque
+  is_same_task = @story == other.story and @task == other.task
+  are_both_readings =
+    @story == other.story and @task is not :headline and other.task is not :headline
+  overlap = @starts_at < other.ends_at and other.starts_at < @ends_at
+  self == other
+    or not (is_same_task or (@editor == other.editor and (overlap or are_both_readings)))
+}
+
+spec fn Schedule.keeps_promises(self, state: State, now: Moment) -> Bool {
+  every page in @pages { page.keeps_promise(@assignments, state, now) }
+}
+
+// A page that's on time is ready by its closing time. By then each of its tasks is done, or its
+// holder should have finished, or its assignment has ended.
+spec fn Forecast.keeps_promise(self, assignments: [Assignment], state: State, now: Moment) -> Bool {
+  opaque
+  if @outlook is not :on_time { return true }
+  page = state.pages.row(@id) else return false
+  ready_at = @ready_at else return false
+  ready_at <= page.closes_at and every story in page.stories {
+    every task: Task {
+      match story.progress(task) {
+        :done(_) => true
+        :held(hold) if now <= hold.shift_ends_at => is_over_by(hold, ready_at, now)
+        else => any it in assignments {
+          it.story == story.id and it.task == task and it.ends_at <= ready_at
+        }
+      }
+    }
+  }
+}
