@@ -2,15 +2,19 @@
 import error
 import ./dispatch
 import ./editor { Shift }
+import ./night { Night }
 import ./plan { Plan }
 import ./state { advances_add_up, HeldTask, is_same_handout, State }
-import ./story { lasts_for_shift, Line }
+import ./story { lasts_for_shift, Line, Story }
 import ./task { Task }
 
 // Returns the task that the editor should work on. Asking again returns the same one.
 pub fn next_task(edit state: State, editor_id: Str, now: Moment) -> HeldTask {
   claim if succeeds { state.keeps_desk_rules(old state, editor_id, now) }
   claim state.keeps_work_of(old state)
+
+  // A story never refuses the task that the planner chose, so the panic in `give` isn't reached.
+  claim if (old state).is_valid() { Story.give never returned false }
 
   if state.task_of(editor_id) is some(held) and not held.hold.has_lapsed(now) { return held }
 
@@ -23,6 +27,7 @@ pub fn next_task(edit state: State, editor_id: Str, now: Moment) -> HeldTask {
     else fail error.conflict("There's no task for you just now.", code: "nothing_fits")
 
   job = plan.night.jobs[chosen]
+  proof chosen_job_is_offered(state, plan.night, chosen, editor_id)
   hand_out(edit state, job.story_id, job.task, editor_id, now)
   spec given = state
   plan.save(edit state)
@@ -30,18 +35,79 @@ pub fn next_task(edit state: State, editor_id: Str, now: Moment) -> HeldTask {
   state.task_of(editor_id) else panic("it has just been given")
 }
 
+// Whether any task that the editor has is one whose hold has lapsed.
+spec fn is_idle(state: State, editor_id: Str, now: Moment) -> Bool {
+  every id: Text, task: Task {
+    if state.progress(id, task) is :held(hold) {
+      hold.editor != editor_id or now > hold.shift_ends_at
+    }
+  }
+}
+
+spec fn could_take(state: State, story_id: Str, task: Task, editor_id: Str, now: Moment) -> Bool {
+  editor = state.editor(editor_id)
+  state.story(story_id) is some(story)
+    and story.progress(task).is_open(now)
+    and story.could_go_to(task, editor_id, now)
+    and any shift in editor.shifts {
+      shift.starts_at <= now and now + editor.estimate(task, story.words) <= shift.ends_at
+    }
+}
+
+proof fn chosen_job_is_offered(state: State, night: Night, chosen: Size, editor_id: Str) {
+  require any slot in night.slots {
+    night.editor_ids.get(slot.editor) == editor_id
+      and slot.starts_at == night.now
+      and night.can_start(chosen, slot)
+  }
+
+  claim if night.is_true_to(state) {
+    night.jobs.get(chosen) is some(job)
+      and could_take(state, job.story_id, job.task, editor_id, night.now)
+  }
+}
+
 // The task takes the place of any that the editor had.
 fn hand_out(edit state: State, story_id: Str, task: Task, editor_id: Str, now: Moment) {
+  spec is_ready = (old state).is_valid() and is_idle(old state, editor_id, now)
+  claim if is_ready and could_take(old state, story_id, task, editor_id, now) {
+    Story.give never returned false
+  }
+
   claim if succeeds { state.keeps_desk_rules(old state, editor_id, now) }
   claim state.keeps_work_of(old state)
 
   release_task_of(edit state, editor_id)
   spec released = state
+  prove if (old state).is_valid() and (old state).story(story_id) is some(was) {
+    state.story(story_id) is some(story)
+      and story.author == was.author
+      and story.words == was.words
+      and (every each: Task {
+        story.progress(each) == state.progress(story_id, each)
+          and was.progress(each) == (old state).progress(story_id, each)
+      })
+      and story.first_reading == state.progress(story_id, :first_reading)
+      and story.second_reading == state.progress(story_id, :second_reading)
+      and was.first_reading == (old state).progress(story_id, :first_reading)
+      and was.second_reading == (old state).progress(story_id, :second_reading)
+  }
+
+  prove if (old state).is_valid() { state.is_free(editor_id) }
+  prove if is_ready and could_take(old state, story_id, task, editor_id, now) {
+    could_take(state, story_id, task, editor_id, now)
+  }
+
   give(edit state, story_id, task, editor_id, now)
   proof advances_add_up(old state, released, state)
 }
 
 fn give(edit state: State, story_id: Str, task: Task, editor_id: Str, now: Moment) {
+  claim if (old state).is_free(editor_id)
+      and could_take(old state, story_id, task, editor_id, now) {
+    Story.give never returned false
+  }
+
   claim state.only_advances(old state)
   claim if succeeds {
     state.differs_only_in(old state, story_id, task)

@@ -34,6 +34,10 @@ pub fn Timetable.opening(self, night: Night, job: Size, slot: Size) -> Opening? 
     it.job == job and it.slot == slot and @has_room(night, it)
   }
 
+  claim if @is_sound(night) and result is not none {
+    night.slots.get(slot) is some(free) and night.can_start(job, free)
+  }
+
   (editor, page) = (night.slots[slot].editor, night.jobs[job].page)
   cost = try night.jobs[job].costs[editor]
   queue = @queues[slot]
@@ -128,7 +132,15 @@ fn Timetable.cancel(edit self, night: Night, job: Size) {
   queue.ends_at -= queue.entries.remove(position).cost
 }
 
-pub fn Timetable.first_job(self, slot: Size) -> Size? { @queues[slot].entries.first()?.job }
+pub fn Timetable.first_job(self, slot: Size) -> Size? {
+  claim every night: Night {
+    if @is_sound(night) and result is some(job) {
+      night.slots.get(slot) is some(free) and night.can_start(job, free)
+    }
+  }
+
+  @queues[slot].entries.first()?.job
+}
 
 pub data Booking { job: Size, slot: Size, starts_at: Moment, ends_at: Moment }
 

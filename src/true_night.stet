@@ -135,3 +135,10 @@ pub spec fn Night.are_paired(self, job: Size, other: Size) -> Bool {
     and first.other_reading == other
     and second.other_reading == job
 }
+
+// Whether the slot's editor may do the job, and would have time if they did it first.
+pub spec fn Night.can_start(self, job: Size, slot: Slot) -> Bool {
+  @jobs.get(job) is some(it)
+    and it.cost_for(slot) is some(cost)
+    and slot.starts_at + cost <= slot.ends_at
+}
