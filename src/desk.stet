@@ -132,6 +132,20 @@ pub fn finish(
   now: Moment,
 ) {
   claim if succeeds { state.keeps_desk_rules(old state, editor_id, now) }
+  claim state.keeps_work_of(old state)
+  claim if succeeds { state.progress(story_id, task) is :done(_) }
+
+  // The time since it was handed out goes to the editor's saved pace, unless their shift has ended.
+  claim if succeeds {
+    (was, editor) = ((old state).editor(editor_id), state.editor(editor_id))
+    (old state).story(story_id) is some(story)
+      and story.progress(task) is :held(hold)
+      and if now > hold.shift_ends_at {
+        editor == was
+      } else {
+        editor.has_measured(was, task, story.words, now - hold.given_at)
+      }
+  }
 
   (hold, words) =
     state.change_story(story_id, it => (it.finish(task, editor_id, headline, now), it.words))
@@ -178,6 +192,8 @@ fn release_task_of(edit state: State, editor_id: Str) {
 // The editor keeps their task only if it still fits.
 pub fn set_shifts(edit state: State, editor_id: Str, shifts: [Shift], now: Moment) {
   claim if succeeds { state.keeps_desk_rules(old state, editor_id, now) }
+  claim state.keeps_work_of(old state)
+  claim if succeeds { is_permutation(state.editor(editor_id).shifts, shifts) }
 
   var editor = state.editor(editor_id)
   editor.set_shifts(shifts)
@@ -211,6 +227,7 @@ pub fn set_shifts(edit state: State, editor_id: Str, shifts: [Shift], now: Momen
 }
 
 fn follow_shifts(edit state: State, held: HeldTask, now: Moment) {
+  claim state.only_advances(old state)
   claim if succeeds { state.differs_only_in(old state, held.story_id, held.task) }
   claim if succeeds and (old state).progress(held.story_id, held.task) == :held(held.hold) {
     match state.progress(held.story_id, held.task) {

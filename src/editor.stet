@@ -66,15 +66,24 @@ pub fn Editor.estimate(self, task: Task, words: WordCount) -> Duration {
   }
 }
 
-pub fn Editor.record(edit self, task: Task, words: WordCount, took: Duration) {
-  // A measurement goes to the pace for its own kind of task.
-  claim @shifts == old @shifts
-  claim match task {
-    :first_reading | :second_reading =>
-      @reading_pace.follows(old @reading_pace, words, took) and @headline_pace == old @headline_pace
-    :headline =>
-      @headline_pace.follows(old @headline_pace, 1, took) and @reading_pace == old @reading_pace
+// A measurement goes to the pace for its own kind of task, and changes nothing else.
+pub spec fn Editor.has_measured(
+  self,
+  earlier: Editor,
+  task: Task,
+  words: WordCount,
+  took: Duration,
+) -> Bool {
+  @shifts == earlier.shifts and match task {
+    :first_reading | :second_reading => @reading_pace.follows(earlier.reading_pace, words, took)
+      and @headline_pace == earlier.headline_pace
+    :headline => @headline_pace.follows(earlier.headline_pace, 1, took)
+      and @reading_pace == earlier.reading_pace
   }
+}
+
+pub fn Editor.record(edit self, task: Task, words: WordCount, took: Duration) {
+  claim @has_measured(old self, task, words, took)
 
   if task.is_reading() { @reading_pace.record(words, took) } else { @headline_pace.record(1, took) }
 }

@@ -93,7 +93,12 @@ pub fn State.text_of(self, story_id: Str) -> Text {
 }
 
 // An editor has no row until they first list their shifts.
-pub fn State.editor(self, id: Str) -> Editor { @editors.get(id) else Editor() }
+pub fn State.editor(self, id: Str) -> Editor {
+  // The claims about shifts and paces call this too, so only this one would notice a mistake in it.
+  claim if @editors.row(id) is some(saved) { result == saved } else { result.shifts.is_empty() }
+
+  @editors.get(id) else Editor()
+}
 
 // Returns each open page with its id, the first to close first.
 pub fn State.open_pages(self) -> List<(Text, Page)> {

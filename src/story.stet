@@ -195,6 +195,11 @@ pub fn Story.finish(edit self, task: Task, editor_id: Str, headline: Line?, now:
 
   claim if fails { identical(self, old self) }
 
+  // Its holder always can, with a headline if that's the task.
+  claim if (old self).progress(task) is :held(hold) and hold.editor == editor_id {
+    succeeds == ((task is :headline) == (headline is not none))
+  }
+
   hold = @hold_on(task) else fail not_yours()
   if hold.editor != editor_id { fail not_yours() }
   if task.is_reading() == (headline is not none) {
