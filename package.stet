@@ -8,3 +8,6 @@ limits src/main.stet
   may edit ($DATA or data) including $MORE_DATA
   // A change that skipped its proof could leave a state that the other proofs rule out.
   nobody may use saved_state.Tx.skip_proof
+  // Anyone can sign up, so every other route has to ask for a role.
+  only src/accounts may use http.SignedIn.admit, http.Anyone.admit, http.IfSignedIn.admit
+  only src/accounts may use http.MaybeStaff.admit, http.Visitor.admit

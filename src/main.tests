@@ -5,6 +5,7 @@ import tasks
 import server/access_test { Customer }
 import server/request_search
 import server/scenarios { Reply, TestClient, anonymous, as_user, move_clock, power_loss, start }
+import server/two_worlds
 
 fn with_server(scene: fn()) {
   scenarios.run(main, settings: ["CHIEF_NAME=chief", "CHIEF_PASSWORD=chief password"], scene)
@@ -106,6 +107,24 @@ test "only the chief gives roles, and can't make or unmake a chief" with scenari
     expect set_role(chief, "ann", "chief").status() == 400
     expect set_role(chief, "chief", "writer").status() == 403
     expect set_role(chief, "nobody", "writer").status() == 404
+  })
+}
+
+test "someone who isn't on the staff, or no longer is, can't tell that a story was filed"
+    with scenarios {
+  two_worlds.run(with_server, worlds => {
+    chief = log_in("chief")
+    (ann, former) = (on_shift(chief, "ann", "12:00"), on_shift(chief, "former", "12:00"))
+    _ = set_role(chief, "former", "outsider")
+    page = add_page(chief, "Front", "11:00")
+    outsiders = [former, sign_up("stranger"), anonymous()]
+    story = worlds.secretly(owner: ann, outsiders, () => post_story(ann, page, 500)).text_at("id")
+
+    // The comparison can't make up these requests by itself.
+    for outsider in outsiders {
+      _ = outsider.post("/stories/{story}/first_reading/finish", `{}`)
+      _ = outsider.post("/stories/{story}/first_reading/release", "")
+    }
   })
 }
 
@@ -415,6 +434,34 @@ test "the plan follows a page from empty to ready" with scenarios {
     expect chief.get("/plan").text_at("pages.0.ready_at") == last.text_at("due_at")
     _ = finish(bo, last)
     expect outlooks(chief) == ["ready"]
+  })
+}
+
+test "the plan shows each booking under its editor's name" with scenarios {
+  with_server(() => {
+    chief = log_in("chief")
+    for name in ["ann", "bo"] {
+      _ = hire(chief, name, "editor")
+      _ = put_shifts(chief, name, [(if name == "ann" { "10:00" } else { "10:30" }, "12:00")])
+    }
+
+    story = file(chief, add_page(chief, "Front", "11:00"), 500)
+    plan = chief.get("/plan")
+    for position, (editor, task, from, to) in [
+      ("ann", "first_reading", "10:00", "10:10"),
+      ("ann", "headline", "10:10", "10:13"),
+      ("bo", "second_reading", "10:30", "10:40"),
+    ] {
+      expected = json.object()
+        .put("editor", editor)
+        .put("story", story)
+        .put("task", task)
+        .put("starts_at", at(from))
+        .put("ends_at", at(to))
+      expect plan.json_at("bookings.{position}") == expected.finish()
+    }
+
+    expect plan.text_at("pages.0.ready_at") == at("10:40")
   })
 }
 
