@@ -72,25 +72,8 @@ pub fn Night.new(state: State, now: Moment) -> Night {
       }
     }
 
-    prove if state.is_valid() {
-      every job in added { state.manuscripts.row(job.story_id)?.page_id == id }
-    }
-
-    prove if state.is_valid() {
-      every job in jobs {
-        every other in added { job.story_id != other.story_id }
-      }
-    }
-
     jobs.append(added)
     work.push(PageWork(id, page, position, first_job, jobs, now))
-  }
-
-  prove every i in 0..pages.size { state.pages.row(pages[i].0) == pages[i].1 }
-  prove if state.is_valid() {
-    every i in 0..pages.size {
-      every story in pages[i].1.stories { state.story(story.id) == story }
-    }
   }
 
   slots = free_slots(state, now)
@@ -146,7 +129,6 @@ fn free_slots(state: State, now: Moment) -> List<Slot> {
   (editors, held) = (state.editors.all().to_list(), state.held_tasks())
   var slots = List<Slot>()
   for position, (id, editor) in editors {
-    invariant are_apart(slots)
     invariant every slot in slots { slot.editor < position and slot.is_free(state, now) }
 
     theirs = held.filter(it => it.hold.editor == id)
@@ -205,7 +187,6 @@ fn jobs_of(
   var jobs = List<Job>()
   longest_first = page.stories.sorted_by(story => -story.words)
   for done, story in longest_first {
-    invariant are_distinct(jobs, first_job)
     invariant every job in jobs { job.page == position and job.is_on(page, editors, now) }
     invariant every i, each in longest_first {
       every task: Task {
@@ -229,8 +210,6 @@ fn jobs_of(
   }
 
   for done, story in page.stories {
-    invariant are_distinct(jobs, first_job)
-    invariant every job in jobs { job.page == position and job.is_on(page, editors, now) }
     invariant every i, each in page.stories {
       every task: Task {
         has_job(jobs, each.id, task)

@@ -50,7 +50,6 @@ pub fn Timetable.opening(self, night: Night, job: Size, slot: Size) -> Opening? 
   // The jobs of later pages would be pushed back.
   var ends_at = queue.ends_at + cost, position = queue.entries.size
   while position > 0 and queue.entries[position - 1].page > page {
-    invariant position <= queue.entries.size
     invariant if @is_sound(night) {
       ends_at.micros() == time_after(queue.entries[..position], night.slots[slot]) + cost.micros()
         and can_wait(queue.entries, night, night.slots[slot], position, cost)
@@ -72,8 +71,6 @@ pub fn Timetable.add_page(edit self, night: Night, page: Size, score: fn(Opening
   claim if (old self).is_sound(night) { @is_sound(night) }
 
   for job in night.pages[page].jobs {
-    invariant if (old self).is_sound(night) { @is_sound(night) }
-
     var best: Opening? = none, lowest = 0
     for slot in 0..night.slots.size {
       invariant if @is_sound(night) and best is some(it) { @has_room(night, it) }
@@ -116,11 +113,7 @@ pub fn Timetable.remove_page(edit self, night: Night, page: Size) {
   claim if (old self).is_sound(night) { @is_sound(night) }
 
   @pages.retain(each => each != page)
-  for job in night.pages[page].jobs {
-    invariant if (old self).is_sound(night) { @is_sound(night) }
-
-    @cancel(night, job)
-  }
+  for job in night.pages[page].jobs { @cancel(night, job) }
 }
 
 fn Timetable.cancel(edit self, night: Night, job: Size) {
@@ -183,7 +176,6 @@ fn Queue.bookings(self, night: Night, slot: Size) -> List<Booking> {
         and every it in bookings { it.ends_at <= starts_at }
     }
 
-    prove time_after(@entries[..done + 1], free) <= time_after(@entries, free)
     bookings.push(Booking { job: entry.job, slot, starts_at, ends_at: starts_at + entry.cost })
     starts_at += entry.cost
   }

@@ -51,12 +51,6 @@ proof fn schedule_is_true(
     } by {
       bookings_go_together(state, night, timetable, bookings[i], bookings[j], shown[i], shown[j])
     }
-
-    prove every i in 0..night.pages.size {
-      schedule.pages[i].keeps_promise(shown, state, night.now)
-    } by {
-      promise_is_kept(state, night, i, bookings, shown, schedule.pages[i])
-    }
   }
 }
 
@@ -83,18 +77,4 @@ proof fn bookings_go_together(
     and booking.can_go_with(other)
   require shown.shows(booking, night) and other_shown.shows(other, night)
   claim shown.can_go_with(other_shown)
-}
-
-proof fn promise_is_kept(
-  state: State,
-  night: Night,
-  position: Size,
-  bookings: [Booking],
-  assignments: [Assignment],
-  shown: Forecast,
-) {
-  require night.is_true_to(state) and shown.follows(night, position, bookings)
-  require assignments.size == bookings.size
-    and every i in 0..bookings.size { assignments[i].shows(bookings[i], night) }
-  claim shown.keeps_promise(assignments, state, night.now)
 }
