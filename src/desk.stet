@@ -1,4 +1,6 @@
 // Handing tasks out, and taking them back.
+part proofs/desk
+
 import error
 import ./dispatch
 import ./editor { Shift }
@@ -35,38 +37,6 @@ pub fn next_task(edit state: State, editor_id: Str, now: Moment) -> HeldTask {
   state.task_of(editor_id) else panic("it has just been given")
 }
 
-// Whether any task that the editor has is one whose hold has lapsed.
-spec fn is_idle(state: State, editor_id: Str, now: Moment) -> Bool {
-  every id: Text, task: Task {
-    if state.progress(id, task) is :held(hold) {
-      hold.editor != editor_id or now > hold.shift_ends_at
-    }
-  }
-}
-
-spec fn could_take(state: State, story_id: Str, task: Task, editor_id: Str, now: Moment) -> Bool {
-  editor = state.editor(editor_id)
-  state.story(story_id) is some(story)
-    and story.progress(task).is_open(now)
-    and story.could_go_to(task, editor_id, now)
-    and any shift in editor.shifts {
-      shift.starts_at <= now and now + editor.estimate(task, story.words) <= shift.ends_at
-    }
-}
-
-proof fn chosen_job_is_offered(state: State, night: Night, chosen: Size, editor_id: Str) {
-  require any slot in night.slots {
-    night.editor_ids.get(slot.editor) == editor_id
-      and slot.starts_at == night.now
-      and night.can_start(chosen, slot)
-  }
-
-  claim if night.is_true_to(state) {
-    night.jobs.get(chosen) is some(job)
-      and could_take(state, job.story_id, job.task, editor_id, night.now)
-  }
-}
-
 // The task takes the place of any that the editor had.
 fn hand_out(edit state: State, story_id: Str, task: Task, editor_id: Str, now: Moment) {
   spec is_ready = (old state).is_valid() and is_idle(old state, editor_id, now)
@@ -79,26 +49,9 @@ fn hand_out(edit state: State, story_id: Str, task: Task, editor_id: Str, now: M
 
   release_task_of(edit state, editor_id)
   spec released = state
-  prove if (old state).is_valid() and (old state).story(story_id) is some(was) {
-    state.story(story_id) is some(story)
-      and story.author == was.author
-      and story.words == was.words
-      and (every each: Task {
-        story.progress(each) == state.progress(story_id, each)
-          and was.progress(each) == (old state).progress(story_id, each)
-      })
-      and story.first_reading == state.progress(story_id, :first_reading)
-      and story.second_reading == state.progress(story_id, :second_reading)
-      and was.first_reading == (old state).progress(story_id, :first_reading)
-      and was.second_reading == (old state).progress(story_id, :second_reading)
-  }
-
-  prove if (old state).is_valid() { state.is_free(editor_id) }
-  prove if is_ready and could_take(old state, story_id, task, editor_id, now) {
-    could_take(state, story_id, task, editor_id, now)
-  }
-
+  proof release_keeps_offer(old state, state, story_id, task, editor_id, now)
   give(edit state, story_id, task, editor_id, now)
+  proof giving_keeps_rules(old state, released, state, story_id, task, editor_id, now)
   proof advances_add_up(old state, released, state)
 }
 
@@ -109,13 +62,7 @@ fn give(edit state: State, story_id: Str, task: Task, editor_id: Str, now: Momen
   }
 
   claim state.only_advances(old state)
-  claim if succeeds {
-    state.differs_only_in(old state, story_id, task)
-      and state.progress(story_id, task) is :held(hold)
-      and hold.editor == editor_id
-      and state.is_estimated(story_id, task, hold, now)
-      and lasts_for_shift(hold, state.editor(editor_id), now)
-  }
+  claim if succeeds { has_given(state, old state, story_id, task, editor_id, now) }
 
   editor = state.editor(editor_id)
   if not state.change_story(story_id, it => it.give(task, editor_id, editor, now)) {
@@ -149,9 +96,6 @@ pub fn finish(
 
   (hold, words) =
     state.change_story(story_id, it => (it.finish(task, editor_id, headline, now), it.words))
-  prove state.differs_only_in(old state, story_id, task)
-  prove state.progress(story_id, task) is :done(finished) and finished.editor == editor_id
-  prove (old state).holder(story_id, task) == editor_id
   spec finished = state
 
   // Once their shift is over, the time may include a class, so it says nothing about their pace.
@@ -161,8 +105,7 @@ pub fn finish(
     state.editors.put(editor_id, editor)
   }
 
-  prove every id: Text { state.story(id) == finished.story(id) }
-  prove every id: Text { state.editor(id).shifts == finished.editor(id).shifts }
+  proof finishing_keeps_rules(old state, finished, state, story_id, task, editor_id, now)
 }
 
 // Puts the task back, if someone has it.
@@ -179,67 +122,33 @@ pub fn release(edit state: State, story_id: Str, task: Task) {
 
 fn release_task_of(edit state: State, editor_id: Str) {
   claim state.only_advances(old state)
-  claim if succeeds and (old state).is_valid() {
-    state.differs_only_in_tasks(old state) and every id: Text, task: Task {
-      was_theirs = (old state).holder(id, task) == editor_id
-      state.progress(id, task) == if was_theirs { :waiting } else { (old state).progress(id, task) }
-    }
-  }
+  claim if succeeds and (old state).is_valid() { has_released(state, old state, editor_id) }
 
   if state.task_of(editor_id) is some(held) { release(edit state, held.story_id, held.task) }
 }
 
 // The editor keeps their task only if it still fits.
 pub fn set_shifts(edit state: State, editor_id: Str, shifts: [Shift], now: Moment) {
-  claim if succeeds { state.keeps_desk_rules(old state, editor_id, now) }
+  claim if succeeds {
+    every user_id: Text { state.keeps_desk_rules(old state, user_id, now) }
+  }
+
   claim state.keeps_work_of(old state)
   claim if succeeds { is_permutation(state.editor(editor_id).shifts, shifts) }
 
   var editor = state.editor(editor_id)
   editor.set_shifts(shifts)
   state.editors.put(editor_id, editor)
-  prove every id: Text { state.story(id) == (old state).story(id) }
-  prove every id: Text {
-    id == editor_id or state.editor(id) == (old state).editor(id)
-  }
-
   if state.task_of(editor_id) is some(held) {
-    prove if (old state).is_valid() {
-      every id: Text, task: Task {
-        ((old state).holder(id, task) == editor_id) == (id == held.story_id and task == held.task)
-      }
-    }
-
-    prove if (old state).is_valid() {
-      (old state).progress(held.story_id, held.task) == :held(held.hold)
-    }
-
+    spec listed = state
     follow_shifts(edit state, held, now)
-    prove every id: Text {
-      id == editor_id or state.editor(id) == (old state).editor(id)
-    }
-
-    prove every id: Text, task: Task {
-      (id == held.story_id and task == held.task)
-        or state.progress(id, task) == (old state).progress(id, task)
-    }
+    proof following_keeps_rules(old state, listed, state, held, now)
   }
 }
 
 fn follow_shifts(edit state: State, held: HeldTask, now: Moment) {
   claim state.only_advances(old state)
-  claim if succeeds { state.differs_only_in(old state, held.story_id, held.task) }
-  claim if succeeds and (old state).progress(held.story_id, held.task) == :held(held.hold) {
-    match state.progress(held.story_id, held.task) {
-      :waiting => true
-      :held(hold) => if now > held.hold.shift_ends_at {
-        hold == held.hold
-      } else {
-        is_same_handout(hold, held.hold) and lasts_for_shift(hold, state.editor(hold.editor), now)
-      }
-      :done(_) => false
-    }
-  }
+  claim if succeeds { has_followed(state, old state, held, now) }
 
   editor = state.editor(held.hold.editor)
   state.change_story(held.story_id, it => it.follow_shifts(held.task, editor, now))

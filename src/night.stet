@@ -1,11 +1,11 @@
 // The night as the planner sees it at one moment: the work that's left, and the time for it.
 // Everything here refers to everything else by its position in the Night's lists.
-part true_night
+part true_night, proofs/night
 
 import json { Json }
 import ./editor { Editor }
 import ./page { Page }
-import ./state { held_tasks_of, HeldTask, State }
+import ./state { held_tasks_on, HeldTask, State }
 import ./story { Story }
 import ./task { Hold, Task }
 
@@ -58,20 +58,7 @@ pub fn Night.new(state: State, now: Moment) -> Night {
 
     first_job = jobs.size
     added = jobs_of(page, position, first_job, editors, now)
-    prove if state.is_valid() {
-      every i in 0..pages.size {
-        every story in pages[i].1.stories { state.manuscripts.row(story.id)?.page_id == pages[i].0 }
-      }
-    } by {
-      prove every i in 0..pages.size { state.pages.row(pages[i].0) == pages[i].1 }
-    }
-
-    prove if state.is_valid() {
-      every job in jobs {
-        state.manuscripts.row(job.story_id)?.page_id == pages[job.page].0
-      }
-    }
-
+    proof stories_are_new(state, pages, position, jobs, editors, now)
     jobs.append(added)
     work.push(PageWork(id, page, position, first_job, jobs, now))
   }
@@ -92,34 +79,14 @@ fn PageWork.new(
   proved require first_job <= jobs.size and has_jobs_of(jobs[first_job..], page, position, now)
   claim result.id == old id and result.has_work_of(page, position, jobs, now)
 
-  held = page.stories.flat_map(story => held_tasks_of(story))
-  prove every story in page.stories {
-    every task: Task {
-      if story.progress(task) is :held(hold) {
-        held_tasks_of(story).has(HeldTask { story_id: story.id, task, hold })
-          and held.has(HeldTask { story_id: story.id, task, hold })
-      }
-    }
-  }
-
   positions = List.filled_by<Size>(jobs.size - first_job, i => first_job + i)
-  prove every at in first_job..jobs.size { positions[at - first_job] == at }
-  prove every story in page.stories {
-    every task: Task {
-      if story.progress(task).is_open(now) {
-        any at in first_job..jobs.size {
-          jobs[at].story_id == story.id and jobs[at].task == task and jobs[at].page == position
-        }
-      }
-    }
-  }
-
+  proof lists_every_job(page, position, first_job, jobs, positions, now)
   PageWork {
     id,
     closes_at: page.closes_at,
     has_slipped: page.has_slipped,
     jobs: positions,
-    held_until: busy_until(held, now),
+    held_until: busy_until(held_tasks_on(page), now),
   }
 }
 

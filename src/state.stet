@@ -135,25 +135,50 @@ pub fn State.held_tasks(self) -> List<HeldTask> {
     if @story(id)?.progress(task) is some(:held(hold)) {
       result.has(HeldTask { story_id: id, task, hold })
     }
-  } by {
-    if @manuscripts.row(id) is some(manuscript)
-        and @pages.row(manuscript.page_id) is some(page)
-        and @story(id) is some(story)
-        and story.progress(task) is :held(hold) {
-      prove page.stories.has(story) and story.id == id
-      prove not page.is_closed()
-      prove @open_pages().has((manuscript.page_id, page))
-      prove held_tasks_of(story).has(HeldTask { story_id: id, task, hold })
-      prove page.stories
-        .flat_map(it => held_tasks_of(it))
-        .has(HeldTask { story_id: id, task, hold })
+  }
+
+  pages = @open_pages()
+  held = pages.flat_map(((_, page)) => held_tasks_on(page))
+  prove every id: Text {
+    if @story(id) is some(story) and not story.is_done() {
+      @manuscripts.row(id) is some(it)
+        and @pages.row(it.page_id) is some(page)
+        and page.stories.has(story)
+        and story.id == id
+        and pages.has((it.page_id, page))
     }
   }
 
-  @open_pages().flat_map(((_, page)) => page.stories.flat_map(story => held_tasks_of(story)))
+  prove every (_, page) in pages {
+    every it in held_tasks_on(page) { held.has(it) }
+  }
+
+  held
 }
 
-pub fn held_tasks_of(story: Story) -> List<HeldTask> {
+pub fn held_tasks_on(page: Page) -> List<HeldTask> {
+  claim every held in result {
+    any story in page.stories {
+      story.id == held.story_id and story.progress(held.task) == :held(held.hold)
+    }
+  }
+
+  claim every story in page.stories {
+    every task: Task {
+      if story.progress(task) is :held(hold) {
+        result.has(HeldTask { story_id: story.id, task, hold })
+      }
+    }
+  } by {
+    if story.progress(task) is :held(hold) {
+      prove held_tasks_of(story).has(HeldTask { story_id: story.id, task, hold })
+    }
+  }
+
+  page.stories.flat_map(story => held_tasks_of(story))
+}
+
+fn held_tasks_of(story: Story) -> List<HeldTask> {
   claim every held: HeldTask {
     result.has(held)
       == (held.story_id == story.id and story.progress(held.task) == :held(held.hold))
@@ -197,7 +222,7 @@ pub State is saved_state.Stored {
     tx.guard_rule("an editor has one task at a time", one_each)
     tx.guard_rule("a task fits in its editor's shift", holds_fit(before, after, tx.now))
 
-    // Those two are also proved, in the words of valid_state.stet.
+    // This proves those two for every route, and more besides (see valid_state.stet).
     if not tx.skips_proof {
       proved require after.keeps_desk_rules(before, tx.user_id, tx.now)
     }

@@ -84,6 +84,8 @@ spec fn State.finishes_own_work(self, earlier: State, user_id: Str) -> Bool {
   }
 }
 
+// ## Terms for the claims of functions that make changes
+
 pub spec fn State.differs_only_in_tasks(self, earlier: State) -> Bool {
   identical(@editors, earlier.editors)
     and (@finds_every_story() or not earlier.finds_every_story())
