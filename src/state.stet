@@ -112,8 +112,14 @@ pub fn State.open_pages(self) -> List<(Text, Page)> {
 
   // A Set keeps the order, and shows a proof that no page comes twice.
   ids = Set.of(@pages.all_by(it => it.open).keys()).keys()
-  pages = ids.map(id => (id, @pages.get(id) else panic("the index has just listed it")))
-  prove every i in 0..ids.size { pages[i].0 == ids[i] and @pages.row(ids[i]) == pages[i].1 }
+  var pages = List<(Text, Page)>()
+  for done, id in ids {
+    invariant pages.size == done
+      and every i in 0..done { pages[i].0 == ids[i] and @pages.row(ids[i]) == pages[i].1 }
+
+    pages.push((id, @pages.get(id) else panic("the index has just listed it")))
+  }
+
   prove every id: Text {
     ids.has(id) == (@pages.row(id) is some(page) and page.closed_at is none)
   }
