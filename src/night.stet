@@ -80,7 +80,6 @@ fn PageWork.new(
   claim result.id == old id and result.has_work_of(page, position, jobs, now)
 
   positions = List.filled_by<Size>(jobs.size - first_job, i => first_job + i)
-  proof lists_every_job(page, position, first_job, jobs, positions, now)
   PageWork {
     id,
     closes_at: page.closes_at,

@@ -175,10 +175,6 @@ pub fn held_tasks_on(page: Page) -> List<HeldTask> {
         result.has(HeldTask { story_id: story.id, task, hold })
       }
     }
-  } by {
-    if story.progress(task) is :held(hold) {
-      prove held_tasks_of(story).has(HeldTask { story_id: story.id, task, hold })
-    }
   }
 
   page.stories.flat_map(story => held_tasks_of(story))

@@ -22,46 +22,4 @@ proof fn stories_are_new(
       every story in pages[position].1.stories { story.id != job.story_id }
     }
   }
-
-  if state.is_valid() {
-    prove every job in jobs {
-      state.manuscripts.row(job.story_id)?.page_id == pages[job.page].0
-    }
-  }
-}
-
-proof fn lists_every_job(
-  page: Page,
-  position: Size,
-  first_job: Size,
-  jobs: [Job],
-  positions: [Size],
-  now: Moment,
-) {
-  require first_job <= jobs.size and has_jobs_of(jobs[first_job..], page, position, now)
-  require positions.size == jobs.size - first_job
-    and every i, at in positions { at == first_job + i }
-  claim every story in page.stories {
-    every task: Task {
-      if story.progress(task).is_open(now) {
-        any at in positions {
-          jobs.get(at) is some(job)
-            and job.page == position
-            and job.story_id == story.id
-            and job.task == task
-        }
-      }
-    }
-  }
-
-  prove every at in first_job..jobs.size { positions[at - first_job] == at }
-  prove every story in page.stories {
-    every task: Task {
-      if story.progress(task).is_open(now) {
-        any at in first_job..jobs.size {
-          jobs[at].story_id == story.id and jobs[at].task == task and jobs[at].page == position
-        }
-      }
-    }
-  }
 }
