@@ -1,10 +1,12 @@
-// Handing tasks out, and taking them back.
+// Handing tasks out, taking them back, and letting pages slip.
 part proofs/desk
 
 import error
+import json { Json }
 import ./dispatch
 import ./editor { Shift }
 import ./night { Night }
+import ./page { Page }
 import ./plan { Plan }
 import ./state { advances_add_up, HeldTask, is_same_handout, State }
 import ./story { lasts_for_shift, Line, Story }
@@ -163,4 +165,20 @@ pub fn remove_editor(edit state: State, editor_id: Str) {
   spec released = state
   state.editors.remove(editor_id)
   prove every id: Text { state.story(id) == released.story(id) }
+}
+
+pub data Revision is Json { name: Line? = none, closes_at: Moment? = none, slipped: Bool? = none }
+
+pub fn revise_page(edit state: State, id: Str, new: Revision, now: Moment) -> Page {
+  var page = error.found(state.pages.get(id))
+
+  // The chief may be acting on the plan's proposal, so the next plan has to start from this one.
+  Plan(state, now).save(edit state)
+  page.revise(
+    new.name else page.name,
+    new.closes_at else page.closes_at,
+    new.slipped else page.has_slipped,
+  )
+  state.pages.put(id, page)
+  page
 }

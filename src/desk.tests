@@ -52,6 +52,33 @@ test "spare time goes to a late page, and then to one that has slipped" {
   expect ask(edit state, "di", now: 5) == "slipped0"
 }
 
+test "an editor with time to spare doesn't take a task that they'd make late" {
+  var state = with_editors(["ann", "bo"])
+  add_editor(edit state, "di", 3, [(0, 600)])
+  add_page(edit state, "front", 29, [("wes", 1000)])
+  finish_at(edit state, next_task(edit state, "di", minute(0)), minute(6))
+  expect ask(edit state, "di", now: 6) == ""
+  expect ask(edit state, "ann", now: 6) == "front0"
+}
+
+test "spare work may end just as the shift does, but no later" {
+  for leaves in [6, 7] {
+    var state = State {}
+    add_editor(edit state, "ann", 1, [(0, leaves)])
+    add_page(edit state, "late", 1, [("wes", 1000)])
+    expect (ask(edit state, "ann", now: 5) == "late0") == (leaves == 7)
+  }
+}
+
+test "the saved plan forgets the tasks that no longer need an editor" {
+  var state = with_editors(["ann", "bo"])
+  add_page(edit state, "front", 100, [("wes", 1000)])
+  _ = ask(edit state, "ann")
+  expect state.last_plan.size() == 3
+  _ = ask(edit state, "bo")
+  expect state.last_plan.size() == 2
+}
+
 test "an editor who's back from class loses their old task as they get a new one" {
   var state = with_editors(["bo"])
   add_editor(edit state, "ann", 1, [(0, 15), (60, 90)])
@@ -136,14 +163,24 @@ test "once the chief lets the proposed pages slip, all the others are on time" {
   set_time_limit(120s)
   for seed in 0..30 {
     var state = busy_night(seed)
-    plan = Plan(state, minute(0))
-    kept = kept_pages(plan)
-    plan.save(edit state)
+    kept = kept_pages(Plan(state, minute(0)))
     for id in state.pages.all().keys().filter(id => not kept.has(id)) {
-      _ = state.pages.update(id, page => page.revise(page.name, page.closes_at, has_slipped: true))
+      _ = revise_page(edit state, id, Revision { slipped: true }, minute(0))
     }
 
     expect play(state, length: 160).has_all(kept)
+  }
+}
+
+test "letting one of the proposed pages slip doesn't change which of the others are kept" {
+  set_time_limit(120s)
+  for seed in 0..30 {
+    var state = busy_night(seed)
+    kept = kept_pages(Plan(state, minute(0)))
+    shown = Schedule(state, minute(0)).pages.first_where(it => it.reason == :no_room) else continue
+    _ = revise_page(edit state, shown.id, Revision { slipped: true }, minute(0))
+    still_kept = kept_pages(Plan(state, minute(0)))
+    expect still_kept == kept or still_kept.size > kept.size
   }
 }
 

@@ -38,10 +38,19 @@ fn obstacle(closes: Int, now: Int) -> Obstacle? {
 
 test "a page has an obstacle if its time has passed, or one of its tasks can't be done by then" {
   expect obstacle(closes: 4, now: 5) == :past_closing
+  expect obstacle(closes: 5, now: 5) == :nobody_in_time
   expect obstacle(closes: 39, now: 5) == :nobody_in_time
   expect obstacle(closes: 40, now: 5) is none
 
   // Cy could do either reading by then, but Ann is in class.
   expect obstacle(closes: 69, now: 31) == :nobody_in_time
   expect obstacle(closes: 70, now: 31) is none
+}
+
+test "nobody is in time if a task is longer than every shift, however late the page closes" {
+  var state = State {}
+  for id in ["ann", "bo"] { add_editor(edit state, id, 1, [(0, 9), (10, 19)]) }
+  add_page(edit state, "front", 600, [("wes", 1000)])
+  night = Night(state, minute(0))
+  expect night.obstacle(night.pages[0]) == :nobody_in_time
 }

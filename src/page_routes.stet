@@ -4,8 +4,9 @@ import json { Json }
 import server/http { Created, Reply, Request, Response }
 import server/verbs { Verbs }
 import ./access { AtLeastWriter, Chief }
+import ./desk { Revision }
 import ./page { Page }
-import ./plan { Plan, planning_limits }
+import ./plan { planning_limits }
 import ./state { database }
 import ./story { Line }
 import ./views { page_view, PageView }
@@ -52,20 +53,9 @@ fn list(_: AtLeastWriter, request: Request, wanted: Wanted) -> Pages {
   })
 }
 
-data Revision is Json { name: Line? = none, closes_at: Moment? = none, slipped: Bool? = none }
-
 fn revise(chief: Chief, request: Request, id: Str, new: Revision) -> Response {
   database.write(request, chief, (state, tx) => {
-    var page = error.found(state.pages.get(id))
-
-    // The chief may be acting on the plan's proposal, so the next plan has to start from this one.
-    Plan(state, tx.now).save(edit state)
-    page.revise(
-      new.name else page.name,
-      new.closes_at else page.closes_at,
-      new.slipped else page.has_slipped,
-    )
-    state.pages.put(id, page)
+    page = desk.revise_page(edit state, id, new, tx.now)
     http.json_of(200, page_view(tx.members, id, page))
   })
 }
