@@ -62,12 +62,33 @@ In the plan, a page's `outlook` is `empty`, `on_time` (with `ready_at`), `ready`
 
 ## How sure it is
 
-**Proved**
-- No story has a reading held or done by its author, or both readings by one editor.
-- Every task on a closed page is done, and no route changes or removes a closed page.
-- A task is given only if the editor's estimate ends within a shift that has begun, and never if it's done or its holder's shift is still running. Working out the estimate is only tested.
-- Only a task's holder can finish it.
+**Proved, for every route**
+- No story has a reading held or done by its author, or both readings by one editor. That the saved author is the person who filed it is only tested.
+- Every task on a closed page is done, and a closed page is never changed or removed. An open page whose work is done can be closed.
+- A task is given only if it's estimated to end within a saved shift that has begun. If the shifts are edited, it's kept only if it still fits, or its old shift had already ended.
+- That estimate is the story's words, or one headline, at the editor's saved pace, rounded up to a second. Counting the words is only tested.
+- An editor has one task at a time, and only they can finish it.
+- While a story is on its page, its finished tasks, headline, author, title and length never change.
 
-**Checked at every change,** which is refused otherwise: a task fits its editor's saved shifts, even as they're edited; an editor has one task at a time; finished work stays done; and only the chief decides about pages or speaks for another editor.
+**Proved, of the functions that the routes call**
+- If the plan calls a page `on_time`, its `ready_at` is no later than its closing time. By then each of its tasks is done, or its holder is expected to have finished, or its booking has ended.
+- The bookings can all be carried out. Each is for an open task and an editor who may have it, takes as long as their pace says, lies within one of their shifts, and comes after the task that they have now. No two overlap for an editor, give one task to two editors, or give one editor both readings.
+- The planner and the story agree on who may have a task, so `POST /next` never chooses one that's then refused.
+- A story never gives away a task that's done, or whose holder's shift is still running.
+- A task that's finished within its shift adds its time to the editor's pace, which is their last ten measurements of that kind.
 
-**Only tested:** the plan, the choice of the next task, paces, who may call each route, and recovery from crashes. The plan comes from a limited search, so it can keep fewer pages than is possible. It matches an exhaustive search on 500 small nights, and on simulated nights where the estimates hold, the pages it keeps close on time unless it finds a way to close more. The largest night takes about 100 ms to plan.
+The proofs stop here:
+- They take the store's word that rows read back as they were saved.
+- Those about saved shifts, one task each, who finishes a task and the plan start from valid data, in which each story's id leads to it and nobody has two tasks. A new server's data is proved to be valid, and to stay so. Nothing checks data that an earlier version saved.
+- They don't say that a request is answered. That the search never books a task twice is checked on every call, and would end in a 500.
+- They'd allow a plan that let every page slip, and a desk that handed out nothing.
+
+**Checked at every change,** which is refused otherwise: only the chief decides about pages or speaks for another editor, and the limits on open pages and editors. The rules about closed pages, finished work, one task each and fitting a shift are checked as well as proved.
+
+**Only tested**
+- How many pages the plan keeps. It comes from a limited search, so it can keep fewer than is possible. It matches an exhaustive search on 500 small nights.
+- That it keeps its word. On simulated nights where the estimates hold, from the start or from partway through, the pages it keeps close on time unless it finds a way to close more.
+- The rest of what the chief is shown: the other outlooks, the reasons, editors' names, and that `ready_at` is no later than it need be. Schedules are carried out on nights with held, overdue and lapsed tasks and an earlier plan.
+- Which task an editor gets next, and that they get one if they can.
+- Who may call each route, and that someone who isn't on the staff can't tell that a story was filed. package.stet keeps any route but those for accounts from admitting a caller with no role.
+- Recovery from crashes, and the largest night, which takes about 100 ms to plan.

@@ -4,11 +4,14 @@
 // What must never happen (see NOTES.md), and what stops it:
 // - Someone reads their own story, or does both its readings. The claims on Story.
 // - A page closes with work to do, or changes afterward. The claims on Page, and `State.rules`.
-// - An editor is given more than their shift has time for. `Story.give`, and `State.rules`.
-// - An editor has two tasks, or finished work is undone. `State.rules`.
-// - The plan promises a page that can't be done. planner.tests and desk.tests carry plans out.
+// - An editor is given more than their shift has time for. The claims on `Story.give` and
+//   `Editor.estimate`, and `keeps_shifts` in valid_state.stet.
+// - An editor has two tasks, or finished work is undone. `State.rules`, and valid_state.stet.
+// - The plan promises a page that can't be done. The claim on `Schedule.new`, whose terms are in
+//   true_schedule.stet.
+// - The plan gives up a page that it promised, and gains nothing. desk.tests plays nights out.
 // - An outsider sees a story, or someone takes the chief's decisions. Each handler's caller, from
-//   access.stet, and `State.rules`.
+//   access.stet, the `only` lines in package.stet, and `State.rules`.
 
 import cores
 import settings

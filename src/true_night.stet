@@ -1,4 +1,4 @@
-// What's proved of a Night: it has all of the work that's left, and only time that's really free.
+// What's proved of a Night: each page has all of its remaining work, and each slot is really free.
 part of night
 
 pub spec fn Night.is_true_to(self, state: State) -> Bool {
