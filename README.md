@@ -64,7 +64,7 @@ In the plan, a page's `outlook` is `empty`, `on_time` (with `ready_at`), `ready`
 
 **Proved, for every route**
 - No story has a reading held or done by its author, or both readings by one editor. That the saved author is the person who filed it is only tested.
-- Every task on a closed page is done, and a closed page is never changed or removed. An open page whose work is done can be closed.
+- Every task on a closed page is done, and a closed page is never changed or removed.
 - A task is given only if it's estimated to end within a saved shift that has begun. If the shifts are edited, it's kept only if it still fits, or its old shift had already ended.
 - That estimate is the story's words, or one headline, at the editor's saved pace, rounded up to a second. Counting the words is only tested.
 - An editor has one task at a time, and only they can finish it.
@@ -74,6 +74,7 @@ In the plan, a page's `outlook` is `empty`, `on_time` (with `ready_at`), `ready`
 - If the plan calls a page `on_time`, its `ready_at` is no later than its closing time. By then each of its tasks is done, or its holder is expected to have finished, or its booking has ended.
 - The bookings can all be carried out. Each is for an open task and an editor who may have it, takes as long as their pace says, lies within one of their shifts, and comes after the task that they have now. No two overlap for an editor, give one task to two editors, or give one editor both readings.
 - The planner and the story agree on who may have a task, so `POST /next` never chooses one that's then refused.
+- An open page whose work is done can be closed, and a task's holder can finish it.
 - A story never gives away a task that's done, or whose holder's shift is still running.
 - A task that's finished within its shift adds its time to the editor's pace, which is their last ten measurements of that kind.
 
