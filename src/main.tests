@@ -110,6 +110,17 @@ test "only the chief gives roles, and can't make or unmake a chief" with scenari
   })
 }
 
+test "the chief can take on someone whose name is an email address" with scenarios {
+  with_server(() => {
+    chief = log_in("chief")
+    ann = on_shift(chief, "ann@campus.example", "12:00")
+    expect ann.get("/editors").text_at("editors.0.name") == "ann@campus.example"
+    expect ann.delete("/editors/ann@campus.example/pace").status() == 204
+    expect set_role(chief, "ann@campus.example", "outsider").status() == 200
+    expect ann.get("/editors").status() == 403
+  })
+}
+
 test "someone who isn't on the staff, or no longer is, can't tell that a story was filed"
     with scenarios {
   two_worlds.run(with_server, worlds => {
