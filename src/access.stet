@@ -2,6 +2,7 @@
 import error
 import json { Json }
 import server/http
+import server/members { Member }
 import server/saved_state { Tx }
 import server/verbs
 
@@ -27,6 +28,10 @@ pub type AtLeastEditor = verbs.HasRole<Text, editor_rank>
 pub type Chief = http.Staff<Text>
 
 pub fn is_chief(tx: Tx) -> Bool { tx.role >= Role.chief.rank }
+
+// Fails with 404 if nobody has this name. One that looks like an email address is never confirmed,
+// so like any other name it says nothing about who signed up with it.
+pub fn member_named(tx: Tx, name: Str) -> Member { error.found(tx.members.any_by_name(name)) }
 
 // Fails with 403 unless the change is being made by this member or by the chief.
 pub fn permit_self_or_chief(tx: Tx, member_id: Str) {

@@ -43,7 +43,7 @@ fn list(_: AtLeastWriter) -> Editors {
 
 // Returns the id of the editor who has this name, if the caller may speak for them.
 fn editor_named(tx: Tx, name: Str) -> Text {
-  member = error.found(tx.members.by_name(name))
+  member = access.member_named(tx, name)
   access.permit_self_or_chief(tx, member.id)
   if member.role < Role.editor.rank {
     fail error.conflict("That person isn't an editor.", code: "not_an_editor")

@@ -34,7 +34,7 @@ fn set_role(chief: Chief, request: Request, name: Str, new: NewRole) -> Response
   }
 
   database.write(request, chief, (state, tx) => {
-    member = error.found(tx.members.by_name(name))
+    member = access.member_named(tx, name)
     members.set_role(edit tx, member.id, new.role.rank, members.as_staff(chief), database)
     if new.role is not :editor { desk.remove_editor(edit state, member.id) }
     http.json_of(200, PersonView { name: member.name, role: new.role })
