@@ -110,6 +110,30 @@ test "only the chief gives roles, and can't make or unmake a chief" with scenari
   })
 }
 
+fn restart_with_chief(name: Str) {
+  start(["CHIEF_NAME={name}", "CHIEF_PASSWORD={name} password"])
+}
+
+test "when the settings name a new chief, the old one is let go, and can be taken on again"
+    with scenarios {
+  with_server(() => {
+    former = log_in("chief")
+    _ = put_shifts(former, "chief", [("09:00", "12:00")])
+    story = file(former, add_page(former, "Front", "11:00"), 500)
+    expect next(former).status() == 200
+
+    restart_with_chief("dana")
+    expect post_page(former, "Back", "11:00").status() == 403
+    expect former.get("/stories/{story}").status() == 403
+
+    dana = log_in("dana")
+    expect not dana.get("/stories/{story}").contains("held")
+    expect dana.get("/editors").int_at("editors.size") == 0
+    expect set_role(dana, "chief", "writer").status() == 200
+    expect former.get("/stories/{story}").status() == 200
+  })
+}
+
 test "the chief can take on someone whose name is an email address" with scenarios {
   with_server(() => {
     chief = log_in("chief")
