@@ -134,6 +134,33 @@ test "when the settings name a new chief, the old one is let go, and can be take
   })
 }
 
+type Candidate = chief | dana | eve | ann
+
+// Ann is an editor. A name that already has an account is never made chief, since anyone could
+// have signed up with it.
+test "whoever the settings name over time, only the last newcomer among them is chief" (
+  named: [Candidate; 4],
+) with scenarios {
+  with_server(() => {
+    var chief = "chief", clients = Map<Text, TestClient>()
+    clients[chief] = log_in(chief)
+    clients["ann"] = hire(clients[chief], "ann", "editor")
+    for candidate in named {
+      restart_with_chief(candidate.name)
+      if not clients.has(candidate.name) {
+        chief = candidate.name
+        clients[chief] = log_in(chief)
+      }
+
+      for name, client in clients {
+        expect post_page(client, "Front", "11:00").status() == if name == chief { 201 } else { 403 }
+        expect client.get("/pages").status()
+          == if name == chief or name == "ann" { 200 } else { 403 }
+      }
+    }
+  })
+}
+
 test "the chief can take on someone whose name is an email address" with scenarios {
   with_server(() => {
     chief = log_in("chief")
