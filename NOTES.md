@@ -16,7 +16,7 @@
 7. Only the newspaper's staff see its stories, and only the chief decides about pages.
 
 ## Other rules
-- A server is one newspaper. The chief is named in its settings, and can also write and edit.
+- A server is one newspaper. Its one chief is named in its settings, and can also write and edit.
 - Anyone can sign up under any free name, even an email address, and nothing checks whose it is. The chief has to ask before giving it a role.
 - The plan only knows of stories that have been filed. It leaves no margin, and takes every editor on shift to ask for work as soon as they're free.
 - A proposal changes nothing until the chief acts on it, but editors work on the kept pages first. Time that those can't use goes to the other pages by closing time, with the slipped ones last.

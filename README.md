@@ -9,7 +9,11 @@ The chief lists pages, writers file stories, and editors list their shifts and a
     stet build
     CHIEF_NAME=chief CHIEF_PASSWORD='a long password' tmp/main
 
-It listens on `HOST` and `PORT` (127.0.0.1:8080), and keeps its data in the folder `DATA` (data/). In another terminal:
+It listens on `HOST` and `PORT` (127.0.0.1:8080), and keeps its data in the folder `DATA` (data/).
+
+To change the chief, or replace a lost or stolen password, restart with a `CHIEF_NAME` that has no account yet. The old chief becomes an outsider, and can be given any other role. A name that has an account is ignored, and so is a new `CHIEF_PASSWORD` for it.
+
+In another terminal:
 
 ```sh
 api() { curl -s -X "$2" "127.0.0.1:8080$3" -H "Authorization: Bearer $1" ${4:+--json "$4"}; echo; }

@@ -30,6 +30,7 @@ import ./people_routes
 import ./plan_routes
 import ./state { database }
 import ./story_routes
+import ./succession
 
 fn add_routes(edit router: http.Router<Text>) {
   accounts.add_routes(edit router)
@@ -59,7 +60,7 @@ fn main() {
   // Check the settings first, since opening the data may upgrade it, and that can't be undone.
   http_config.validate(host)
   with saved_state.Store = database.open() {
-    members.add_admin_from_env("CHIEF_NAME", "CHIEF_PASSWORD", database, role: Role.chief.rank)
+    succession.appoint_chief()
     cores.each(config.core_count(port), _ => {
       http.serve(
         host,

@@ -28,7 +28,7 @@ fn list(_: AtLeastWriter, wanted: Wanted) -> People {
 data NewRole is Json { role: Role }
 
 fn set_role(chief: Chief, request: Request, name: Str, new: NewRole) -> Response {
-  // One chief can't demote another, so this would be a mistake that nobody could undo.
+  // There's only one chief, who is appointed in succession.stet.
   if new.role is :chief {
     fail error.bad_request("A chief is named in the server's settings.")
   }
