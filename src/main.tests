@@ -345,6 +345,16 @@ test "only editors have shifts, which they or the chief can set" with scenarios 
   })
 }
 
+// In UTC, this is in the year 10000.
+test "a shift can't end later than RFC 3339 can show" with scenarios {
+  with_server(() => {
+    ann = hire(log_in("chief"), "ann", "editor")
+    endless =
+      `{"shifts":[{"starts_at":"2027-03-01T09:00:00Z","ends_at":"9999-12-31T23:59:59-05:00"}]}`
+    expect ann.put("/editors/ann/shifts", endless).status() == 400
+  })
+}
+
 // ## Tasks
 
 test "a story gets a headline, and readings by two editors who didn't write it" with scenarios {
