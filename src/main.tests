@@ -2,6 +2,7 @@
 // 09:00 on 2027-03-01.
 import json
 import tasks
+import time
 import server/access_test { Customer }
 import server/request_search
 import server/scenarios { Reply, TestClient, anonymous, as_user, move_clock, power_loss, start }
@@ -590,6 +591,33 @@ test "whatever fails, acknowledged work is kept and a retry counts it once" with
     // With the starting sample, one measurement makes 40 minutes, and two would make almost 47.
     expect finish(retrying, handout).text_at(status) == "done"
     expect 2400 <= ann.get("/editors").int_at("editors.0.seconds_per_1000_words") < 2800
+  })
+}
+
+test "a time is taken just if it's RFC 3339 in UTC too, and is then shown as the same moment"
+    with scenarios {
+  with_server(() => {
+    chief = log_in("chief")
+    page = add_page(chief, "Front", "11:00")
+    (clock, zone) =
+      (each("0000-01-01T00:00:00", "9999-12-31T23:59:59.999999"), each("Z", "+00:01", "-00:01"))
+    sent = "{clock}{zone}"
+    (from, to) = if sent < at("09:00") { (sent, at("09:00")) } else { (at("09:00"), sent) }
+    listing = json.object().put("name", "Back").put("closes_at", sent).finish()
+    shift = json.object().put("starts_at", from).put("ends_at", to).finish()
+    for (reply, field) in [
+      (chief.post("/pages", listing), "closes_at"),
+      (chief.patch("/pages/{page}", listing), "closes_at"),
+      (
+        chief.put("/editors/chief/shifts", "\{\"shifts\":[{shift}]}"),
+        if sent == from { "shifts.0.starts_at" } else { "shifts.0.ends_at" },
+      ),
+    ] {
+      match time.parse(sent) {
+        some(moment) => expect time.parse(reply.text_at(field)) == moment
+        none => expect reply.status() == 400
+      }
+    }
   })
 }
 
