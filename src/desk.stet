@@ -8,6 +8,7 @@ import ./editor { Shift }
 import ./night { Night }
 import ./page { Page }
 import ./plan { Plan }
+import ./sent_time { SentTime }
 import ./state { advances_add_up, HeldTask, is_same_handout, State }
 import ./story { lasts_for_shift, Line, Story }
 import ./task { Task }
@@ -167,7 +168,7 @@ pub fn remove_editor(edit state: State, editor_id: Str) {
   prove every id: Text { state.story(id) == released.story(id) }
 }
 
-pub data Revision is Json { name: Line? = none, closes_at: Moment? = none, slipped: Bool? = none }
+pub data Revision is Json { name: Line? = none, closes_at: SentTime? = none, slipped: Bool? = none }
 
 pub fn revise_page(edit state: State, id: Str, new: Revision, now: Moment) -> Page {
   var page = error.found(state.pages.get(id))

@@ -8,6 +8,7 @@ import server/verbs { Verbs }
 import ./access { AtLeastEditor, AtLeastWriter, Role }
 import ./desk
 import ./editor { Editor, Shift }
+import ./sent_time { SentTime }
 import ./state { database }
 import ./views { name_of }
 
@@ -52,7 +53,11 @@ fn editor_named(tx: Tx, name: Str) -> Text {
   member.id
 }
 
-data NewShifts is Json { shifts: List<Shift> }
+type SentShift = Shift
+  where SentTime.of(it.starts_at) is not none and SentTime.of(it.ends_at) is not none,
+    "must be in the years 0 to 9999, in UTC"
+
+data NewShifts is Json { shifts: List<SentShift> }
 
 fn set_shifts(by: AtLeastEditor, request: Request, name: Str, new: NewShifts) -> Response {
   database.write(request, by.caller, (state, tx) => {

@@ -7,6 +7,7 @@ import ./access { AtLeastWriter, Chief }
 import ./desk { Revision }
 import ./page { Page }
 import ./plan { planning_limits }
+import ./sent_time { SentTime }
 import ./state { database }
 import ./story { Line }
 import ./views { page_view, PageView }
@@ -20,7 +21,7 @@ pub fn add_routes(edit router: http.Router<Text>) {
   router.write("DELETE /pages/:id", delete)
 }
 
-data Listing is Json { name: Line, closes_at: Moment }
+data Listing is Json { name: Line, closes_at: SentTime }
 
 fn create(chief: Chief, request: Request, listing: Listing) -> Response {
   database.write(request, chief, (state, tx) => {
