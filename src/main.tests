@@ -558,6 +558,21 @@ test "an overloaded night names a page to let slip, and the chief may choose ano
   })
 }
 
+test "editors who offer to stay longer don't change which page has to slip" with scenarios {
+  with_server(() => {
+    chief = log_in("chief")
+    for name in ["ann", "bo"] { _ = on_shift(chief, name, "12:00") }
+    (arts, front) = (add_page(chief, "Arts", "09:20"), add_page(chief, "Front", "09:21"))
+    _ = file(chief, front, 500)
+    _ = chief.patch("/pages/{front}", `{"name":"News"}`)
+    _ = file(chief, arts, 500)
+    expect outlooks(chief) == ["let_slip", "on_time"]
+
+    for name in ["ann", "bo"] { _ = put_shifts(chief, name, [("09:00", "12:30")]) }
+    expect outlooks(chief) == ["let_slip", "on_time"]
+  })
+}
+
 // ## Failures and misuse
 
 test "pages, stories, shifts, paces and tasks outlast a power cut" with scenarios {
