@@ -1,7 +1,8 @@
+import random { Rng }
 import server/saved_state
 import ./access { Role }
 import ./forecast { Schedule }
-import ./made_up { add_editor, add_page, minute, random_night }
+import ./made_up { add_editor, add_page, MadeUpNight, minute, random_night }
 import ./under_way { finish_at, night_under_way }
 
 // Returns the id of the story that the editor is given, or else "".
@@ -181,6 +182,70 @@ test "letting one of the proposed pages slip doesn't change which of the others 
     _ = revise_page(edit state, shown.id, Revision { slipped: true }, minute(0))
     still_kept = kept_pages(Plan(state, minute(0)))
     expect still_kept == kept or still_kept.size > kept.size
+  }
+}
+
+// Changes that leave all the planned work possible.
+type Harmless =
+  | stay_longer
+  | skip_class
+  | come_earlier
+  | leave_when_done
+  | new_editor
+  | close_later
+  | withdraw_story
+  | finish_early
+
+// Makes the change once for each editor, at minute 0.
+fn make_change(edit state: State, change: Harmless, shown: Schedule, edit rng: Rng) {
+  now = minute(0)
+  for id in state.editors.all().keys() {
+    var shifts = state.editor(id).shifts
+    (last, extra) = (shifts.size - 1, rng.between(1, 3) * 1m)
+    (page_id, page) = copy (rng.choice(state.open_pages()) else panic("the night has pages"))
+    match change {
+      :stay_longer => shifts[last].ends_at += extra
+      :skip_class => shifts = [Shift { ..shifts[0], ends_at: shifts[last].ends_at }]
+      :come_earlier => shifts[0].starts_at -= extra
+      :leave_when_done => {
+        done = shown.assignments.filter(it => it.editor == id).map(it => it.ends_at).max()
+        if done is some(at) and at > shifts[last].starts_at { shifts[last].ends_at = at }
+      }
+      :new_editor => add_editor(edit state, "friend of {id}", 3, [(0, rng.between(1, 10))])
+      :close_later =>
+        _ = revise_page(edit state, page_id, Revision { closes_at: page.closes_at + extra }, now)
+      :withdraw_story => if page.stories.size > 1 { state.withdraw(page.stories[0].id) }
+      :finish_early => if state.task_of(id) is some(held) { finish_at(edit state, held, now) }
+    }
+
+    set_shifts(edit state, id, shifts, now)
+  }
+}
+
+fn to_slip(schedule: Schedule) -> Set<Text> {
+  Set.of(schedule.pages.filter(it => it.outlook is :let_slip).map(it => it.id))
+}
+
+// Half of its stories came in after work began, so a search from scratch would keep other pages.
+fn night_with_late_stories(seed: Int) -> State {
+  night = random_night(seed, editors: 6, pages: 14, max_stories: 3, length: 160)
+  var state = MadeUpNight { ..night, pages: night.pages[..7] }.state()
+  ask_until_settled(edit state, 0)
+  for page in night.pages[7..] { add_page(edit state, page.id, page.closes, page.stories) }
+
+  state
+}
+
+test "after a change that harms no planned work, a page is only given up to keep more" {
+  set_time_limit(120s)
+  change = each(Harmless.all)
+  for seed in 0..20 {
+    var state = night_with_late_stories(seed), rng = random.new(seed)
+    Plan(state, minute(0)).save(edit state)
+    shown = Schedule(state, minute(0))
+    make_change(edit state, change, shown, edit rng)
+    (before, after) = (to_slip(shown), to_slip(Schedule(state, minute(0))))
+    expect after == before or after.size < before.size
   }
 }
 
