@@ -17,10 +17,20 @@ pub fn Plan.new(state: State, now: Moment) -> Plan {
   claim if state.is_valid() { result.night.is_true_to(state) }
 
   night = Night(state, now)
-  slots = Map.of(List.filled_by<Size>(night.slots.size, it => it), it => (placement(night, it), it))
-  last_slots = night.jobs.map<Size?>(job => slots.get(try state.last_plan.get(key_of(job))))
-  timetable = planner.make_timetable(night, last_slots)
+  timetable = planner.make_timetable(night, last_slots(state, night))
   Plan { night, timetable }
+}
+
+// Each job's slot in the last plan. That shift may since have been made longer or shorter, so it's
+// taken to be the editor's last one that starts before the old one ended.
+fn last_slots(state: State, night: Night) -> List<Size?> {
+  positions = List.filled_by<Size>(night.slots.size, it => it)
+  by_editor = positions.group_by(slot => placement(night, slot).editor)
+  night.jobs.map<Size?>(job => {
+    place = try state.last_plan.get(key_of(job))
+    slots = try by_editor.get(place.editor)
+    slots.last_where(slot => night.slots[slot].starts_at < place.shift_ends_at)
+  })
 }
 
 // Writes only the rows that differ, which are usually few.
