@@ -573,6 +573,26 @@ test "editors who offer to stay longer don't change which page has to slip" with
   })
 }
 
+test "editors who finish early don't cost a page that the chief was shown as on time"
+    with scenarios {
+  with_server(() => {
+    chief = log_in("chief")
+    editors = [on_shift(chief, "ann", "12:00"), on_shift(chief, "bo", "12:00")]
+    _ = file(chief, add_page(chief, "Back", "12:00"), 500)
+    handouts = editors.map(editor => next(editor))
+    for (name, closes) in [("Arts", "09:25"), ("Front", "09:34")] {
+      _ = file(chief, add_page(chief, name, closes), 1000)
+    }
+
+    expect outlooks(chief) == ["let_slip", "on_time", "on_time"]
+
+    // Now there's time for Arts, but only in place of Front.
+    move_clock(4m)
+    for position, editor in editors { _ = finish(editor, handouts[position]) }
+    expect outlooks(chief) == ["let_slip", "on_time", "on_time"]
+  })
+}
+
 // ## Failures and misuse
 
 test "pages, stories, shifts, paces and tasks outlast a power cut" with scenarios {
