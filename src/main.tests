@@ -1,6 +1,7 @@
 // These tests run the real server on a simulated network, disk and clock. Each begins just after
 // 09:00 on 2027-03-01.
 import json
+import random
 import tasks
 import time
 import server/access_test { Customer }
@@ -590,6 +591,42 @@ test "editors who finish early don't cost a page that the chief was shown as on 
     move_clock(4m)
     for position, editor in editors { _ = finish(editor, handouts[position]) }
     expect outlooks(chief) == ["let_slip", "on_time", "on_time"]
+  })
+}
+
+// Three of the staff look at once. Returns the positions of the pages to let slip.
+fn slips_shown_to(staff: [TestClient]) -> List<Size> {
+  seen = tasks.map_index(3, i => outlooks(staff[i]))
+  expect seen.all(it => it == seen[0])
+  List.filled_by<Size>(seen[0].size, it => it).filter(it => seen[0][it] == "let_slip")
+}
+
+test "whatever plan was shown, more time for the work only changes it to keep more pages" (
+  seed: Int,
+) with scenarios {
+  with_server(() => {
+    chief = log_in("chief")
+    names = ["ann", "bo", "cy"]
+    staff = names.map(name => hire(chief, name, "editor"))
+    for name in names { _ = put_shifts(chief, name, [("10:30", "12:00")]) }
+
+    var rng = random.new(seed)
+    for round in 1..=4 {
+      for _ in 0..2 {
+        page = add_page(chief, "Page", "11:{rng.below(20).zero_pad(2)}")
+        _ = file(chief, page, Size(rng.between(500, 1000)))
+      }
+
+      before = slips_shown_to(staff)
+      if rng.chance(0.5) {
+        power_loss()
+        start([])
+      }
+
+      _ = put_shifts(chief, names[rng.below(3)], [("10:{(30 - 4 * round).zero_pad(2)}", "12:00")])
+      after = slips_shown_to(staff)
+      expect after == before or after.size < before.size
+    }
   })
 }
 
