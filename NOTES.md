@@ -19,6 +19,7 @@
 - A server is one newspaper. Its one chief is named in its settings, and can also write and edit.
 - Anyone can sign up under any free name, even an email address, and nothing checks whose it is. The chief has to ask before giving it a role.
 - The plan only knows of stories that have been filed. It leaves no margin, and takes every editor on shift to ask for work as soon as they're free.
+- A plan is saved before it's shown, and the next one starts from it. So on a full disk, `GET /plan` fails with 507 once the plan has changed.
 - A proposal changes nothing until the chief acts on it, but editors work on the kept pages first. Time that those can't use goes to the other pages by closing time, with the slipped ones last.
 - An editor who asks may get a task that the plan had for someone else, if its page is earlier than their own and nothing becomes late.
 - A word is anything between spaces. Editors don't change a story's text here, so a new draft is withdrawn and filed again, and its tasks start over.

@@ -23,7 +23,7 @@ pub data Forecast {
 pub data Assignment { editor: Text, story: Text, task: Task, starts_at: Moment, ends_at: Moment }
 
 // Pages are in order of their closing times, and assignments of their starts.
-pub data Schedule { pages: List<Forecast>, assignments: List<Assignment> }
+pub data Schedule { plan: Plan, pages: List<Forecast>, assignments: List<Assignment> }
 
 pub fn Schedule.new(state: State, now: Moment) -> Schedule {
   // If the plan says that a page will be on time, its work really fits the shifts.
@@ -39,8 +39,8 @@ pub fn Schedule.new(state: State, now: Moment) -> Schedule {
     forecast(night, timetable, position, page, bookings)
   })
 
-  schedule = Schedule { pages, assignments }
-  proof schedule_is_true(state, night, timetable, bookings, schedule)
+  schedule = Schedule { plan: Plan { night, timetable }, pages, assignments }
+  proof schedule_is_true(state, schedule.plan.night, schedule.plan.timetable, bookings, schedule)
   schedule
 }
 

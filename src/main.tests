@@ -6,7 +6,9 @@ import tasks
 import time
 import server/access_test { Customer }
 import server/request_search
-import server/scenarios { Reply, TestClient, anonymous, as_user, move_clock, power_loss, start }
+import server/scenarios {
+  Reply, TestClient, anonymous, as_user, move_clock, power_loss, set_disk_fault, start, wait,
+}
 import server/two_worlds
 
 fn with_server(scene: fn()) {
@@ -643,6 +645,25 @@ test "pages, stories, shifts, paces and tasks outlast a power cut" with scenario
     power_loss()
     start([])
     expect (next(ann).body, ann.get("/pages").body, ann.get("/editors").body) == before
+  })
+}
+
+test "on a full disk, the plan is shown only if it's the one that was saved" with scenarios {
+  with_server(() => {
+    chief = log_in("chief")
+    for name in ["ann", "bo"] { _ = on_shift(chief, name, "12:00") }
+    _ = file(chief, add_page(chief, "Front", "11:00"), 500)
+    expect outlooks(chief) == ["on_time"]
+    set_disk_fault(:full)
+    expect post_page(chief, "Back", "11:00").status() == 507
+    expect outlooks(chief) == ["on_time"]
+
+    // By now there's no time for the page.
+    move_clock(115m)
+    expect chief.get("/plan").status() == 507
+    set_disk_fault(:ok)
+    wait(1m)
+    expect outlooks(chief) == ["let_slip"]
   })
 }
 

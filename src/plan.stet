@@ -37,13 +37,7 @@ fn last_slots(state: State, night: Night) -> List<Size?> {
 pub fn Plan.save(self, edit state: State) {
   claim identical(state, State { ..old state, last_plan: state.last_plan })
 
-  var placements = Map<(Text, Text), Placement>()
-  for position, job in @night.jobs {
-    if @timetable.slot_of[position] is some(slot) {
-      placements[key_of(job)] = placement(@night, slot)
-    }
-  }
-
+  placements = @placements()
   for key in state.last_plan.all().keys() {
     if not placements.has(key) { state.last_plan.remove(key) }
   }
@@ -51,6 +45,22 @@ pub fn Plan.save(self, edit state: State) {
   for key, place in placements {
     if state.last_plan.get(key) != place { state.last_plan.put(key, place) }
   }
+}
+
+// Whether saving it would change nothing.
+pub fn Plan.is_saved_in(self, state: State) -> Bool {
+  @placements() == Map.of_pairs(state.last_plan.all().to_list())
+}
+
+fn Plan.placements(self) -> Map<(Text, Text), Placement> {
+  var placements = Map<(Text, Text), Placement>()
+  for position, job in @night.jobs {
+    if @timetable.slot_of[position] is some(slot) {
+      placements[key_of(job)] = placement(@night, slot)
+    }
+  }
+
+  placements
 }
 
 fn key_of(job: Job) -> (Text, Text) { (job.story_id, job.task.name) }

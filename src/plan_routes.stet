@@ -10,7 +10,7 @@ import ./state { database }
 import ./views { name_of }
 
 pub fn add_routes(edit router: http.Router<Text>) {
-  router.with(planning_limits, group => group.read("GET /plan", show))
+  router.with(planning_limits, group => group.write("GET /plan", show))
 }
 
 // Here an assignment's `editor` is their name.
@@ -20,10 +20,26 @@ data PlanView is Json {
   bookings: List<Assignment>,
 }
 
-fn show(_: AtLeastWriter, request: Request) -> PlanView {
+// People act on what they're shown, so it's saved for the next plan to start from. Writers wait
+// while that happens, so this first looks whether there's anything to save.
+fn show(by: AtLeastWriter, request: Request) -> PlanView {
   // Reading the state first means that everyone it names is among the members.
   (state, people, now) = (database.state(), database.members(), Clock.now())
-  request.compute(() => plan_view(Schedule(state, now), people))
+  unchanged = request.compute<PlanView?>(() => {
+    schedule = Schedule(state, now)
+    if schedule.plan.is_saved_in(state) { plan_view(schedule, people) } else { none }
+  })
+
+  unchanged else save_and_show(by)
+}
+
+// It plans again, since another request may have shown or followed a newer plan meanwhile.
+fn save_and_show(by: AtLeastWriter) -> PlanView {
+  database.change(by.caller, (state, tx) => {
+    schedule = Schedule(state, tx.now)
+    schedule.plan.save(edit state)
+    plan_view(schedule, tx.members)
+  })
 }
 
 fn plan_view(schedule: Schedule, people: Members) -> PlanView {
