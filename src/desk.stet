@@ -162,6 +162,9 @@ pub fn remove_editor(edit state: State, editor_id: Str) {
     every user_id: Text, now: Moment { state.keeps_desk_rules(old state, user_id, now) }
   }
 
+  claim if succeeds { state.only_takes_back(old state) }
+  claim state.only_advances(old state) and state.keeps_closed_pages(old state)
+
   release_task_of(edit state, editor_id)
   spec released = state
   state.editors.remove(editor_id)

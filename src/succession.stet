@@ -20,7 +20,15 @@ pub fn appoint_chief() {
 
 // They become outsiders, since their account may have been stolen.
 fn let_other_chiefs_go(edit state: State, edit tx: Tx, chief_id: Str) {
+  claim if succeeds { state.only_takes_back(old state) }
+  claim if succeeds {
+    state.only_advances(old state) and state.keeps_closed_pages(old state)
+  }
+
   for member in tx.members.list().items {
+    invariant state.only_takes_back(old state)
+    invariant state.only_advances(old state) and state.keeps_closed_pages(old state)
+
     if member.role == Role.chief.rank and member.id != chief_id {
       members.set_role(edit tx, member.id, Role.outsider.rank, members.allowed_by_app(), database)
       desk.remove_editor(edit state, member.id)

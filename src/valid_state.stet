@@ -101,6 +101,20 @@ pub spec fn State.differs_only_in(self, earlier: State, story_id: Str, task: Tas
   }
 }
 
+// Whether each task is as it was or has been put back, and those who still have one are as they
+// were. Unlike `keeps_desk_rules`, two such steps make one.
+pub spec fn State.only_takes_back(self, earlier: State) -> Bool {
+  not earlier.is_valid()
+    or (@is_valid() and every id: Text, task: Task {
+      match @progress(id, task) {
+        :waiting => true
+        :held(hold) => earlier.progress(id, task) == :held(hold)
+          and @editor(hold.editor).shifts == earlier.editor(hold.editor).shifts
+        :done(_) => earlier.progress(id, task) is :done(_)
+      }
+    })
+}
+
 // Whether the two have the same pages and stories, which differ only in tasks that weren't done.
 pub spec fn State.only_advances(self, earlier: State) -> Bool {
   every page_id: Text {
@@ -108,6 +122,15 @@ pub spec fn State.only_advances(self, earlier: State) -> Bool {
       (some(was), some(now)) => was.stories.size == now.stories.size
         and every i in 0..was.stories.size { now.stories[i].keeps_work_of(was.stories[i]) }
       (was, now) => was is none and now is none
+    }
+  }
+}
+
+// The rule that a closed page never changes, for a function to claim.
+pub spec fn State.keeps_closed_pages(self, earlier: State) -> Bool {
+  every page_id: Text {
+    if earlier.pages.row(page_id) is some(was) and was.closed_at is not none {
+      identical(@pages.row(page_id), earlier.pages.row(page_id))
     }
   }
 }
