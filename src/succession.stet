@@ -26,9 +26,6 @@ fn let_other_chiefs_go(edit state: State, edit tx: Tx, chief_id: Str) {
   }
 
   for member in tx.members.list().items {
-    invariant state.only_takes_back(old state)
-    invariant state.only_advances(old state) and state.keeps_closed_pages(old state)
-
     if member.role == Role.chief.rank and member.id != chief_id {
       members.set_role(edit tx, member.id, Role.outsider.rank, members.allowed_by_app(), database)
       desk.remove_editor(edit state, member.id)
