@@ -67,7 +67,7 @@ In the plan, a page's `outlook` is `empty`, `on_time` (with `ready_at`), `ready`
 ## How sure it is
 
 **Proved, for every route**
-- No story has a reading held or done by its author, or both readings by one editor. That the saved author is the person who filed it is only tested.
+- No story has a reading held or done by its author, or both readings by one editor. Its author is the person who filed it.
 - Every task on a closed page is done, and a closed page is never changed or removed.
 - A task is given only if it's estimated to end within a saved shift that has begun. If the shifts are edited, it's kept only if it still fits, or its old shift had already ended.
 - That estimate is the story's words, or one headline, at the editor's saved pace, rounded up to a second. Counting the words is only tested.
@@ -84,7 +84,7 @@ In the plan, a page's `outlook` is `empty`, `on_time` (with `ready_at`), `ready`
 
 The proofs stop here:
 - They take the store's word that rows read back as they were saved.
-- Those about saved shifts, one task each, who finishes a task and the plan start from valid data, in which each story's id leads to it and nobody has two tasks. A new server's data is proved to be valid, and to stay so. Nothing checks data that an earlier version saved.
+- Those about who filed a story, saved shifts, one task each, who finishes a task and the plan start from valid data, in which each story's id leads to it and nobody has two tasks. A new server's data is proved to be valid, and to stay so. Nothing checks data that an earlier version saved.
 - They don't say that a request is answered. That the search never books a task twice is checked on every call, and would end in a 500.
 - They'd allow a plan that let every page slip, and a desk that handed out nothing.
 

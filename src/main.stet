@@ -2,7 +2,8 @@
 // desk.stet hands out tasks, and plan.stet leads to the planner.
 //
 // What must never happen (see NOTES.md), and what stops it:
-// - Someone reads their own story, or does both its readings. The claims on Story.
+// - Someone reads their own story, or does both its readings. The claims on Story, and
+//   `credits_filer` in valid_state.stet.
 // - A page closes with work to do, or changes afterward. The claims on Page, and `State.rules`.
 // - An editor is given more than their shift has time for. The claims on `Story.give` and
 //   `Editor.estimate`, and `keeps_shifts` in valid_state.stet.

@@ -46,7 +46,10 @@ pub spec fn State.has_one_task_each(self) -> Bool {
 // What's proved of each change that's made to a valid state, for this user at this time.
 pub spec fn State.keeps_desk_rules(self, earlier: State, user_id: Str, now: Moment) -> Bool {
   not earlier.is_valid()
-    or (@is_valid() and @keeps_shifts(earlier, now) and @finishes_own_work(earlier, user_id))
+    or (@is_valid()
+      and @keeps_shifts(earlier, now)
+      and @finishes_own_work(earlier, user_id)
+      and @credits_filer(earlier, user_id))
 }
 
 // No editor is given a task that's estimated to run past the end of their shift. A Hold's `where`
@@ -80,6 +83,20 @@ spec fn State.finishes_own_work(self, earlier: State, user_id: Str) -> Bool {
   every id: Text, task: Task {
     if @progress(id, task) is :done(finished) and earlier.progress(id, task) is not :done(_) {
       earlier.holder(id, task) == user_id and finished.editor == user_id
+    }
+  }
+}
+
+// A story's author is whoever filed it, or the rule that nobody reads their own would bar the wrong
+// person.
+spec fn State.credits_filer(self, earlier: State, user_id: Str) -> Bool {
+  every id: Text {
+    if @story(id) is some(story) {
+      if earlier.story(id) is some(was) {
+        story.author == was.author
+      } else {
+        story.author == user_id
+      }
     }
   }
 }
