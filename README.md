@@ -88,7 +88,7 @@ The proofs stop here:
 - They don't say that a request is answered. That the search never books a task twice is checked on every call, and would end in a 500.
 - They'd allow a plan that let every page slip, and a desk that handed out nothing.
 
-**Checked at every change,** which is refused otherwise: only the chief decides about pages or speaks for another editor, and the limits on open pages and editors. The rules about closed pages, finished work, one task each and fitting a shift are checked as well as proved.
+**Checked at every change,** which is refused otherwise: only the chief decides about pages or speaks for another editor, a story's text never changes, and the limits on open pages and editors. The rules about closed pages, finished work, one task each and fitting a shift are checked as well as proved.
 
 **Only tested**
 - How many pages the plan keeps. It comes from a limited search, so it can keep fewer than is possible. It matches an exhaustive search on 500 small nights.

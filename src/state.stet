@@ -206,7 +206,7 @@ pub State is saved_state.Stored {
 
   fn rules(before: State, after: State, edit tx: Tx) {
     // A new table won't compile until it's listed here.
-    State { pages, manuscripts: _, editors, last_plan: _ } = after
+    State { pages, manuscripts, editors, last_plan: _ } = after
 
     closed_is_final = pages.all_old_rows(before.pages, page => page.closed_at is none)
     kept_closed_is_final = tx.keeps_rule("a closed page never changes", closed_is_final)
@@ -218,6 +218,13 @@ pub State is saved_state.Stored {
 
     kept_work = tx.keeps_rule("finished work is never undone", work_is_kept)
     proved require kept_work
+
+    // Otherwise a page could close with words that nobody had read or counted.
+    same_texts = manuscripts.all_changes(before.manuscripts, (_, was, now) => {
+      if was is some(a) and now is some(b) { a.text == b.text } else { true }
+    })
+
+    tx.guard_rule("a story's text never changes", same_texts)
 
     held = after.held_tasks()
     one_each = Set.of(held.map(it => it.hold.editor)).size == held.size

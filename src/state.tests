@@ -86,6 +86,13 @@ test "nobody rewrites who wrote or read a story, its length or its headline" {
   expect broken_by_redoing("wes", 500, ["ann", "bo"], "Dean in") == rule
 }
 
+test "not even its author changes a story's text" {
+  redraft = Manuscript { page_id: "front", text: "other words" }
+  expect broken_by("wes", :writer, it => it.manuscripts.put("dean", redraft))
+    == "a story's text never changes"
+  expect broken_by("wes", :writer, it => it.withdraw("dean")) == ""
+}
+
 test "an editor has one task at a time" {
   expect broken_by("bo", :editor, it => give(edit it, :second_reading, "bo", on_shift_for(1h)))
     == ""
