@@ -4,6 +4,8 @@
 - **Do a story's tasks have an order?** The spec gives none, so its two readings and its headline can be done in any order, or at the same time.
 - **May a writer headline their own story?** The spec only forbids reading it, so they may.
 - **Are some pages worth more than others?** Here each counts the same, and the plan keeps as many as it can. To save the front page, the chief lets another page slip, and the plan is made again.
+- **Should the plan leave a margin?** It leaves none, and takes every editor on shift to ask for work as soon as they're free. So a few seconds between tasks can cost a page that was on time. A margin would make it steadier, and name more pages to let slip.
+- **How does an editor become chief, or replace a lost password?** Only by a new account, and the service then can't tell that their earlier stories and readings are theirs. The alternative is routes to hand the role on and to reset a password.
 - **Who closes a page?** The chief does, since the service can't tell whether another story is on its way.
 
 ## Rules that must always hold
@@ -18,7 +20,7 @@
 ## Other rules
 - A server is one newspaper. Its one chief is named in its settings, and can also write and edit.
 - Anyone can sign up under any free name, even an email address, and nothing checks whose it is. The chief has to ask before giving it a role.
-- The plan only knows of stories that have been filed. It leaves no margin, and takes every editor on shift to ask for work as soon as they're free.
+- The plan only knows of stories that have been filed.
 - A plan is saved before it's shown, and the next one starts from it. So on a full disk, `GET /plan` fails with 507 once the plan has changed.
 - A proposal changes nothing until the chief acts on it, but editors work on the kept pages first. Time that those can't use goes to the other pages by closing time, with the slipped ones last.
 - An editor who asks may get a task that the plan had for someone else, if its page is earlier than their own and nothing becomes late.
