@@ -74,6 +74,21 @@ pub fn State.change_story<R: Owned, E>(
   answer
 }
 
+// Fails with 404 if there's no such page.
+pub fn State.file(edit self, page_id: Str, story: Story, text: Str) {
+  claim if succeeds and (old self).finds_every_story() { @finds_every_story() }
+  claim if succeeds {
+    (old self).story(story.id) is none and every each: Text {
+      @story(each) == if each == story.id { story } else { (old self).story(each) }
+    }
+  }
+
+  var page = error.found(@pages.get(page_id))
+  page.file(story)
+  @pages.put(page_id, page)
+  @manuscripts.insert(story.id, Manuscript { page_id, text })
+}
+
 pub fn State.withdraw(edit self, id: Str) {
   claim if succeeds and (old self).finds_every_story() { @finds_every_story() }
   claim if succeeds {

@@ -4,7 +4,7 @@ import json { Json }
 import server/http { Created, Reply, Request, Response }
 import server/verbs { Verbs }
 import ./access { AtLeastWriter }
-import ./state { database, Manuscript }
+import ./state { database }
 import ./story { count_words, Line, max_text_size, Story }
 import ./views { StoryView }
 
@@ -23,11 +23,8 @@ data Filing is Json { title: Line, text: Text }
 fn file(writer: AtLeastWriter, request: Request, id: Str, filing: Filing) -> Response {
   words = error.check_field("text", count_words(filing.text), "must be words, up to 100,000 bytes")
   database.write(request, writer.caller, (state, tx) => {
-    var page = error.found(state.pages.get(id))
     story = Story(tx.new_id(), filing.title, tx.user_id, words)
-    page.file(story)
-    state.pages.put(id, page)
-    state.manuscripts.insert(story.id, Manuscript { page_id: id, text: filing.text })
+    state.file(id, story, filing.text)
     Created(views.story_view(tx.members, story)).respond()
   })
 }
