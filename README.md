@@ -91,7 +91,7 @@ The proofs stop here:
 **Checked at every change,** which is refused otherwise: only the chief decides about pages or speaks for another editor, a story's text never changes, and the limits on open pages and editors. The rules about closed pages, finished work, one task each and fitting a shift are checked as well as proved.
 
 **Only tested**
-- How many pages the plan keeps. It comes from a limited search, so it can keep fewer than is possible. It matches an exhaustive search on 500 small nights, but on a full-size night with 5% or less to spare, it may name a page that could have been kept.
+- How many pages the plan keeps. It comes from a limited search, so it can keep fewer than is possible. It matches an exhaustive search on 500 small nights. On nights of 12 to 24 pages with 5% or less to spare, it can name one page too many, and with two editors and 64 full pages it has kept 40 where 44 fit.
 - That it keeps its word. On simulated nights where the estimates hold, from the start or from partway through, the pages it keeps close on time unless it finds a way to close more. Nor is a page given up for nothing when editors finish early, offer more time or leave once their booked work is done.
 - The rest of what the chief is shown: the other outlooks, the reasons, editors' names, and that `ready_at` is no later than it need be. Schedules are carried out on nights with held, overdue and lapsed tasks and an earlier plan.
 - Which task an editor gets next, and that they get one if they can.
