@@ -20,8 +20,8 @@ data PlanView is Json {
   bookings: List<Assignment>,
 }
 
-// People act on what they're shown, so it's saved for the next plan to start from. Writers wait
-// while that happens, so this first looks whether there's anything to save.
+// People act on what they're shown, so it's saved for the next plan to start from. Other changes
+// wait while that happens, so this first looks whether there's anything to save.
 fn show(by: AtLeastWriter, request: Request) -> PlanView {
   // Reading the state first means that everyone it names is among the members.
   (state, people, now) = (database.state(), database.members(), Clock.now())
