@@ -114,6 +114,14 @@ test "only the chief gives roles, and can't make or unmake a chief" with scenari
   })
 }
 
+// Returns each person's role, by their name.
+fn roles_seen_by(client: TestClient) -> Map<Text, Text> {
+  listed = client.get("/people")
+  Map.of_pairs(List.filled_by(Size(listed.int_at("people.size")), i => {
+    (listed.text_at("people.{i}.name"), listed.text_at("people.{i}.role"))
+  }))
+}
+
 fn restart_with_chief(name: Str) {
   start(["CHIEF_NAME={name}", "CHIEF_PASSWORD={name} password"])
 }
@@ -135,6 +143,23 @@ test "when the settings name a new chief, the old one is let go, and can be take
     expect dana.get("/editors").int_at("editors.size") == 0
     expect set_role(dana, "chief", "writer").status() == 200
     expect former.get("/stories/{story}").status() == 200
+  })
+}
+
+test "a chief whose name was mistyped once gets the role back, and still can't read their own story"
+    with scenarios {
+  scenarios.run(main, settings: ["CHIEF_NAME=dana", "CHIEF_PASSWORD=dana password"], () => {
+    before = log_in("dana")
+    _ = file(before, add_page(before, "Front", "11:00"), 500)
+    start(["CHIEF_NAME=dnaa"])
+    start(["CHIEF_NAME=dana"])
+
+    dana = log_in("dana")
+    expect roles_seen_by(dana)
+      == Map.of_pairs<Text, Text>([("dana", "chief"), ("dnaa", "outsider")])
+    expect put_shifts(dana, "dana", [("09:00", "12:00")]).status() == 200
+    expect work(dana) == ["headline"]
+    expect next(dana).text_at("error") == "nothing_fits"
   })
 }
 
