@@ -7,7 +7,8 @@ import time
 import server/access_test { Customer }
 import server/request_search
 import server/scenarios {
-  Reply, TestClient, anonymous, as_user, move_clock, power_loss, set_disk_fault, start, wait,
+  Reply, TestClient, anonymous, as_user, checkpoint, move_clock, power_loss, set_disk_fault, start,
+  wait,
 }
 import server/two_worlds
 
@@ -19,9 +20,19 @@ fn sign_up(name: Str) -> TestClient {
   as_user(name).with_login(anonymous().post("/join", "name={name}&password={name}+password", :form))
 }
 
-fn log_in(name: Str) -> TestClient {
-  as_user(name)
-    .with_login(anonymous().post("/login", "name={name}&password={name}+password", :form))
+fn post_login(name: Str, password: Str) -> Reply {
+  anonymous().post("/login", json.object().put("name", name).put("password", password).finish())
+}
+
+fn log_in_with(name: Str, password: Str) -> TestClient {
+  as_user(name).with_login(post_login(name, password))
+}
+
+fn log_in(name: Str) -> TestClient { log_in_with(name, "{name} password") }
+
+// Whether neither this client's token nor this password opens the account any more.
+fn is_shut_out(client: TestClient, name: Str, password: Str) -> Bool {
+  client.get("/pages").status() == 401 and post_login(name, password).status() == 401
 }
 
 fn set_role(by: TestClient, name: Str, role: Str) -> Reply {
@@ -163,29 +174,70 @@ test "a chief whose name was mistyped once gets the role back, and still can't r
   })
 }
 
-type Candidate = chief | dana | eve | ann
+// What CHIEF_NAME is set to, and the account that a login would take it for.
+table Candidate | setting: Str         | account: Str {
+  chief         | "chief"              | "chief"
+  newcomer      | "dana-the-new"       | "dana-the-new"
+  editor        | "ann-the-editor"     | "ann-the-editor"
+  retyped       | " Ann-The-EDITOR "   | "ann-the-editor"
+  unconfirmed   | "eve@campus.example" | "eve@campus.example"
+  nobody        | ""                   | ""
+}
 
-// Ann is an editor. A name that already has an account is never made chief, since anyone could
-// have signed up with it.
-test "whoever the settings name over time, only the last newcomer among them is chief" (
-  named: [Candidate; 4],
+// A CHIEF_PASSWORD that's missing, or that sign-up would refuse.
+type Flaw = missing | short | common | the_name
+
+data Restart { named: Candidate, flaw: Flaw? }
+data Account { role: Text, password: Text, client: TestClient }
+
+test "after any restarts, the chief is the last who was named with a good password" (
+  restarts: [Restart; 4],
 ) with scenarios {
   with_server(() => {
-    var chief = "chief", clients = Map<Text, TestClient>()
-    clients[chief] = log_in(chief)
-    clients["ann"] = hire(clients[chief], "ann", "editor")
-    for candidate in named {
-      restart_with_chief(candidate.name)
-      if not clients.has(candidate.name) {
-        chief = candidate.name
-        clients[chief] = log_in(chief)
+    chief = log_in("chief")
+    var accounts = Map<Text, Account>()
+    for (name, role, client) in [
+      ("chief", "chief", chief),
+      ("ann-the-editor", "editor", hire(chief, "ann-the-editor", "editor")),
+      ("eve@campus.example", "outsider", sign_up("eve@campus.example")),
+    ] {
+      accounts[name] = Account { role, password: "{name} password", client }
+    }
+
+    for round, Restart { named, flaw } in restarts {
+      password: Text = match flaw {
+        none => "password of round {round}"
+        some(:missing) => ""
+        some(:short) => "short"
+        some(:common) => "iloveyou"
+        some(:the_name) => named.account.upper_ascii()
       }
 
-      for name, client in clients {
-        expect post_page(client, "Front", "11:00").status() == if name == chief { 201 } else { 403 }
-        expect client.get("/pages").status()
-          == if name == chief or name == "ann" { 200 } else { 403 }
+      since = checkpoint()
+      start(["CHIEF_NAME={named.setting}", "CHIEF_PASSWORD={password}"])
+      is_new_chief = named is not :nobody and accounts.get(named.account)?.role != "chief"
+      if is_new_chief and flaw is none {
+        if accounts.get(named.account) is some(former) {
+          expect is_shut_out(former.client, named.account, former.password)
+        }
+
+        for name in accounts.keys() {
+          if accounts[name].role == "chief" { accounts[name].role = "outsider" }
+        }
+
+        client = log_in_with(named.account, password)
+        accounts[named.account] = Account { role: "chief", password, client }
       }
+
+      for name, Account { role, password: current, client } in accounts {
+        expect post_login(name, current).status() == 200
+        expect post_page(client, "Front", "11:00").status()
+          == if role == "chief" { 201 } else { 403 }
+        expect client.get("/pages").status() == if role == "outsider" { 403 } else { 200 }
+        if role == "chief" { expect roles_seen_by(client).size == accounts.size }
+      }
+
+      if is_new_chief and flaw is not none { expect since.was_logged("WARNING") }
     }
   })
 }
