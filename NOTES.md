@@ -5,17 +5,18 @@
 - **May a writer headline their own story?** The spec only forbids reading it, so they may.
 - **Are some pages worth more than others?** Here each counts the same, and the plan keeps as many as it can. To save the front page, the chief lets another page slip, and the plan is made again.
 - **Should the plan leave a margin?** It leaves none, and takes every editor on shift to ask for work as soon as they're free. So a few seconds between tasks can cost a page that was on time. A margin would make it steadier, and name more pages to let slip.
-- **How does an editor become chief, or replace a lost password?** Only by a new account, and the service then can't tell that their earlier stories and readings are theirs. The alternative is routes to hand the role on and to reset a password.
+- **How does an editor replace a lost password?** Only by a new account, and the service then can't tell that their earlier stories and readings are theirs. The alternative is a route to reset a password.
 - **Who closes a page?** The chief does, since the service can't tell whether another story is on its way.
 
 ## Rules that must always hold
-1. Nobody reads their own story.
+1. Nobody reads their own story, even after a promotion.
 2. A story's two readings go to different editors.
 3. A page closes only when all its stories' tasks are done, and it never changes after that.
 4. No editor is given a task that's estimated to run past the end of their shift.
 5. An editor has one task at a time, and finished work is never undone or handed out again.
 6. If the plan says that a page will be on time, its work really fits the shifts. While the estimates hold and nothing else changes, it's only given up so that more pages can close.
 7. Only the newspaper's staff see its stories, and only the chief decides about pages.
+8. After a start with a good password, `CHIEF_NAME` is the only chief. A promoted account opens only to `CHIEF_PASSWORD`.
 
 ## Other rules
 - A server is one newspaper. Its one chief is named in its settings, and can also write and edit.

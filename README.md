@@ -11,7 +11,12 @@ The chief lists pages, writers file stories, and editors list their shifts and a
 
 It listens on `HOST` and `PORT` (127.0.0.1:8080), and keeps its data in the folder `DATA` (data/).
 
-To change the chief, or replace a lost or stolen password, restart with a `CHIEF_NAME` that has no account yet. The old chief becomes an outsider, and can be given any other role. A name that has an account is ignored, and so is a new `CHIEF_PASSWORD` for it.
+At every start, the account that `CHIEF_NAME` names becomes the only chief. Names match as at login.
+
+- **To hand the role on,** restart with the new chief's name, and a `CHIEF_PASSWORD` for them. A new name gets an account. An existing account keeps its stories, work, task, shifts and pace, but its password becomes `CHIEF_PASSWORD` and its sessions end. The old chief becomes an outsider, loses their shifts, pace and task, and can be given any other role.
+- **To replace the chief's own password,** restart twice, since `CHIEF_PASSWORD` is ignored for an account that's already chief. First use a spare name that's nobody's, and then the chief's name with the new password. The chief keeps their stories and finished work, but has to list their shifts again.
+
+If the password is needed, and is missing or one that sign-up would refuse, no account changes. The server logs a warning and serves, or exits if it has no accounts. With no `CHIEF_NAME`, nothing changes.
 
 In another terminal:
 
@@ -88,7 +93,7 @@ The proofs stop here:
 - They don't say that a request is answered. That the search never books a task twice is checked on every call, and would end in a 500.
 - They'd allow a plan that let every page slip, and a desk that handed out nothing.
 
-**Checked at every change,** which is refused otherwise: only the chief decides about pages or speaks for another editor, a story's text never changes, and the limits on open pages and editors. The rules about closed pages, finished work, one task each and fitting a shift are checked as well as proved.
+**Checked at every change,** which is refused otherwise: only the chief decides about pages or speaks for another editor (but an old chief's shifts and pace go with their role), a story's text never changes, and the limits on open pages and editors. The rules about closed pages, finished work, one task each and fitting a shift are checked as well as proved.
 
 **Only tested**
 - How many pages the plan keeps. It comes from a limited search, so it can keep fewer than is possible. It matches an exhaustive search on 500 small nights. On nights of 12 to 24 pages with 5% or less to spare, it can name one page too many, and with two editors and 64 full pages it has kept 40 where 44 fit.
@@ -96,5 +101,5 @@ The proofs stop here:
 - The rest of what the chief is shown: the other outlooks, the reasons, editors' names, and that `ready_at` is no later than it need be. Schedules are carried out on nights with held, overdue and lapsed tasks and an earlier plan.
 - Which task an editor gets next, and that they get one if they can.
 - Who may call each route, and that someone who isn't on the staff can't tell that a story was filed. package.stet keeps the callers that name no role, such as `SignedIn`, to the routes for accounts. Only the tests would notice a route that asks for too low a role.
-- That naming a new chief removes the old one.
+- That the account in `CHIEF_NAME` becomes the only chief, and which passwords and sessions open it.
 - Recovery from crashes, and the largest night, which takes 100 to 200 ms to plan. `GET /plan` plans twice when it has a new plan to save.

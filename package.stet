@@ -11,3 +11,5 @@ limits src/main.stet
   // Anyone can sign up, so every other route has to ask for a role.
   only src/accounts may use http.SignedIn.admit, http.Anyone.admit, http.IfSignedIn.admit
   only src/accounts may use http.MaybeStaff.admit, http.Visitor.admit
+  // Only the server's settings may change an account without the chief's say.
+  only src/succession may use members.allowed_by_app

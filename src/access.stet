@@ -29,6 +29,11 @@ pub type Chief = http.Staff<Text>
 
 pub fn is_chief(tx: Tx) -> Bool { tx.role >= Role.chief.rank }
 
+// Whether this change has made the member an outsider.
+pub fn is_letting_go(tx: Tx, member_id: Str) -> Bool {
+  tx.members.new_roles().any(it => it.id == member_id and it.role == Role.outsider.rank)
+}
+
 // Fails with 404 if nobody has this name. One that looks like an email address is never confirmed,
 // so like any other name it says nothing about who signed up with it.
 pub fn member_named(tx: Tx, name: Str) -> Member { error.found(tx.members.any_by_name(name)) }

@@ -14,6 +14,8 @@
 //   followed is saved for the next to start from, and desk.tests plays nights out.
 // - An outsider sees a story, or someone takes the chief's decisions. Each handler's caller, from
 //   access.stet, the `only` lines in package.stet, and `State.rules`.
+// - There are two chiefs, or a promoted account opens to its old password. succession.stet does it
+//   all in one change, package.stet lets no other module, and main.tests draws restarts.
 
 import cores
 import settings

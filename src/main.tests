@@ -6,9 +6,10 @@ import tasks
 import time
 import server/access_test { Customer }
 import server/request_search
+import server/rules
 import server/scenarios {
-  Reply, TestClient, anonymous, as_user, checkpoint, move_clock, power_loss, set_disk_fault, start,
-  wait,
+  Reply, TestClient, anonymous, as_user, checkpoint, move_clock, power_loss, run_command,
+  set_disk_fault, start, wait,
 }
 import server/two_worlds
 
@@ -171,6 +172,89 @@ test "a chief whose name was mistyped once gets the role back, and still can't r
     expect put_shifts(dana, "dana", [("09:00", "12:00")]).status() == 200
     expect work(dana) == ["headline"]
     expect next(dana).text_at("error") == "nothing_fits"
+  })
+}
+
+test "an editor who's promoted keeps their shifts, pace and task, but not their password"
+    with scenarios {
+  with_server(() => {
+    chief = log_in("chief")
+    ann = on_shift(chief, "ann", "12:00")
+    _ = file(chief, add_page(chief, "Front", "11:00"), 500)
+    _ = finish(ann, next(ann))
+    before = (next(ann).body, ann.get("/editors").body)
+
+    start(["CHIEF_NAME=ann", "CHIEF_PASSWORD=short"])
+    expect roles_seen_by(ann) == Map.of_pairs<Text, Text>([("chief", "chief"), ("ann", "editor")])
+
+    start(["CHIEF_PASSWORD=a brand new password"])
+    expect is_shut_out(ann, "ann", "ann password")
+    promoted = log_in_with("ann", "a brand new password")
+    expect roles_seen_by(promoted)
+      == Map.of_pairs<Text, Text>([("chief", "outsider"), ("ann", "chief")])
+    expect (next(promoted).body, promoted.get("/editors").body) == before
+
+    // She has done one reading, and isn't given the other.
+    start([])
+    expect work(promoted) == ["headline"]
+  })
+}
+
+// Saves what an earlier version could, since it didn't let the old chief go.
+fn save_two_chiefs(_program: Str) -> u8 {
+  {
+    with saved_state.Store = database.open() {
+      for name in ["ann", "bo"] {
+        password = members.hash_password("{name} password", database)
+        database.change(rules.no_caller(), (_, tx) => {
+          added = members.add_account(edit tx, name, password, database)
+          members.set_role(edit tx, added.id, Role.chief.rank, members.allowed_by_app(), database)
+        })
+      }
+    }
+  } catch _ {
+    return 1
+  }
+
+  0
+}
+
+test "of two chiefs, the one who's named stays, and needs no password for that" with scenarios {
+  scenarios.run(main, autostart: false, other_programs: save_two_chiefs, () => {
+    expect run_command("", program: "earlier").exit_code == 0
+    start([])
+    ann = log_in("ann")
+    expect roles_seen_by(ann).values() == ["chief", "chief"]
+    _ = put_shifts(ann, "bo", [("09:00", "12:00")])
+
+    start(["CHIEF_NAME=ann"])
+    expect roles_seen_by(ann) == Map.of_pairs<Text, Text>([("ann", "chief"), ("bo", "outsider")])
+    expect ann.get("/editors").int_at("editors.size") == 0
+  })
+}
+
+test "a server with no accounts doesn't start if it can't add the chief" with scenarios {
+  scenarios.run(main, autostart: false, () => {
+    since = checkpoint()
+    start(["CHIEF_NAME=chief", "CHIEF_PASSWORD={each("", "short")}"])
+    expect since.exit_codes() == [2] and since.was_logged("CHIEF_PASSWORD")
+  })
+}
+
+test "whatever fails as the role is handed on, there's one chief, with the right password"
+    with scenarios {
+  with_server(() => {
+    former = log_in("chief")
+    ann = hire(former, "ann", "editor")
+    _ = put_shifts(former, "chief", [("09:00", "12:00")])
+    simulate(() => start(["CHIEF_NAME=ann", "CHIEF_PASSWORD=a brand new password"]))
+
+    start(["CHIEF_NAME="])
+    is_handed_on = former.get("/pages").status() == 403
+    expect is_shut_out(ann, "ann", "ann password") == is_handed_on
+    chief = if is_handed_on { log_in_with("ann", "a brand new password") } else { former }
+    expect roles_seen_by(chief)["ann"] == if is_handed_on { "chief" } else { "editor" }
+    expect chief.get("/editors").int_at("editors.size") == if is_handed_on { 0 } else { 1 }
   })
 }
 

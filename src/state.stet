@@ -260,7 +260,11 @@ pub State is saved_state.Stored {
 
     tx.guard_rule("only the chief decides about pages", same_decisions or access.is_chief(tx))
 
-    only_own_row = editors.all_changes(before.editors, (id, _, _) => id == tx.user_id)
+    // The settings can let a chief go, in a change that has no caller.
+    only_own_row = editors.all_changes(before.editors, (id, _, now) => {
+      id == tx.user_id or (now is none and access.is_letting_go(tx, id))
+    })
+
     tx.guard_rule("only the chief speaks for another editor", only_own_row or access.is_chief(tx))
 
     tx.guard_rule(
