@@ -1,35 +1,37 @@
 # Notes
 
 ## Open questions about the spec
-- **Do a story's tasks have an order?** The spec gives none, so its two readings and its headline can be done in any order, or at the same time.
-- **May a writer headline their own story?** The spec only forbids reading it, so they may.
-- **Are some pages worth more than others?** Here each counts the same, and the plan keeps as many as it can. To save the front page, the chief lets another page slip, and the plan is made again.
-- **Should the plan leave a margin?** It leaves none, and takes every editor on shift to ask for work as soon as they're free. So a few seconds between tasks can cost a page that was on time. A margin would make it steadier, and name more pages to let slip.
-- **How does an editor replace a lost password?** Only by a new account, and the service then can't tell that their earlier stories and readings are theirs. The alternative is a route to reset a password.
-- **Who closes a page?** The chief does, since the service can't tell whether another story is on its way.
+None.
 
 ## Rules that must always hold
-1. Nobody reads their own story, even after a promotion.
-2. A story's two readings go to different editors.
+1. Nobody reads their own story, even after a promotion or a new password.
+2. A story's two readings go to different editors, also after a promotion or a new password.
 3. A page closes only when all its stories' tasks are done, and it never changes after that.
 4. No editor is given a task that's estimated to run past the end of their shift.
 5. An editor has one task at a time, and finished work is never undone or handed out again.
-6. If the plan says that a page will be on time, its work really fits the shifts. While the estimates hold and nothing else changes, it's only given up so that more pages can close.
+6. If the plan says that a page will be on time, its work really fits the shifts. While the estimates hold, nothing else changes, and each editor asks no later than their booking starts, it's only given up so that more pages can close.
 7. Only the newspaper's staff see its stories, and only the chief decides about pages.
 8. After a start with a good password, `CHIEF_NAME` is the only chief. A promoted account opens only to `CHIEF_PASSWORD`.
 
 ## Other rules
 - A server is one newspaper. Its one chief is named in its settings, and can also write and edit.
 - Anyone can sign up under any free name, even an email address, and nothing checks whose it is. The chief has to ask before giving it a role.
+- The chief can replace anyone else's password, and so could log in as them. That ends their sessions, and changes nothing else of theirs.
+- A story's tasks have no order, so its two readings and its headline can be done at the same time.
+- A writer may headline their own story.
+- Pages count the same, and the plan keeps as many as its limited search finds room for. To save the front page, the chief lets another page slip.
+- A booking starts no sooner than 15 seconds after the start of its shift, the end of that editor's booking before it, the expected end of the task that they hold, and the moment when they last finished a task. No time is needed after a task.
+- Nobody is made to wait. An editor who asks sooner is planned as free from that moment, and gets their task at once. Estimates, `due_at` and paces don't include the 15 seconds.
 - The plan only knows of stories that have been filed.
 - A plan is saved before it's shown, and the next one starts from it. So on a full disk, `GET /plan` fails with 507 once the plan has changed.
 - A proposal changes nothing until the chief acts on it, but editors work on the kept pages first. Time that those can't use goes to the other pages by closing time, with the slipped ones last.
 - An editor who asks may get a task that the plan had for someone else, if its page is earlier than their own and nothing becomes late.
-- A word is anything between spaces. Editors don't change a story's text here, so a new draft is withdrawn and filed again, and its tasks start over.
+- A word is anything between spaces, and a title or a headline is any text that isn't blank.
+- Editors don't change a story's text here, so a new draft is withdrawn and filed again, and its tasks start over.
 - A pace is the total of an editor's last ten readings, or headlines, each timed from hand-out to finish. A newcomer starts with one made-up measurement of each: 500 words in 10 minutes, and a headline in 3.
 - An editor who's overdue is planned as needing one more minute, or the rest of their shift if that's less.
 - Once its holder's shift ends, a task can go to anyone. Until it does, or they're given another, it shows as theirs and they may finish it, but that doesn't count toward their pace.
 - A task is put back if its holder's new shifts leave no time for it. Someone who stops being an editor also loses their shifts and pace.
 - An editor's shifts can't touch or overlap, and a task is never split between two.
-- A page can be closed late, or with no stories. Closed pages are kept for good.
+- The chief closes pages, since the service can't tell whether another story is on its way. A page can be closed late, or with no stories. Closed pages are kept for good.
 - The limits are 64 open pages, 30 stories on a page, 100,000 bytes in a story, 200 characters in a page's name, a title or a headline, 100 editors, and 12 shifts for each.
