@@ -49,6 +49,7 @@ Bodies are JSON, times are RFC 3339, and a failure is `{"error": code, "message"
 | `POST /join`, `/login` | anyone | `{name, password}` returns a `token`, which `POST /logout` ends. A newcomer is an outsider |
 | `GET /people` | writer | Everyone's name and role |
 | `PUT /people/:name/role` | chief | `{role}` |
+| `PUT /people/:name/password` | chief | `{password}` replaces someone else's and ends their sessions, or fails with 400 `bad_password` if sign-up would refuse it |
 | `POST /pages` | chief | `{name, closes_at}` |
 | `GET /pages`, `/pages/:id` | writer | Open pages and their stories, or closed ones with `?closed=true` |
 | `PATCH /pages/:id` | chief | Any of `{name, closes_at, slipped}`. `{"slipped": true}` gives a page up |
@@ -101,5 +102,5 @@ The proofs stop here:
 - The rest of what the chief is shown: the other outlooks, the reasons, editors' names, and that `ready_at` is no later than it need be. Schedules are carried out on nights with held, overdue and lapsed tasks and an earlier plan.
 - Which task an editor gets next, and that they get one if they can.
 - Who may call each route, and that someone who isn't on the staff can't tell that a story was filed. package.stet keeps the callers that name no role, such as `SignedIn`, to the routes for accounts. Only the tests would notice a route that asks for too low a role.
-- That the account in `CHIEF_NAME` becomes the only chief, and which passwords and sessions open it.
+- That the account in `CHIEF_NAME` becomes the only chief, and which passwords and sessions open an account after a promotion or a new password.
 - Recovery from crashes, and the largest night, which takes 100 to 200 ms to plan. `GET /plan` plans twice when it has a new plan to save.

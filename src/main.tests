@@ -326,6 +326,96 @@ test "after any restarts, the chief is the last who was named with a good passwo
   })
 }
 
+fn put_password(by: TestClient, name: Str, password: Str) -> Reply {
+  by.put("/people/{name}/password", json.object().put("password", password).finish())
+}
+
+test "someone who's given a new password is the same editor, and can't read their own story"
+    with scenarios {
+  with_server(() => {
+    chief = log_in("chief")
+    bo = on_shift(chief, "bo", "12:00")
+    page = add_page(chief, "Front", "11:00")
+    _ = (file(bo, page, 500), file(chief, page, 500))
+    _ = finish(bo, next(bo))
+    before = (next(bo).body, bo.get("/editors").body)
+
+    expect put_password(chief, "bo", "a fresh password").status() == 204
+    expect is_shut_out(bo, "bo", "bo password")
+    again = log_in_with("bo", "a fresh password")
+    expect roles_seen_by(again)["bo"] == "editor"
+    expect (next(again).body, again.get("/editors").body) == before
+
+    // He has done one reading of the chief's story, and that's all the reading that he may do.
+    expect work(again) == ["headline", "headline"]
+  })
+}
+
+test "a new password that's refused changes nothing" with scenarios {
+  with_server(() => {
+    chief = log_in("chief")
+    (ann, bo) = (hire(chief, "ann", "editor"), hire(chief, "bo", "editor"))
+    for by in [ann, bo] {
+      expect put_password(by, "bo", "a fresh password").status() == 403
+    }
+
+    expect put_password(chief, "nobody", "a fresh password").status() == 404
+    expect put_password(chief, "chief", "a fresh password").status() == 403
+    for reply in [put_password(chief, "bo", "short"), chief.put("/people/bo/password", `{}`)] {
+      expect reply.status() == 400 and reply.text_at("error") == "bad_password"
+    }
+
+    for client in [chief, bo, log_in("chief"), log_in("bo")] {
+      expect client.get("/pages").status() == 200
+    }
+  })
+}
+
+test "a new password is refused just if sign-up would refuse it" with scenarios {
+  with_server(() => {
+    (chief, name) = (log_in("chief"), "bo@campus.example")
+    password = each<Text>(
+      "",
+      "7 chars",
+      "8 chars!",
+      " ".repeat(8),
+      "two\nlines",
+      "iloveyou",
+      "x".repeat(4096),
+      "x".repeat(4097),
+      name,
+      " BO@Campus.example ",
+      "{name}!",
+    )
+
+    joined =
+      anonymous().post("/join", json.object().put("name", name).put("password", password).finish())
+    if joined.status() == 200 {
+      expect put_password(chief, name, password).status() == 204
+    } else {
+      _ = sign_up(name)
+      expect put_password(chief, name, password).text_at("error") == "bad_password"
+    }
+  })
+}
+
+test "a login that races with a new password doesn't leave a session behind" with scenarios {
+  with_server(() => {
+    chief = log_in("chief")
+    _ = hire(chief, "bo", "editor")
+    (login, replaced) = simulate(
+      only: [],
+      () => tasks.all(
+        () => post_login("bo", "bo password"),
+        () => put_password(chief, "bo", "a fresh password"),
+      ),
+    )
+
+    expect replaced.status() == 204
+    expect login.status() == 401 or as_user("bo").with_login(login).get("/pages").status() == 401
+  })
+}
+
 test "the chief can take on someone whose name is an email address" with scenarios {
   with_server(() => {
     chief = log_in("chief")
@@ -896,6 +986,9 @@ fn set_up_team(name: Str) -> Customer {
   // Teams share one desk, and the next has to be handed the same tasks as this one was.
   _ = writer.delete("/stories/{story}")
   for each_name in ["{name}-a", "{name}-b"] { _ = put_shifts(chief, each_name, []) }
+
+  _ = sign_up("{name}-forgetful")
+  _ = put_password(chief, "{name}-forgetful", "a fresh password")
 
   spare = log_in("{name}-a")
   chiefs_only: List<Text> = [

@@ -1,16 +1,18 @@
-// The routes by which the chief takes people on and lets them go.
+// The routes by which the chief takes people on, lets them go and replaces their passwords.
 import error
 import json { Json }
 import server/http { Request, Response }
 import server/members
 import server/verbs { Verbs }
 import ./access { AtLeastWriter, Chief, Role }
+import ./accounts
 import ./desk
 import ./state { database }
 
 pub fn add_routes(edit router: http.Router<Text>) {
   router.read("GET /people", list)
   router.write("PUT /people/:name/role", set_role)
+  router.with(members.slow, group => group.write("PUT /people/:name/password", set_password))
 }
 
 data PersonView is Json { name: Text, role: Role }
@@ -38,5 +40,17 @@ fn set_role(chief: Chief, request: Request, name: Str, new: NewRole) -> Response
     members.set_role(edit tx, member.id, new.role.rank, members.as_staff(chief), database)
     if new.role is not :editor { desk.remove_editor(edit state, member.id) }
     http.json_of(200, PersonView { name: member.name, role: new.role })
+  })
+}
+
+data NewPassword is Json { password: Text? }
+
+// `as_staff` only covers lower roles, so a chief's stolen session can't take over their account.
+fn set_password(chief: Chief, request: Request, name: Str, new: NewPassword) -> Response {
+  password = accounts.hash_new_password(name, new.password)
+  database.write(request, chief, (_, tx) => {
+    member = access.member_named(tx, name)
+    members.set_password(edit tx, member.id, password, members.as_staff(chief), database)
+    http.empty(204)
   })
 }
