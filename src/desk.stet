@@ -84,6 +84,7 @@ pub fn finish(
   claim if succeeds { state.keeps_desk_rules(old state, editor_id, now) }
   claim state.keeps_work_of(old state)
   claim if succeeds { state.progress(story_id, task) is :done(_) }
+  claim if succeeds { state.editor(editor_id).last_finished_at == now }
 
   // The time since it was handed out goes to the editor's saved pace, unless their shift has ended.
   claim if succeeds {
@@ -91,7 +92,8 @@ pub fn finish(
     (old state).story(story_id) is some(story)
       and story.progress(task) is :held(hold)
       and if now > hold.shift_ends_at {
-        editor == was
+        (editor.shifts, editor.reading_pace, editor.headline_pace)
+          == (was.shifts, was.reading_pace, was.headline_pace)
       } else {
         editor.has_measured(was, task, story.words, now - hold.given_at)
       }
@@ -101,12 +103,12 @@ pub fn finish(
     state.change_story(story_id, it => (it.finish(task, editor_id, headline, now), it.words))
   spec finished = state
 
+  var editor = state.editor(editor_id)
+  editor.note_finish(now)
+
   // Once their shift is over, the time may include a class, so it says nothing about their pace.
-  if not hold.has_lapsed(now) {
-    var editor = state.editor(editor_id)
-    editor.record(task, words, now - hold.given_at)
-    state.editors.put(editor_id, editor)
-  }
+  if not hold.has_lapsed(now) { editor.record(task, words, now - hold.given_at) }
+  state.editors.put(editor_id, editor)
 
   proof finishing_keeps_rules(old state, finished, state, story_id, task, editor_id, now)
 }

@@ -90,6 +90,20 @@ test "an editor who's back from class loses their old task as they get a new one
   expect state.held_tasks().size == 1
 }
 
+test "the desk remembers when an editor last finished, in their shift or after it" {
+  var state = State {}
+  add_editor(edit state, "ann", 1, [(0, 15)])
+  add_page(edit state, "late", 1, [("ann", 1000)])
+  (held, now) = (next_task(edit state, "ann", minute(0)), minute(each(2, 16)))
+  finish(edit state, held.story_id, held.task, "ann", "Headline", now)
+
+  // Nothing else that they do makes it forget.
+  state.withdraw(held.story_id)
+  set_shifts(edit state, "ann", [], now)
+  _ = state.editors.update("ann", editor => editor.forget_pace())
+  expect state.editor("ann").last_finished_at == now
+}
+
 // Plays a night in which editors ask for work whenever they're free, and take just as long as was
 // estimated, or a minute more if they start out overdue. Returns the pages that were done by their
 // closing times.

@@ -1,4 +1,4 @@
-// An editor's shifts and pace.
+// An editor's shifts and pace, and when they last finished a task.
 import error
 import json { Json }
 import server/store
@@ -17,6 +17,7 @@ pub type Editor {
   pub readonly shifts: List<Shift> = [],
   pub readonly reading_pace: Pace = Pace(500, 10m),
   pub readonly headline_pace: Pace = Pace(1, 3m),
+  pub readonly last_finished_at: Moment? = none,
 }
   // The shifts are in order, with a gap after each.
   // allow(slow-guard): an editor has at most 12 shifts
@@ -88,7 +89,11 @@ pub fn Editor.record(edit self, task: Task, words: WordCount, took: Duration) {
   if task.is_reading() { @reading_pace.record(words, took) } else { @headline_pace.record(1, took) }
 }
 
-pub fn Editor.forget_pace(edit self) { self = Editor { shifts: @shifts } }
+pub fn Editor.note_finish(edit self, now: Moment) { @last_finished_at = now }
+
+pub fn Editor.forget_pace(edit self) {
+  self = Editor { shifts: @shifts, last_finished_at: @last_finished_at }
+}
 
 // Returns the shift that has begun by `from` and lasts until `to`.
 pub fn Editor.shift_covering(self, from: Moment, to: Moment) -> Shift? {

@@ -9,7 +9,8 @@ import ./story { Line }
 
 // Finishes the task, but leaves its holder's pace as it was, so that the estimates go on holding.
 pub fn finish_at(edit state: State, held: HeldTask, now: Moment) {
-  editor = state.editor(held.hold.editor)
+  var editor = state.editor(held.hold.editor)
+  editor.note_finish(now)
   headline: Line? = if held.task is :headline { "Headline" } else { none }
   desk.finish(edit state, held.story_id, held.task, held.hold.editor, headline, now)
   state.editors.put(held.hold.editor, editor)
