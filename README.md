@@ -70,6 +70,8 @@ If a list of people or pages has a `next`, pass that as `?from=` for the rest.
 
 In the plan, a page's `outlook` is `empty`, `on_time` (with `ready_at`), `ready` to close, `slipped` or `let_slip`. The `reason` to let one slip is `past_closing`, `nobody_in_time` (one of its tasks can't be done in time, whatever else is dropped) or `no_room` (the plan couldn't fit it in).
 
+The plan leaves editors 15 seconds to ask for each task. A booking starts no sooner than that after the start of its shift, the editor's booking before it, the expected end of the task that they hold, and the moment when they last finished one. Those seconds aren't started over, so **an editor who has been free for longer is booked from now, with no margin,** and a page can be lost for every moment that they wait. Nobody has to wait: an editor who asks sooner gets their task at once.
+
 ## How sure it is
 
 **Proved, for every route**
@@ -97,7 +99,7 @@ The proofs stop here:
 **Checked at every change,** which is refused otherwise: only the chief decides about pages or speaks for another editor (but an old chief's shifts and pace go with their role), a story's text never changes, and the limits on open pages and editors. The rules about closed pages, finished work, one task each and fitting a shift are checked as well as proved.
 
 **Only tested**
-- How many pages the plan keeps. It comes from a limited search, so it can keep fewer than is possible. It matches an exhaustive search on 500 small nights. On nights of 12 to 24 pages with 5% or less to spare, it can name one page too many, and with two editors and 64 full pages it has kept 40 where 44 fit.
+- How many pages the plan keeps. It comes from a limited search, so it can keep fewer than is possible. It matches an exhaustive search on 499 of 500 small nights, and keeps one page fewer on the other. On nights of 12 to 24 pages with 5% or less to spare, it can name one page too many, and with two editors and 64 full pages it has kept 40 where 44 fit.
 - That it keeps its word. On simulated nights where the estimates hold, from the start or from partway through, the pages it keeps close on time unless it finds a way to close more. Nor is a page given up for nothing when editors finish early, offer more time or leave once their booked work is done.
 - The rest of what the chief is shown: the other outlooks, the reasons, editors' names, and that `ready_at` is no later than it need be. Schedules are carried out on nights with held, overdue and lapsed tasks and an earlier plan.
 - Which task an editor gets next, and that they get one if they can.

@@ -27,7 +27,7 @@ pub fn next_task(edit state: State, editor_id: Str, now: Moment) -> HeldTask {
     fail error.conflict("You aren't on shift.", code: "off_shift")
   }
 
-  plan = Plan(state, now)
+  plan = Plan(state, now, asker: editor_id)
   chosen = dispatch.choose_job(plan.night, plan.timetable, editor_id)
     else fail error.conflict("There's no task for you just now.", code: "nothing_fits")
 

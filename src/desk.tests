@@ -1,6 +1,7 @@
 import random { Rng }
 import server/saved_state
 import ./access { Role }
+import ./editor { Editor }
 import ./forecast { Schedule }
 import ./made_up { add_editor, add_page, MadeUpNight, minute, random_night }
 import ./under_way { finish_at, night_under_way }
@@ -30,8 +31,8 @@ test "editors work on the page that closes first" {
 
 test "a page that can't be saved doesn't take time from one that can" {
   var state = with_editors(["ann", "bo"])
-  add_page(edit state, "big", 22, [("wes", 2000)])
-  for id in ["a", "b"] { add_page(edit state, id, 23, [("wes", 1000)]) }
+  add_page(edit state, "big", 23, [("wes", 2000)])
+  for id in ["a", "b"] { add_page(edit state, id, 24, [("wes", 1000)]) }
   expect ask(edit state, "ann") == "a0"
 }
 
@@ -105,48 +106,65 @@ test "the desk remembers when an editor last finished, in their shift or after i
 }
 
 // Plays a night in which editors ask for work whenever they're free, and take just as long as was
-// estimated, or a minute more if they start out overdue. Returns the pages that were done by their
-// closing times.
-fn play(take state: State, length: Int, from: Int = 0) -> Set<Text> {
-  var on_time = Set<Text>()
-  for n in from..=from + length {
-    now = minute(n)
-    overdue = state.held_tasks().filter(held => {
-      held.hold.due_at < now and now == min(minute(from + 1), held.hold.shift_ends_at)
-    })
-
-    for held in overdue { finish_at(edit state, held, now) }
-
-    due = state.held_tasks().filter(held => held.hold.due_at == now)
-    for held in due {
+// estimated, or a minute more if they start out overdue. They need `delay` to ask after a task or
+// the start of a shift. Returns the pages that were done by their closing times.
+fn play(take state: State, length: Int, from: Int = 0, delay: Duration = 0s) -> Set<Text> {
+  var on_time = Set<Text>(), now = minute(from)
+  while now <= minute(from + length) {
+    for held in state.held_tasks().filter(it => finish_time(it, from) == now) {
       headline: Line? = if held.task is :headline { "Headline" } else { none }
-      finish(edit state, held.story_id, held.task, held.hold.editor, headline, now)
+      if held.hold.due_at < now {
+        finish_at(edit state, held, now)
+      } else {
+        finish(edit state, held.story_id, held.task, held.hold.editor, headline, now)
+      }
     }
 
     for (id, page) in state.open_pages() {
       if page.is_done() and now <= page.closes_at { on_time.add(id) }
     }
 
-    has_arrival =
-      state.editors.all().values().any(it => it.shifts.any(shift => shift.starts_at == now))
-    if n == from or has_arrival or not (due + overdue).is_empty() {
-      ask_until_settled(edit state, n)
-    }
+    ask_until_settled(edit state, now, delay)
+    events = state.held_tasks().map(it => finish_time(it, from))
+      + state.editors.all().values().flat_map(it => asking_times(it, delay))
+    now = events.filter(it => it > now).min() else break
   }
 
   on_time
 }
 
-fn ask_until_settled(edit state: State, now: Int) {
+fn finish_time(held: HeldTask, from: Int) -> Moment {
+  if held.hold.due_at >= minute(from) { return held.hold.due_at }
+  min(minute(from + 1), held.hold.shift_ends_at)
+}
+
+// When the editor first asks in each shift, since they last finished a task.
+fn asking_times(editor: Editor, delay: Duration) -> List<Moment> {
+  editor.shifts.map(it => max(it.starts_at, editor.last_finished_at else it.starts_at) + delay)
+}
+
+fn ask_until_settled(edit state: State, now: Moment, delay: Duration = 0s) {
   loop {
     held = state.held_tasks()
-    for id in state.editors.all().keys() { _ = ask(edit state, id, now) }
+    for (id, editor) in state.editors.all().to_list() {
+      shift = editor.shifts.find_where(it => it.starts_at <= now <= it.ends_at) else continue
+      if now < asking_times(editor, delay)[shift] { continue }
+      _ = next_task(edit state, id, now) catch error.Error { status: 409, .. } {}
+    }
+
     if state.held_tasks() == held { return }
   }
 }
 
 fn kept_pages(plan: Plan) -> Set<Text> {
   Set.of(plan.timetable.pages.map(page => plan.night.pages[page].id))
+}
+
+// As `GET /plan` does, this saves the plan that it shows.
+fn show_plan(edit state: State, now: Moment) -> Schedule {
+  schedule = Schedule(state, now)
+  schedule.plan.save(edit state)
+  schedule
 }
 
 fn busy_night(seed: Int) -> State {
@@ -156,8 +174,9 @@ fn busy_night(seed: Int) -> State {
 test "if the estimates hold, the pages of the first plan close on time, or else more do" {
   set_time_limit(120s)
   for seed in 0..30 {
-    state = busy_night(seed)
-    (promised, on_time) = (kept_pages(Plan(state, minute(0))), play(state, length: 160))
+    var state = busy_night(seed)
+    promised = kept_pages(show_plan(edit state, minute(0)).plan)
+    on_time = play(state, length: 160)
     expect on_time == promised or on_time.size > promised.size
   }
 }
@@ -165,8 +184,9 @@ test "if the estimates hold, the pages of the first plan close on time, or else 
 test "that's also true of the pages that are shown as on time partway through a night" {
   set_time_limit(120s)
   for seed in 0..100 {
-    (state, now) = night_under_way(seed)
-    shown = Schedule(state, minute(now)).pages
+    (start, now) = night_under_way(seed)
+    var state = copy start
+    shown = show_plan(edit state, minute(now)).pages
     promised = shown.filter(it => it.outlook is :on_time).map(it => it.id)
     done = play(state, length: 200, from: now)
     on_time = shown.filter(it => it.outlook is :on_time | :let_slip and done.has(it.id))
@@ -244,7 +264,7 @@ fn to_slip(schedule: Schedule) -> Set<Text> {
 fn night_with_late_stories(seed: Int) -> State {
   night = random_night(seed, editors: 6, pages: 14, max_stories: 3, length: 160)
   var state = MadeUpNight { ..night, pages: night.pages[..7] }.state()
-  ask_until_settled(edit state, 0)
+  ask_until_settled(edit state, minute(0))
   for page in night.pages[7..] { add_page(edit state, page.id, page.closes, page.stories) }
 
   state
@@ -255,8 +275,7 @@ test "after a change that harms no planned work, a page is only given up to keep
   change = each(Harmless.all)
   for seed in 0..20 {
     var state = night_with_late_stories(seed), rng = random.new(seed)
-    Plan(state, minute(0)).save(edit state)
-    shown = Schedule(state, minute(0))
+    shown = show_plan(edit state, minute(0))
     make_change(edit state, change, shown, edit rng)
     (before, after) = (to_slip(shown), to_slip(Schedule(state, minute(0))))
     expect after == before or after.size < before.size
@@ -302,7 +321,7 @@ test "however editors come and go, the desk keeps the store's rules" (
   steps: List<Step>,
 ) {
   var state = random_night(seed, editors: 4, pages: 3, max_stories: 2, length: 80).state(), now = 0
-  ask_until_settled(edit state, now)
+  ask_until_settled(edit state, minute(now))
   for step in steps {
     before = copy state
     take_step(edit state, edit now, step)

@@ -4,7 +4,7 @@ import ./made_up { MadeUpNight, MadeUpPage }
 
 data Stint { editor: Text, slowness: Int, leaves: Int }
 
-// When each stint's editor is next free, in minutes.
+// When each stint's editor is next free, in seconds. They then need 15 to ask for a task.
 type Clocks = List<Int>
 
 // Returns the most pages that can close on time, by trying every way to share out the work. Within
@@ -18,7 +18,7 @@ pub fn most_pages(night: MadeUpNight) -> Int {
     })
   })
 
-  arrivals = night.editors.flat_map(editor => editor.shifts.map(((arrives, _)) => arrives))
+  arrivals = night.editors.flat_map(editor => editor.shifts.map(((arrives, _)) => 60 * arrives))
   var kept = Map<Clocks, Int>()
   kept[arrivals] = 0
   for page in night.pages.sorted_by(page => page.closes) {
@@ -46,10 +46,10 @@ fn do_story(
         }
 
         var after = copy clocks
-        after[i] += first.slowness * words / 100
-        after[j] += second.slowness * words / 100
-        if after[i] <= min(first.leaves, page.closes)
-            and after[j] <= min(second.leaves, page.closes) {
+        after[i] += 15 + 60 * first.slowness * words / 100
+        after[j] += 15 + 60 * second.slowness * words / 100
+        if after[i] <= 60 * min(first.leaves, page.closes)
+            and after[j] <= 60 * min(second.leaves, page.closes) {
           keep_best(edit proofread, after, count)
         }
       }
@@ -59,8 +59,8 @@ fn do_story(
   for clocks, count in proofread {
     for i, stint in stints {
       var after = copy clocks
-      after[i] += stint.slowness * 2
-      if after[i] <= min(stint.leaves, page.closes) { keep_best(edit headlined, after, count) }
+      after[i] += 15 + 60 * stint.slowness * 2
+      if after[i] <= 60 * min(stint.leaves, page.closes) { keep_best(edit headlined, after, count) }
     }
   }
 

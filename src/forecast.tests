@@ -4,29 +4,28 @@ import ./state { HeldTask }
 import ./under_way { finish_at, night_under_way }
 
 // Finishes the tasks that editors have, each when it's due. One that's overdue takes another minute
-// if the shift has that long. Returns when each editor is free.
-fn finish_held_tasks(edit state: State, now: Moment) -> Map<Text, Moment> {
-  var free_at = Map<Text, Moment>()
+// if the shift has that long.
+fn finish_held_tasks(edit state: State, now: Moment) {
   for held in state.held_tasks().filter(it => now <= it.hold.shift_ends_at) {
     at = if now <= held.hold.due_at { held.hold.due_at } else { now + 1m }
-    free_at[held.hold.editor] = min(at, held.hold.shift_ends_at)
-    finish_at(edit state, held, free_at[held.hold.editor])
+    finish_at(edit state, held, min(at, held.hold.shift_ends_at))
   }
-
-  free_at
 }
 
-// Has the editors do just what the schedule says, under the stories' own rules.
+// Has the editors do just what the schedule says, under the stories' own rules. Each task has to
+// start just when its editor has had 15 seconds to ask, or now if that's later.
 fn carry_out(start: State, schedule: Schedule, now: Moment) -> State {
   var state = copy start
-  var free_at = finish_held_tasks(edit state, now)
+  finish_held_tasks(edit state, now)
   for it in schedule.assignments {
-    expect it.starts_at >= (free_at.get(it.editor) else now)
+    editor = state.editor(it.editor)
+    shift = editor.shift_covering(it.starts_at, it.ends_at) else panic("it's outside their shifts")
+    since = max(shift.starts_at, editor.last_finished_at else shift.starts_at)
+    expect it.starts_at == max(now, since + 15s)
     if state.task_of(it.editor) is some(lapsed) {
       desk.release(edit state, lapsed.story_id, lapsed.task)
     }
 
-    editor = state.editor(it.editor)
     expect state.change_story(
       it.story,
       story => story.give(it.task, it.editor, editor, it.starts_at),
@@ -34,7 +33,6 @@ fn carry_out(start: State, schedule: Schedule, now: Moment) -> State {
     held = state.task_of(it.editor) else panic("it has just been given")
     expect held.hold.due_at == it.ends_at
     finish_at(edit state, held, it.ends_at)
-    free_at[it.editor] = it.ends_at
   }
 
   state

@@ -35,6 +35,11 @@ pub fn add_page(edit state: State, id: Str, closes: Int, stories: [(Text, Int)])
   state.pages.put(id, page)
 }
 
+// This is for a closing time that isn't a whole minute.
+pub fn move_closing(edit state: State, id: Str, closes_at: Moment) {
+  expect state.pages.update(id, page => page.revise(page.name, closes_at, page.has_slipped))
+}
+
 pub data MadeUpEditor { id: Text, slowness: Int, shifts: List<(Int, Int)> }
 pub data MadeUpPage { id: Text, closes: Int, stories: List<(Text, Int)> }
 pub data MadeUpNight { editors: List<MadeUpEditor>, pages: List<MadeUpPage> }

@@ -46,7 +46,10 @@ fn hire(chief: TestClient, name: Str, role: Str) -> TestClient {
   person
 }
 
-fn at(clock: Str) -> Text { "2027-03-01T{clock}:00.000Z" }
+// The clock's seconds may be left out.
+fn at(clock: Str) -> Text {
+  "2027-03-01T{clock}{if clock.size == 5 { ":00" } else { "" }}.000Z"
+}
 
 fn post_page(client: TestClient, name: Str, closes: Str) -> Reply {
   client.post("/pages", json.object().put("name", name).put("closes_at", at(closes)).finish())
@@ -754,7 +757,7 @@ test "the plan follows a page from empty to ready" with scenarios {
     bo = on_shift(chief, "bo", "12:00")
     plan = chief.get("/plan")
     expect plan.int_at("let_slip.size") == 0 and plan.int_at("bookings.size") == 3
-    expect plan.is_time_near("pages.0.ready_at", 13m)
+    expect plan.text_at("pages.0.ready_at") == at("09:13:30")
 
     _ = work(ann)
     last = next(bo)
@@ -775,9 +778,9 @@ test "the plan shows each booking under its editor's name" with scenarios {
     story = file(chief, add_page(chief, "Front", "11:00"), 500)
     plan = chief.get("/plan")
     for position, (editor, task, from, to) in [
-      ("ann", "first_reading", "10:00", "10:10"),
-      ("ann", "headline", "10:10", "10:13"),
-      ("bo", "second_reading", "10:30", "10:40"),
+      ("ann", "first_reading", "10:00:15", "10:10:15"),
+      ("ann", "headline", "10:10:30", "10:13:30"),
+      ("bo", "second_reading", "10:30:15", "10:40:15"),
     ] {
       expected = json.object()
         .put("editor", editor)
@@ -788,7 +791,7 @@ test "the plan shows each booking under its editor's name" with scenarios {
       expect plan.json_at("bookings.{position}") == expected.finish()
     }
 
-    expect plan.text_at("pages.0.ready_at") == at("10:40")
+    expect plan.text_at("pages.0.ready_at") == at("10:40:15")
   })
 }
 

@@ -9,7 +9,10 @@ import ./state { held_tasks_on, HeldTask, State }
 import ./story { Story }
 import ./task { Hold, Task }
 
-// The part of a shift that's still free.
+// The plan leaves this long before each booking, for its editor to ask for the task.
+pub const time_to_ask = 15s
+
+// The part of a shift that can still be booked.
 pub data Slot { editor: Size, starts_at: Moment, ends_at: Moment }
 
 pub type Cost = Duration where it > 0s
@@ -39,7 +42,8 @@ pub data Night {
   jobs: List<Job>,
 }
 
-pub fn Night.new(state: State, now: Moment) -> Night {
+// `asker` is the editor who's asking for a task just now, and so needs no time for that.
+pub fn Night.new(state: State, now: Moment, asker: Str? = none) -> Night {
   claim result.now == now
   claim if state.is_valid() { result.is_true_to(state) }
 
@@ -63,7 +67,7 @@ pub fn Night.new(state: State, now: Moment) -> Night {
     work.push(PageWork(id, page, position, first_job, jobs, now))
   }
 
-  slots = free_slots(state, now)
+  slots = free_slots(state, now, asker)
   Night { now, editor_ids: editors.map(((id, _)) => id), slots, pages: work, jobs }
 }
 
@@ -89,7 +93,7 @@ fn PageWork.new(
   }
 }
 
-fn free_slots(state: State, now: Moment) -> List<Slot> {
+fn free_slots(state: State, now: Moment, asker: Str?) -> List<Slot> {
   claim are_apart(result) and every slot in result { slot.is_free(state, now) }
 
   (editors, held) = (state.editors.all().to_list(), state.held_tasks())
@@ -98,7 +102,9 @@ fn free_slots(state: State, now: Moment) -> List<Slot> {
     invariant every slot in slots { slot.editor < position and slot.is_free(state, now) }
 
     theirs = held.filter(it => it.hold.editor == id)
-    free_at = busy_until(theirs, now) else now
+    held_until = busy_until(theirs, now)
+    is_asking = asker == id
+    free_at = if is_asking { held_until else now } else { asks_by(editor, held_until, now) }
     prove every story_id: Text, task: Task {
       if state.progress(story_id, task) is :held(hold) and hold.editor == id {
         theirs.has(HeldTask { story_id, task, hold })
@@ -106,21 +112,34 @@ fn free_slots(state: State, now: Moment) -> List<Slot> {
     }
 
     prove is_free_by(state, id, free_at, now)
-    slots.append(slots_of(position, editor, free_at))
+    slots.append(slots_of(position, editor, free_at, is_asking))
   }
 
   slots
 }
 
-fn slots_of(position: Size, editor: Editor, free_at: Moment) -> List<Slot> {
+// When the editor should have asked for their next task. It counts from saved times, so that making
+// the plan again doesn't start the wait over.
+fn asks_by(editor: Editor, held_until: Moment?, now: Moment) -> Moment {
+  var soonest = now
+  if held_until is some(until) { soonest = max(soonest, until + time_to_ask) }
+  if editor.last_finished_at is some(at) { soonest = max(soonest, at + time_to_ask) }
+  soonest
+}
+
+fn slots_of(position: Size, editor: Editor, free_at: Moment, is_asking: Bool) -> List<Slot> {
   claim are_apart(result)
   claim every slot in result {
     slot.editor == position and slot.starts_at >= free_at and slot.is_in_shift(editor)
   }
 
-  editor.shifts.filter(shift => free_at < shift.ends_at).map(shift => {
-    Slot { editor: position, starts_at: max(shift.starts_at, free_at), ends_at: shift.ends_at }
+  slots = editor.shifts.map(shift => {
+    has_arrived = is_asking and shift.starts_at <= free_at
+    starts_at = if has_arrived { free_at } else { max(shift.starts_at + time_to_ask, free_at) }
+    Slot { editor: position, starts_at, ends_at: shift.ends_at }
   })
+
+  slots.filter(slot => slot.starts_at < slot.ends_at)
 }
 
 // When these tasks should be done, or none if their holds have all lapsed.

@@ -1,4 +1,4 @@
-import ./made_up { add_editor, add_page, minute }
+import ./made_up { add_editor, add_page, minute, move_closing }
 
 // Ann has the first reading of Bo's story, and is due to finish it at minute 10.
 fn under_way(closes: Int) -> State {
@@ -19,10 +19,22 @@ test "a job has a cost only for the editors who may do it" {
   expect jobs[1].costs == [some(2m), some(2m), some(4m)]
 }
 
-test "an editor is free once their task is due, or in a minute if it's overdue" {
+test "an editor is booked 15 seconds after their shift starts, or their task should be done" {
   starts = Night(under_way(90), minute(5)).slots.map(slot => slot.starts_at)
-  expect starts == [minute(10), minute(60), minute(5), minute(20)]
-  expect Night(under_way(90), minute(15)).slots[0].starts_at == minute(16)
+  expect starts == [minute(10) + 15s, minute(60) + 15s, minute(5), minute(20) + 15s]
+
+  // If it's overdue, that's in a minute.
+  expect Night(under_way(90), minute(15)).slots[0].starts_at == minute(16) + 15s
+}
+
+test "an editor who's asking is free at once, but not in their later shifts" {
+  night = Night(under_way(90), minute(20) + 5s, asker: "cy")
+  expect night.slots.map(slot => slot.starts_at - night.now) == [75s, 40m + 10s, 0s, 0s]
+
+  var state = State {}
+  add_editor(edit state, "ann", 1, [(0, 30), (60, 90)])
+  expect Night(state, minute(0), asker: "ann").slots.map(slot => slot.starts_at)
+    == [minute(0), minute(60) + 15s]
 }
 
 test "a task whose holder has left is a job again, and they may have either reading" {
@@ -31,20 +43,22 @@ test "a task whose holder has left is a job again, and they may have either read
   expect jobs.all(job => job.costs[0] is not none)
 }
 
-fn obstacle(closes: Int, now: Int) -> Obstacle? {
-  night = Night(under_way(closes), minute(now))
+fn obstacle(closes: Duration, now: Int) -> Obstacle? {
+  var state = under_way(90)
+  move_closing(edit state, "front", minute(0) + closes)
+  night = Night(state, minute(now))
   night.obstacle(night.pages[0])
 }
 
 test "a page has an obstacle if its time has passed, or one of its tasks can't be done by then" {
-  expect obstacle(closes: 4, now: 5) == :past_closing
-  expect obstacle(closes: 5, now: 5) == :nobody_in_time
-  expect obstacle(closes: 39, now: 5) == :nobody_in_time
-  expect obstacle(closes: 40, now: 5) is none
+  expect obstacle(closes: 4m, now: 5) == :past_closing
+  expect obstacle(closes: 5m, now: 5) == :nobody_in_time
+  expect obstacle(closes: 40m + 14s, now: 5) == :nobody_in_time
+  expect obstacle(closes: 40m + 15s, now: 5) is none
 
   // Cy could do either reading by then, but Ann is in class.
-  expect obstacle(closes: 69, now: 31) == :nobody_in_time
-  expect obstacle(closes: 70, now: 31) is none
+  expect obstacle(closes: 70m + 14s, now: 31) == :nobody_in_time
+  expect obstacle(closes: 70m + 15s, now: 31) is none
 }
 
 test "nobody is in time if a task is longer than every shift, however late the page closes" {

@@ -12,11 +12,12 @@ pub const planning_limits = http.Options { cpu: 1s }
 
 pub data Plan { night: Night, timetable: Timetable }
 
-pub fn Plan.new(state: State, now: Moment) -> Plan {
+// `asker` is the editor who's asking for a task just now, if anyone is.
+pub fn Plan.new(state: State, now: Moment, asker: Str? = none) -> Plan {
   claim result.night.now == now and result.timetable.is_sound(result.night)
   claim if state.is_valid() { result.night.is_true_to(state) }
 
-  night = Night(state, now)
+  night = Night(state, now, asker)
   timetable = planner.make_timetable(night, last_slots(state, night))
   Plan { night, timetable }
 }

@@ -3,7 +3,7 @@
 // Keeping the most pages is NP-hard, so this is a search with a limit on its effort. It has no
 // clock and a fixed seed, so the same night always gets the same plan.
 import random { Rng }
-import ./night { Night }
+import ./night { Night, time_to_ask }
 import ./timetable { Opening, Timetable }
 
 const max_rounds = 1000
@@ -40,7 +40,7 @@ fn contenders(night: Night) -> List<Size> {
 fn least_work(night: Night, page: Size) -> Int {
   night.pages[page].jobs.sum(job => {
     costs = night.jobs[job].costs.filter_map(cost => cost)
-    (costs.min() else panic("a contender's jobs each have an editor")).seconds()
+    (time_to_ask + (costs.min() else panic("a contender's jobs each have an editor"))).seconds()
   })
 }
 

@@ -10,29 +10,36 @@ pub spec fn Timetable.is_sound(self, night: Night) -> Bool {
     and @keeps_readings_apart(night)
 }
 
-// When these jobs end if they run back to back from the slot's start. It's in microseconds, since a
-// Moment's sums are clamped.
-spec fn time_after(entries: [Entry], slot: Slot) -> Int {
-  slot.starts_at.micros() + entries.sum(entry => entry.cost.micros())
+// When another job could start, if these run from the slot's start with 15 seconds after each. It's
+// in microseconds, since a Moment's sums are clamped.
+spec fn start_after(entries: [Entry], slot: Slot) -> Int {
+  slot.starts_at.micros() + entries.sum(entry => entry.cost.micros()) + entries.size * 15_000_000
 }
+
+// When the last of these jobs ends.
+spec fn time_after(entries: [Entry], slot: Slot) -> Int { start_after(entries, slot) - 15_000_000 }
+
+// How far a job pushes back those after it.
+spec fn micros_for(cost: Cost) -> Int { cost.micros() + 15_000_000 }
 
 // Each job takes as long as the slot's editor needs, and ends by its page's closing time and the
 // end of the slot.
 spec fn Queue.fits(self, night: Night, slot: Slot) -> Bool {
-  @ends_at.micros() == time_after(@entries, slot)
-    and (@entries.is_empty() or @ends_at <= slot.ends_at)
+  @total_cost.micros() == @entries.sum(entry => entry.cost.micros())
+    and (@entries.is_empty() or time_after(@entries, slot) <= slot.ends_at.micros())
     and (every entry in @entries { entry.suits(night, slot) })
-    and can_wait(@entries, night, slot, 0, 0s)
+    and can_wait(@entries, night, slot, 0, 0)
 }
 
 spec fn Entry.suits(self, night: Night, slot: Slot) -> Bool {
   night.jobs.get(@job) is some(job) and job.page == @page and job.cost_for(slot) == @cost
 }
 
-// Whether the jobs from this position on would still be on time after this delay.
-spec fn can_wait(entries: [Entry], night: Night, slot: Slot, from: Size, delay: Duration) -> Bool {
+// Whether the jobs from this position on would still be on time after a delay of so many
+// microseconds.
+spec fn can_wait(entries: [Entry], night: Night, slot: Slot, from: Size, delay: Int) -> Bool {
   every i in from..entries.size {
-    night.is_in_time(entries[i].page, time_after(entries[..i + 1], slot) + delay.micros())
+    night.is_in_time(entries[i].page, time_after(entries[..i + 1], slot) + delay)
   }
 }
 
@@ -85,9 +92,9 @@ spec fn Queue.has_room(self, night: Night, slot: Slot, position: Size, entry: En
   cost = entry.cost.micros()
   position <= @entries.size
     and entry.suits(night, slot)
-    and @ends_at.micros() + cost <= slot.ends_at.micros()
-    and night.is_in_time(entry.page, time_after(@entries[..position], slot) + cost)
-    and can_wait(@entries, night, slot, position, entry.cost)
+    and start_after(@entries, slot) + cost <= slot.ends_at.micros()
+    and night.is_in_time(entry.page, start_after(@entries[..position], slot) + cost)
+    and can_wait(@entries, night, slot, position, micros_for(entry.cost))
 }
 
 // Whether these are the bookings of just the jobs that have a slot, and can all be carried out.
@@ -116,7 +123,8 @@ pub spec fn Booking.fits(self, night: Night) -> Bool {
 }
 
 pub spec fn Booking.can_go_with(self, other: Booking) -> Bool {
-  is_apart = @slot != other.slot or @ends_at <= other.starts_at or other.ends_at <= @starts_at
+  is_apart =
+    @slot != other.slot or @ends_at + 15s <= other.starts_at or other.ends_at + 15s <= @starts_at
   self == other or (@job != other.job and is_apart)
 }
 
@@ -126,6 +134,6 @@ spec fn Queue.begins_with(self, night: Night, slot: Size, bookings: [Booking]) -
     it.job == @entries[i].job
       and it.slot == slot
       and it.fits(night)
-      and every earlier in 0..i { bookings[earlier].ends_at <= it.starts_at }
+      and every earlier in 0..i { bookings[earlier].ends_at + 15s <= it.starts_at }
   }
 }

@@ -1,14 +1,14 @@
 // Which jobs are done in which slot. Only whole pages are booked, and every job ends by its page's
 // closing time and the end of its slot.
 //
-// A slot's jobs run back to back in the order of their pages, since no other order meets more
-// closing times. So the only thing to choose is each job's slot.
+// A slot's jobs run in the order of their pages, since no other order meets more closing times, and
+// with just the time to ask between them. So the only thing to choose is each job's slot.
 part sound_timetable
 
-import ./night { Cost, Night, Slot }
+import ./night { Cost, Night, Slot, time_to_ask }
 
 data Entry { job: Size, page: Size, cost: Cost }
-data Queue { entries: List<Entry> = [], ends_at: Moment }
+data Queue { entries: List<Entry> = [], total_cost: Duration = 0s }
 
 pub type Timetable {
   queues: List<Queue>,                // by slot
@@ -20,7 +20,7 @@ pub fn Timetable.new(night: Night) -> Timetable {
   claim result.is_sound(night)
 
   Timetable {
-    queues: night.slots.map(slot => Queue { ends_at: slot.starts_at }),
+    queues: night.slots.map(_ => Queue {}),
     slot_of: List.filled<Size?>(night.jobs.size, none),
   }
 }
@@ -41,24 +41,25 @@ pub fn Timetable.opening(self, night: Night, job: Size, slot: Size) -> Opening? 
   (editor, page) = (night.slots[slot].editor, night.jobs[job].page)
   cost = try night.jobs[job].costs[editor]
   queue = @queues[slot]
-  if cost > night.slots[slot].ends_at - queue.ends_at { return none }
+  next_start = night.slots[slot].starts_at + queue.total_cost + time_to_ask * queue.entries.size
+  if cost > night.slots[slot].ends_at - next_start { return none }
 
   if night.jobs[job].other_reading is some(other) and @slot_of[other] is some(other_slot) {
     if night.slots[other_slot].editor == editor { return none }
   }
 
   // The jobs of later pages would be pushed back.
-  var ends_at = queue.ends_at + cost, position = queue.entries.size
+  var ends_at = next_start + cost, position = queue.entries.size
   while position > 0 and queue.entries[position - 1].page > page {
     invariant if @is_sound(night) {
-      ends_at.micros() == time_after(queue.entries[..position], night.slots[slot]) + cost.micros()
-        and can_wait(queue.entries, night, night.slots[slot], position, cost)
+      ends_at.micros() == start_after(queue.entries[..position], night.slots[slot]) + cost.micros()
+        and can_wait(queue.entries, night, night.slots[slot], position, micros_for(cost))
     }
 
     position -= 1
     entry = queue.entries[position]
     if ends_at > night.pages[entry.page].closes_at { return none }
-    ends_at -= entry.cost
+    ends_at = ends_at - entry.cost - time_to_ask
   }
 
   if ends_at > night.pages[page].closes_at { return none }
@@ -106,7 +107,7 @@ fn Timetable.book(edit self, night: Night, opening: Opening) {
 
 fn Queue.insert(edit self, position: Size, entry: Entry) {
   @entries.insert(position, entry)
-  @ends_at += entry.cost
+  @total_cost += entry.cost
 }
 
 pub fn Timetable.remove_page(edit self, night: Night, page: Size) {
@@ -122,7 +123,7 @@ fn Timetable.cancel(edit self, night: Night, job: Size) {
   slot = @slot_of[job].take() else return
   edit queue = @queues[slot]
   position = queue.entries.find_where(entry => entry.job == job) else panic("it's booked there")
-  queue.ends_at -= queue.entries.remove(position).cost
+  queue.total_cost -= queue.entries.remove(position).cost
 }
 
 pub fn Timetable.first_job(self, slot: Size) -> Size? {
@@ -172,12 +173,12 @@ fn Queue.bookings(self, night: Night, slot: Size) -> List<Booking> {
     invariant if @fits(night, free) {
       bookings.size == done
         and @begins_with(night, slot, bookings)
-        and starts_at.micros() == time_after(@entries[..done], free)
-        and every it in bookings { it.ends_at <= starts_at }
+        and (done == @entries.size or starts_at.micros() == start_after(@entries[..done], free))
+        and every it in bookings { it.ends_at + 15s <= starts_at }
     }
 
     bookings.push(Booking { job: entry.job, slot, starts_at, ends_at: starts_at + entry.cost })
-    starts_at += entry.cost
+    starts_at = starts_at + entry.cost + time_to_ask
   }
 
   bookings

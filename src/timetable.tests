@@ -1,12 +1,13 @@
-import ./made_up { add_editor, add_page, minute }
+import ./made_up { add_editor, add_page, minute, move_closing }
 import ./state { State }
 
 test "a job goes ahead of those for later pages, unless that would make one of them late" {
-  for closes in [23, 24] {
+  for closes_at in [minute(25) - 1s, minute(25)] {
     var state = State {}
     for id in ["ann", "bo"] { add_editor(edit state, id, 1, [(0, 600)]) }
-    add_page(edit state, "front", 12, [("wes", 1000)])
-    add_page(edit state, "back", closes, [("wes", 1000)])
+    add_page(edit state, "front", 13, [("wes", 1000)])
+    add_page(edit state, "back", 25, [("wes", 1000)])
+    move_closing(edit state, "back", closes_at)
     night = Night(state, minute(0))
 
     // The score gives each job to the first editor who can have it, and Ann has the later headline.
@@ -15,7 +16,7 @@ test "a job goes ahead of those for later pages, unless that would make one of t
     expect timetable.add_page(night, 0, it => it.slot)
 
     headlines = timetable.bookings(night).filter(it => night.jobs[it.job].task is :headline)
-    expect headlines[0].ends_at == minute(12)
-    expect headlines[0].slot == if closes == 24 { 0 } else { 1 }
+    expect headlines[0].ends_at == minute(12) + 30s
+    expect headlines[0].slot == if closes_at == minute(25) { 0 } else { 1 }
   }
 }
