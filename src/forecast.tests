@@ -1,5 +1,6 @@
 import ./desk
-import ./made_up { add_editor, add_page, minute }
+import ./editor { Shift }
+import ./made_up { add_editor, add_page, minute, move_closing }
 import ./state { HeldTask }
 import ./under_way { finish_at, night_under_way }
 
@@ -126,4 +127,76 @@ test "an overdue editor isn't counted on past the end of their shift" {
   _ = desk.next_task(edit state, "ann", minute(0))
   expect Schedule(state, minute(13)).pages[0].ready_at == minute(14)
   expect Schedule(state, minute(14) + 30s).pages[0].ready_at == minute(15)
+}
+
+// ## Time to ask
+
+fn evening(minutes: Int, seconds: Int = 0) -> Moment { minute(19 * 60 + minutes) + seconds * 1s }
+
+// Ann and Bo are newcomers who stay until 22:00, and Front has one story of 500 words.
+fn newcomers(arrive: Moment, closes_at: Moment) -> State {
+  var state = State {}
+  for id in ["ann", "bo"] {
+    desk.set_shifts(edit state, id, [Shift { starts_at: arrive, ends_at: evening(180) }], arrive)
+  }
+
+  add_page(edit state, "front", 0, [("wes", 500)])
+  move_closing(edit state, "front", closes_at)
+  state
+}
+
+test "there are 15 seconds between an editor's tasks, and none after the last" {
+  fits = Schedule(newcomers(evening(-60), closes_at: evening(13, 15)), evening(0)).pages[0]
+  expect fits.outlook is :on_time and fits.ready_at == evening(13, 15)
+
+  late = Schedule(newcomers(evening(-60), closes_at: evening(13, 14)), evening(0)).pages[0]
+  expect late.outlook is :let_slip and late.reason == :no_room
+}
+
+test "the 15 seconds at the start of a shift run out, however often the plan is looked at" {
+  var state = newcomers(evening(0), closes_at: evening(60))
+  for (now, starts_at, ready_at) in [
+    (evening(-10), evening(0, 15), evening(13, 30)),
+    (evening(0, 10), evening(0, 15), evening(13, 30)),
+    (evening(0, 20), evening(0, 20), evening(13, 35)),
+  ] {
+    schedule = Schedule(state, now)
+    schedule.plan.save(edit state)
+    expect schedule.assignments[..2].all(it => it.starts_at == starts_at)
+    expect schedule.pages[0].ready_at == ready_at
+  }
+}
+
+// Bo has left, and Ann finishes the other reading at 19:00. That leaves the headline.
+fn after_last_reading(leaves: Moment) -> State {
+  var state = newcomers(evening(-60), closes_at: evening(60))
+  for held in ["ann", "bo"].map(id => desk.next_task(edit state, id, evening(-10))) {
+    desk.finish(edit state, held.story_id, held.task, held.hold.editor, none, evening(0))
+  }
+
+  desk.set_shifts(edit state, "bo", [], evening(0))
+  desk.set_shifts(
+    edit state,
+    "ann",
+    [Shift { starts_at: evening(-60), ends_at: leaves }],
+    evening(0),
+  )
+  state
+}
+
+test "an editor is booked 15 seconds after they finish, up to the very end of their shift" {
+  [booked] = Schedule(after_last_reading(evening(3, 15)), evening(0, 5)).assignments
+    else panic("one task is left")
+  expect (booked.task, booked.starts_at, booked.ends_at)
+    == (:headline, evening(0, 15), evening(3, 15))
+}
+
+test "an editor who asks sooner gets their task at once, which can save its page" {
+  var state = after_last_reading(leaves: evening(3, 10))
+  now = evening(0, 5)
+  expect Schedule(state, now).pages[0].reason == :nobody_in_time
+
+  held = desk.next_task(edit state, "ann", now)
+  expect held.task is :headline and held.hold.due_at == evening(3, 5)
+  expect Schedule(state, now).pages[0].outlook is :on_time
 }

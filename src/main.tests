@@ -795,6 +795,26 @@ test "the plan shows each booking under its editor's name" with scenarios {
   })
 }
 
+test "the 15 seconds after a task outlast a restart, but don't hold the editor up" with scenarios {
+  with_server(() => {
+    chief = log_in("chief")
+    editors = [on_shift(chief, "bo", "12:00"), on_shift(chief, "ann", "12:00")]
+    _ = file(chief, add_page(chief, "Front", "11:00"), 500)
+    handouts = editors.map(editor => next(editor))
+    move_clock(10m)
+    for position, editor in editors { _ = finish(editor, handouts[position]) }
+    _ = put_shifts(chief, "bo", [])
+
+    move_clock(5s)
+    plan = chief.get("/plan")
+    expect plan.is_time_near("bookings.0.starts_at", 10s)
+    power_loss()
+    start([])
+    expect chief.get("/plan").body == plan.body
+    expect next(editors[1]).is_time_near("due_at", 3m)
+  })
+}
+
 test "an overloaded night names a page to let slip, and the chief may choose another"
     with scenarios {
   with_server(() => {
