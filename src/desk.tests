@@ -3,7 +3,7 @@ import server/saved_state
 import ./access { Role }
 import ./editor { Editor }
 import ./forecast { Schedule }
-import ./made_up { add_editor, add_page, MadeUpNight, minute, random_night }
+import ./made_up { add_editor, add_page, MadeUpNight, minute, move_closing, random_night }
 import ./under_way { finish_at, night_under_way }
 
 // Returns the id of the story that the editor is given, or else "".
@@ -105,10 +105,16 @@ test "the desk remembers when an editor last finished, in their shift or after i
   expect state.editor("ann").last_finished_at == now
 }
 
-// Plays a night in which editors ask for work whenever they're free, and take just as long as was
-// estimated, or a minute more if they start out overdue. They need `delay` to ask after a task or
-// the start of a shift. Returns the pages that were done by their closing times.
-fn play(take state: State, length: Int, from: Int = 0, delay: Duration = 0s) -> Set<Text> {
+// Plays a night in which tasks take just as long as was estimated, or a minute more if they start
+// out overdue. Editors need `delay` to ask after a task or the start of a shift, and `ask_round` is
+// called whenever a task ends or one of them is ready. Returns the pages that were done in time.
+fn play_with(
+  take state: State,
+  length: Int,
+  from: Int,
+  delay: Duration,
+  ask_round: fn(edit State, Moment),
+) -> Set<Text> {
   var on_time = Set<Text>(), now = minute(from)
   while now <= minute(from + length) {
     for held in state.held_tasks().filter(it => finish_time(it, from) == now) {
@@ -124,13 +130,18 @@ fn play(take state: State, length: Int, from: Int = 0, delay: Duration = 0s) -> 
       if page.is_done() and now <= page.closes_at { on_time.add(id) }
     }
 
-    ask_until_settled(edit state, now, delay)
+    ask_round(edit state, now)
     events = state.held_tasks().map(it => finish_time(it, from))
       + state.editors.all().values().flat_map(it => asking_times(it, delay))
     now = events.filter(it => it > now).min() else break
   }
 
   on_time
+}
+
+// Here editors ask for work whenever they're free.
+fn play(take start: State, length: Int, from: Int = 0) -> Set<Text> {
+  play_with(start, length, from, 0s, (state, now) => ask_until_settled(edit state, now))
 }
 
 fn finish_time(held: HeldTask, from: Int) -> Moment {
@@ -143,16 +154,36 @@ fn asking_times(editor: Editor, delay: Duration) -> List<Moment> {
   editor.shifts.map(it => max(it.starts_at, editor.last_finished_at else it.starts_at) + delay)
 }
 
-fn ask_until_settled(edit state: State, now: Moment, delay: Duration = 0s) {
+fn ask_until_settled(edit state: State, now: Moment) {
   loop {
     held = state.held_tasks()
-    for (id, editor) in state.editors.all().to_list() {
-      shift = editor.shifts.find_where(it => it.starts_at <= now <= it.ends_at) else continue
-      if now < asking_times(editor, delay)[shift] { continue }
-      _ = next_task(edit state, id, now) catch error.Error { status: 409, .. } {}
-    }
-
+    for id in state.editors.all().keys() { try_next_task(edit state, id, now) }
     if state.held_tasks() == held { return }
+  }
+}
+
+fn try_next_task(edit state: State, editor_id: Str, now: Moment) {
+  _ = next_task(edit state, editor_id, now) catch error.Error { status: 409, .. } {}
+}
+
+// Editors ask once, `delay` after a task or the start of a shift. From then on they watch the plan,
+// and ask as soon as it has work for them in this shift.
+fn ask_by_the_plan(edit state: State, now: Moment, delay: Duration) {
+  for (id, editor) in state.editors.all().to_list() {
+    if asking_times(editor, delay).has(now) { try_next_task(edit state, id, now) }
+  }
+
+  loop {
+    booked = show_plan(edit state, now).assignments.first_where(booking => {
+      editor = state.editor(booking.editor)
+      state.task_of(booking.editor)?.hold.has_lapsed(now) != false
+        and editor.shifts.find_where(it => it.starts_at <= now and booking.ends_at <= it.ends_at)
+          is some(shift)
+        and asking_times(editor, delay)[shift] <= now
+    })
+
+    // This fails if they're turned away.
+    _ = next_task(edit state, booked?.editor else return, now)
   }
 }
 
@@ -192,6 +223,52 @@ test "that's also true of the pages that are shown as on time partway through a 
     on_time = shown.filter(it => it.outlook is :on_time | :let_slip and done.has(it.id))
     expect on_time.map(it => it.id) == promised or on_time.size > promised.size
   }
+}
+
+test "it's still true if editors take 5 or 15 seconds to ask" {
+  set_time_limit(120s)
+  delay = each(5s, 15s)
+  var overloaded = 0
+  for seed in 0..20 {
+    var start = busy_night(seed)
+    shown = show_plan(edit start, minute(0))
+    if shown.pages.any(it => it.reason == :no_room) { overloaded += 1 }
+    on_time =
+      play_with(start, 160, 0, delay, (state, now) => ask_by_the_plan(edit state, now, delay))
+    expect on_time == kept_pages(shown.plan) or on_time.size > kept_pages(shown.plan).size
+  }
+
+  expect overloaded >= 10
+}
+
+type Delay = Int where 0 <= it <= 15
+
+test "while editors ask in time, no look at the plan gives up a page except to keep more" (
+  seed: Int,
+  seconds: Delay,
+) {
+  set_time_limit(120s)
+  (under_way, from) = night_under_way(seed)
+  var start = copy under_way, kept = Set<Text>()
+
+  // This leaves the pages no time to spare.
+  for page in show_plan(edit start, minute(from)).pages {
+    if page.ready_at is some(at) { move_closing(edit start, page.id, at) }
+  }
+
+  _ = play_with(start, 200, from, seconds * 1s, (state, now) => {
+    in_time = show_plan(edit state, now).pages.filter(it => {
+      it.outlook is :on_time or (it.outlook is :ready and (kept.has(it.id) or now <= it.closes_at))
+    })
+
+    latest = Set.of(in_time.map(it => it.id))
+
+    // An overdue task is an estimate that didn't hold, and each look gives it another minute.
+    is_overdue = state.held_tasks().any(it => it.hold.due_at < now <= it.hold.shift_ends_at)
+    expect is_overdue or latest == kept or latest.size > kept.size
+    kept = latest
+    ask_by_the_plan(edit state, now, seconds * 1s)
+  })
 }
 
 test "once the chief lets the proposed pages slip, all the others are on time" {
