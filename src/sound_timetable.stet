@@ -25,7 +25,7 @@ spec fn micros_for(cost: Cost) -> Int { cost.micros() + 15_000_000 }
 // Each job takes as long as the slot's editor needs, and ends by its page's closing time and the
 // end of the slot.
 spec fn Queue.fits(self, night: Night, slot: Slot) -> Bool {
-  @total_cost.micros() == @entries.sum(entry => entry.cost.micros())
+  @room.micros() == slot.ends_at.micros() - start_after(@entries, slot)
     and (@entries.is_empty() or time_after(@entries, slot) <= slot.ends_at.micros())
     and (every entry in @entries { entry.suits(night, slot) })
     and can_wait(@entries, night, slot, 0, 0)

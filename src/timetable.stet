@@ -8,7 +8,9 @@ part sound_timetable
 import ./night { Cost, Night, Slot, time_to_ask }
 
 data Entry { job: Size, page: Size, cost: Cost }
-data Queue { entries: List<Entry> = [], total_cost: Duration = 0s }
+
+// `room` is the longest job that the slot still has time for. It's negative if there's none to ask.
+data Queue { entries: List<Entry> = [], room: Duration }
 
 pub type Timetable {
   queues: List<Queue>,                // by slot
@@ -20,7 +22,7 @@ pub fn Timetable.new(night: Night) -> Timetable {
   claim result.is_sound(night)
 
   Timetable {
-    queues: night.slots.map(_ => Queue {}),
+    queues: night.slots.map(slot => Queue { room: slot.ends_at - slot.starts_at }),
     slot_of: List.filled<Size?>(night.jobs.size, none),
   }
 }
@@ -41,15 +43,14 @@ pub fn Timetable.opening(self, night: Night, job: Size, slot: Size) -> Opening? 
   (editor, page) = (night.slots[slot].editor, night.jobs[job].page)
   cost = try night.jobs[job].costs[editor]
   queue = @queues[slot]
-  next_start = night.slots[slot].starts_at + queue.total_cost + time_to_ask * queue.entries.size
-  if cost > night.slots[slot].ends_at - next_start { return none }
+  if cost > queue.room { return none }
 
   if night.jobs[job].other_reading is some(other) and @slot_of[other] is some(other_slot) {
     if night.slots[other_slot].editor == editor { return none }
   }
 
   // The jobs of later pages would be pushed back.
-  var ends_at = next_start + cost, position = queue.entries.size
+  var ends_at = night.slots[slot].ends_at - (queue.room - cost), position = queue.entries.size
   while position > 0 and queue.entries[position - 1].page > page {
     invariant if @is_sound(night) {
       ends_at.micros() == start_after(queue.entries[..position], night.slots[slot]) + cost.micros()
@@ -107,7 +108,7 @@ fn Timetable.book(edit self, night: Night, opening: Opening) {
 
 fn Queue.insert(edit self, position: Size, entry: Entry) {
   @entries.insert(position, entry)
-  @total_cost += entry.cost
+  @room = @room - entry.cost - time_to_ask
 }
 
 pub fn Timetable.remove_page(edit self, night: Night, page: Size) {
@@ -123,7 +124,7 @@ fn Timetable.cancel(edit self, night: Night, job: Size) {
   slot = @slot_of[job].take() else return
   edit queue = @queues[slot]
   position = queue.entries.find_where(entry => entry.job == job) else panic("it's booked there")
-  queue.total_cost -= queue.entries.remove(position).cost
+  queue.room = queue.room + time_to_ask + queue.entries.remove(position).cost
 }
 
 pub fn Timetable.first_job(self, slot: Size) -> Size? {
