@@ -14,8 +14,8 @@ BEGAN = datetime.now(timezone.utc)
 slowest = {}
 
 
-def start():
-    settings = {**os.environ, "CHIEF_NAME": "chief", "CHIEF_PASSWORD": "a long password"}
+def start(chief="chief"):
+    settings = {**os.environ, "CHIEF_NAME": chief, "CHIEF_PASSWORD": "a long password"}
     server = subprocess.Popen([os.environ["PROGRAM"]], env=settings, stdout=subprocess.PIPE,
                               stderr=open("server.log", "a"))
     assert server.stdout.readline(), "the server didn't start"
@@ -102,9 +102,13 @@ def main():
             handouts = list(pool.map(lambda editor: call(editor, "POST /next"), editors[:20]))
         assert len({(it["story"]["id"], it["task"]) for it in handouts}) == 20
 
+        fresh = {"password": "a fresh password"}
+        call(chief, "PUT /people/{}/password", f"editor{EDITORS - 1}", body=fresh, status=204)
+
         server.kill()
         server.wait()
-        server = start()
+        server = start(chief=f"editor{EDITORS - 2}")
+        call(chief, "GET /plan", status=403)
         for editor, handout in zip(editors, handouts):
             assert call(editor, "POST /next")["due_at"] == handout["due_at"]
             finish(editor, handout)
