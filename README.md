@@ -70,7 +70,7 @@ If a list of people or pages has a `next`, pass that as `?from=` for the rest.
 
 In the plan, a page's `outlook` is `empty`, `on_time` (with `ready_at`), `ready` to close, `slipped` or `let_slip`. The `reason` to let one slip is `past_closing`, `nobody_in_time` (one of its tasks can't be done in time, whatever else is dropped) or `no_room` (the plan couldn't fit it in).
 
-The plan leaves editors 15 seconds to ask for each task. A booking starts no sooner than that after the start of its shift, the editor's booking before it, the expected end of the task that they hold, and the moment when they last finished one. Those seconds aren't started over, so **an editor who has been free for longer is booked from now, with no margin,** and a page can be lost for every moment that they wait. Nobody has to wait: an editor who asks sooner gets their task at once.
+The plan leaves editors 15 seconds to ask for each task. A booking starts no sooner than that after the start of its shift, the editor's booking before it, the expected end of the task that they hold, and the moment when they last finished one. Those seconds aren't started over, so **an editor who has been free for longer is booked from now, with no margin,** and any wait of theirs can cost a page. Nobody has to wait: an editor who asks sooner gets their task at once.
 
 ## How sure it is
 
@@ -84,11 +84,11 @@ The plan leaves editors 15 seconds to ask for each task. A booking starts no soo
 
 **Proved, of the functions that the routes call**
 - If the plan calls a page `on_time`, its `ready_at` is no later than its closing time. By then each of its tasks is done, or its holder is expected to have finished, or its booking has ended.
-- The bookings can all be carried out. Each is for an open task and an editor who may have it, takes as long as their pace says, lies within one of their shifts, and comes after the task that they have now. No two overlap for an editor, give one task to two editors, or give one editor both readings.
+- The bookings can all be carried out. Each is for an open task and an editor who may have it, takes as long as their pace says, and lies within one of their shifts. It starts at least 15 seconds after that shift does, after the task that they have now should end, and after their saved last finish. No two are less than 15 seconds apart for an editor, give one task to two editors, or give one editor both readings.
 - The planner and the story agree on who may have a task, so `POST /next` never chooses one that's then refused.
 - An open page whose work is done can be closed, and a task's holder can finish it.
 - A story never gives away a task that's done, or whose holder's shift is still running.
-- A task that's finished within its shift adds its time to the editor's pace, which is their last ten measurements of that kind.
+- A task that's finished within its shift adds its time to the editor's pace, which is their last ten measurements of that kind. Finishing any task saves that moment as their last finish. That other changes keep it is only tested.
 
 The proofs stop here:
 - They take the store's word that rows read back as they were saved.
@@ -99,10 +99,10 @@ The proofs stop here:
 **Checked at every change,** which is refused otherwise: only the chief decides about pages or speaks for another editor (but an old chief's shifts and pace go with their role), a story's text never changes, and the limits on open pages and editors. The rules about closed pages, finished work, one task each and fitting a shift are checked as well as proved.
 
 **Only tested**
-- How many pages the plan keeps. It comes from a limited search, so it can keep fewer than is possible. It matches an exhaustive search on 499 of 500 small nights, and keeps one page fewer on the other. On nights of 12 to 24 pages with 5% or less to spare, it can name one page too many, and with two editors and 64 full pages it has kept 40 where 44 fit.
-- That it keeps its word. On simulated nights where the estimates hold, from the start or from partway through, the pages it keeps close on time unless it finds a way to close more. Nor is a page given up for nothing when editors finish early, offer more time or leave once their booked work is done.
-- The rest of what the chief is shown: the other outlooks, the reasons, editors' names, and that `ready_at` is no later than it need be. Schedules are carried out on nights with held, overdue and lapsed tasks and an earlier plan.
-- Which task an editor gets next, and that they get one if they can.
+- How many pages the plan keeps. It comes from a limited search, so it can keep fewer than is possible. It matches an exhaustive search on 499 of 500 small nights, and keeps one page fewer on the other. Before it left time to ask, on nights of 12 to 24 pages with 5% or less to spare, it could name one page too many, and with two editors and 64 full pages it kept 40 where 44 fit.
+- That it keeps its word. On simulated nights where the estimates hold and editors take up to 15 seconds to ask, from the start or from partway through, the pages it keeps close on time unless it finds a way to close more. Nor is a page given up for nothing when editors finish early, offer more time or leave once their booked work is done.
+- The rest of what the chief is shown: the other outlooks, the reasons, editors' names, and that bookings and `ready_at` are no later than they need be. Schedules are carried out on nights with held, overdue and lapsed tasks and an earlier plan.
+- Which task an editor gets next, and that they get one if they can, without waiting out the 15 seconds.
 - Who may call each route, and that someone who isn't on the staff can't tell that a story was filed. package.stet keeps the callers that name no role, such as `SignedIn`, to the routes for accounts. Only the tests would notice a route that asks for too low a role.
 - That the account in `CHIEF_NAME` becomes the only chief, and which passwords and sessions open an account after a promotion or a new password.
 - Recovery from crashes, and the largest night, which takes 100 to 200 ms to plan. `GET /plan` plans twice when it has a new plan to save.

@@ -8,8 +8,8 @@
 // - An editor is given more than their shift has time for. The claims on `Story.give` and
 //   `Editor.estimate`, and `keeps_shifts` in valid_state.stet.
 // - An editor has two tasks, or finished work is undone. `State.rules`, and valid_state.stet.
-// - The plan promises a page that can't be done. The claim on `Schedule.new`, whose terms are in
-//   true_schedule.stet.
+// - The plan promises a page that can't be done, or leaves an editor no time to ask. The claim on
+//   `Schedule.new`, whose terms are in true_schedule.stet.
 // - The plan gives up a page that it promised, and gains nothing. Each plan that's shown or
 //   followed is saved for the next to start from, and desk.tests plays nights out.
 // - An outsider sees a story, or someone takes the chief's decisions. Each handler's caller, from

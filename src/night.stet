@@ -46,6 +46,7 @@ pub data Night {
 pub fn Night.new(state: State, now: Moment, asker: Str? = none) -> Night {
   claim result.now == now
   claim if state.is_valid() { result.is_true_to(state) }
+  claim if asker is none { result.leaves_time_to_ask(state) }
 
   (editors, pages) = (state.editors.all().to_list(), state.open_pages())
   var work = List<PageWork>(), jobs = List<Job>()
@@ -95,11 +96,17 @@ fn PageWork.new(
 
 fn free_slots(state: State, now: Moment, asker: Str?) -> List<Slot> {
   claim are_apart(result) and every slot in result { slot.is_free(state, now) }
+  claim if asker is none {
+    every slot in result { slot.leaves_time_to_ask(state, now) }
+  }
 
   (editors, held) = (state.editors.all().to_list(), state.held_tasks())
   var slots = List<Slot>()
   for position, (id, editor) in editors {
     invariant every slot in slots { slot.editor < position and slot.is_free(state, now) }
+    invariant if asker is none {
+      every slot in slots { slot.leaves_time_to_ask(state, now) }
+    }
 
     theirs = held.filter(it => it.hold.editor == id)
     held_until = busy_until(theirs, now)
@@ -132,6 +139,8 @@ fn slots_of(position: Size, editor: Editor, free_at: Moment, is_asking: Bool) ->
   claim every slot in result {
     slot.editor == position and slot.starts_at >= free_at and slot.is_in_shift(editor)
   }
+
+  claim is_asking or every slot in result { slot.is_well_into_shift(editor) }
 
   slots = editor.shifts.map(shift => {
     has_arrived = is_asking and shift.starts_at <= free_at

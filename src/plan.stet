@@ -16,6 +16,7 @@ pub data Plan { night: Night, timetable: Timetable }
 pub fn Plan.new(state: State, now: Moment, asker: Str? = none) -> Plan {
   claim result.night.now == now and result.timetable.is_sound(result.night)
   claim if state.is_valid() { result.night.is_true_to(state) }
+  claim if asker is none { result.night.leaves_time_to_ask(state) }
 
   night = Night(state, now, asker)
   timetable = planner.make_timetable(night, last_slots(state, night))

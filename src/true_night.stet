@@ -37,10 +37,27 @@ spec fn Slot.is_in_shift(self, editor: Editor) -> Bool {
   any shift in editor.shifts { shift.starts_at <= @starts_at and shift.ends_at == @ends_at }
 }
 
+pub spec fn Night.leaves_time_to_ask(self, state: State) -> Bool {
+  every slot in @slots { slot.leaves_time_to_ask(state, @now) }
+}
+
+spec fn Slot.leaves_time_to_ask(self, state: State, now: Moment) -> Bool {
+  state.editors.entries().get(@editor) is some((id, editor))
+    and @is_well_into_shift(editor)
+    and is_free_by(state, id, @starts_at - 15s, now)
+    and if editor.last_finished_at is some(at) { at + 15s <= @starts_at } else { true }
+}
+
+spec fn Slot.is_well_into_shift(self, editor: Editor) -> Bool {
+  any shift in editor.shifts {
+    shift.starts_at + 15s <= @starts_at < @ends_at and shift.ends_at == @ends_at
+  }
+}
+
 spec fn are_apart(slots: [Slot]) -> Bool {
   every j in 0..slots.size {
     every i in 0..j {
-      slots[i].editor != slots[j].editor or slots[i].ends_at <= slots[j].starts_at
+      slots[i].editor != slots[j].editor or slots[i].ends_at + 15s <= slots[j].starts_at
     }
   }
 }

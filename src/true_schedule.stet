@@ -7,8 +7,9 @@ spec fn Schedule.can_be_done(self, state: State, now: Moment) -> Bool {
   }
 }
 
-// The task is open, and the editor may have it. It takes as long as their pace says, lies within
-// one of their shifts, and starts once they've finished any task that they have now.
+// The task is open, and the editor may have it. It takes as long as their pace says, and lies
+// within one of their shifts. It starts at least 15 seconds after that shift does, after they
+// should have finished any task that they have now, and after they last finished one.
 spec fn Assignment.can_be_done(self, state: State, now: Moment) -> Bool {
   opaque
   state.story(@story) is some(story)
@@ -17,23 +18,27 @@ spec fn Assignment.can_be_done(self, state: State, now: Moment) -> Bool {
     and story.could_go_to(@task, @editor, now)
     and @ends_at - @starts_at == editor.estimate(@task, story.words)
     and now <= @starts_at
-    and (any shift in editor.shifts { shift.starts_at <= @starts_at and @ends_at <= shift.ends_at })
-    and is_free_by(state, @editor, @starts_at, now)
+    and (any shift in editor.shifts {
+      shift.starts_at + 15s <= @starts_at and @ends_at <= shift.ends_at
+    })
+    and is_free_by(state, @editor, @starts_at - 15s, now)
+    and if editor.last_finished_at is some(at) { at + 15s <= @starts_at } else { true }
 }
 
 spec fn is_left(progress: Progress, now: Moment) -> Bool {
   progress is :waiting or (progress is :held(hold) and now > hold.shift_ends_at)
 }
 
-// No task goes to two editors, and no editor has two tasks at once, or both readings of a story.
+// No task goes to two editors, and no editor has two tasks less than 15 seconds apart, or both
+// readings of a story.
 spec fn Assignment.can_go_with(self, other: Assignment) -> Bool {
   opaque
   is_same_task = @story == other.story and @task == other.task
   are_both_readings =
     @story == other.story and @task is not :headline and other.task is not :headline
-  overlap = @starts_at < other.ends_at and other.starts_at < @ends_at
+  are_too_near = @starts_at < other.ends_at + 15s and other.starts_at < @ends_at + 15s
   self == other
-    or not (is_same_task or (@editor == other.editor and (overlap or are_both_readings)))
+    or not (is_same_task or (@editor == other.editor and (are_too_near or are_both_readings)))
 }
 
 spec fn Schedule.keeps_promises(self, state: State, now: Moment) -> Bool {

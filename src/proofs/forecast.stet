@@ -33,6 +33,7 @@ proof fn schedule_is_true(
   schedule: Schedule,
 ) {
   require timetable.is_sound(night) and timetable.is_listed_in(night, bookings)
+  require night.leaves_time_to_ask(state)
   require schedule.assignments.size == bookings.size and schedule.pages.size == night.pages.size
   require every i in 0..bookings.size { schedule.assignments[i].shows(bookings[i], night) }
   require every i in 0..night.pages.size { schedule.pages[i].follows(night, i, bookings) }
@@ -57,6 +58,7 @@ proof fn schedule_is_true(
 proof fn booking_can_be_done(state: State, night: Night, booking: Booking, shown: Assignment) {
   require state.is_valid()
     and night.is_true_to(state)
+    and night.leaves_time_to_ask(state)
     and booking.fits(night)
     and shown.shows(booking, night)
   claim shown.can_be_done(state, night.now)
