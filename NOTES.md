@@ -12,16 +12,16 @@ None.
 6. If the plan says that a page will be on time, its work really fits the shifts. While the estimates hold, nothing else changes, and each editor asks no later than their booking starts, it's only given up so that more pages can close.
 7. Only the newspaper's staff see its stories, and only the chief decides about pages.
 8. After a start with a good password, `CHIEF_NAME` is the only chief. A promoted account opens only to `CHIEF_PASSWORD`.
+9. The plan leaves an editor 15 seconds to ask for each task, as README.md counts them, but nobody is made to wait.
 
 ## Other rules
 - A server is one newspaper. Its one chief is named in its settings, and can also write and edit.
 - Anyone can sign up under any free name, even an email address, and nothing checks whose it is. The chief has to ask before giving it a role.
-- The chief can replace anyone else's password, and so could log in as them. That ends their sessions, and changes nothing else of theirs.
+- The chief can replace anyone else's password, and so could log in as them. Nothing else of theirs changes but their sessions.
 - A story's tasks have no order, so its two readings and its headline can be done at the same time.
 - A writer may headline their own story.
 - Pages count the same, and the plan keeps as many as its limited search finds room for. To save the front page, the chief lets another page slip.
-- A booking starts no sooner than 15 seconds after the start of its shift, the end of that editor's booking before it, the expected end of the task that they hold, and the moment when they last finished a task. No time is needed after a task.
-- Nobody is made to wait. An editor who asks sooner is planned as free from that moment, and gets their task at once. Estimates, `due_at` and paces don't include the 15 seconds.
+- No time is needed after a task, so it may end exactly at a closing time or a shift's end. Estimates, `due_at` and paces don't include the 15 seconds.
 - The plan only knows of stories that have been filed.
 - A plan is saved before it's shown, and the next one starts from it. So on a full disk, `GET /plan` fails with 507 once the plan has changed.
 - A proposal changes nothing until the chief acts on it, but editors work on the kept pages first. Time that those can't use goes to the other pages by closing time, with the slipped ones last.
@@ -31,7 +31,7 @@ None.
 - A pace is the total of an editor's last ten readings, or headlines, each timed from hand-out to finish. A newcomer starts with one made-up measurement of each: 500 words in 10 minutes, and a headline in 3.
 - An editor who's overdue is planned as needing one more minute, or the rest of their shift if that's less.
 - Once its holder's shift ends, a task can go to anyone. Until it does, or they're given another, it shows as theirs and they may finish it, but that doesn't count toward their pace.
-- A task is put back if its holder's new shifts leave no time for it. Someone who stops being an editor also loses their shifts and pace.
+- A task is put back if its holder's new shifts leave no time for it. Someone who stops being an editor also loses their shifts and pace, and the time of their last finish.
 - An editor's shifts can't touch or overlap, and a task is never split between two.
 - The chief closes pages, since the service can't tell whether another story is on its way. A page can be closed late, or with no stories. Closed pages are kept for good.
 - The limits are 64 open pages, 30 stories on a page, 100,000 bytes in a story, 200 characters in a page's name, a title or a headline, 100 editors, and 12 shifts for each.

@@ -1,6 +1,6 @@
 // The server's settings name the chief, so naming a new one is also how an old one is removed.
 import settings
-import server/members { Member }
+import server/members
 import server/rules
 import server/saved_state { Tx }
 import ./access { Role }

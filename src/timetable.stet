@@ -9,7 +9,7 @@ import ./night { Cost, Night, Slot, time_to_ask }
 
 data Entry { job: Size, page: Size, cost: Cost }
 
-// `room` is the longest job that the slot still has time for. It's negative if there's none to ask.
+// `room` is the longest job that the slot still has time for, after the time to ask for it.
 data Queue { entries: List<Entry> = [], room: Duration }
 
 pub type Timetable {
