@@ -4,15 +4,16 @@
 None.
 
 ## Rules that must always hold
-1. Nobody reads their own story, even after a promotion or a new password.
+1. Nobody reads their own story, or is booked to, whether it's expected or filed, even after a promotion or a new password.
 2. A story's two readings go to different editors, also after a promotion or a new password.
 3. A page closes only when all its stories' tasks are done, and it never changes after that.
 4. No editor is given a task that's estimated to run past the end of their shift.
 5. An editor has one task at a time, and finished work is never undone or handed out again.
-6. If the plan says that a page will be on time, its work really fits the shifts. While the estimates hold, nothing else changes, and each editor asks no later than their booking starts, it's only given up so that more pages can close.
+6. If the plan says that a page will be on time, its work really fits the shifts. While the estimates hold, stories come by their time and within their words, each editor asks no later than their booking starts, and nothing else changes, it's only given up so that more pages can close.
 7. Only the newspaper's staff see its stories, and only the chief decides about pages.
 8. After a start with a good password, `CHIEF_NAME` is the only chief. A promoted account opens only to `CHIEF_PASSWORD`.
 9. The plan leaves an editor 15 seconds to ask for each task, as README.md counts them, but nobody is made to wait.
+10. No task of a story is handed out before its author files it, and its page can't close while it's expected.
 
 ## Other rules
 - A server is one newspaper. Its one chief is named in its settings, and can also write and edit.
@@ -22,7 +23,11 @@ None.
 - A writer may headline their own story.
 - Pages count the same, and the plan keeps as many as its limited search finds room for. To save the front page, the chief lets another page slip.
 - No time is needed after a task, so it may end exactly at a closing time or a shift's end. Estimates, `due_at` and paces don't include the 15 seconds.
-- The plan only knows of stories that have been filed.
+- The plan only knows of stories that are filed or expected. It books an expected one no sooner than 15 seconds after it should arrive, and the time before that can go to any page.
+- An expected story isn't late at its `expected_at`, only after it. Late stories are listed even if their page has slipped.
+- An editor who's waiting for copy is given filed work if their own bookings could follow it, in the same order, and all be on time.
+- Patching or filing a story is refused with 404, 403, 409 `already_filed` and 400, in that order. A patch may be empty.
+- An expected story stays if its author is let go, until the chief withdraws it or takes them on again.
 - A plan is saved before it's shown, and the next one starts from it. So on a full disk, `GET /plan` fails with 507 once the plan has changed.
 - A proposal changes nothing until the chief acts on it, but editors work on the kept pages first. Time that those can't use goes to the other pages by closing time, with the slipped ones last.
 - An editor who asks may get a task that the plan had for someone else, if its page is earlier than their own and nothing becomes late.
