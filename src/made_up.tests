@@ -28,7 +28,7 @@ pub fn add_page(edit state: State, id: Str, closes: Int, stories: [(Text, Int)])
   var page = Page(id, minute(closes))
   for position, (author, words) in stories {
     story_id = "{id}{position}"
-    page.file(Story(story_id, "Title", author, WordCount(words)))
+    page.add(Story(story_id, "Title", author, WordCount(words)))
     state.manuscripts.put(story_id, Manuscript { page_id: id, text: "" })
   }
 

@@ -12,10 +12,11 @@ pub type Page {
   pub readonly closed_at: Moment? = none,
   pub readonly stories: List<Story> = [],
 }
-  // A page closes only when all its stories' tasks are done.
+  // A page closes only when all its stories are in, and their tasks are done.
   claim if @closed_at is not none {
     @stories.all(story => {
-      story.first_reading is :done(_)
+      story.expected_at is none
+        and story.first_reading is :done(_)
         and story.second_reading is :done(_)
         and story.headlining is :done(_)
     })
@@ -66,7 +67,7 @@ pub fn Page.close(edit self, now: Moment) {
   @closed_at = now
 }
 
-pub fn Page.file(edit self, take story: Story) {
+pub fn Page.add(edit self, take story: Story) {
   require @find_story(story.id) is none
 
   @check_open()

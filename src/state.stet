@@ -7,7 +7,7 @@ import server/store
 import ./access
 import ./editor { Editor }
 import ./page { Page }
-import ./story { lasts_for_shift, Story }
+import ./story { lasts_for_shift, Story, WordCount }
 import ./task { Hold, Progress, Task }
 
 const max_editors = 100
@@ -22,7 +22,8 @@ pub PageIndexes is store.Indexes<Text, Page> {
   }
 }
 
-pub data Manuscript { page_id: Text, text: Text }
+// It has no text while its story is expected.
+pub data Manuscript { page_id: Text, text: Text? }
 
 // The shift that a task was planned for.
 pub data Placement { editor: Text, shift_ends_at: Moment }
@@ -75,7 +76,8 @@ pub fn State.change_story<R: Owned, E>(
 }
 
 // Fails with 404 if there's no such page.
-pub fn State.file(edit self, page_id: Str, story: Story, text: Str) {
+pub fn State.add_story(edit self, page_id: Str, story: Story, text: Str?) {
+  require story.is_filed() == (text is not none)
   claim if succeeds and (old self).finds_every_story() { @finds_every_story() }
   claim if succeeds {
     (old self).story(story.id) is none and every each: Text {
@@ -84,9 +86,15 @@ pub fn State.file(edit self, page_id: Str, story: Story, text: Str) {
   }
 
   var page = error.found(@pages.get(page_id))
-  page.file(story)
+  page.add(story)
   @pages.put(page_id, page)
   @manuscripts.insert(story.id, Manuscript { page_id, text })
+}
+
+// Gives an expected story its text, which has this many words.
+pub fn State.file_expected(edit self, id: Str, text: Str, words: WordCount) {
+  @change_story(id, story => story.file(words))
+  _ = @manuscripts.update(id, manuscript => { manuscript.text = text })
 }
 
 pub fn State.withdraw(edit self, id: Str) {
@@ -103,8 +111,10 @@ pub fn State.withdraw(edit self, id: Str) {
   @manuscripts.remove(id)
 }
 
-pub fn State.text_of(self, story_id: Str) -> Text {
-  @manuscripts.get(story_id)?.text else panic("every story has a manuscript")
+// Returns none if the story is still expected.
+pub fn State.text_of(self, story_id: Str) -> Text? {
+  manuscript = @manuscripts.get(story_id) else panic("every story has a manuscript")
+  manuscript.text
 }
 
 // An editor has no row until they first list their shifts.
@@ -236,7 +246,7 @@ pub State is saved_state.Stored {
 
     // Otherwise a page could close with words that nobody had read or counted.
     same_texts = manuscripts.all_changes(before.manuscripts, (_, was, now) => {
-      if was is some(a) and now is some(b) { a.text == b.text } else { true }
+      if was is some(a) and now is some(b) { a.text is none or a.text == b.text } else { true }
     })
 
     tx.guard_rule("a story's text never changes", same_texts)
@@ -259,6 +269,13 @@ pub State is saved_state.Stored {
     })
 
     tx.guard_rule("only the chief decides about pages", same_decisions or access.is_chief(tx))
+
+    // Whoever lists a story names its author, and so could bar an editor from reading it.
+    lists_nothing = pages.all_changes(before.pages, (_, was, now) => {
+      if was is some(a) and now is some(b) { expects_no_more(a, b) } else { true }
+    })
+
+    tx.guard_rule("only the chief lists an expected story", lists_nothing or access.is_chief(tx))
 
     // The settings can let a chief go, in a change that has no caller.
     only_own_row = editors.all_changes(before.editors, (id, _, now) => {
@@ -285,6 +302,10 @@ pub State is saved_state.Stored {
 // includes the writer's.
 fn keeps_finished_work(before: Page, after: Page) -> Bool {
   before.stories.all(was => after.stories.all(now => now.id != was.id or now.keeps_work_of(was)))
+}
+
+fn expects_no_more(before: Page, after: Page) -> Bool {
+  after.stories.all(story => story.is_filed() or before.find_story(story.id) is not none)
 }
 
 // Tests each task that this change hands out, and each whose holder's shifts it changes.

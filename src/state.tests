@@ -14,7 +14,7 @@ fn on_shift_for(length: Duration) -> Editor {
 
 fn page_with(story_id: Str) -> Page {
   var page = Page("Front", start + 2h)
-  page.file(Story(story_id, "Dean quits", "wes", 500))
+  page.add(Story(story_id, "Dean quits", "wes", 500))
   page
 }
 
@@ -71,7 +71,7 @@ fn finished_page(author: Str, words: Int, readers: [Str], headline: Line) -> Pag
   }
 
   var page = Page("Front", start + 2h)
-  page.file(story)
+  page.add(story)
   page
 }
 
@@ -91,6 +91,25 @@ test "not even its author changes a story's text" {
   expect broken_by("wes", :writer, it => it.manuscripts.put("dean", redraft))
     == "a story's text never changes"
   expect broken_by("wes", :writer, it => it.withdraw("dean")) == ""
+}
+
+test "only the chief lists an expected story, whose text then comes once" {
+  vote = Story.expected("vote", "Vote", "wes", 500, start)
+  expect broken_by("wes", :editor, it => it.add_story("front", vote, none))
+    == "only the chief lists an expected story"
+  expect broken_by("chief", :chief, it => it.add_story("front", vote, none)) == ""
+
+  var listed = night()
+  listed.add_story("front", vote, none)
+  var filed = copy listed
+  filed.file_expected("vote", "two words", 2)
+  expect listed.text_of("vote") is none and filed.text_of("vote") == "two words"
+
+  var tx = saved_state.fake_tx("wes", start, Role.writer.rank)
+  saved_state.run_rules(listed, filed, edit tx)
+  expect tx.broken_rule is none
+  saved_state.run_rules(filed, listed, edit tx)
+  expect tx.broken_rule is not none
 }
 
 test "an editor has one task at a time" {

@@ -1,4 +1,4 @@
-// A story that has been filed, and who may do which of its tasks.
+// A story that has been filed or is expected, and who may do which of its tasks.
 import error
 import unicode
 import server/store
@@ -21,7 +21,8 @@ pub fn count_words(text: Str) -> WordCount? {
 expect count_words(" Dean\u{a0}quits,\n\nagain ") == 3
 expect count_words("\u{a0}") is none
 
-// The text is stored apart, since it's long and never changes. `author` is a member's id.
+// The text is stored apart, since it's long and never changes. `author` is a member's id. Until the
+// story is filed, it has an `expected_at`, and its `words` are what was promised.
 pub type Story {
   pub readonly id: Text,
   pub readonly title: Line,
@@ -31,7 +32,12 @@ pub type Story {
   pub readonly second_reading: Progress = :waiting,
   pub readonly headlining: Progress = :waiting,
   pub readonly headline: Line? = none,
+  pub readonly expected_at: Moment? = none,
 }
+  // No task of a story is handed out before it's filed.
+  claim if @expected_at is not none {
+    @first_reading is :waiting and @second_reading is :waiting and @headlining is :waiting
+  }
   // Nobody reads their own story.
   claim assignee(@first_reading) != @author and assignee(@second_reading) != @author
   // Its two readings go to different editors.
@@ -61,6 +67,38 @@ pub fn Story.new(take id: Text, take title: Line, take author: Text, words: Word
   Story { id, title, author, words }
 }
 
+pub fn Story.expected(
+  take id: Text,
+  take title: Line,
+  take author: Text,
+  words: WordCount,
+  expected_at: Moment,
+) -> Story {
+  Story { id, title, author, words, expected_at }
+}
+
+pub fn Story.is_filed(self) -> Bool { @expected_at is none }
+
+pub fn Story.check_expected(self) {
+  if @is_filed() {
+    fail error.conflict("That story has already been filed.", code: "already_filed")
+  }
+}
+
+// Changes what's expected. What's none stays as it was.
+pub fn Story.revise(edit self, words: WordCount?, expected_at: Moment?) {
+  @check_expected()
+  @words = words else @words
+  @expected_at = expected_at else @expected_at
+}
+
+// Makes an expected story an ordinary one, with the words that its text really has.
+pub fn Story.file(edit self, words: WordCount) {
+  @check_expected()
+  @words = words
+  @expected_at = none
+}
+
 pub fn Story.progress(self, task: Task) -> Progress {
   match task {
     :first_reading => @first_reading
@@ -73,9 +111,11 @@ pub fn Story.is_done(self) -> Bool {
   @first_reading is :done(_) and @second_reading is :done(_) and @headlining is :done(_)
 }
 
-// Whether this is still the story that was filed, with all the work that had been finished on it.
+// Whether this is still the same story, with all the work that had been finished on it. Its length
+// is fixed once it's filed.
 pub fn Story.keeps_work_of(self, earlier: Story) -> Bool {
-  (@id, @title, @author, @words) == (earlier.id, earlier.title, earlier.author, earlier.words)
+  (@id, @title, @author) == (earlier.id, earlier.title, earlier.author)
+    and (earlier.expected_at is not none or (@expected_at is none and @words == earlier.words))
     and (earlier.first_reading is not :done(_) or @first_reading == earlier.first_reading)
     and (earlier.second_reading is not :done(_) or @second_reading == earlier.second_reading)
     and (earlier.headlining is not :done(_) or @headlining == earlier.headlining)
@@ -105,8 +145,8 @@ fn Story.after_asking(self, editor_id: Str, now: Moment) -> Story {
   story
 }
 
-// Whether this editor could be given the task later. A hold that has lapsed doesn't bar them, since
-// it's released when they ask for more.
+// Whether this editor could be given the task later, once the story is in. A hold that has lapsed
+// doesn't bar them, since it's released when they ask for more.
 pub fn Story.could_go_to(self, task: Task, editor_id: Str, now: Moment) -> Bool {
   // The planner asks this and `give` asks `allows`, so they have to agree.
   claim result == @after_asking(editor_id, now).allows(task, editor_id)
@@ -136,8 +176,8 @@ pub fn Story.give(edit self, task: Task, editor_id: Str, editor: Editor, now: Mo
   }
 
   // Nobody is turned away for no reason.
-  claim result
-    == (fits and (old self).progress(task).is_open(now) and (old self).allows(task, editor_id))
+  spec is_ready = (old @expected_at) is none and (old self).progress(task).is_open(now)
+  claim result == (fits and is_ready and (old self).allows(task, editor_id))
 
   // A task is never taken from someone who has done it, or who has it and is still on shift.
   claim match (old self).progress(task) {
@@ -148,7 +188,10 @@ pub fn Story.give(edit self, task: Task, editor_id: Str, editor: Editor, now: Mo
 
   claim result or identical(self, old self)
 
-  if not @progress(task).is_open(now) or not @allows(task, editor_id) { return false }
+  if not @is_filed() or not @progress(task).is_open(now) or not @allows(task, editor_id) {
+    return false
+  }
+
   due_at = now + editor.estimate(task, @words)
   shift = editor.shift_covering(now, due_at) else return false
   @set_hold(task, Hold { editor: editor_id, given_at: now, due_at, shift_ends_at: shift.ends_at })
@@ -156,7 +199,7 @@ pub fn Story.give(edit self, task: Task, editor_id: Str, editor: Editor, now: Mo
 }
 
 fn Story.set_hold(edit self, task: Task, take hold: Hold) {
-  proved require @allows(task, hold.editor) and @progress(task) is not :done(_)
+  proved require @is_filed() and @allows(task, hold.editor) and @progress(task) is not :done(_)
 
   match task {
     :first_reading => @first_reading = :held(hold)

@@ -60,3 +60,24 @@ test "an editor who lengthens their shift keeps their task for longer" {
   expect not story.give(:first_reading, "bo", editor_between(0, 60), minute(40))
   expect story.give(:first_reading, "bo", editor_between(0, 60), minute(41))
 }
+
+test "no task of an expected story is given out until it's filed" {
+  var story = Story.expected("id", "Vote", "wes", 500, minute(10))
+  task = each(Task.all)
+  expect not story.give(task, "ann", editor_between(0, 60), minute(20))
+  story.file(250)
+  expect story.give(task, "ann", editor_between(0, 60), minute(20))
+}
+
+test "a story's length and time can change only while it's expected" {
+  var story = Story.expected("id", "Vote", "wes", 500, minute(10))
+  story.revise(600, none)
+  expect (story.words, story.expected_at) == (600, minute(10))
+  story.revise(none, minute(20))
+  expect (story.words, story.expected_at) == (600, minute(20))
+
+  story.file(300)
+  expect story.revise(400, minute(30)) fails error.Error { status: 409, .. }
+  expect story.file(400) fails error.Error { status: 409, .. }
+  expect story == Story("id", "Vote", "wes", 300)
+}

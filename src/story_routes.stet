@@ -24,7 +24,7 @@ fn file(writer: AtLeastWriter, request: Request, id: Str, filing: Filing) -> Res
   words = error.check_field("text", count_words(filing.text), "must be words, up to 100,000 bytes")
   database.write(request, writer.caller, (state, tx) => {
     story = Story(tx.new_id(), filing.title, tx.user_id, words)
-    state.file(id, story, filing.text)
+    state.add_story(id, story, filing.text)
     Created(views.story_view(tx.members, story)).respond()
   })
 }

@@ -20,7 +20,7 @@ pub spec fn State.finds_every_story(self) -> Bool {
   }
 }
 
-// The tasks of a story that hasn't been filed count as waiting.
+// The tasks of a story that doesn't exist count as waiting.
 pub spec fn State.progress(self, story_id: Str, task: Task) -> Progress {
   @story(story_id)?.progress(task) else :waiting
 }
@@ -88,15 +88,14 @@ spec fn State.finishes_own_work(self, earlier: State, user_id: Str) -> Bool {
 }
 
 // A story's author is whoever filed it, or the rule that nobody reads their own would bar the wrong
-// person.
+// person. So only the author who was named can file an expected story.
 spec fn State.credits_filer(self, earlier: State, user_id: Str) -> Bool {
   every id: Text {
     if @story(id) is some(story) {
-      if earlier.story(id) is some(was) {
-        story.author == was.author
-      } else {
-        story.author == user_id
-      }
+      was = earlier.story(id)
+      is_newly_filed = story.expected_at is none and (was is none or was?.expected_at is not none)
+      (was is none or was?.author == story.author)
+        and (not is_newly_filed or story.author == user_id)
     }
   }
 }
@@ -107,8 +106,8 @@ pub spec fn State.differs_only_in_tasks(self, earlier: State) -> Bool {
   identical(@editors, earlier.editors)
     and (@finds_every_story() or not earlier.finds_every_story())
     and every id: Text {
-      (@story(id)?.words, @story(id)?.author)
-        == (earlier.story(id)?.words, earlier.story(id)?.author)
+      (@story(id)?.words, @story(id)?.author, @story(id)?.expected_at)
+        == (earlier.story(id)?.words, earlier.story(id)?.author, earlier.story(id)?.expected_at)
     }
 }
 
