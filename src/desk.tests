@@ -3,7 +3,9 @@ import server/saved_state
 import ./access { Role }
 import ./editor { Editor }
 import ./forecast { Schedule }
-import ./made_up { add_editor, add_page, MadeUpNight, minute, move_closing, random_night }
+import ./made_up {
+  add_editor, add_expected, add_page, MadeUpNight, minute, move_closing, random_night,
+}
 import ./under_way { finish_at, night_under_way }
 
 // Returns the id of the story that the editor is given, or else "".
@@ -70,6 +72,14 @@ test "spare work may end just as the shift does, but no later" {
     add_page(edit state, "late", 1, [("wes", 1000)])
     expect (ask(edit state, "ann", now: 5) == "late0") == (leaves == 7)
   }
+}
+
+test "no task of an expected story is handed out, even when it's late or its page has slipped" {
+  var state = with_editors(["ann", "bo"])
+  add_page(edit state, "front", 100, [])
+  add_expected(edit state, "front", "wes", 1000, minute(10))
+  _ = revise_page(edit state, "front", Revision { slipped: each(false, true) }, minute(0))
+  for now in [0, 10, 20, 200] { expect ask(edit state, "ann", now) == "" }
 }
 
 test "the saved plan forgets the tasks that no longer need an editor" {

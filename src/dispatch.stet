@@ -2,7 +2,7 @@
 import ./night { Night }
 import ./timetable { Timetable }
 
-// Returns none if there's nothing that they can do before their shift ends.
+// Returns none if there's no filed work that they have time for.
 pub fn choose_job(night: Night, timetable: Timetable, editor_id: Str) -> Size? {
   claim if timetable.is_sound(night) and result is some(job) {
     any slot in night.slots {
@@ -20,7 +20,8 @@ pub fn choose_job(night: Night, timetable: Timetable, editor_id: Str) -> Size? {
 }
 
 // The timetable counts on editors who may never turn up. So one who's here takes over a job from an
-// earlier page than their own, as long as that makes nothing late.
+// earlier page than their own, as long as that makes nothing late. If their own is waiting for
+// copy, the job may be from any page.
 fn kept_job(night: Night, timetable: Timetable, slot: Size) -> Size? {
   claim if timetable.is_sound(night) and result is some(job) {
     night.slots.get(slot) is some(free) and night.can_start(job, free)
@@ -28,9 +29,12 @@ fn kept_job(night: Night, timetable: Timetable, slot: Size) -> Size? {
 
   own = timetable.first_job(slot)
   for page in timetable.pages.sorted() {
-    if own is some(job) and night.jobs[job].page == page { return job }
+    if own is some(job) and night.jobs[job].page == page and night.jobs[job].is_filed() {
+      return job
+    }
+
     for job in night.pages[page].jobs {
-      if timetable.opening(night, job, slot) is not none { return job }
+      if timetable.can_go_first(night, job, slot) { return job }
     }
   }
 
@@ -44,11 +48,9 @@ fn spare_job(night: Night, timetable: Timetable, slot: Size) -> Size? {
     night.slots.get(slot) is some(it) and night.can_start(job, it)
   }
 
-  free = night.slots[slot]
   for page in night.pages.sorted_by(page => page.has_slipped) {
     for job in page.jobs {
-      cost = night.jobs[job].costs[free.editor] else continue
-      if timetable.slot_of[job] is none and free.starts_at + cost <= free.ends_at { return job }
+      if timetable.slot_of[job] is none and timetable.can_go_first(night, job, slot) { return job }
     }
   }
 

@@ -1,6 +1,6 @@
 import ./desk
 import ./editor { Shift }
-import ./made_up { add_editor, add_page, minute, move_closing }
+import ./made_up { add_editor, add_expected, add_page, minute, move_closing }
 import ./state { HeldTask }
 import ./under_way { finish_at, night_under_way }
 
@@ -133,13 +133,18 @@ test "an overdue editor isn't counted on past the end of their shift" {
 
 fn evening(minutes: Int, seconds: Int = 0) -> Moment { minute(19 * 60 + minutes) + seconds * 1s }
 
-// Ann and Bo are newcomers who stay until 22:00, and Front has one story of 500 words.
-fn newcomers(arrive: Moment, closes_at: Moment) -> State {
+fn ann_and_bo(arrive: Moment, leave: Moment) -> State {
   var state = State {}
   for id in ["ann", "bo"] {
-    desk.set_shifts(edit state, id, [Shift { starts_at: arrive, ends_at: evening(180) }], arrive)
+    desk.set_shifts(edit state, id, [Shift { starts_at: arrive, ends_at: leave }], arrive)
   }
 
+  state
+}
+
+// Ann and Bo are newcomers who stay until 22:00, and Front has one story of 500 words.
+fn newcomers(arrive: Moment, closes_at: Moment) -> State {
+  var state = ann_and_bo(arrive, leave: evening(180))
   add_page(edit state, "front", 0, [("wes", 500)])
   move_closing(edit state, "front", closes_at)
   state
@@ -199,4 +204,74 @@ test "an editor who asks sooner gets their task at once, which can save its page
   held = desk.next_task(edit state, "ann", now)
   expect held.task is :headline and held.hold.due_at == evening(3, 5)
   expect Schedule(state, now).pages[0].outlook is :on_time
+}
+
+// ## Expected stories
+
+// Ann and Bo have been there since 18:00. Front's only story has 500 words, and is due at 19:30.
+fn awaiting_front(closes_at: Moment, author: Str = "wes", leave: Moment = evening(180)) -> State {
+  var state = ann_and_bo(evening(-60), leave)
+  add_page(edit state, "front", 0, [])
+  add_expected(edit state, "front", author, 500, evening(30))
+  move_closing(edit state, "front", closes_at)
+  state
+}
+
+test "an expected story is booked from 15 seconds after it should arrive" {
+  schedule = Schedule(awaiting_front(closes_at: evening(43, 30)), evening(0))
+  expect schedule.pages[0].outlook is :on_time and schedule.pages[0].ready_at == evening(43, 30)
+  expect schedule.assignments.map(it => it.starts_at)
+    == [evening(30, 15), evening(30, 15), evening(40, 30)]
+}
+
+test "the copy is too late only if each task could be done with the stories in now" {
+  for (closes_at, reason) in [
+    (evening(43, 29), Obstacle.no_room),
+    (evening(40, 15), Obstacle.no_room),
+    (evening(40, 14), Obstacle.copy_too_late),
+    (evening(10), Obstacle.copy_too_late),
+    (evening(9, 59), Obstacle.nobody_in_time),
+    (evening(0, -1), Obstacle.past_closing),
+  ] {
+    page = Schedule(awaiting_front(closes_at), evening(0)).pages[0]
+    expect page.outlook is :let_slip and page.reason == reason
+  }
+
+  expect Schedule(awaiting_front(evening(120), author: "ann"), evening(0)).pages[0].reason
+    == :nobody_in_time
+
+  // The longer story is looked at first, and only its copy is too late.
+  var state = awaiting_front(closes_at: evening(20))
+  add_expected(edit state, "front", "ann", 100, evening(5))
+  expect Schedule(state, evening(0)).pages[0].reason == :nobody_in_time
+}
+
+test "a late story is taken to come in a minute, until its writer gives a new time or files it" {
+  var state = awaiting_front(closes_at: evening(60))
+  expect Schedule(state, evening(30)).assignments[0].starts_at == evening(30, 15)
+
+  late = Schedule(state, evening(31))
+  late.plan.save(edit state)
+  expect late.assignments[..2].all(it => it.starts_at == evening(32, 15))
+  expect late.pages[0].ready_at == evening(45, 30)
+
+  state.change_story("front0", story => story.revise(none, evening(55)))
+  expect Schedule(state, evening(31)).pages[0].reason == :copy_too_late
+
+  state.file_expected("front0", "Text", 250)
+  expect Schedule(state, evening(35)).pages[0].ready_at == evening(43, 15)
+  expect desk.next_task(edit state, "ann", evening(35)).story_id == "front0"
+}
+
+test "one filed page slips so that two whose copy is still out can close" {
+  var state = ann_and_bo(evening(0), leave: evening(60))
+  add_page(edit state, "arts", 20 * 60, [("wes", 2000)])
+  for id in ["front", "sport"] {
+    add_page(edit state, id, 20 * 60, [])
+    add_expected(edit state, id, "wes", 1000, evening(10))
+  }
+
+  pages = Schedule(state, evening(-60)).pages
+  expect pages.map(it => it.outlook) == [:let_slip, :on_time, :on_time]
+  expect pages[0].reason == :no_room
 }

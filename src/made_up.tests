@@ -35,6 +35,13 @@ pub fn add_page(edit state: State, id: Str, closes: Int, stories: [(Text, Int)])
   state.pages.put(id, page)
 }
 
+// Lists an expected story, whose id is the page's with its position.
+pub fn add_expected(edit state: State, page_id: Str, author: Str, words: Int, at: Moment) {
+  page = state.pages.get(page_id) else panic("the page comes first")
+  story = Story.expected("{page_id}{page.stories.size}", "Title", author, WordCount(words), at)
+  state.add_story(page_id, story, none)
+}
+
 // This is for a closing time that isn't a whole minute.
 pub fn move_closing(edit state: State, id: Str, closes_at: Moment) {
   expect state.pages.update(id, page => page.revise(page.name, closes_at, page.has_slipped))

@@ -17,14 +17,20 @@ pub data Slot { editor: Size, starts_at: Moment, ends_at: Moment }
 
 pub type Cost = Duration where it > 0s
 
-// A task that can be given to someone.
+// A task that can be given to someone, once its story is in.
 pub data Job {
   page: Size,
   story_id: Text,
   task: Task,
   costs: List<Cost?>,    // how long each editor would take, or none if they mustn't do it
   other_reading: Size?,  // the story's other reading, if that's a job too
+  not_before: Moment?,   // the soonest that it may be booked, if its story is still expected
 }
+
+pub fn Job.is_filed(self) -> Bool { @not_before is none }
+
+// When it would start, for an editor who's free at this time.
+pub fn Job.start_from(self, free_at: Moment) -> Moment { max(free_at, @not_before else free_at) }
 
 pub data PageWork {
   id: Text,
@@ -229,17 +235,23 @@ fn Job.new(
 ) -> Job {
   claim (result.page, result.story_id, result.task, result.other_reading)
     == (page, story.id, task, other_reading)
-  claim result.has_costs_of(story, editors, now)
+  claim result.has_costs_of(story, editors, now) and result.waits_for(story, now)
 
   costs = editors.map<Cost?>(((id, editor)) => {
     if story.could_go_to(task, id, now) { editor.estimate(task, story.words) } else { none }
   })
 
-  Job { page, story_id: story.id, task, costs, other_reading }
+  not_before = arrival(story, now).map(at => at + time_to_ask)
+  Job { page, story_id: story.id, task, costs, other_reading, not_before }
+}
+
+// When an expected story should come in. For a late one that's a guess, of one more minute.
+fn arrival(story: Story, now: Moment) -> Moment? {
+  if story.is_late(now) { now + 1m } else { story.expected_at }
 }
 
 // Why a page won't close on time.
-pub type Obstacle = past_closing | nobody_in_time | no_room
+pub type Obstacle = past_closing | nobody_in_time | copy_too_late | no_room
 pub Obstacle is Json
 
 // Returns what would keep a page with work left from being on time, even if every other page
@@ -249,20 +261,25 @@ pub fn Night.obstacle(self, page: PageWork) -> Obstacle? {
 
   if @now > page.closes_at { return :past_closing }
   if page.held_until is some(until) and until > page.closes_at { return :nobody_in_time }
+
+  var found: Obstacle? = none
   for position in page.jobs {
     job = @jobs[position]
-    needed = if job.other_reading is none { 1 } else { 2 }
-    if not @has_editors_for(job, needed, page.closes_at) { return :nobody_in_time }
+    if @has_editors_for(job, job.start_from(@now), page.closes_at) { continue }
+    if not @has_editors_for(job, @now, page.closes_at) { return :nobody_in_time }
+    found = :copy_too_late
   }
 
-  none
+  found
 }
 
-fn Night.has_editors_for(self, job: Job, needed: Size, deadline: Moment) -> Bool {
+fn Night.has_editors_for(self, job: Job, from: Moment, deadline: Moment) -> Bool {
+  needed = if job.other_reading is none { 1 } else { 2 }
   var able = List<Size>()
   for slot in @slots {
     cost = job.costs[slot.editor] else continue
-    if slot.starts_at + cost <= min(slot.ends_at, deadline) { able.push_unique(slot.editor) }
+    ends_at = max(slot.starts_at, from) + cost
+    if ends_at <= min(slot.ends_at, deadline) { able.push_unique(slot.editor) }
     if able.size == needed { return true }
   }
 

@@ -10,37 +10,39 @@ pub spec fn Timetable.is_sound(self, night: Night) -> Bool {
     and @keeps_readings_apart(night)
 }
 
-// When another job could start, if these run from the slot's start with 15 seconds after each. It's
-// in microseconds, since a Moment's sums are clamped.
-spec fn start_after(entries: [Entry], slot: Slot) -> Int {
-  slot.starts_at.micros() + entries.sum(entry => entry.cost.micros()) + entries.size * 15_000_000
-}
-
-// When the last of these jobs ends.
-spec fn time_after(entries: [Entry], slot: Slot) -> Int { start_after(entries, slot) - 15_000_000 }
-
-// How far a job pushes back those after it.
-spec fn micros_for(cost: Cost) -> Int { cost.micros() + 15_000_000 }
-
-// Each job takes as long as the slot's editor needs, and ends by its page's closing time and the
-// end of the slot.
+// Each job is in its place, and starts at least 15 seconds after those before it have ended.
 spec fn Queue.fits(self, night: Night, slot: Slot) -> Bool {
-  @room.micros() == slot.ends_at.micros() - start_after(@entries, slot)
-    and (@entries.is_empty() or time_after(@entries, slot) <= slot.ends_at.micros())
-    and (every entry in @entries { entry.suits(night, slot) })
-    and can_wait(@entries, night, slot, 0, 0)
-}
-
-spec fn Entry.suits(self, night: Night, slot: Slot) -> Bool {
-  night.jobs.get(@job) is some(job) and job.page == @page and job.cost_for(slot) == @cost
-}
-
-// Whether the jobs from this position on would still be on time after a delay of so many
-// microseconds.
-spec fn can_wait(entries: [Entry], night: Night, slot: Slot, from: Size, delay: Int) -> Bool {
-  every i in from..entries.size {
-    night.is_in_time(entries[i].page, time_after(entries[..i + 1], slot) + delay)
+  every i, entry in @entries {
+    entry.fits(night, slot) and every earlier in 0..i { entry.follows(@entries[earlier]) }
   }
+}
+
+// It's in microseconds, since a Moment's sums are clamped.
+spec fn Entry.start(self) -> Int { @ends_at.micros() - @cost.micros() }
+
+spec fn Entry.follows(self, earlier: Entry) -> Bool {
+  earlier.ends_at.micros() + 15_000_000 <= @start()
+}
+
+// The job takes as long as the slot's editor needs, waits for its copy, lies within the slot, and
+// ends by its page's closing time.
+spec fn Entry.fits(self, night: Night, slot: Slot) -> Bool {
+  night.jobs.get(@job) is some(job)
+    and job.page == @page
+    and job.cost_for(slot) == @cost
+    and job.start_from(slot.starts_at).micros() <= @start()
+    and @ends_at <= slot.ends_at
+    and night.is_in_time(@page, @ends_at.micros())
+}
+
+// When a job has to end, in microseconds, for those from this position on to follow it in time.
+spec fn must_end_by(entries: [Entry], night: Night, slot: Slot, position: Int) -> Int {
+  decreases entries.size - position
+
+  entry = entries.get(position) else return slot.ends_at.micros()
+  closes_at = night.pages.get(entry.page)?.closes_at else slot.ends_at
+  ends_by = min(must_end_by(entries, night, slot, position + 1), closes_at.micros())
+  ends_by - entry.cost.micros() - 15_000_000
 }
 
 // The queues and `slot_of` agree.
@@ -80,6 +82,7 @@ pub spec fn Timetable.has_room(self, night: Night, opening: Opening) -> Bool {
       job: opening.job,
       page: job.page,
       cost: opening.cost,
+      ends_at: opening.ends_at,
     })
     and (if job.other_reading is some(other) {
       @editor_of(night, other) != slot.editor
@@ -89,12 +92,10 @@ pub spec fn Timetable.has_room(self, night: Night, opening: Opening) -> Bool {
 }
 
 spec fn Queue.has_room(self, night: Night, slot: Slot, position: Size, entry: Entry) -> Bool {
-  cost = entry.cost.micros()
   position <= @entries.size
-    and entry.suits(night, slot)
-    and start_after(@entries, slot) + cost <= slot.ends_at.micros()
-    and night.is_in_time(entry.page, start_after(@entries[..position], slot) + cost)
-    and can_wait(@entries, night, slot, position, micros_for(entry.cost))
+    and entry.fits(night, slot)
+    and (position == 0 or entry.follows(@entries[position - 1]))
+    and entry.ends_at.micros() <= must_end_by(@entries, night, slot, position)
 }
 
 // Whether these are the bookings of just the jobs that have a slot, and can all be carried out.
@@ -117,7 +118,7 @@ pub spec fn Booking.fits(self, night: Night) -> Bool {
     and night.jobs.get(@job) is some(job)
     and job.cost_for(slot) is some(cost)
     and @ends_at - @starts_at == cost
-    and slot.starts_at <= @starts_at
+    and job.start_from(slot.starts_at) <= @starts_at
     and @ends_at <= slot.ends_at
     and night.is_in_time(job.page, @ends_at.micros())
 }

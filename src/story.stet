@@ -79,6 +79,8 @@ pub fn Story.expected(
 
 pub fn Story.is_filed(self) -> Bool { @expected_at is none }
 
+pub fn Story.is_late(self, now: Moment) -> Bool { @expected_at is some(at) and now > at }
+
 pub fn Story.check_expected(self) {
   if @is_filed() {
     fail error.conflict("That story has already been filed.", code: "already_filed")

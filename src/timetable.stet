@@ -1,15 +1,16 @@
 // Which jobs are done in which slot. Only whole pages are booked, and every job ends by its page's
 // closing time and the end of its slot.
 //
-// A slot's jobs run in the order of their pages, since no other order meets more closing times, and
-// with just the time to ask between them. So the only thing to choose is each job's slot.
+// A slot's jobs run in the order of their pages. Each starts as soon as its story is in and its
+// editor has had time to ask.
 part sound_timetable
 
 import ./night { Cost, Night, Slot, time_to_ask }
 
-data Entry { job: Size, page: Size, cost: Cost }
+data Entry { job: Size, page: Size, cost: Cost, ends_at: Moment }
 
-// `room` is the longest job that the slot still has time for, after the time to ask for it.
+// `room` is the slot's time that's left for another job, after the time to ask for it. Some of that
+// may be spent waiting for copy, so a job that's no longer needn't fit.
 data Queue { entries: List<Entry> = [], room: Duration }
 
 pub type Timetable {
@@ -36,35 +37,55 @@ pub fn Timetable.opening(self, night: Night, job: Size, slot: Size) -> Opening? 
     it.job == job and it.slot == slot and @has_room(night, it)
   }
 
-  claim if @is_sound(night) and result is not none {
+  (free, wanted, queue) = (night.slots[slot], night.jobs[job], @queues[slot])
+  cost = try wanted.costs[free.editor]
+  if cost > queue.room or @has_other_reading(night, job, free.editor) { return none }
+
+  // The jobs of later pages would be pushed back, so it has to end in time for those.
+  var ends_by = free.ends_at, position = queue.entries.size
+  while position > 0 and queue.entries[position - 1].page > wanted.page {
+    position -= 1
+    entry = queue.entries[position]
+    ends_by = min(ends_by, night.pages[entry.page].closes_at) - entry.cost - time_to_ask
+  }
+
+  starts_at = wanted.start_from(queue.free_at(free, position))
+  if min(ends_by, night.pages[wanted.page].closes_at) - starts_at < cost { return none }
+  Opening { job, slot, position, cost, ends_at: starts_at + cost }
+}
+
+fn Timetable.has_other_reading(self, night: Night, job: Size, editor: Size) -> Bool {
+  night.jobs[job].other_reading is some(other)
+    and @slot_of[other] is some(slot)
+    and night.slots[slot].editor == editor
+}
+
+// When the slot's editor is ready for the job at this position.
+fn Queue.free_at(self, slot: Slot, position: Size) -> Moment {
+  if position == 0 { slot.starts_at } else { @entries[position - 1].ends_at + time_to_ask }
+}
+
+// Whether the slot's editor could do this job before their others, and leave every booked page on
+// time. The job may be booked anywhere, or nowhere.
+pub fn Timetable.can_go_first(self, night: Night, job: Size, slot: Size) -> Bool {
+  claim if result {
     night.slots.get(slot) is some(free) and night.can_start(job, free)
   }
 
-  (editor, page) = (night.slots[slot].editor, night.jobs[job].page)
-  cost = try night.jobs[job].costs[editor]
-  queue = @queues[slot]
-  if cost > queue.room { return none }
+  (free, wanted) = (night.slots[slot], night.jobs[job])
+  cost = wanted.costs[free.editor] else return false
+  if not wanted.is_filed() or @has_other_reading(night, job, free.editor) { return false }
 
-  if night.jobs[job].other_reading is some(other) and @slot_of[other] is some(other_slot) {
-    if night.slots[other_slot].editor == editor { return none }
+  var ends_at = free.starts_at + cost
+  if ends_at > free.ends_at { return false }
+  if @slot_of[job] is not none and ends_at > night.pages[wanted.page].closes_at { return false }
+  for entry in @queues[slot].entries {
+    if entry.job == job { continue }
+    ends_at = night.jobs[entry.job].start_from(ends_at + time_to_ask) + entry.cost
+    if ends_at > min(free.ends_at, night.pages[entry.page].closes_at) { return false }
   }
 
-  // The jobs of later pages would be pushed back.
-  var ends_at = night.slots[slot].ends_at - (queue.room - cost), position = queue.entries.size
-  while position > 0 and queue.entries[position - 1].page > page {
-    invariant if @is_sound(night) {
-      ends_at.micros() == start_after(queue.entries[..position], night.slots[slot]) + cost.micros()
-        and can_wait(queue.entries, night, night.slots[slot], position, micros_for(cost))
-    }
-
-    position -= 1
-    entry = queue.entries[position]
-    if ends_at > night.pages[entry.page].closes_at { return none }
-    ends_at = ends_at - entry.cost - time_to_ask
-  }
-
-  if ends_at > night.pages[page].closes_at { return none }
-  Opening { job, slot, position, cost, ends_at }
+  true
 }
 
 // Books each of the page's jobs in its opening with the lowest score. If one has no opening, this
@@ -101,14 +122,29 @@ fn Timetable.book(edit self, night: Night, opening: Opening) {
   require @slot_of[opening.job] is none
   claim if (old self).is_sound(night) and (old self).has_room(night, opening) { @is_sound(night) }
 
-  entry = Entry { job: opening.job, page: night.jobs[opening.job].page, cost: opening.cost }
-  @queues[opening.slot].insert(opening.position, entry)
-  @slot_of[opening.job] = opening.slot
+  Opening { job, slot, position, cost, ends_at } = opening
+  entry = Entry { job, page: night.jobs[job].page, cost, ends_at }
+  @queues[slot].insert(night, night.slots[slot], position, entry)
+  @slot_of[job] = slot
 }
 
-fn Queue.insert(edit self, position: Size, entry: Entry) {
+fn Queue.insert(edit self, night: Night, slot: Slot, position: Size, entry: Entry) {
   @entries.insert(position, entry)
   @room = @room - entry.cost - time_to_ask
+  @retime(night, slot, from: position + 1)
+}
+
+fn Queue.remove(edit self, night: Night, slot: Slot, position: Size) {
+  @room = @room + time_to_ask + @entries.remove(position).cost
+  @retime(night, slot, from: position)
+}
+
+// Has each job from this position on start as soon as it can.
+fn Queue.retime(edit self, night: Night, slot: Slot, from: Size) {
+  for position in from..@entries.size {
+    starts_at = night.jobs[@entries[position].job].start_from(@free_at(slot, position))
+    @entries[position].ends_at = starts_at + @entries[position].cost
+  }
 }
 
 pub fn Timetable.remove_page(edit self, night: Night, page: Size) {
@@ -124,12 +160,12 @@ fn Timetable.cancel(edit self, night: Night, job: Size) {
   slot = @slot_of[job].take() else return
   edit queue = @queues[slot]
   position = queue.entries.find_where(entry => entry.job == job) else panic("it's booked there")
-  queue.room = queue.room + time_to_ask + queue.entries.remove(position).cost
+  queue.remove(night, night.slots[slot], position)
 }
 
 pub fn Timetable.first_job(self, slot: Size) -> Size? {
   claim every night: Night {
-    if @is_sound(night) and result is some(job) {
+    if @is_sound(night) and result is some(job) and night.jobs.get(job)?.not_before is none {
       night.slots.get(slot) is some(free) and night.can_start(job, free)
     }
   }
@@ -168,19 +204,10 @@ fn Queue.bookings(self, night: Night, slot: Size) -> List<Booking> {
     result.size == @entries.size and @begins_with(night, slot, result)
   }
 
-  free = night.slots[slot]
-  var bookings = List<Booking>(), starts_at = free.starts_at
-  for done, entry in @entries {
-    invariant if @fits(night, free) {
-      bookings.size == done
-        and @begins_with(night, slot, bookings)
-        and (done == @entries.size or starts_at.micros() == start_after(@entries[..done], free))
-        and every it in bookings { it.ends_at + 15s <= starts_at }
-    }
-
-    bookings.push(Booking { job: entry.job, slot, starts_at, ends_at: starts_at + entry.cost })
-    starts_at = starts_at + entry.cost + time_to_ask
-  }
-
-  bookings
+  @entries.map(it => Booking {
+    job: it.job,
+    slot,
+    starts_at: it.ends_at - it.cost,
+    ends_at: it.ends_at,
+  })
 }

@@ -110,6 +110,18 @@ spec fn Job.is_of(self, story: Story, editors: [(Text, Editor)], now: Moment) ->
   story.id == @story_id
     and story.progress(@task).is_open(now)
     and @has_costs_of(story, editors, now)
+    and @waits_for(story, now)
+}
+
+spec fn Job.waits_for(self, story: Story, now: Moment) -> Bool {
+  if @not_before is some(time) { is_in_by(story, time, now) } else { story.expected_at is none }
+}
+
+// Whether the story is filed, or should have been in for 15 seconds by this time. A late one is
+// taken to come in a minute.
+pub spec fn is_in_by(story: Story, time: Moment, now: Moment) -> Bool {
+  expected_at = story.expected_at else return true
+  expected_at + 15s <= time and (now <= expected_at or now + 75s <= time)
 }
 
 spec fn Job.has_costs_of(self, story: Story, editors: [(Text, Editor)], now: Moment) -> Bool {
@@ -153,9 +165,10 @@ pub spec fn Night.are_paired(self, job: Size, other: Size) -> Bool {
     and second.other_reading == job
 }
 
-// Whether the slot's editor may do the job, and would have time if they did it first.
+// Whether the job's story is in, and the slot's editor may do it, and has time if they do it first.
 pub spec fn Night.can_start(self, job: Size, slot: Slot) -> Bool {
   @jobs.get(job) is some(it)
+    and it.not_before is none
     and it.cost_for(slot) is some(cost)
     and slot.starts_at + cost <= slot.ends_at
 }
