@@ -1,3 +1,4 @@
+import error
 import ./desk
 import ./editor { Shift }
 import ./made_up { add_editor, add_expected, add_page, minute, move_closing }
@@ -274,4 +275,47 @@ test "one filed page slips so that two whose copy is still out can close" {
   pages = Schedule(state, evening(-60)).pages
   expect pages.map(it => it.outlook) == [:let_slip, :on_time, :on_time]
   expect pages[0].reason == :no_room
+}
+
+// Has the editor ask at 19:00, and returns the story and task that they're given.
+fn ask(edit state: State, editor_id: Str) -> (Text, Task) {
+  held = desk.next_task(edit state, editor_id, evening(0))
+  (held.story_id, held.task)
+}
+
+fn outlooks(state: State) -> List<Outlook> {
+  Schedule(state, evening(0)).pages.map(it => it.outlook)
+}
+
+test "the time before the copy comes goes to a page that closes later" {
+  var state = awaiting_front(closes_at: evening(43, 30), leave: evening(43, 30))
+  add_page(edit state, "arts", 21 * 60, [("wes", 1000)])
+  readings = Schedule(state, evening(0)).assignments.filter(it => it.task.is_reading())
+  expect readings.map(it => it.story) == ["arts0", "arts0", "front0", "front0"]
+  expect outlooks(state) == [:on_time, :on_time]
+
+  for id in ["ann", "bo"] { expect ask(edit state, id).0 == "arts0" }
+  expect outlooks(state) == [:on_time, :on_time]
+}
+
+test "an editor who's waiting for copy gets no work that would cost its page" {
+  var state = awaiting_front(closes_at: evening(43, 30))
+  add_page(edit state, "arts", 21 * 60, [("wes", 2000)])
+  slipped = each(false, true)
+  _ = desk.revise_page(edit state, "arts", desk.Revision { slipped }, evening(0))
+
+  (first, second) = each(("ann", "bo"), ("bo", "ann"))
+  expect ask(edit state, first) == ("arts0", :headline)
+  expect ask(edit state, second) fails error.Error { status: 409, .. }
+  expect outlooks(state) == [:on_time, if slipped { :slipped } else { :on_time }]
+}
+
+// Ann's reading would take 40 minutes, and then she needs 15 seconds to ask for each of Front's.
+test "work that's given meanwhile may push a booking back, until its page would be late" {
+  for closes_at in [evening(53, 29), evening(53, 30)] {
+    var state = awaiting_front(closes_at)
+    add_page(edit state, "arts", 0, [("wes", 2000)])
+    expect ask(edit state, "ann").1.is_reading() == (closes_at == evening(53, 30))
+    expect outlooks(state) == [:let_slip, :on_time]
+  }
 }

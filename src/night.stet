@@ -46,6 +46,7 @@ pub data Night {
   slots: List<Slot>,
   pages: List<PageWork>,  // in order of their closing times
   jobs: List<Job>,
+  awaits_copy: Bool,  // whether any story is still expected
 }
 
 // `asker` is the editor who's asking for a task just now, and so needs no time for that.
@@ -75,7 +76,8 @@ pub fn Night.new(state: State, now: Moment, asker: Str? = none) -> Night {
   }
 
   slots = free_slots(state, now, asker)
-  Night { now, editor_ids: editors.map(((id, _)) => id), slots, pages: work, jobs }
+  awaits_copy = jobs.any(job => not job.is_filed())
+  Night { now, editor_ids: editors.map(((id, _)) => id), slots, pages: work, jobs, awaits_copy }
 }
 
 // The page's jobs are the last in `jobs`.

@@ -48,9 +48,9 @@ fn least_work(night: Night, page: Size) -> Int {
 type Preference = soonest_done | least_work | latest_done
 
 table score(preference: Preference, opening: Opening) -> Int {
-  :soonest_done | _ => opening.ends_at.micros()
+  :soonest_done | _ => opening.ends_at
   :least_work   | _ => opening.cost.micros()
-  :latest_done  | _ => -opening.ends_at.micros()
+  :latest_done  | _ => -opening.ends_at
 }
 
 // Books as many of these pages as fit, trying them in order.

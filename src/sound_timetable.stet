@@ -17,11 +17,8 @@ spec fn Queue.fits(self, night: Night, slot: Slot) -> Bool {
   }
 }
 
-// It's in microseconds, since a Moment's sums are clamped.
-spec fn Entry.start(self) -> Int { @ends_at.micros() - @cost.micros() }
-
 spec fn Entry.follows(self, earlier: Entry) -> Bool {
-  earlier.ends_at.micros() + 15_000_000 <= @start()
+  earlier.ends_at + 15_000_000 + @cost.micros() <= @ends_at
 }
 
 // The job takes as long as the slot's editor needs, waits for its copy, lies within the slot, and
@@ -30,9 +27,9 @@ spec fn Entry.fits(self, night: Night, slot: Slot) -> Bool {
   night.jobs.get(@job) is some(job)
     and job.page == @page
     and job.cost_for(slot) == @cost
-    and job.start_from(slot.starts_at).micros() <= @start()
-    and @ends_at <= slot.ends_at
-    and night.is_in_time(@page, @ends_at.micros())
+    and job.start_from(slot.starts_at).micros() + @cost.micros() <= @ends_at
+    and @ends_at <= slot.ends_at.micros()
+    and night.is_in_time(@page, @ends_at)
 }
 
 // When a job has to end, in microseconds, for those from this position on to follow it in time.
@@ -95,7 +92,7 @@ spec fn Queue.has_room(self, night: Night, slot: Slot, position: Size, entry: En
   position <= @entries.size
     and entry.fits(night, slot)
     and (position == 0 or entry.follows(@entries[position - 1]))
-    and entry.ends_at.micros() <= must_end_by(@entries, night, slot, position)
+    and entry.ends_at <= must_end_by(@entries, night, slot, position)
 }
 
 // Whether these are the bookings of just the jobs that have a slot, and can all be carried out.

@@ -1,13 +1,19 @@
 // Which jobs are done in which slot. Only whole pages are booked, and every job ends by its page's
 // closing time and the end of its slot.
 //
-// A slot's jobs run in the order of their pages. Each starts as soon as its story is in and its
-// editor has had time to ask.
+// Each job starts as soon as its story is in and its editor has had time to ask. When all the copy
+// is in, a slot's jobs run in the order of their pages, since no other order meets more closing
+// times. Until then, a later page's job may go first, and use time that would be spent waiting.
 part sound_timetable
 
-import ./night { Cost, Night, Slot, time_to_ask }
+import ./night { Cost, Job, Night, Slot, time_to_ask }
 
-data Entry { job: Size, page: Size, cost: Cost, ends_at: Moment }
+// A time in microseconds. A Moment's sums are clamped, which would slow the search's inner loops.
+type Micros = Int
+
+const gap = time_to_ask.micros()
+
+data Entry { job: Size, page: Size, cost: Cost, ends_at: Micros }
 
 // `room` is the slot's time that's left for another job, after the time to ask for it. Some of that
 // may be spent waiting for copy, so a job that's no longer needn't fit.
@@ -29,10 +35,10 @@ pub fn Timetable.new(night: Night) -> Timetable {
 }
 
 // A place where a job could go. `position` is in the slot's queue.
-pub data Opening { job: Size, slot: Size, position: Size, cost: Cost, ends_at: Moment }
+pub data Opening { job: Size, slot: Size, position: Size, cost: Cost, ends_at: Micros }
 
 // Returns none if the slot's editor mustn't do the job, or it would make anything late.
-pub fn Timetable.opening(self, night: Night, job: Size, slot: Size) -> Opening? {
+pub inline fn Timetable.opening(self, night: Night, job: Size, slot: Size) -> Opening? {
   claim if @is_sound(night) and result is some(it) {
     it.job == job and it.slot == slot and @has_room(night, it)
   }
@@ -41,17 +47,68 @@ pub fn Timetable.opening(self, night: Night, job: Size, slot: Size) -> Opening? 
   cost = try wanted.costs[free.editor]
   if cost > queue.room or @has_other_reading(night, job, free.editor) { return none }
 
-  // The jobs of later pages would be pushed back, so it has to end in time for those.
-  var ends_by = free.ends_at, position = queue.entries.size
-  while position > 0 and queue.entries[position - 1].page > wanted.page {
-    position -= 1
-    entry = queue.entries[position]
-    ends_by = min(ends_by, night.pages[entry.page].closes_at) - entry.cost - time_to_ask
+  position = try if night.awaits_copy {
+    queue.best_position(night, free, wanted, cost)
+  } else {
+    queue.position_by_page(night, free, wanted, cost)
   }
 
-  starts_at = wanted.start_from(queue.free_at(free, position))
-  if min(ends_by, night.pages[wanted.page].closes_at) - starts_at < cost { return none }
-  Opening { job, slot, position, cost, ends_at: starts_at + cost }
+  Opening {
+    job,
+    slot,
+    position,
+    cost,
+    ends_at: end_of(wanted, cost, queue.free_at(free, position)),
+  }
+}
+
+// This is the only position worth trying when all the copy is in.
+inline fn Queue.position_by_page(self, night: Night, slot: Slot, job: Job, cost: Cost) -> Size? {
+  var position = @entries.size, ends_by = slot.ends_at.micros()
+  while position > 0 and @entries[position - 1].page > job.page {
+    position -= 1
+    entry = @entries[position]
+    ends_by = entry.needs_editor_by(night, ends_by)
+    if ends_by < entry.start() + cost.micros() { return none }
+  }
+
+  ends_at = end_of(job, cost, @free_at(slot, position))
+  if ends_at <= min(ends_by, closing(night, job.page)) { position } else { none }
+}
+
+// Of the positions where it fits, the job takes the first whose entry gives way, or else the last.
+fn Queue.best_position(self, night: Night, slot: Slot, job: Job, cost: Cost) -> Size? {
+  var position = @entries.size, ends_by = slot.ends_at.micros(), best: Size? = none
+  loop {
+    ends_at = end_of(job, cost, @free_at(slot, position))
+    if ends_at <= min(ends_by, closing(night, job.page))
+        and (best is none or @entries[position].gives_way(ends_at - cost.micros(), job.page)) {
+      best = position
+    }
+
+    if position == 0 { return best }
+    position -= 1
+    ends_by = @entries[position].needs_editor_by(night, ends_by)
+  }
+}
+
+fn closing(night: Night, page: Size) -> Micros { night.pages[page].closes_at.micros() }
+
+// When the job would end, for an editor who's ready for it at `free_at`.
+fn end_of(job: Job, cost: Cost, free_at: Micros) -> Micros {
+  max(free_at, job.not_before?.micros() else free_at) + cost.micros()
+}
+
+fn Entry.start(self) -> Micros { @ends_at - @cost.micros() }
+
+// An entry gives way to a job that could start sooner, or as soon and for an earlier page.
+fn Entry.gives_way(self, starts_at: Micros, page: Size) -> Bool {
+  starts_at < @start() or (starts_at == @start() and page < @page)
+}
+
+// When the job before this one has to end, for this one to be on time and end by `ends_by`.
+fn Entry.needs_editor_by(self, night: Night, ends_by: Micros) -> Micros {
+  min(ends_by, closing(night, @page)) - @cost.micros() - gap
 }
 
 fn Timetable.has_other_reading(self, night: Night, job: Size, editor: Size) -> Bool {
@@ -61,8 +118,8 @@ fn Timetable.has_other_reading(self, night: Night, job: Size, editor: Size) -> B
 }
 
 // When the slot's editor is ready for the job at this position.
-fn Queue.free_at(self, slot: Slot, position: Size) -> Moment {
-  if position == 0 { slot.starts_at } else { @entries[position - 1].ends_at + time_to_ask }
+fn Queue.free_at(self, slot: Slot, position: Size) -> Micros {
+  if position == 0 { slot.starts_at.micros() } else { @entries[position - 1].ends_at + gap }
 }
 
 // Whether the slot's editor could do this job before their others, and leave every booked page on
@@ -76,16 +133,15 @@ pub fn Timetable.can_go_first(self, night: Night, job: Size, slot: Size) -> Bool
   cost = wanted.costs[free.editor] else return false
   if not wanted.is_filed() or @has_other_reading(night, job, free.editor) { return false }
 
-  var ends_at = free.starts_at + cost
-  if ends_at > free.ends_at { return false }
-  if @slot_of[job] is not none and ends_at > night.pages[wanted.page].closes_at { return false }
+  var ends_at = free.starts_at.micros() + cost.micros()
+  if @slot_of[job] is not none and ends_at > closing(night, wanted.page) { return false }
   for entry in @queues[slot].entries {
     if entry.job == job { continue }
-    ends_at = night.jobs[entry.job].start_from(ends_at + time_to_ask) + entry.cost
-    if ends_at > min(free.ends_at, night.pages[entry.page].closes_at) { return false }
+    ends_at = end_of(night.jobs[entry.job], entry.cost, ends_at + gap)
+    if ends_at > closing(night, entry.page) { return false }
   }
 
-  true
+  ends_at <= free.ends_at.micros()
 }
 
 // Books each of the page's jobs in its opening with the lowest score. If one has no opening, this
@@ -93,11 +149,13 @@ pub fn Timetable.can_go_first(self, night: Night, job: Size, slot: Size) -> Bool
 pub fn Timetable.add_page(edit self, night: Night, page: Size, score: fn(Opening) -> Int) -> Bool {
   claim if (old self).is_sound(night) { @is_sound(night) }
 
+  closes_at = night.pages[page].closes_at
   for job in night.pages[page].jobs {
     var best: Opening? = none, lowest = 0
     for slot in 0..night.slots.size {
       invariant if @is_sound(night) and best is some(it) { @has_room(night, it) }
 
+      if night.slots[slot].starts_at >= closes_at { continue }
       opening = @opening(night, job, slot) else continue
       its_score = score(opening)
       if best is none or its_score < lowest {
@@ -134,16 +192,12 @@ fn Queue.insert(edit self, night: Night, slot: Slot, position: Size, entry: Entr
   @retime(night, slot, from: position + 1)
 }
 
-fn Queue.remove(edit self, night: Night, slot: Slot, position: Size) {
-  @room = @room + time_to_ask + @entries.remove(position).cost
-  @retime(night, slot, from: position)
-}
-
 // Has each job from this position on start as soon as it can.
 fn Queue.retime(edit self, night: Night, slot: Slot, from: Size) {
-  for position in from..@entries.size {
-    starts_at = night.jobs[@entries[position].job].start_from(@free_at(slot, position))
-    @entries[position].ends_at = starts_at + @entries[position].cost
+  var free_at = @free_at(slot, from)
+  for edit entry in @entries[from..] {
+    entry.ends_at = end_of(night.jobs[entry.job], entry.cost, free_at)
+    free_at = entry.ends_at + gap
   }
 }
 
@@ -151,7 +205,9 @@ pub fn Timetable.remove_page(edit self, night: Night, page: Size) {
   claim if (old self).is_sound(night) { @is_sound(night) }
 
   @pages.retain(each => each != page)
+  used = Set.of(night.pages[page].jobs.filter_map(job => @slot_of[job]))
   for job in night.pages[page].jobs { @cancel(night, job) }
+  for slot in used { @queues[slot].retime(night, night.slots[slot], from: 0) }
 }
 
 fn Timetable.cancel(edit self, night: Night, job: Size) {
@@ -159,8 +215,9 @@ fn Timetable.cancel(edit self, night: Night, job: Size) {
 
   slot = @slot_of[job].take() else return
   edit queue = @queues[slot]
-  position = queue.entries.find_where(entry => entry.job == job) else panic("it's booked there")
-  queue.remove(night, night.slots[slot], position)
+  position =
+    queue.entries.find_last_where(entry => entry.job == job) else panic("it's booked there")
+  queue.room = queue.room + time_to_ask + queue.entries.remove(position).cost
 }
 
 pub fn Timetable.first_job(self, slot: Size) -> Size? {
@@ -207,7 +264,11 @@ fn Queue.bookings(self, night: Night, slot: Size) -> List<Booking> {
   @entries.map(it => Booking {
     job: it.job,
     slot,
-    starts_at: it.ends_at - it.cost,
-    ends_at: it.ends_at,
+    starts_at: moment(it.start()),
+    ends_at: moment(it.ends_at),
   })
+}
+
+fn moment(time: Micros) -> Moment {
+  Moment.checked_from_micros(time) else panic("a booking lies within a shift")
 }

@@ -1,4 +1,4 @@
-import ./made_up { add_editor, add_page, minute, move_closing }
+import ./made_up { add_editor, add_expected, add_page, minute, move_closing }
 import ./state { State }
 
 test "a job goes ahead of those for later pages, unless that would make one of them late" {
@@ -19,4 +19,22 @@ test "a job goes ahead of those for later pages, unless that would make one of t
     expect headlines[0].ends_at == minute(12) + 30s
     expect headlines[0].slot == if closes_at == minute(25) { 0 } else { 1 }
   }
+}
+
+test "a job fills the wait for copy, whichever page is booked first" {
+  var state = State {}
+  for id in ["ann", "bo"] { add_editor(edit state, id, 1, [(0, 600)]) }
+  add_page(edit state, "front", 100, [])
+  add_expected(edit state, "front", "wes", 1000, minute(30))
+  add_page(edit state, "back", 200, [("wes", 1000)])
+  night = Night(state, minute(0))
+
+  var timetable = Timetable(night)
+  for page in each<[Size; 2]>([0, 1], [1, 0]) {
+    expect timetable.add_page(night, page, it => it.slot)
+  }
+
+  anns = timetable.bookings(night).filter(it => it.slot == 0)
+  expect anns.map(it => it.starts_at)
+    == [minute(0) + 15s, minute(10) + 30s, minute(30) + 15s, minute(40) + 30s]
 }
