@@ -6,6 +6,7 @@ import ./forecast { Schedule }
 import ./made_up {
   add_editor, add_expected, add_page, MadeUpNight, minute, move_closing, random_night,
 }
+import ./story { WordCount }
 import ./under_way { finish_at, night_under_way }
 
 // Returns the id of the story that the editor is given, or else "".
@@ -348,26 +349,147 @@ fn to_slip(schedule: Schedule) -> Set<Text> {
 }
 
 // Half of its stories came in after work began, so a search from scratch would keep other pages.
-fn night_with_late_stories(seed: Int) -> State {
-  night = random_night(seed, editors: 6, pages: 14, max_stories: 3, length: 160)
+fn night_with_late_stories(seed: Int, has_copy_out: Bool) -> State {
+  var night = random_night(seed, editors: 6, pages: 14, max_stories: 3, length: 160)
+  if has_copy_out { night = night.with_copy_out(seed) }
   var state = MadeUpNight { ..night, pages: night.pages[..7] }.state()
   ask_until_settled(edit state, minute(0))
-  for page in night.pages[7..] { add_page(edit state, page.id, page.closes, page.stories) }
+  for page in night.pages[7..] {
+    add_page(edit state, page.id, page.closes, page.stories, night.expected)
+  }
 
   state
 }
 
 test "after a change that harms no planned work, a page is only given up to keep more" {
   set_time_limit(120s)
-  change = each(Harmless.all)
+  (change, has_copy_out) = (each(Harmless.all), each(false, true))
   for seed in 0..20 {
-    var state = night_with_late_stories(seed), rng = random.new(seed)
+    var state = night_with_late_stories(seed, has_copy_out), rng = random.new(seed)
     shown = show_plan(edit state, minute(0))
     make_change(edit state, change, shown, edit rng)
     (before, after) = (to_slip(shown), to_slip(Schedule(state, minute(0))))
     expect after == before or after.size < before.size
   }
 }
+
+// ## Nights with copy still to come
+
+// When editors ask for work, besides when the plan has a booking start for them.
+type Habit = when_free_or_filed | only_when_booked
+
+// When a writer files, and how many words.
+data Delivery { story_id: Text, at: Moment, words: WordCount }
+
+// Each story comes at its time or sooner, and with its words, or fewer if `may_be_shorter`.
+fn deliveries(state: State, seed: Int, may_be_shorter: Bool) -> List<Delivery> {
+  var rng = random.new(seed)
+  state.open_pages().flat_map(((_, page)) => page.stories).filter_map(story => {
+    at = (try story.expected_at) - rng.below(2) * rng.below(1200) * 1s
+    cut = if may_be_shorter { rng.below(2) * 100 } else { 0 }
+    Delivery { story_id: story.id, at: max(at, minute(0)), words: WordCount(story.words - cut) }
+  })
+}
+
+// Looks at the plan, which may only give up one of the `kept` pages if it now keeps more.
+fn check_plan(edit state: State, now: Moment, edit kept: Set<Text>) -> Schedule {
+  schedule = show_plan(edit state, now)
+  in_time = schedule.pages.filter(it => {
+    it.outlook is :on_time or (it.outlook is :ready and (kept.has(it.id) or now <= it.closes_at))
+  })
+
+  latest = Set.of(in_time.map(it => it.id))
+  expect latest == kept or latest.size > kept.size
+  kept = latest
+  schedule
+}
+
+// Plays a night in which every task takes its estimate, and looks at the plan all through it.
+// Returns the pages that were done in time.
+fn play_with_writers(take state: State, deliveries: [Delivery], habit: Habit) -> Set<Text> {
+  var on_time = Set<Text>(), kept = Set<Text>(), now = minute(0)
+  loop {
+    for held in state.held_tasks().filter(it => it.hold.due_at == now) {
+      finish_at(edit state, held, now)
+    }
+
+    for (id, page) in state.open_pages() {
+      if page.is_done() and now <= page.closes_at { on_time.add(id) }
+    }
+
+    filed = deliveries.filter(it => it.at == now)
+    for it in filed { state.file_expected(it.story_id, "Text", it.words) }
+
+    if habit is :when_free_or_filed {
+      for (id, editor) in state.editors.all().to_list() {
+        if not filed.is_empty() or asking_times(editor, 0s).has(now) {
+          try_next_task(edit state, id, now)
+        }
+      }
+    }
+
+    // This fails if an editor is turned away as their booking starts.
+    var bookings = check_plan(edit state, now, edit kept).assignments
+    while bookings.first() is some(first) and first.starts_at == now {
+      _ = next_task(edit state, first.editor, now)
+      bookings = check_plan(edit state, now, edit kept).assignments
+    }
+
+    expect state.held_tasks().all(held => {
+      deliveries.all(it => it.story_id != held.story_id or it.at <= held.hold.given_at)
+    })
+
+    events = state.held_tasks().map(it => it.hold.due_at)
+      + state.editors.all().values().flat_map(it => asking_times(it, 0s))
+      + deliveries.map(it => it.at)
+      + bookings.map(it => it.starts_at)
+    now = events.filter(it => it > now).min() else break
+  }
+
+  expect on_time.has_all(kept)
+  on_time
+}
+
+fn night_with_copy_out(seed: Int) -> State {
+  random_night(seed, editors: 6, pages: 12, max_stories: 3, length: 160).with_copy_out(seed).state()
+}
+
+test "if stories come by their time, the pages of the first plan close on time, or else more do" {
+  set_time_limit(120s)
+  var overloaded = 0
+  for seed in 0..15 {
+    var state = night_with_copy_out(seed)
+    shown = show_plan(edit state, minute(0))
+    if shown.pages.any(it => it.reason == :no_room) { overloaded += 1 }
+    on_time =
+      play_with_writers(state, deliveries(state, seed, may_be_shorter: false), :when_free_or_filed)
+    expect on_time == kept_pages(shown.plan) or on_time.size > kept_pages(shown.plan).size
+  }
+
+  expect overloaded >= 10
+}
+
+fn play_tight_night(seed: Int, habit: Habit) {
+  var state = night_with_copy_out(seed)
+
+  // This leaves the pages no time to spare.
+  for page in show_plan(edit state, minute(0)).pages {
+    if page.ready_at is some(at) { move_closing(edit state, page.id, at) }
+  }
+
+  _ = play_with_writers(state, deliveries(state, seed, may_be_shorter: true), habit)
+}
+
+test "while copy is out, no look at the plan gives up a page except to keep more" (
+  seed: Int,
+  habit: Habit,
+) {
+  set_time_limit(120s)
+  play_tight_night(seed, habit)
+}
+
+// This night lost a page when the saved plan had each task's shift, but not its turn.
+test "the next plan can keep the last one's order" { play_tight_night(96, :only_when_booked) }
 
 type Who = Int where 0 <= it <= 3
 type Minutes = Int where 1 <= it <= 40

@@ -24,12 +24,24 @@ pub fn add_editor(edit state: State, id: Str, slowness: Int, shifts: [(Int, Int)
 }
 
 // Each story is an author and a count of words. Its id is the page's, with its position.
-pub fn add_page(edit state: State, id: Str, closes: Int, stories: [(Text, Int)]) {
+// `expected` has the minute for each story that isn't filed yet.
+pub fn add_page(
+  edit state: State,
+  id: Str,
+  closes: Int,
+  stories: [(Text, Int)],
+  expected: Map<Text, Int> = Map(),
+) {
   var page = Page(id, minute(closes))
   for position, (author, words) in stories {
     story_id = "{id}{position}"
-    page.add(Story(story_id, "Title", author, WordCount(words)))
-    state.manuscripts.put(story_id, Manuscript { page_id: id, text: "" })
+    if expected.get(story_id) is some(at) {
+      page.add(Story.expected(story_id, "Title", author, WordCount(words), minute(at)))
+      state.manuscripts.put(story_id, Manuscript { page_id: id, text: none })
+    } else {
+      page.add(Story(story_id, "Title", author, WordCount(words)))
+      state.manuscripts.put(story_id, Manuscript { page_id: id, text: "" })
+    }
   }
 
   state.pages.put(id, page)
@@ -49,7 +61,12 @@ pub fn move_closing(edit state: State, id: Str, closes_at: Moment) {
 
 pub data MadeUpEditor { id: Text, slowness: Int, shifts: List<(Int, Int)> }
 pub data MadeUpPage { id: Text, closes: Int, stories: List<(Text, Int)> }
-pub data MadeUpNight { editors: List<MadeUpEditor>, pages: List<MadeUpPage> }
+
+pub data MadeUpNight {
+  editors: List<MadeUpEditor>,
+  pages: List<MadeUpPage>,
+  expected: Map<Text, Int> = Map(),
+}
 
 // Returns a night of about `length` minutes. Editors write many of its stories.
 pub fn random_night(
@@ -79,13 +96,29 @@ pub fn random_night(
   }
 }
 
+// Returns this night with about half of its stories still to come, each before its page closes.
+pub fn MadeUpNight.with_copy_out(self, seed: Int) -> MadeUpNight {
+  var rng = random.new(~seed), expected = Map<Text, Int>()
+  for page in @pages {
+    for position in 0..page.stories.size {
+      if rng.chance(0.5) {
+        expected["{page.id}{position}"] = rng.below(page.closes * 3 / 4)
+      }
+    }
+  }
+
+  MadeUpNight { ..self, expected }
+}
+
 pub fn MadeUpNight.state(self) -> State {
   var state = State {}
   for editor in @editors {
     add_editor(edit state, editor.id, editor.slowness, editor.shifts)
   }
 
-  for page in @pages { add_page(edit state, page.id, page.closes, page.stories) }
+  for page in @pages {
+    add_page(edit state, page.id, page.closes, page.stories, @expected)
+  }
 
   state
 }

@@ -19,7 +19,7 @@ pub fn Plan.new(state: State, now: Moment, asker: Str? = none) -> Plan {
   claim if asker is none { result.night.leaves_time_to_ask(state) }
 
   night = Night(state, now, asker)
-  timetable = planner.make_timetable(night, last_slots(state, night))
+  timetable = planner.make_timetable(night, last_slots(state, night), last_order(state, night))
   Plan { night, timetable }
 }
 
@@ -33,6 +33,20 @@ fn last_slots(state: State, night: Night) -> List<Size?> {
     slots = try by_editor.get(place.editor)
     slots.last_where(slot => night.slots[slot].starts_at < place.shift_ends_at)
   })
+}
+
+// The last plan's jobs, with each editor's in the order that they were to do them. It's empty when
+// all the copy is in.
+fn last_order(state: State, night: Night) -> List<Size> {
+  if not night.awaits_copy { return [] }
+
+  var turns = List<(Moment, Int, Size)>()
+  for position, job in night.jobs {
+    place = state.last_plan.get(key_of(job)) else continue
+    turns.push((place.shift_ends_at, -place.followers, position))
+  }
+
+  turns.sorted().map(((_, _, job)) => job)
 }
 
 // Writes only the rows that differ, which are usually few.
@@ -56,9 +70,10 @@ pub fn Plan.is_saved_in(self, state: State) -> Bool {
 
 fn Plan.placements(self) -> Map<(Text, Text), Placement> {
   var placements = Map<(Text, Text), Placement>()
-  for position, job in @night.jobs {
-    if @timetable.slot_of[position] is some(slot) {
-      placements[key_of(job)] = placement(@night, slot)
+  for slot in 0..@night.slots.size {
+    for behind, job in @timetable.jobs_in(slot).reversed() {
+      followers = if @night.awaits_copy { behind } else { 0 }
+      placements[key_of(@night.jobs[job])] = Placement { ..placement(@night, slot), followers }
     }
   }
 

@@ -11,9 +11,10 @@ const max_rounds = 1000
 // In slots and bookings looked at. It keeps the search to some tens of milliseconds.
 const max_effort = 10_000_000
 
-// `last_slots` has each job's slot in the last plan, if it had one. The pages of that plan are only
-// given up if they no longer fit, or for a plan that keeps more.
-pub fn make_timetable(night: Night, last_slots: [Size?]) -> Timetable {
+// `last_slots` has each job's slot in the last plan, if it had one, and `last_order` has their
+// order if that matters. The pages of that plan are only given up if they no longer fit, or for a
+// plan that keeps more.
+pub fn make_timetable(night: Night, last_slots: [Size?], last_order: [Size]) -> Timetable {
   claim result.is_sound(night)
 
   pages = contenders(night)
@@ -22,7 +23,7 @@ pub fn make_timetable(night: Night, last_slots: [Size?]) -> Timetable {
 
   work = Map.of(pages, page => (page, least_work(night, page)))
   smallest_first = timetable_of(night, pages.sorted_by(page => work[page]), :least_work)
-  var start = restore(night, pages, last_slots)
+  var start = restore(night, pages, last_slots, last_order)
   if by_closing_time.pages.size > start.pages.size { start = by_closing_time }
   if smallest_first.pages.size > start.pages.size { start = smallest_first }
   improve(night, work, start)
@@ -65,13 +66,15 @@ fn timetable_of(night: Night, pages: [Size], preference: Preference) -> Timetabl
   timetable
 }
 
-// Books the last plan's pages, with each job where it was if it still fits there.
-fn restore(night: Night, pages: [Size], last_slots: [Size?]) -> Timetable {
+// Books the last plan's pages, with each job where it was if it still fits there. While copy is
+// out, the same jobs might not fit in another order, so the old one is tried first.
+fn restore(night: Night, pages: [Size], last_slots: [Size?], last_order: [Size]) -> Timetable {
   claim result.is_sound(night)
 
-  var timetable = Timetable(night)
+  var timetable = Timetable.in_order(night, pages, last_order, last_slots)
   for page in pages {
-    if night.pages[page].jobs.all(job => last_slots[job] is none) { continue }
+    is_new = night.pages[page].jobs.all(job => last_slots[job] is none)
+    if is_new or timetable.pages.has(page) { continue }
     _ = timetable.add_page(night, page, it => {
       if last_slots[it.job] == it.slot { Int.min_value() } else { score(:soonest_done, it) }
     })

@@ -7,7 +7,7 @@ import ./story { Line }
 // out, under the stories' own rules, to see that each of those pages is really done in time.
 fn kept_pages(start: State) -> List<Text> {
   night = Night(start, minute(0))
-  timetable = make_timetable(night, night.jobs.map<Size?>(_ => none))
+  timetable = make_timetable(night, night.jobs.map<Size?>(_ => none), [])
   var state = copy start, free_at = Map<Text, Moment>()
   for booking in timetable.bookings(night) {
     job = night.jobs[booking.job]

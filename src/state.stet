@@ -25,8 +25,9 @@ pub PageIndexes is store.Indexes<Text, Page> {
 // It has no text while its story is expected.
 pub data Manuscript { page_id: Text, text: Text? }
 
-// The shift that a task was planned for.
-pub data Placement { editor: Text, shift_ends_at: Moment }
+// The shift that a task was planned for, and how many were to follow it there. That count is left
+// at 0 when all the copy is in, since the tasks then go by their pages.
+pub data Placement { editor: Text, shift_ends_at: Moment, followers: Size = 0 }
 
 pub type State {
   pub pages: store.Table<Text, Page, store.InMemory, PageIndexes> = store.Table(),

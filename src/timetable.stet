@@ -34,6 +34,29 @@ pub fn Timetable.new(night: Night) -> Timetable {
   }
 }
 
+// Books these jobs one after another, each in its slot from `slots`. Of `pages`, it keeps those
+// whose jobs all fit that way.
+pub fn Timetable.in_order(night: Night, pages: [Size], jobs: [Size], slots: [Size?]) -> Timetable {
+  claim result.is_sound(night)
+
+  var timetable = Timetable(night)
+  for job in jobs {
+    if slots[job] is some(slot) and pages.has(night.jobs[job].page) {
+      timetable.book(night, timetable.opening_at_end(night, job, slot) else continue)
+    }
+  }
+
+  for page in pages {
+    if night.pages[page].jobs.all(job => timetable.slot_of[job] is not none) {
+      timetable.pages.push(page)
+    } else {
+      timetable.remove_page(night, page)
+    }
+  }
+
+  timetable
+}
+
 // A place where a job could go. `position` is in the slot's queue.
 pub data Opening { job: Size, slot: Size, position: Size, cost: Cost, ends_at: Micros }
 
@@ -60,6 +83,17 @@ pub inline fn Timetable.opening(self, night: Night, job: Size, slot: Size) -> Op
     cost,
     ends_at: end_of(wanted, cost, queue.free_at(free, position)),
   }
+}
+
+fn Timetable.opening_at_end(self, night: Night, job: Size, slot: Size) -> Opening? {
+  claim if @is_sound(night) and result is some(it) { @has_room(night, it) }
+
+  (free, wanted, queue) = (night.slots[slot], night.jobs[job], @queues[slot])
+  (cost, position) = (try wanted.costs[free.editor], queue.entries.size)
+  ends_at = end_of(wanted, cost, queue.free_at(free, position))
+  if ends_at > min(free.ends_at.micros(), closing(night, wanted.page)) { return none }
+  if @has_other_reading(night, job, free.editor) { return none }
+  Opening { job, slot, position, cost, ends_at }
 }
 
 // This is the only position worth trying when all the copy is in.
@@ -229,6 +263,8 @@ pub fn Timetable.first_job(self, slot: Size) -> Size? {
 
   @queues[slot].entries.first()?.job
 }
+
+pub fn Timetable.jobs_in(self, slot: Size) -> List<Size> { @queues[slot].entries.map(it => it.job) }
 
 pub data Booking { job: Size, slot: Size, starts_at: Moment, ends_at: Moment }
 
