@@ -28,8 +28,15 @@ pub fn next_task(edit state: State, editor_id: Str, now: Moment) -> HeldTask {
   }
 
   plan = Plan(state, now, asker: editor_id)
-  chosen = dispatch.choose_job(plan.night, plan.timetable, editor_id)
-    else fail error.conflict("There's no task for you just now.", code: "nothing_fits")
+  chosen = dispatch.choose_job(plan.night, plan.timetable, editor_id) else {
+    if dispatch.is_booked_for_copy(plan.night, plan.timetable, editor_id) {
+      // An editor who waits is following this plan, and the last one may have had work for them.
+      plan.save(edit state)
+      fail waiting_for_copy()
+    }
+
+    fail error.conflict("There's no task for you just now.", code: "nothing_fits")
+  }
 
   job = plan.night.jobs[chosen]
   proof chosen_job_is_offered(state, plan.night, chosen, editor_id)
@@ -38,6 +45,13 @@ pub fn next_task(edit state: State, editor_id: Str, now: Moment) -> HeldTask {
   plan.save(edit state)
   prove every id: Text { state.story(id) == given.story(id) }
   state.task_of(editor_id) else panic("it has just been given")
+}
+
+pub fn waiting_for_copy() -> error.Error {
+  error.conflict(
+    "Please stay. You're booked for a story that isn't in yet.",
+    code: "waiting_for_copy",
+  )
 }
 
 // The task takes the place of any that the editor had.

@@ -83,6 +83,36 @@ test "no task of an expected story is handed out, even when it's late or its pag
   for now in [0, 10, 20, 200] { expect ask(edit state, "ann", now) == "" }
 }
 
+test "an editor is only told to wait for copy that they're booked for in this shift" {
+  for (expected_at, code) in [(10, "waiting_for_copy"), (40, "nothing_fits")] {
+    var state = with_editors(["bo"])
+    add_editor(edit state, "ann", 1, [(0, 30), (35, 90)])
+    add_page(edit state, "front", 100, [])
+    add_expected(edit state, "front", "wes", 1000, minute(expected_at))
+    _ = next_task(edit state, "ann", minute(0)) catch e {
+      expect e.code == code
+      continue
+    }
+
+    panic("there's nothing to hand out")
+  }
+}
+
+test "an editor who's waiting for copy takes filed work from someone else, earliest page first" {
+  var state = State {}
+  for id in ["ann", "bo"] { add_editor(edit state, id, 5, [(0, 600)]) }
+  for id in ["cy", "di"] { add_editor(edit state, id, 1, [(0, 30)]) }
+  add_page(edit state, "front", 90, [])
+  add_expected(edit state, "front", "wes", 500, minute(40))
+  for (id, closes) in [("arts", 100), ("back", 200)] {
+    add_page(edit state, id, closes, [("wes", 200)])
+  }
+
+  bos = show_plan(edit state, minute(0)).assignments.filter(it => it.editor == "bo")
+  expect bos.map(it => it.story) == ["front0"]
+  expect ask(edit state, "bo") == "arts0"
+}
+
 test "the saved plan forgets the tasks that no longer need an editor" {
   var state = with_editors(["ann", "bo"])
   add_page(edit state, "front", 100, [("wes", 1000)])

@@ -2,11 +2,12 @@
 import error
 import json { Json }
 import server/http { Request, Response }
+import server/saved_state { Tx }
 import server/verbs { Verbs }
 import ./access { AtLeastEditor }
 import ./desk
 import ./plan { planning_limits }
-import ./state { database }
+import ./state { database, State }
 import ./story { Line }
 import ./task { Task }
 import ./views { story_view, StoryView }
@@ -21,21 +22,35 @@ data Handout is Json { task: Task, due_at: Moment, page: Text, closes_at: Moment
 
 fn next(by: AtLeastEditor, request: Request) -> Response {
   database.write(request, by.caller, (state, tx) => {
-    held = desk.next_task(edit state, tx.user_id, tx.now)
-    found = state.locate(held.story_id)
-    handout = Handout {
-      task: held.task,
-      due_at: held.hold.due_at,
-      page: found.page.name,
-      closes_at: found.page.closes_at,
-      story: StoryView {
-        ..story_view(tx.members, found.story()),
-        text: state.text_of(held.story_id),
-      },
-    }
+    http.json_of(200, hand_out(edit state, tx))
+  }) catch error.Error { code: "waiting_for_copy", .. } {
+    save_and_wait(by)
+  }
+}
 
-    http.json_of(200, handout)
+// A write that's refused saves nothing, but the plan that has an editor wait must be saved. So this
+// asks again, in a change that's kept either way.
+fn save_and_wait(by: AtLeastEditor) -> Response {
+  handout = database.change<Handout?>(by.caller, (state, tx) => {
+    hand_out(edit state, tx) catch error.Error { code: "waiting_for_copy", .. } { none }
   })
+
+  http.json_of(200, handout else fail desk.waiting_for_copy())
+}
+
+fn hand_out(edit state: State, tx: Tx) -> Handout {
+  held = desk.next_task(edit state, tx.user_id, tx.now)
+  found = state.locate(held.story_id)
+  Handout {
+    task: held.task,
+    due_at: held.hold.due_at,
+    page: found.page.name,
+    closes_at: found.page.closes_at,
+    story: StoryView {
+      ..story_view(tx.members, found.story()),
+      text: state.text_of(held.story_id),
+    },
+  }
 }
 
 data Work is Json { headline: Line? = none }

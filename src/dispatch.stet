@@ -12,11 +12,20 @@ pub fn choose_job(night: Night, timetable: Timetable, editor_id: Str) -> Size? {
     }
   }
 
-  slot = try night.slots.find_where(slot => {
+  slot = try current_slot(night, editor_id)
+  kept_job(night, timetable, slot) else spare_job(night, timetable, slot)
+}
+
+// Whether the editor is booked for an expected story in the shift that they're on.
+pub fn is_booked_for_copy(night: Night, timetable: Timetable, editor_id: Str) -> Bool {
+  slot = current_slot(night, editor_id) else return false
+  timetable.jobs_in(slot).any(job => not night.jobs[job].is_filed())
+}
+
+fn current_slot(night: Night, editor_id: Str) -> Size? {
+  night.slots.find_where(slot => {
     night.editor_ids[slot.editor] == editor_id and slot.starts_at == night.now
   })
-
-  kept_job(night, timetable, slot) else spare_job(night, timetable, slot)
 }
 
 // The timetable counts on editors who may never turn up. So one who's here takes over a job from an

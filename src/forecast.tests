@@ -249,6 +249,7 @@ test "the copy is too late only if each task could be done with the stories in n
 
 test "a late story is taken to come in a minute, until its writer gives a new time or files it" {
   var state = awaiting_front(closes_at: evening(60))
+  expect ask(edit state, "ann") fails error.Error { code: "waiting_for_copy", .. }
   expect Schedule(state, evening(30)).assignments[0].starts_at == evening(30, 15)
 
   late = Schedule(state, evening(31))
@@ -258,6 +259,10 @@ test "a late story is taken to come in a minute, until its writer gives a new ti
 
   state.change_story("front0", story => story.revise(none, evening(55)))
   expect Schedule(state, evening(31)).pages[0].reason == :copy_too_late
+  expect desk.next_task(edit state, "ann", evening(31)) fails error.Error {
+    code: "nothing_fits",
+    ..,
+  }
 
   state.file_expected("front0", "Text", 250)
   expect Schedule(state, evening(35)).pages[0].ready_at == evening(43, 15)
@@ -306,7 +311,7 @@ test "an editor who's waiting for copy gets no work that would cost its page" {
 
   (first, second) = each(("ann", "bo"), ("bo", "ann"))
   expect ask(edit state, first) == ("arts0", :headline)
-  expect ask(edit state, second) fails error.Error { status: 409, .. }
+  expect ask(edit state, second) fails error.Error { code: "waiting_for_copy", .. }
   expect outlooks(state) == [:on_time, if slipped { :slipped } else { :on_time }]
 }
 
