@@ -444,6 +444,8 @@ test "someone who isn't on the staff, or no longer is, can't tell that a story w
     for outsider in outsiders {
       _ = outsider.post("/stories/{story}/first_reading/finish", `{}`)
       _ = outsider.post("/stories/{story}/first_reading/release", "")
+      _ = post_text(outsider, story, 3)
+      _ = outsider.patch("/stories/{story}", `{"words":3}`)
     }
   })
 }
@@ -569,6 +571,168 @@ test "only its author or the chief withdraws a story" with scenarios {
     expect wes.get("/stories/{first}").status() == 404
     expect chief.delete("/stories/{second}").status() == 204
     expect wes.get("/pages/{page}").int_at("stories.size") == 0
+  })
+}
+
+// ## Expected stories
+
+fn post_expected(by: TestClient, page: Str, author: Str, words: Int, clock: Str) -> Reply {
+  listing = json.object()
+    .put("title", "Vote")
+    .put("author", author)
+    .put("words", words)
+    .put("expected_at", at(clock))
+  by.post("/pages/{page}/expected", listing.finish())
+}
+
+fn add_expected(chief: TestClient, page: Str, author: Str, words: Int, clock: Str) -> Text {
+  post_expected(chief, page, author, words, clock).text_at("id")
+}
+
+fn post_text(by: TestClient, story: Str, words: Size) -> Reply {
+  by.post("/stories/{story}/file", json.object().put("text", "word ".repeat(words)).finish())
+}
+
+test "an expected story outlasts a restart, and holds its page until its author files it"
+    with scenarios {
+  with_server(() => {
+    chief = log_in("chief")
+    (wes, ann) = (hire(chief, "wes", "writer"), hire(chief, "ann", "editor"))
+    page = add_page(chief, "Front", "20:00")
+    listed = post_expected(chief, page, "wes", 500, "19:30")
+    expect listed.status() == 201 and listed.text_at("expected_at") == at("19:30")
+    story = listed.text_at("id")
+
+    power_loss()
+    start([])
+    expect wes.get("/pages/{page}").json_at("stories.0") == listed.body
+    expect wes.get("/stories/{story}").body == listed.body and not listed.contains(`"text"`)
+    for task in ["first_reading", "second_reading", "headline"] {
+      expect listed.text_at("tasks.{task}.status") == "waiting"
+    }
+
+    expect chief.post("/pages/{page}/close", "").text_at("error") == "unfinished"
+    expect chief.delete("/pages/{page}").text_at("error") == "has_stories"
+    expect outlooks(chief) == ["let_slip"]
+    for by in [ann, chief] { expect post_text(by, story, each(0, 300)).status() == 403 }
+    for words in [0, 20_001] { expect post_text(wes, story, Size(words)).status() == 400 }
+
+    // A story that's filed straight to the page is another one.
+    _ = file(wes, page, 3)
+    expect wes.get("/stories/{story}").body == listed.body
+
+    filed = post_text(wes, story, 300)
+    expect filed.status() == 200 and not filed.contains("expected_at")
+    expect (filed.text_at("id"), filed.text_at("title")) == (story, "Vote")
+    expect filed.int_at("words") == 300
+    expect wes.get("/stories/{story}").text_at("text") == "word ".repeat(300)
+
+    for reply in [post_text(wes, story, 5), wes.patch("/stories/{story}", `{"words":5}`)] {
+      expect reply.status() == 409 and reply.text_at("error") == "already_filed"
+    }
+
+    expect post_text(ann, story, 5).status() == 403
+    expect ann.patch("/stories/{story}", `{"words":5}`).status() == 403
+    expect wes.get("/pages/{page}").json_at("stories.0") == filed.body
+  })
+}
+
+test "only the chief lists a story, for someone on the staff and a page with room" with scenarios {
+  with_server(() => {
+    chief = log_in("chief")
+    (wes, _) = (hire(chief, "wes", "writer"), sign_up("stranger"))
+    (page, closed) = (add_page(chief, "Front", "20:00"), add_page(chief, "Ads", "20:00"))
+    _ = chief.post("/pages/{closed}/close", "")
+    expect post_expected(wes, page, "wes", 500, "19:30").status() == 403
+    expect post_expected(chief, page, "nobody", 500, "19:30").status() == 404
+    expect post_expected(chief, "no-such-page", "wes", 500, "19:30").status() == 404
+    expect post_expected(chief, page, "stranger", 500, "19:30").text_at("error") == "not_staff"
+    expect post_expected(chief, closed, "wes", 500, "19:30").text_at("error") == "page_closed"
+    for words in [0, 50_001] {
+      expect post_expected(chief, page, "wes", words, "19:30").status() == 400
+    }
+
+    for _ in 0..29 { _ = file(wes, page, 1) }
+    story = add_expected(chief, page, "wes", each(1, 50_000), "08:00")
+    for reply in [post_expected(chief, page, "wes", 500, "19:30"), post_story(wes, page, 1)] {
+      expect reply.status() == 409 and reply.text_at("error") == "page_full"
+    }
+
+    expect post_text(wes, story, 20_000).int_at("words") == 20_000
+  })
+}
+
+test "only its author or the chief revises or withdraws an expected story" with scenarios {
+  with_server(() => {
+    chief = log_in("chief")
+    (wes, ann) = (hire(chief, "wes", "writer"), hire(chief, "ann", "editor"))
+    page = add_page(chief, "Front", "20:00")
+    path = "/stories/{add_expected(chief, page, "wes", 500, "19:30")}"
+    (by, before) = (if each(false, true) { wes } else { chief }, wes.get(path).body)
+
+    for body in [`{"words":600}`, `{"words":0}`] { expect ann.patch(path, body).status() == 403 }
+    for body in [`{"words":0}`, `{"words":50001}`, `{"words":600,"expected_at":"soon"}`] {
+      expect by.patch(path, body).status() == 400
+    }
+
+    expect by.patch(path, `{}`).body == before
+    expect by.patch(path, `{"words":600}`).text_at("expected_at") == at("19:30")
+    revised = by.patch(path, json.object().put("expected_at", at("19:55")).finish())
+    expect (revised.int_at("words"), revised.text_at("expected_at")) == (600, at("19:55"))
+
+    expect ann.delete(path).status() == 403 and by.delete(path).status() == 204
+    expect outlooks(chief) == ["empty"]
+  })
+}
+
+test "of two texts that are filed at once, one is kept, and a patch can't change its length"
+    with scenarios {
+  with_server(() => {
+    chief = log_in("chief")
+    wes = hire(chief, "wes", "writer")
+    story = add_expected(chief, add_page(chief, "Front", "20:00"), "wes", 500, "19:30")
+    (first, second, _) = simulate(
+      only: [],
+      () => tasks.all(
+        () => post_text(wes, story, 1).status(),
+        () => post_text(wes, story, 2).status(),
+        () => chief.patch("/stories/{story}", `{"words":600}`).status(),
+      ),
+    )
+
+    expect (first, second) == (200, 409) or (first, second) == (409, 200)
+    (shown, words) = (wes.get("/stories/{story}"), if first == 200 { 1 } else { 2 })
+    expect shown.int_at("words") == words and shown.text_at("text") == "word ".repeat(words)
+  })
+}
+
+test "editors wait for a story that's expected, and never get their own to read" with scenarios {
+  with_server(() => {
+    chief = log_in("chief")
+    editors = ["ann", "bo", "cy"].map(name => on_shift(chief, name, "12:00"))
+    story = add_expected(chief, add_page(chief, "Front", "11:00"), "ann", 500, "09:30")
+    for editor in editors {
+      reply = next(editor)
+      expect reply.status() == 409 and reply.text_at("error") == "waiting_for_copy"
+    }
+
+    _ = post_text(editors[0], story, 500)
+    expect work(editors[0]) == ["headline"]
+    expect work(editors[1]).size == 1 and work(editors[2]).size == 1
+    expect outlooks(chief) == ["ready"]
+  })
+}
+
+// A later plan would otherwise be free to choose Arts, which closes first.
+test "the plan that has an editor wait is the one that's kept to" with scenarios {
+  with_server(() => {
+    chief = log_in("chief")
+    (ann, _) = (on_shift(chief, "ann", "12:00"), on_shift(chief, "bo", "12:00"))
+    _ = add_expected(chief, add_page(chief, "Front", "09:46"), "chief", 500, "09:30")
+    expect next(ann).text_at("error") == "waiting_for_copy"
+
+    _ = add_expected(chief, add_page(chief, "Arts", "09:45"), "chief", 500, "09:30")
+    expect outlooks(chief) == ["let_slip", "on_time"]
   })
 }
 
@@ -972,9 +1136,20 @@ test "a time is taken just if it's RFC 3339 in UTC too, and is then shown as the
     (from, to) = if sent < at("09:00") { (sent, at("09:00")) } else { (at("09:00"), sent) }
     listing = json.object().put("name", "Back").put("closes_at", sent).finish()
     shift = json.object().put("starts_at", from).put("ends_at", to).finish()
+    story = add_expected(chief, page, "chief", 500, "10:00")
+    expected = json.object()
+      .put("title", "Vote")
+      .put("author", "chief")
+      .put("words", 500)
+      .put("expected_at", sent)
     for (reply, field) in [
       (chief.post("/pages", listing), "closes_at"),
       (chief.patch("/pages/{page}", listing), "closes_at"),
+      (chief.post("/pages/{page}/expected", expected.finish()), "expected_at"),
+      (
+        chief.patch("/stories/{story}", json.object().put("expected_at", sent).finish()),
+        "expected_at",
+      ),
       (
         chief.put("/editors/chief/shifts", "\{\"shifts\":[{shift}]}"),
         if sent == from { "shifts.0.starts_at" } else { "shifts.0.ends_at" },
@@ -1003,11 +1178,14 @@ fn set_up_team(name: Str) -> Customer {
   story = file(writer, page, 500)
   _ = editor.post("{task_path(next(editor))}/release", "")
   _ = editor.delete("/editors/{name}-a/pace")
+  expected = add_expected(chief, page, "{name}-writer", 500, "10:00")
+  _ = writer.patch("/stories/{expected}", `{"words":400}`)
+  _ = post_text(writer, expected, 400)
   _ = chief.patch("/pages/{page}", `{"slipped":false}`)
   _ = chief.delete("/pages/{add_page(chief, "{name} spare", "11:00")}")
 
   // Teams share one desk, and the next has to be handed the same tasks as this one was.
-  _ = writer.delete("/stories/{story}")
+  for id in [story, expected] { _ = writer.delete("/stories/{id}") }
   for each_name in ["{name}-a", "{name}-b"] { _ = put_shifts(chief, each_name, []) }
 
   _ = sign_up("{name}-forgetful")
@@ -1018,7 +1196,11 @@ fn set_up_team(name: Str) -> Customer {
     "POST PATCH DELETE /pages/* except /pages/:id/stories",
     "PUT /people/*",
   ]
-  editors_only: List<Text> = ["POST /next", "POST /stories/*", "PUT DELETE /editors/*"]
+  editors_only: List<Text> = [
+    "POST /next",
+    "POST /stories/* except /stories/:id/file",
+    "PUT DELETE /editors/*",
+  ]
   var refused: List<(TestClient, Text)> = [(outsider, "/* except /join /login /logout /healthz")]
   for routes in chiefs_only { refused.push((editor, routes)) }
   for routes in chiefs_only + editors_only { refused.push((writer, routes)) }

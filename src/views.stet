@@ -41,6 +41,7 @@ pub data StoryView is Json {
   title: Text,
   author: Text,
   words: Int,
+  expected_at: Moment?,
   headline: Text?,
   tasks: TasksView,
   text: Text? = none,
@@ -52,6 +53,7 @@ pub fn story_view(people: Members, story: Story) -> StoryView {
     title: story.title,
     author: name_of(people, story.author),
     words: story.words,
+    expected_at: story.expected_at,
     headline: story.headline,
     tasks: TasksView {
       first_reading: task_view(people, story.first_reading),
