@@ -15,6 +15,7 @@ pub data Forecast {
   name: Text,
   closes_at: Moment,
   outlook: Outlook,
+  awaiting: Size,            // how many of its stories are still expected
   ready_at: Moment? = none,  // for a page that's on time
   reason: Obstacle? = none,  // for one to let slip
 }
@@ -44,6 +45,29 @@ pub fn Schedule.new(state: State, now: Moment) -> Schedule {
   schedule
 }
 
+// `author` is a member's id, and `page` is a page's.
+pub data LateStory { id: Text, title: Text, author: Text, page: Text, expected_at: Moment }
+
+// Returns the stories whose time has passed, the longest overdue first.
+pub fn late_stories(state: State, now: Moment) -> List<LateStory> {
+  var late = List<LateStory>()
+  for (page_id, page) in state.open_pages() {
+    for story in page.stories {
+      if story.is_late(now) and story.expected_at is some(expected_at) {
+        late.push(LateStory {
+          id: story.id,
+          title: story.title,
+          author: story.author,
+          page: page_id,
+          expected_at,
+        })
+      }
+    }
+  }
+
+  late.sorted_by(it => (it.expected_at, it.id[..]))
+}
+
 fn assignment(night: Night, booking: Booking) -> Assignment {
   claim result.shows(booking, night)
 
@@ -67,7 +91,14 @@ fn forecast(
   claim if timetable.is_listed_in(night, bookings) { result.follows(night, position, bookings) }
 
   work = night.pages[position]
-  slip = Forecast { id: work.id, name: page.name, closes_at: page.closes_at, outlook: :let_slip }
+  slip = Forecast {
+    id: work.id,
+    name: page.name,
+    closes_at: page.closes_at,
+    outlook: :let_slip,
+    awaiting: page.stories.count(story => not story.is_filed()),
+  }
+
   if page.stories.is_empty() { return Forecast { ..slip, outlook: :empty } }
   if page.is_done() { return Forecast { ..slip, outlook: :ready } }
   if page.has_slipped { return Forecast { ..slip, outlook: :slipped } }

@@ -324,3 +324,17 @@ test "work that's given meanwhile may push a booking back, until its page would 
     expect outlooks(state) == [:let_slip, :on_time]
   }
 }
+
+test "stories are late once their time has passed, and are listed by that time and then by id" {
+  var state = awaiting_front(closes_at: evening(60))
+  add_page(edit state, "arts", 21 * 60, [("wes", 100)])
+  for minutes in [30, 20, 40] {
+    add_expected(edit state, "arts", "wes", 100, evening(minutes))
+  }
+
+  _ = desk.revise_page(edit state, "arts", desk.Revision { slipped: true }, evening(0))
+
+  expect late_stories(state, evening(30)).map(it => it.id) == ["arts2"]
+  expect late_stories(state, evening(30) + 1ms).map(it => it.id) == ["arts2", "arts1", "front0"]
+  expect Schedule(state, evening(0)).pages.map(it => it.awaiting) == [1, 3]
+}

@@ -723,6 +723,40 @@ test "editors wait for a story that's expected, and never get their own to read"
   })
 }
 
+test "the plan names a late story's writer, until they give a new time or file it" with scenarios {
+  with_server(() => {
+    chief = log_in("chief")
+    (ann, _) = (on_shift(chief, "ann", "12:00"), on_shift(chief, "bo", "12:00"))
+    (wes, page) = (hire(chief, "wes", "writer"), add_page(chief, "Front", "10:00"))
+    story = add_expected(chief, page, "wes", 500, "09:30")
+    early = chief.get("/plan")
+    expect early.json_at("late_stories") == "[]" and early.int_at("pages.0.awaiting") == 1
+    expect early.text_at("pages.0.ready_at") == at("09:43:30")
+
+    move_clock(31m)
+    late = json.object()
+      .put("id", story)
+      .put("title", "Vote")
+      .put("author", "wes")
+      .put("page", page)
+      .put("expected_at", at("09:30"))
+    expect chief.get("/plan").json_at("late_stories") == "[{late.finish()}]"
+    expect chief.get("/plan").is_time_near("bookings.0.starts_at", 75s)
+
+    _ = wes.patch("/stories/{story}", json.object().put("expected_at", at("09:55")).finish())
+    put_off = chief.get("/plan")
+    expect put_off.json_at("late_stories") == "[]"
+    expect put_off.text_at("let_slip.0.reason") == "copy_too_late"
+    expect next(ann).text_at("error") == "nothing_fits"
+
+    move_clock(4m)
+    _ = post_text(wes, story, 250)
+    filed = chief.get("/plan")
+    expect filed.is_time_near("pages.0.ready_at", 8m + 15s)
+    expect filed.int_at("pages.0.awaiting") == 0 and next(ann).text_at("story.id") == story
+  })
+}
+
 // A later plan would otherwise be free to choose Arts, which closes first.
 test "the plan that has an editor wait is the one that's kept to" with scenarios {
   with_server(() => {

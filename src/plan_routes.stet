@@ -4,20 +4,21 @@ import server/http { Request }
 import server/members { Members }
 import server/verbs { Verbs }
 import ./access { AtLeastWriter }
-import ./forecast { Assignment, Forecast, Schedule }
+import ./forecast { Assignment, Forecast, late_stories, LateStory, Schedule }
 import ./plan { planning_limits }
-import ./state { database }
+import ./state { database, State }
 import ./views { name_of }
 
 pub fn add_routes(edit router: http.Router<Text>) {
   router.with(planning_limits, group => group.write("GET /plan", show))
 }
 
-// Here an assignment's `editor` is their name.
+// Here an assignment's `editor` and a story's `author` are names.
 data PlanView is Json {
   let_slip: List<Forecast>,
   pages: List<Forecast>,
   bookings: List<Assignment>,
+  late_stories: List<LateStory>,
 }
 
 // People act on what they're shown, so it's saved for the next plan to start from. Other changes
@@ -27,7 +28,7 @@ fn show(by: AtLeastWriter, request: Request) -> PlanView {
   (state, people, now) = (database.state(), database.members(), Clock.now())
   unchanged = request.compute<PlanView?>(() => {
     schedule = Schedule(state, now)
-    if schedule.plan.is_saved_in(state) { plan_view(schedule, people) } else { none }
+    if schedule.plan.is_saved_in(state) { plan_view(state, schedule, people) } else { none }
   })
 
   unchanged else save_and_show(by)
@@ -38,11 +39,11 @@ fn save_and_show(by: AtLeastWriter) -> PlanView {
   database.change(by.caller, (state, tx) => {
     schedule = Schedule(state, tx.now)
     schedule.plan.save(edit state)
-    plan_view(schedule, tx.members)
+    plan_view(state, schedule, tx.members)
   })
 }
 
-fn plan_view(schedule: Schedule, people: Members) -> PlanView {
+fn plan_view(state: State, schedule: Schedule, people: Members) -> PlanView {
   claim result.pages == schedule.pages
   claim result.let_slip == schedule.pages.filter(page => page.outlook is :let_slip)
 
@@ -53,5 +54,7 @@ fn plan_view(schedule: Schedule, people: Members) -> PlanView {
       ..it,
       editor: name_of(people, it.editor),
     }),
+    late_stories: late_stories(state, schedule.plan.night.now)
+      .map(it => LateStory { ..it, author: name_of(people, it.author) }),
   }
 }
