@@ -15,7 +15,8 @@ fn finish_held_tasks(edit state: State, now: Moment) {
 }
 
 // Has the editors do just what the schedule says, under the stories' own rules. Each task has to
-// start just when its editor has had 15 seconds to ask, or now if that's later.
+// start just when its editor has had 15 seconds to ask, or now if that's later. Or it waits
+// for 15 seconds after its story comes in, which a late one does in a minute.
 fn carry_out(start: State, schedule: Schedule, now: Moment) -> State {
   var state = copy start
   finish_held_tasks(edit state, now)
@@ -23,7 +24,14 @@ fn carry_out(start: State, schedule: Schedule, now: Moment) -> State {
     editor = state.editor(it.editor)
     shift = editor.shift_covering(it.starts_at, it.ends_at) else panic("it's outside their shifts")
     since = max(shift.starts_at, editor.last_finished_at else shift.starts_at)
-    expect it.starts_at == max(now, since + 15s)
+    var soonest = max(now, since + 15s)
+    if start.locate(it.story).story().expected_at is some(at) {
+      soonest = max(soonest, (if at < now { now + 1m } else { at }) + 15s)
+      story = state.locate(it.story).story()
+      if not story.is_filed() { state.file_expected(it.story, "Text", story.words) }
+    }
+
+    expect it.starts_at == soonest
     if state.task_of(it.editor) is some(lapsed) {
       desk.release(edit state, lapsed.story_id, lapsed.task)
     }
@@ -88,19 +96,20 @@ test "whenever the chief looks, carrying the schedule out does just what they we
   seed: Int,
   seconds: Seconds,
 ) {
-  (state, now) = night_under_way(seed)
+  (state, now) = night_under_way(seed, has_copy_out: each(false, true))
   expect_true_schedule(state, minute(now) + seconds * 1s)
 }
 
 // Without this, a change to `night_under_way` could leave the test above with only fresh nights.
 test "that holds of nights with held, overdue and lapsed tasks, a last plan and every outlook" {
   var seen = Set<Text>()
-  for seed in 0..100 {
-    (state, minutes) = night_under_way(seed)
+  for seed in 0..200 {
+    (state, minutes) = night_under_way(seed, has_copy_out: seed >= 100)
     now = minute(minutes) + 30s * (seed % 2)
     expect_true_schedule(state, now)
 
     if state.last_plan.size() > 0 { seen.add("last plan") }
+    if not late_stories(state, now).is_empty() { seen.add("late") }
     for page in Schedule(state, now).pages { seen.add(page.reason?.name else page.outlook.name) }
 
     for HeldTask { hold, .. } in state.held_tasks() {
@@ -112,7 +121,7 @@ test "that holds of nights with held, overdue and lapsed tasks, a last plan and 
 
   expect seen == Set.of<Text>([
     "held", "overdue", "lapsed", "last plan", "empty", "ready", "slipped", "on_time",
-    "past_closing", "nobody_in_time", "no_room",
+    "past_closing", "nobody_in_time", "copy_too_late", "no_room", "late",
   ])
 }
 

@@ -14,6 +14,12 @@ fn kept_pages(start: State) -> List<Text> {
     id = night.editor_ids[night.slots[booking.slot].editor]
     editor = state.editor(id)
     expect booking.starts_at >= (free_at.get(id) else minute(0)) + 15s
+    story = state.locate(job.story_id).story()
+    if start.locate(story.id).story().expected_at is some(at) {
+      expect booking.starts_at >= at + 15s
+      if not story.is_filed() { state.file_expected(story.id, "Text", story.words) }
+    }
+
     expect state.change_story(job.story_id, it => it.give(job.task, id, editor, booking.starts_at))
 
     headline: Line? = if job.task is :headline { "Headline" } else { none }
@@ -103,4 +109,17 @@ test "on 499 of 500 small nights, no way of sharing out the work keeps more page
     missed = exhaustive.most_pages(night) - kept_pages(night.state()).size
     expect missed == if seed == 317 { 1 } else { 0 }
   }
+}
+
+test "on 200 small nights with copy still to come, no way or order of working keeps more pages" {
+  set_time_limit(120s)
+  var overloaded = 0
+  for seed in 0..200 {
+    night = random_night(seed, editors: 3, pages: 5, max_stories: 2, length: 80).with_copy_out(seed)
+    most = exhaustive.most_pages_with_copy_out(night)
+    expect kept_pages(night.state()).size == most
+    if contenders(Night(night.state(), minute(0))).size > most { overloaded += 1 }
+  }
+
+  expect overloaded >= 50
 }

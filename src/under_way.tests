@@ -18,8 +18,9 @@ pub fn finish_at(edit state: State, held: HeldTask, now: Moment) {
 
 // Returns a busy night and the minute that it has reached. Its editors ask late, run over, change
 // their shifts and leave with tasks in hand, while stories come in and pages slip.
-pub fn night_under_way(seed: Int) -> (State, Int) {
-  var state = random_night(seed, editors: 6, pages: 8, max_stories: 2, length: 160).state()
+pub fn night_under_way(seed: Int, has_copy_out: Bool = false) -> (State, Int) {
+  night = random_night(seed, editors: 6, pages: 8, max_stories: 2, length: 160)
+  var state = if has_copy_out { night.with_copy_out(seed).state() } else { night.state() }
   var rng = random.new(seed), now = 0
   for step in 0..rng.between(10, 80) {
     id = "editor{rng.below(6)}"
