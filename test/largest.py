@@ -1,5 +1,7 @@
 #!/usr/bin/env python3
-"""Runs the largest night that the limits allow through the built server, and kills it midway."""
+"""Runs the largest night that the limits allow through the built server, and kills it midway.
+
+It then plans that night again with half of its stories still to come."""
 import http.client
 import json
 import os
@@ -76,6 +78,37 @@ def finish(editor, handout):
     call(editor, "POST /stories/{}/{}/finish", handout["story"]["id"], handout["task"], body=work)
 
 
+def report_times():
+    for route, seconds in slowest.items():
+        print(f"{seconds * 1000:6.0f} ms  {route}")
+    slowest.clear()
+
+
+def await_copy(chief, editors, pages, rng):
+    """Swaps every other story for an expected one, and works the night from there."""
+    for page in pages:
+        for story in call(chief, "GET /pages/{}", page)["stories"][::2]:
+            call(chief, "DELETE /stories/{}", story["id"], status=204)
+            listing = {"title": "t" * 200, "author": "editor0", "words": rng.randint(100, 1400),
+                       "expected_at": at(rng.randint(-10, 90))}
+            last = call(chief, "POST /pages/{}/expected", page, body=listing, status=201)["id"]
+    call(chief, "PATCH /stories/{}", last, body={"words": 50_000})
+
+    plan = call(chief, "GET /plan")
+    assert plan["late_stories"] and all(page["awaiting"] == STORIES // 2 for page in plan["pages"])
+    kept = [page for page in plan["pages"] if page["outlook"] == "on_time"]
+    assert 0 < len(kept) < PAGES
+
+    with ThreadPoolExecutor(10) as pool:
+        handouts = list(pool.map(lambda editor: call(editor, "POST /next"), editors[:10]))
+    assert all("text" in it["story"] and "expected_at" not in it["story"] for it in handouts)
+
+    longest = {"text": "\x01" * 100_000}
+    assert call(editors[0], "POST /stories/{}/file", last, body=longest)["words"] == 1
+    assert call(chief, "GET /stories/{}", last)["text"] == longest["text"]
+    return len(kept)
+
+
 def main():
     rng = random.Random(1)
     server = start()
@@ -113,14 +146,17 @@ def main():
             assert call(editor, "POST /next")["due_at"] == handout["due_at"]
             finish(editor, handout)
 
+        print(f"{kept} of {PAGES} pages kept")
+        report_times()
+        new_chief = {"name": f"editor{EDITORS - 2}", "password": "a long password"}
+        chief = call(None, "POST /login", body=new_chief)["token"]
+        print(f"{await_copy(chief, editors, pages, rng)} kept with copy out")
+        report_times()
+
         server.terminate()
         assert server.wait(30) == 0, "the server didn't stop cleanly"
     finally:
         server.kill()
-
-    print(f"{kept} of {PAGES} pages kept")
-    for route, seconds in slowest.items():
-        print(f"{seconds * 1000:6.0f} ms  {route}")
 
 
 main()
