@@ -1,7 +1,7 @@
 // What the plan means for each page, and who is booked to do what.
 part true_schedule, proofs/forecast
 
-import ./night { is_free_by, is_over_by, Night, Obstacle }
+import ./night { is_free_by, is_in_by, is_over_by, Night, Obstacle }
 import ./page { Page }
 import ./plan { Plan }
 import ./state { State }

@@ -34,12 +34,75 @@ spec fn Entry.fits(self, night: Night, slot: Slot) -> Bool {
 
 // When a job has to end, in microseconds, for those from this position on to follow it in time.
 spec fn must_end_by(entries: [Entry], night: Night, slot: Slot, position: Int) -> Int {
+  claim result <= slot.ends_at.micros()
   decreases entries.size - position
 
   entry = entries.get(position) else return slot.ends_at.micros()
   closes_at = night.pages.get(entry.page)?.closes_at else slot.ends_at
   ends_by = min(must_end_by(entries, night, slot, position + 1), closes_at.micros())
   ends_by - entry.cost.micros() - 15_000_000
+}
+
+// A job that's on time ends soon enough for those after it.
+proof fn has_time_to_spare(queue: Queue, night: Night, slot: Slot, position: Int) {
+  claim if queue.fits(night, slot) and queue.entries.get(position) is some(entry) {
+    entry.ends_at <= must_end_by(queue.entries, night, slot, position + 1)
+  }
+
+  decreases queue.entries.size - position
+
+  if 0 <= position < queue.entries.size { has_time_to_spare(queue, night, slot, position + 1) }
+}
+
+// Whether the job would be on time at this position, and so would those after it.
+spec fn Queue.has_time_at(
+  self,
+  night: Night,
+  slot: Slot,
+  position: Size,
+  job: Job,
+  cost: Cost,
+) -> Bool {
+  if position > @entries.size { return false }
+  free_at = if position == 0 {
+    slot.starts_at.micros()
+  } else {
+    @entries[position - 1].ends_at + 15_000_000
+  }
+
+  ends_at = max(free_at, job.not_before?.micros() else free_at) + cost.micros()
+  night.is_in_time(job.page, ends_at) and ends_at <= must_end_by(@entries, night, slot, position)
+}
+
+// Whether the jobs from this position on would still be on time if they waited until `free_at`.
+spec fn Queue.can_follow(self, night: Night, slot: Slot, from: Size, free_at: Int) -> Bool {
+  @fits(night, slot)
+    and slot.starts_at.micros() <= free_at
+    and (from == @entries.size or free_at - 15_000_000 <= must_end_by(@entries, night, slot, from))
+}
+
+// Whether the two have the same jobs, and the same times outside these positions.
+spec fn differ_only_between(entries: [Entry], others: [Entry], from: Int, to: Int) -> Bool {
+  entries.size == others.size and every i, entry in entries {
+    (entry.job, entry.page, entry.cost) == (others[i].job, others[i].page, others[i].cost)
+      and (from <= i < to or entry.ends_at == others[i].ends_at)
+  }
+}
+
+// Whether the jobs between these positions are on time, one after another, from `free_at` on.
+spec fn run_between(
+  entries: [Entry],
+  night: Night,
+  slot: Slot,
+  from: Size,
+  to: Int,
+  free_at: Int,
+) -> Bool {
+  to <= entries.size and every i in from..to {
+    entries[i].fits(night, slot)
+      and free_at + entries[i].cost.micros() <= entries[i].ends_at
+      and every earlier in from..i { entries[i].follows(entries[earlier]) }
+  }
 }
 
 // The queues and `slot_of` agree.

@@ -98,8 +98,12 @@ fn Timetable.opening_at_end(self, night: Night, job: Size, slot: Size) -> Openin
 
 // This is the only position worth trying when all the copy is in.
 inline fn Queue.position_by_page(self, night: Night, slot: Slot, job: Job, cost: Cost) -> Size? {
+  claim if result is some(at) { @has_time_at(night, slot, at, job, cost) }
+
   var position = @entries.size, ends_by = slot.ends_at.micros()
   while position > 0 and @entries[position - 1].page > job.page {
+    invariant position <= @entries.size and ends_by == must_end_by(@entries, night, slot, position)
+
     position -= 1
     entry = @entries[position]
     ends_by = entry.needs_editor_by(night, ends_by)
@@ -112,8 +116,13 @@ inline fn Queue.position_by_page(self, night: Night, slot: Slot, job: Job, cost:
 
 // Of the positions where it fits, the job takes the first whose entry gives way, or else the last.
 fn Queue.best_position(self, night: Night, slot: Slot, job: Job, cost: Cost) -> Size? {
+  claim if result is some(at) { @has_time_at(night, slot, at, job, cost) }
+
   var position = @entries.size, ends_by = slot.ends_at.micros(), best: Size? = none
   loop {
+    invariant position <= @entries.size and ends_by == must_end_by(@entries, night, slot, position)
+    invariant if best is some(at) { @has_time_at(night, slot, at, job, cost) }
+
     ends_at = end_of(job, cost, @free_at(slot, position))
     if ends_at <= min(ends_by, closing(night, job.page))
         and (best is none or @entries[position].gives_way(ends_at - cost.micros(), job.page)) {
@@ -221,17 +230,43 @@ fn Timetable.book(edit self, night: Night, opening: Opening) {
 }
 
 fn Queue.insert(edit self, night: Night, slot: Slot, position: Size, entry: Entry) {
+  claim if (old self).fits(night, slot) and (old self).has_room(night, slot, position, entry) {
+    @fits(night, slot)
+  }
+
+  claim @entries.size == (old @entries).size + 1 and @entries[position].job == entry.job
+  claim every i, it in old @entries {
+    @entries[if i < position { i } else { i + 1 }].job == it.job
+  }
+
+  @retime(night, slot, position, entry.ends_at + gap)
   @entries.insert(position, entry)
   @room = @room - entry.cost - time_to_ask
-  @retime(night, slot, from: position + 1)
 }
 
-// Has each job from this position on start as soon as it can.
-fn Queue.retime(edit self, night: Night, slot: Slot, from: Size) {
-  var free_at = @free_at(slot, from)
-  for edit entry in @entries[from..] {
-    entry.ends_at = end_of(night.jobs[entry.job], entry.cost, free_at)
-    free_at = entry.ends_at + gap
+// Has each job from this position on start as soon as it can, for an editor who's ready at
+// `free_at`.
+fn Queue.retime(edit self, night: Night, slot: Slot, from: Size, free_at: Micros) {
+  require from <= @entries.size
+  spec was = old @entries
+  spec has_time = (old self).can_follow(night, slot, from, free_at)
+  claim differ_only_between(@entries, was, from, was.size)
+  claim if has_time { run_between(@entries, night, slot, from, was.size, free_at) }
+
+  var next = free_at
+  for position in from..@entries.size {
+    invariant differ_only_between(@entries, was, from, position)
+    invariant if has_time {
+      run_between(@entries, night, slot, from, position, free_at)
+        and free_at <= next
+        and (every i in from..position { @entries[i].ends_at + 15_000_000 <= next })
+        and (position == was.size or next - 15_000_000 <= must_end_by(was, night, slot, position))
+    }
+
+    proof has_time_to_spare(old self, night, slot, position)
+    edit entry = @entries[position]
+    entry.ends_at = end_of(night.jobs[entry.job], entry.cost, next)
+    next = entry.ends_at + gap
   }
 }
 
@@ -241,7 +276,17 @@ pub fn Timetable.remove_page(edit self, night: Night, page: Size) {
   @pages.retain(each => each != page)
   used = Set.of(night.pages[page].jobs.filter_map(job => @slot_of[job]))
   for job in night.pages[page].jobs { @cancel(night, job) }
-  for slot in used { @queues[slot].retime(night, night.slots[slot], from: 0) }
+  for slot in used { @close_up(night, slot) }
+}
+
+// Moves a slot's jobs up, into the time of any that were canceled.
+fn Timetable.close_up(edit self, night: Night, slot: Size) {
+  claim if (old self).is_sound(night) { @is_sound(night) }
+
+  free = night.slots[slot]
+  edit queue = @queues[slot]
+  proof has_time_to_spare(queue, night, free, 0)
+  queue.retime(night, free, 0, free.starts_at.micros())
 }
 
 fn Timetable.cancel(edit self, night: Night, job: Size) {

@@ -9,7 +9,8 @@ spec fn Schedule.can_be_done(self, state: State, now: Moment) -> Bool {
 
 // The task is open, and the editor may have it. It takes as long as their pace says, and lies
 // within one of their shifts. It starts at least 15 seconds after that shift does, after they
-// should have finished any task that they have now, and after they last finished one.
+// should have finished any task that they have now, and after they last finished one. If its story
+// is expected, it also starts at least 15 seconds after that should arrive.
 spec fn Assignment.can_be_done(self, state: State, now: Moment) -> Bool {
   opaque
   state.story(@story) is some(story)
@@ -18,6 +19,7 @@ spec fn Assignment.can_be_done(self, state: State, now: Moment) -> Bool {
     and story.could_go_to(@task, @editor, now)
     and @ends_at - @starts_at == editor.estimate(@task, story.words)
     and now <= @starts_at
+    and is_in_by(story, @starts_at, now)
     and (any shift in editor.shifts {
       shift.starts_at + 15s <= @starts_at and @ends_at <= shift.ends_at
     })

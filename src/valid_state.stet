@@ -117,11 +117,11 @@ pub spec fn State.differs_only_in(self, earlier: State, story_id: Str, task: Tas
   }
 }
 
-// Whether each task is as it was or has been put back, and those who still have one are as they
-// were. Unlike `keeps_desk_rules`, two such steps make one.
+// Whether each task is as it was or has been put back, those who still have one are as they were,
+// and no story has been filed. Unlike `keeps_desk_rules`, two such steps make one.
 pub spec fn State.only_takes_back(self, earlier: State) -> Bool {
   not earlier.is_valid()
-    or (@is_valid() and every id: Text, task: Task {
+    or (@is_valid() and @expects_the_same(earlier) and every id: Text, task: Task {
       match @progress(id, task) {
         :waiting => true
         :held(hold) => earlier.progress(id, task) == :held(hold)
@@ -129,6 +129,10 @@ pub spec fn State.only_takes_back(self, earlier: State) -> Bool {
         :done(_) => earlier.progress(id, task) is :done(_)
       }
     })
+}
+
+spec fn State.expects_the_same(self, earlier: State) -> Bool {
+  every id: Text { @story(id)?.expected_at == earlier.story(id)?.expected_at }
 }
 
 // Whether the two have the same pages and stories, which differ only in tasks that weren't done.

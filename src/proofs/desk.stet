@@ -15,6 +15,7 @@ spec fn is_idle(state: State, editor_id: Str, now: Moment) -> Bool {
 spec fn could_take(state: State, story_id: Str, task: Task, editor_id: Str, now: Moment) -> Bool {
   editor = state.editor(editor_id)
   state.story(story_id) is some(story)
+    and story.expected_at is none
     and story.progress(task).is_open(now)
     and story.could_go_to(task, editor_id, now)
     and any shift in editor.shifts {
