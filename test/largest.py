@@ -86,6 +86,8 @@ def report_times():
 
 def await_copy(chief, editors, pages, rng):
     """Swaps every other story for an expected one, and works the night from there."""
+    for i in range(20):  # They finished a task at once, which would make the night an easy one.
+        call(chief, "DELETE /editors/{}/pace", f"editor{i}", status=204)
     for page in pages:
         for story in call(chief, "GET /pages/{}", page)["stories"][::2]:
             call(chief, "DELETE /stories/{}", story["id"], status=204)
