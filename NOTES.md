@@ -25,10 +25,10 @@ None.
 - No time is needed after a task, so it may end exactly at a closing time or a shift's end. Estimates, `due_at` and paces don't include the 15 seconds.
 - The plan only knows of stories that are filed or expected. It books an expected one no sooner than 15 seconds after it should arrive, and the time before that can go to any page.
 - An expected story isn't late at its `expected_at`, only after it. Late stories are listed even if their page has slipped.
-- An editor who's waiting for copy is given filed work if their own bookings could follow it, in the same order, and all be on time.
+- An editor who's waiting for copy is given filed work if their own bookings could follow it, in the same order, and all be on time. None is moved to someone else to make room.
 - Patching or filing a story is refused with 404, 403, 409 `already_filed` and 400, in that order. A patch may be empty.
 - An expected story stays if its author is let go, until the chief withdraws it or takes them on again.
-- A plan is saved before it's shown, and the next one starts from it. So on a full disk, `GET /plan` fails with 507 once the plan has changed.
+- A plan is saved before it's shown, and the next one starts from it. So on a full disk, `GET /plan` fails with 507 once the plan has changed. So does a `POST /next` that would have said `waiting_for_copy`.
 - A proposal changes nothing until the chief acts on it, but editors work on the kept pages first. Time that those can't use goes to the other pages by closing time, with the slipped ones last.
 - An editor who asks may get a task that the plan had for someone else, if its page is earlier than their own and nothing becomes late.
 - A word is anything between spaces, and a title or a headline is any text that isn't blank.
@@ -38,5 +38,5 @@ None.
 - Once its holder's shift ends, a task can go to anyone. Until it does, or they're given another, it shows as theirs and they may finish it, but that doesn't count toward their pace.
 - A task is put back if its holder's new shifts leave no time for it. Someone who stops being an editor also loses their shifts and pace, and the time of their last finish.
 - An editor's shifts can't touch or overlap, and a task is never split between two.
-- The chief closes pages, since the service can't tell whether another story is on its way. A page can be closed late, or with no stories. Closed pages are kept for good.
-- The limits are 64 open pages, 30 stories on a page, 100,000 bytes in a story, 200 characters in a page's name, a title or a headline, 100 editors, and 12 shifts for each.
+- The chief closes pages, since a story that nobody listed may still be on its way. A page can be closed late, or with no stories. Closed pages are kept for good.
+- The limits are 64 open pages, 30 stories on a page, 100,000 bytes in a story, 50,000 words in an expected one, 200 characters in a page's name, a title or a headline, 100 editors, and 12 shifts for each.

@@ -2,7 +2,7 @@
 
 An HTTP service that feeds stories to a student newspaper's editors so that whole pages close on time, and names the pages to give up early.
 
-The chief lists pages, writers file stories, and editors list their shifts and ask for their next task. The service estimates each task from its word count and the editor's measured pace, and plans to finish as many pages as it can. NOTES.md has the rules, and the choices made where the spec is silent.
+The chief lists pages and the stories to expect, writers file stories, and editors list their shifts and ask for their next task. The service estimates each task from its word count and the editor's measured pace, and plans to finish as many pages as it can. NOTES.md has the rules, and the choices made where the spec is silent.
 
 ## Run it
 
@@ -56,36 +56,44 @@ Bodies are JSON, times are RFC 3339, and a failure is `{"error": code, "message"
 | `POST /pages/:id/close` | chief | Closes it, or fails with 409 `unfinished` |
 | `DELETE /pages/:id` | chief | Deletes an open page that has no stories |
 | `POST /pages/:id/stories` | writer | `{title, text}` |
-| `GET /stories/:id` | writer | Its text, its headline and who has each task |
+| `POST /pages/:id/expected` | chief | `{title, author, words, expected_at}` lists a story that's still to come, or fails with 409 `not_staff` for an outsider |
+| `PATCH /stories/:id` | its author, or chief | Any of `{words, expected_at}`, or 409 `already_filed` |
+| `POST /stories/:id/file` | its author | `{text}` files an expected story, or 409 `already_filed` |
+| `GET /stories/:id` | writer | Its text, its headline and who has each task. An expected story has `expected_at`, and no text |
 | `DELETE /stories/:id` | its author, or chief | Withdraws it |
 | `GET /editors` | writer | The shifts and pace of each editor who has listed shifts |
 | `PUT /editors/:name/shifts` | that editor, or chief | `{shifts: [{starts_at, ends_at}]}` replaces them all |
 | `DELETE /editors/:name/pace` | that editor, or chief | Forgets the measured pace |
-| `POST /next` | editor | The caller's task with its story, or 409 `off_shift` or `nothing_fits` |
+| `POST /next` | editor | The caller's task with its story, or 409 `off_shift`, `waiting_for_copy` or `nothing_fits` |
 | `POST /stories/:id/:task/finish` | its holder | `{}` for `first_reading` and `second_reading`, and `{headline}` for `headline` |
 | `POST /stories/:id/:task/release` | its holder, or chief | Puts the task back |
-| `GET /plan` | writer | The pages to `let_slip`, all open `pages`, and the `bookings` of editors to tasks |
+| `GET /plan` | writer | The pages to `let_slip`, all open `pages`, the `bookings` of editors to tasks, and the `late_stories` |
 
 If a list of people or pages has a `next`, pass that as `?from=` for the rest.
 
-In the plan, a page's `outlook` is `empty`, `on_time` (with `ready_at`), `ready` to close, `slipped` or `let_slip`. The `reason` to let one slip is `past_closing`, `nobody_in_time` (one of its tasks can't be done in time, whatever else is dropped) or `no_room` (the plan couldn't fit it in).
+In the plan, a page's `outlook` is `empty`, `on_time` (with `ready_at`), `ready` to close, `slipped` or `let_slip`. The `reason` to let one slip is `past_closing`, `nobody_in_time` (one of its tasks can't be done in time, whatever else is dropped, even with all its stories in now), `copy_too_late` (one can't, but each could with the stories in) or `no_room` (the plan couldn't fit it in).
 
 The plan leaves editors 15 seconds to ask for each task. A booking starts no sooner than that after the start of its shift, the editor's booking before it, the expected end of the task that they hold, and the moment when they last finished one. Those seconds aren't started over, so **an editor who has been free for longer is booked from now, with no margin,** and any wait of theirs can cost a page. Nobody has to wait: an editor who asks sooner gets their task at once.
+
+An expected story is booked by its `words`, from 15 seconds after it should arrive, and counts in its page's `awaiting`. Once its `expected_at` has passed, it's in `late_stories` as `{id, title, author, page, expected_at}`, and is taken to arrive one minute from now. **That minute is a guess,** made again at every look, so a page with a late story can show as `on_time` until just before it's lost. Chase the writer, and patch in their new time.
+
+An editor who's booked for an expected story is given filed work meanwhile, if that leaves every kept page on time. Otherwise they get `waiting_for_copy` if the booking is in this shift, and should stay. Bookings can move earlier, as when a story is filed, so they should watch the plan or keep asking.
 
 ## How sure it is
 
 **Proved, for every route**
-- No story has a reading held or done by its author, or both readings by one editor. Its author is the person who filed it.
-- Every task on a closed page is done, and a closed page is never changed or removed.
+- No story has a reading held or done by its author, or both readings by one editor. Its author is the person who filed it, so only the author who was named files an expected story.
+- No task of an expected story is held or done. That filing it saves its text is only tested.
+- Every story on a closed page is filed and every task is done, and a closed page is never changed or removed.
 - A task is given only if it's estimated to end within a saved shift that has begun. If the shifts are edited, it's kept only if it still fits, or its old shift had already ended.
 - That estimate is the story's words, or one headline, at the editor's saved pace, rounded up to a second. Counting the words is only tested.
 - An editor has one task at a time, and only they can finish it.
-- While a story is on its page, its finished tasks, headline, author, title and length never change.
+- While a story is on its page, its finished tasks, headline, author and title never change. Once it's filed it stays so, and its length never changes.
 
 **Proved, of the functions that the routes call**
 - If the plan calls a page `on_time`, its `ready_at` is no later than its closing time. By then each of its tasks is done, or its holder is expected to have finished, or its booking has ended.
-- The bookings can all be carried out. Each is for an open task and an editor who may have it, takes as long as their pace says, and lies within one of their shifts. It starts at least 15 seconds after that shift does, after the task that they have now should end, and after their saved last finish. No two are less than 15 seconds apart for an editor, give one task to two editors, or give one editor both readings.
-- The planner and the story agree on who may have a task, so `POST /next` never chooses one that's then refused.
+- The bookings can all be carried out. Each is for an open task and an editor who may have it, takes as long as their pace says, and lies within one of their shifts. It starts at least 15 seconds after that shift does, after the task that they have now should end, and after their saved last finish. For an expected story, it also starts at least 15 seconds after `expected_at`, and if that has passed, 75 seconds from now. No two are less than 15 seconds apart for an editor, give one task to two editors, or give one editor both readings.
+- The planner and the story agree on who may have a task and when, so `POST /next` never chooses one that's then refused.
 - An open page whose work is done can be closed, and a task's holder can finish it.
 - A story never gives away a task that's done, or whose holder's shift is still running.
 - A task that's finished within its shift adds its time to the editor's pace, which is their last ten measurements of that kind. Finishing any task saves that moment as their last finish. That other changes keep it is only tested.
@@ -96,13 +104,13 @@ The proofs stop here:
 - They don't say that a request is answered. That the search never books a task twice is checked on every call, and would end in a 500.
 - They'd allow a plan that let every page slip, and a desk that handed out nothing.
 
-**Checked at every change,** which is refused otherwise: only the chief decides about pages or speaks for another editor (but an old chief's shifts and pace go with their role), a story's text never changes, and the limits on open pages and editors. The rules about closed pages, finished work, one task each and fitting a shift are checked as well as proved.
+**Checked at every change,** which is refused otherwise: only the chief decides about pages, lists an expected story or speaks for another editor (but an old chief's shifts and pace go with their role), a story's text never changes once it's filed, and the limits on open pages and editors. The rules about closed pages, finished work, one task each and fitting a shift are checked as well as proved.
 
 **Only tested**
-- How many pages the plan keeps. It comes from a limited search, so it can keep fewer than is possible. It matches an exhaustive search on 499 of 500 small nights, and keeps one page fewer on the other. Before it left time to ask, on nights of 12 to 24 pages with 5% or less to spare, it could name one page too many, and with two editors and 64 full pages it kept 40 where 44 fit.
-- That it keeps its word. On simulated nights where the estimates hold and editors take up to 15 seconds to ask, from the start or from partway through, the pages it keeps close on time unless it finds a way to close more. Nor is a page given up for nothing when editors finish early, offer more time or leave once their booked work is done.
-- The rest of what the chief is shown: the other outlooks, the reasons, editors' names, and that bookings and `ready_at` are no later than they need be. Schedules are carried out on nights with held, overdue and lapsed tasks and an earlier plan.
-- Which task an editor gets next, and that they get one if they can, without waiting out the 15 seconds.
+- How many pages the plan keeps. It comes from a limited search, so it can keep fewer than is possible. It matches an exhaustive search on 499 of 500 small nights, and keeps one page fewer on the other. With half of the stories expected, it matches on 200 of 200, and larger such nights haven't been compared. Before it left time to ask, on nights of 12 to 24 pages with 5% or less to spare, it could name one page too many, and with two editors and 64 full pages it kept 40 where 44 fit.
+- That it keeps its word. On simulated nights where the estimates hold and editors take up to 15 seconds to ask, from the start or from partway through, the pages it keeps close on time unless it finds a way to close more. So they do on nights with expected stories that come by their time and within their words, where editors ask as their bookings start, or sooner. Nor is a page given up for nothing when editors finish early, offer more time or leave once their booked work is done.
+- The rest of what the chief is shown: the other outlooks, the reasons, `awaiting`, `late_stories`, editors' names, and that bookings and `ready_at` are no later than they need be. Schedules are carried out on nights with held, overdue and lapsed tasks and an earlier plan.
+- Which task an editor gets next, and that they get one if they can, without waiting out the 15 seconds. So are `waiting_for_copy`, and that work given meanwhile makes no kept page late.
 - Who may call each route, and that someone who isn't on the staff can't tell that a story was filed. package.stet keeps the callers that name no role, such as `SignedIn`, to the routes for accounts. Only the tests would notice a route that asks for too low a role.
 - That the account in `CHIEF_NAME` becomes the only chief, and which passwords and sessions open an account after a promotion or a new password.
-- Recovery from crashes, and the largest night, which takes 100 to 200 ms to plan. `GET /plan` plans twice when it has a new plan to save.
+- Recovery from crashes, and the largest night, which takes up to 200 ms to plan, with or without expected stories. `GET /plan` plans twice when it has a new plan to save, and so does a `POST /next` that says `waiting_for_copy`.

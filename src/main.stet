@@ -4,12 +4,13 @@
 // What must never happen (see NOTES.md), and what stops it:
 // - Someone reads their own story, or does both its readings. The claims on Story, and
 //   `credits_filer` in valid_state.stet.
+// - A task is handed out, or a page closes, before a story is filed. The claims on Story and Page.
 // - A page closes with work to do, or changes afterward. The claims on Page, and `State.rules`.
 // - An editor is given more than their shift has time for. The claims on `Story.give` and
 //   `Editor.estimate`, and `keeps_shifts` in valid_state.stet.
 // - An editor has two tasks, or finished work is undone. `State.rules`, and valid_state.stet.
-// - The plan promises a page that can't be done, or leaves an editor no time to ask. The claim on
-//   `Schedule.new`, whose terms are in true_schedule.stet.
+// - The plan promises a page that can't be done, leaves an editor no time to ask, or books a story
+//   before it should arrive. The claim on `Schedule.new`, whose terms are in true_schedule.stet.
 // - The plan gives up a page that it promised, and gains nothing. Each plan that's shown or
 //   followed is saved for the next to start from, and desk.tests plays nights out.
 // - An outsider sees a story, or someone takes the chief's decisions. Each handler's caller, from
