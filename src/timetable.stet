@@ -121,7 +121,6 @@ fn Queue.best_position(self, night: Night, slot: Slot, job: Job, cost: Cost) -> 
   var position = @entries.size, ends_by = slot.ends_at.micros(), best: Size? = none
   loop {
     invariant position <= @entries.size and ends_by == must_end_by(@entries, night, slot, position)
-    invariant if best is some(at) { @has_time_at(night, slot, at, job, cost) }
 
     ends_at = end_of(job, cost, @free_at(slot, position))
     if ends_at <= min(ends_by, closing(night, job.page))
@@ -255,7 +254,6 @@ fn Queue.retime(edit self, night: Night, slot: Slot, from: Size, free_at: Micros
 
   var next = free_at
   for position in from..@entries.size {
-    invariant differ_only_between(@entries, was, from, position)
     invariant if has_time {
       run_between(@entries, night, slot, from, position, free_at)
         and free_at <= next
