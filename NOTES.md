@@ -1,10 +1,10 @@
 # Notes
 
 ## Open questions about the spec
-None.
+- **Should someone who has read a story be able to join its byline?** The ticket for co-authors doesn't mention readings. A shared story is taken to be each co-author's own, so rule 1 bars them from reading it. Finished work can't be undone, so a list that names one of its readers is refused. To credit them, the story has to be withdrawn and filed again.
 
 ## Rules that must always hold
-1. Nobody reads their own story, or is booked to, whether it's expected or filed, even after a promotion or a new password.
+1. Nobody reads their own story, or is booked to, whether they're its author or a co-author, and whether it's expected or filed, even after a promotion or a new password.
 2. A story's two readings go to different editors, also after a promotion or a new password.
 3. A page closes only when all its stories' tasks are done, and it never changes after that.
 4. No editor is given a task that's estimated to run past the end of their shift.
@@ -14,13 +14,19 @@ None.
 8. After a start with a good password, `CHIEF_NAME` is the only chief. A promoted account opens only to `CHIEF_PASSWORD`.
 9. The plan leaves an editor 15 seconds to ask for each task, as README.md counts them, but nobody is made to wait.
 10. No task of a story is handed out before its author files it, and its page can't close while it's expected.
+11. A story has at most three co-authors. They're all different people, and none is its author.
+12. Only a story's author or the chief changes its co-authors.
 
 ## Other rules
 - A server is one newspaper. Its one chief is named in its settings, and can also write and edit.
 - Anyone can sign up under any free name, even an email address, and nothing checks whose it is. The chief has to ask before giving it a role.
 - The chief can replace anyone else's password, and so could log in as them. Nothing else of theirs changes but their sessions.
 - A story's tasks have no order, so its two readings and its headline can be done at the same time.
-- A writer may headline their own story.
+- An author or a co-author may headline their own story.
+- Someone who has one of a story's readings, even past the end of their shift, can't be made its co-author until that task is put back. Someone who's taken off a byline may read the story.
+- A byline is taken even if it leaves too few editors to read the story. The plan then proposes to let its page slip.
+- A list of co-authors is refused in this order: 404 for the story, 403, 409 `page_closed`, 400 for a missing or long list, 404 or 409 `not_staff` for the first name that isn't on the staff, 400 for a repeat or the author, and 409 `is_reader`. An outsider gets 403 even for an unknown story.
+- A co-author who's let go stays on the byline, but a new list can't name them.
 - Pages count the same, and the plan keeps as many as its limited search finds room for. To save the front page, the chief lets another page slip.
 - No time is needed after a task, so it may end exactly at a closing time or a shift's end. Estimates, `due_at` and paces don't include the 15 seconds.
 - The plan only knows of stories that are filed or expected. It books an expected one no sooner than 15 seconds after it should arrive, and the time before that can go to any page.
