@@ -21,8 +21,11 @@ pub fn count_words(text: Str) -> WordCount? {
 expect count_words(" Dean\u{a0}quits,\n\nagain ") == 3
 expect count_words("\u{a0}") is none
 
-// The text is stored apart, since it's long and never changes. `author` is a member's id. Until the
-// story is filed, it has an `expected_at`, and its `words` are what was promised.
+pub type Coauthors = List<Text> where it.size <= 3, "must have at most three people"
+
+// The text is stored apart, since it's long and never changes. `author` and `coauthors` are
+// members' ids. Until the story is filed, it has an `expected_at`, and its `words` are what was
+// promised.
 pub type Story {
   pub readonly id: Text,
   pub readonly title: Line,
@@ -33,7 +36,12 @@ pub type Story {
   pub readonly headlining: Progress = :waiting,
   pub readonly headline: Line? = none,
   pub readonly expected_at: Moment? = none,
+  pub readonly coauthors: Coauthors = [],
 }
+  // It has at most three co-authors, who are all different, and none is its author.
+  claim @coauthors.size <= 3 and every j in 0..@coauthors.size {
+    @coauthors[j] != @author and every i in 0..j { @coauthors[i] != @coauthors[j] }
+  }
   // No task of a story is handed out before it's filed.
   claim if @expected_at is not none {
     @first_reading is :waiting and @second_reading is :waiting and @headlining is :waiting
@@ -99,6 +107,14 @@ pub fn Story.file(edit self, words: WordCount) {
   @check_expected()
   @words = words
   @expected_at = none
+}
+
+pub fn Story.set_coauthors(edit self, take ids: Coauthors) {
+  if ids.has(@author) or Set.of(ids).size < ids.size {
+    fail error.bad_request("Name each co-author once, and leave out the story's author.")
+  }
+
+  @coauthors = ids
 }
 
 pub fn Story.progress(self, task: Task) -> Progress {

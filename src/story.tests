@@ -81,3 +81,21 @@ test "a story's length and time can change only while it's expected" {
   expect story.file(400) fails error.Error { status: 409, .. }
   expect story == Story("id", "Vote", "wes", 300)
 }
+
+test "co-authors replace the earlier ones, keep their order, and stay when the story is filed" {
+  var story = Story.expected("id", "Vote", "wes", 500, minute(10))
+  expect story.coauthors == []
+  story.set_coauthors(["wyn", "val"])
+  story.set_coauthors(["uma", "val", "tom"])
+  story.file(300)
+  expect story.coauthors == ["uma", "val", "tom"]
+  story.set_coauthors([])
+  expect story == Story("id", "Vote", "wes", 300)
+}
+
+test "nobody is on a byline twice" {
+  var story = story_by("wes")
+  ids = each<Coauthors>(["wes"], ["val", "wes"], ["val", "val"], ["val", "uma", "val"])
+  expect story.set_coauthors(ids) fails error.Error { status: 400, .. }
+  expect story == story_by("wes")
+}
