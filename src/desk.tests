@@ -75,6 +75,17 @@ test "spare work may end just as the shift does, but no later" {
   }
 }
 
+test "a co-author is given no reading, not even as spare work" {
+  var state = with_editors(["ann", "bo", "cy"])
+  add_page(edit state, "front", each(1, 100), [("wes", 1000)])
+  state.change_story("front0", story => story.set_coauthors(["ann"]))
+  held = next_task(edit state, "ann", minute(5))
+  expect held.task is :headline
+  finish_at(edit state, held, minute(7))
+  expect ask(edit state, "ann", now: 7) == ""
+  for id in ["bo", "cy"] { expect ask(edit state, id, now: 7) == "front0" }
+}
+
 test "no task of an expected story is handed out, even when it's late or its page has slipped" {
   var state = with_editors(["ann", "bo"])
   add_page(edit state, "front", 100, [])

@@ -347,3 +347,18 @@ test "stories are late once their time has passed, and are listed by that time a
   expect late_stories(state, evening(30) + 1ms).map(it => it.id) == ["arts2", "arts1", "front0"]
   expect Schedule(state, evening(0)).pages.map(it => it.awaiting) == [1, 3]
 }
+
+// ## Co-authors
+
+test "a new co-author's booking goes to someone else, or else their page is let slip" {
+  var state = awaiting_front(closes_at: evening(120))
+  if each(false, true) { state.file_expected("front0", "Text", 500) }
+  Schedule(state, evening(0)).plan.save(edit state)
+  state.change_story("front0", story => story.set_coauthors(["ann"]))
+  expect Schedule(state, evening(0)).pages[0].reason == :nobody_in_time
+
+  add_editor(edit state, "cy", 3, [(18 * 60, 22 * 60)])
+  readings = Schedule(state, evening(0)).assignments.filter(it => it.task.is_reading())
+  expect readings.map(it => it.editor).sorted() == ["bo", "cy"]
+  expect outlooks(state) == [:on_time]
+}

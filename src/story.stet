@@ -48,6 +48,9 @@ pub type Story {
   }
   // Nobody reads their own story.
   claim assignee(@first_reading) != @author and assignee(@second_reading) != @author
+  claim every id in @coauthors {
+    assignee(@first_reading) != id and assignee(@second_reading) != id
+  }
   // Its two readings go to different editors.
   claim assignee(@first_reading) is none or assignee(@first_reading) != assignee(@second_reading)
   // The headline's task can't be done without writing one.
@@ -114,7 +117,16 @@ pub fn Story.set_coauthors(edit self, take ids: Coauthors) {
     fail error.bad_request("Name each co-author once, and leave out the story's author.")
   }
 
+  // A hold that has lapsed counts too, since its editor may still finish the reading.
+  if ids.any(id => @first_reading.is_by(id) or @second_reading.is_by(id)) {
+    fail error.conflict("Someone on that list has or did one of its readings.", code: "is_reader")
+  }
+
   @coauthors = ids
+}
+
+fn Story.is_written_by(self, member_id: Str) -> Bool {
+  member_id == @author or @coauthors.has(member_id)
 }
 
 pub fn Story.progress(self, task: Task) -> Progress {
@@ -143,11 +155,12 @@ pub fn Story.keeps_work_of(self, earlier: Story) -> Bool {
 fn Story.allows(self, task: Task, editor_id: Str) -> Bool {
   // Only the two rules about readings bar anyone.
   spec other = if task is :first_reading { @second_reading } else { @first_reading }
-  claim result == (task is :headline or (editor_id != @author and assignee(other) != editor_id))
+  spec is_own = editor_id == @author or any id in @coauthors { id == editor_id }
+  claim result == (task is :headline or (not is_own and assignee(other) != editor_id))
 
   match task {
-    :first_reading => editor_id != @author and not @second_reading.is_by(editor_id)
-    :second_reading => editor_id != @author and not @first_reading.is_by(editor_id)
+    :first_reading => not @is_written_by(editor_id) and not @second_reading.is_by(editor_id)
+    :second_reading => not @is_written_by(editor_id) and not @first_reading.is_by(editor_id)
     :headline => true
   }
 }
@@ -175,7 +188,7 @@ pub fn Story.could_go_to(self, task: Task, editor_id: Str, now: Moment) -> Bool 
     :headline => return true
   }
 
-  editor_id != @author and (other.is_open(now) or not other.is_by(editor_id))
+  not @is_written_by(editor_id) and (other.is_open(now) or not other.is_by(editor_id))
 }
 
 // Gives the task to this editor, or returns false if a rule forbids that.

@@ -99,3 +99,32 @@ test "nobody is on a byline twice" {
   expect story.set_coauthors(ids) fails error.Error { status: 400, .. }
   expect story == story_by("wes")
 }
+
+test "a co-author may write the headline, but not read until they're off the byline" {
+  var story = story_by("wes")
+  story.set_coauthors(["ann", "bo", "cy"])
+  (task, id) = (each(Task.all), each("ann", "bo", "cy"))
+  expect story.could_go_to(task, id, minute(0)) == (task is :headline)
+  expect story.give(task, id, editor_between(0, 60), minute(0)) == (task is :headline)
+
+  story.release(task)
+  story.set_coauthors([])
+  expect story.give(task, id, editor_between(0, 60), minute(0))
+}
+
+test "whoever has or did a reading can't become a co-author, but a headline's writer can" {
+  var story = story_by("wes")
+  task = each(Task.all)
+  headline: Line? = if task is :headline { "Dean out" } else { none }
+  expect story.give(task, "ann", editor_between(0, 60), minute(0))
+  if each(false, true) { _ = story.finish(task, "ann", headline, minute(1)) }
+
+  before = copy story
+  if task is :headline {
+    story.set_coauthors(["val", "ann"])
+    expect story.progress(task) == before.progress(task)
+  } else {
+    expect story.set_coauthors(["val", "ann"]) fails error.Error { code: "is_reader", .. }
+    expect story == before
+  }
+}
