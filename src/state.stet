@@ -278,6 +278,15 @@ pub State is saved_state.Stored {
 
     tx.guard_rule("only the chief lists an expected story", lists_nothing or access.is_chief(tx))
 
+    only_own_bylines = pages.all_changes(before.pages, (_, was, now) => {
+      if was is some(a) and now is some(b) { keeps_others_bylines(a, b, tx.user_id) } else { true }
+    })
+
+    tx.guard_rule(
+      "only its author or the chief changes a story's co-authors",
+      only_own_bylines or access.is_chief(tx),
+    )
+
     // The settings can let a chief go, in a change that has no caller.
     only_own_row = editors.all_changes(before.editors, (id, _, now) => {
       id == tx.user_id or (now is none and access.is_letting_go(tx, id))
@@ -307,6 +316,14 @@ fn keeps_finished_work(before: Page, after: Page) -> Bool {
 
 fn expects_no_more(before: Page, after: Page) -> Bool {
   after.stories.all(story => story.is_filed() or before.find_story(story.id) is not none)
+}
+
+fn keeps_others_bylines(before: Page, after: Page, user_id: Str) -> Bool {
+  after.stories.all(now => {
+    before.stories.all(was => {
+      was.id != now.id or was.coauthors == now.coauthors or was.author == user_id
+    })
+  })
 }
 
 // Tests each task that this change hands out, and each whose holder's shifts it changes.

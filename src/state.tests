@@ -2,7 +2,7 @@
 // would notice if a rule were weakened or removed.
 import ./access { Role }
 import ./editor { Shift }
-import ./story { Line, WordCount }
+import ./story { Coauthors, Line, WordCount }
 
 const start = Moment.epoch()
 
@@ -110,6 +110,25 @@ test "only the chief lists an expected story, whose text then comes once" {
   expect tx.broken_rule is none
   saved_state.run_rules(filed, listed, edit tx)
   expect tx.broken_rule is not none
+}
+
+test "only its author or the chief changes a story's co-authors" {
+  var before = night()
+  before.change_story("dean", it => it.set_coauthors(["wyn", "val"]))
+  var after = copy before
+  ids = each<Coauthors>([], ["val", "wyn"], ["wyn", "val", "uma"])
+  after.change_story("dean", it => it.set_coauthors(ids))
+
+  for (user_id, role) in [
+    ("wes", Role.writer),
+    ("wyn", Role.writer),
+    ("ann", Role.editor),
+    ("chief", Role.chief),
+  ] {
+    var tx = saved_state.fake_tx(user_id, start, role.rank)
+    saved_state.run_rules(before, after, edit tx)
+    expect (tx.broken_rule is none) == (user_id is "wes" | "chief")
+  }
 }
 
 test "an editor has one task at a time" {
