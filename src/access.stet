@@ -38,6 +38,16 @@ pub fn is_letting_go(tx: Tx, member_id: Str) -> Bool {
 // so like any other name it says nothing about who signed up with it.
 pub fn member_named(tx: Tx, name: Str) -> Member { error.found(tx.members.any_by_name(name)) }
 
+// Like `member_named`, but also fails with 409 for an outsider.
+pub fn staff_named(tx: Tx, name: Str) -> Member {
+  member = member_named(tx, name)
+  if member.role < Role.writer.rank {
+    fail error.conflict("That person isn't on the staff.", code: "not_staff")
+  }
+
+  member
+}
+
 // Fails with 403 unless the change is being made by this member or by the chief.
 pub fn permit_self_or_chief(tx: Tx, member_id: Str) {
   if tx.user_id != member_id and not is_chief(tx) { fail error.forbidden() }

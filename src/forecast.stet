@@ -45,8 +45,15 @@ pub fn Schedule.new(state: State, now: Moment) -> Schedule {
   schedule
 }
 
-// `author` is a member's id, and `page` is a page's.
-pub data LateStory { id: Text, title: Text, author: Text, page: Text, expected_at: Moment }
+// `author` and `coauthors` are members' ids, and `page` is a page's.
+pub data LateStory {
+  id: Text,
+  title: Text,
+  author: Text,
+  coauthors: List<Text>,
+  page: Text,
+  expected_at: Moment,
+}
 
 // Returns the stories whose time has passed, the longest overdue first.
 pub fn late_stories(state: State, now: Moment) -> List<LateStory> {
@@ -58,6 +65,7 @@ pub fn late_stories(state: State, now: Moment) -> List<LateStory> {
           id: story.id,
           title: story.title,
           author: story.author,
+          coauthors: story.coauthors,
           page: page_id,
           expected_at,
         })

@@ -446,6 +446,7 @@ test "someone who isn't on the staff, or no longer is, can't tell that a story w
       _ = outsider.post("/stories/{story}/first_reading/release", "")
       _ = post_text(outsider, story, 3)
       _ = outsider.patch("/stories/{story}", `{"words":3}`)
+      _ = put_coauthors(outsider, story, [])
     }
   })
 }
@@ -738,6 +739,7 @@ test "the plan names a late story's writer, until they give a new time or file i
       .put("id", story)
       .put("title", "Vote")
       .put("author", "wes")
+      .put("coauthors", List<Text>())
       .put("page", page)
       .put("expected_at", at("09:30"))
     expect chief.get("/plan").json_at("late_stories") == "[{late.finish()}]"
@@ -767,6 +769,189 @@ test "the plan that has an editor wait is the one that's kept to" with scenarios
 
     _ = add_expected(chief, add_page(chief, "Arts", "09:45"), "chief", 500, "09:30")
     expect outlooks(chief) == ["let_slip", "on_time"]
+  })
+}
+
+// ## Co-authors
+
+fn put_coauthors(by: TestClient, story: Str, names: [Text]) -> Reply {
+  by.put("/stories/{story}/coauthors", json.object().put("names", names).finish())
+}
+
+fn coauthors_of(client: TestClient, story: Str) -> Text {
+  client.get("/stories/{story}").json_at("coauthors")
+}
+
+fn is_conflict(reply: Reply, code: Str) -> Bool {
+  reply.status() == 409 and reply.text_at("error") == code
+}
+
+// Wes has filed the only story on the page.
+data Newsroom { chief: TestClient, wes: TestClient, page: Text, story: Text }
+
+fn newsroom() -> Newsroom {
+  chief = log_in("chief")
+  for name in ["wyn", "val", "uma", "tom"] { _ = hire(chief, name, "writer") }
+  (wes, page) = (hire(chief, "wes", "writer"), add_page(chief, "Front", "11:00"))
+  Newsroom { chief, wes, page, story: file(wes, page, 500) }
+}
+
+test "co-authors are shown in their order, outlast a restart, and are replaced or cleared"
+    with scenarios {
+  with_server(() => {
+    Newsroom { chief, wes, page, story } = newsroom()
+    before = wes.get("/stories/{story}")
+    expect before.json_at("coauthors") == "[]"
+    shared = put_coauthors(wes, story, ["WYN", "val"])
+    expect shared.status() == 200 and shared.text_at("author") == "wes"
+    expect shared.json_at("coauthors") == `["wyn","val"]`
+
+    power_loss()
+    start([])
+    expect coauthors_of(wes, story) == `["wyn","val"]`
+    expect wes.get("/pages/{page}").json_at("stories.0") == shared.body
+    expect wes.get("/pages").json_at("pages.0.stories.0") == shared.body
+
+    expect put_coauthors(chief, story, ["uma", "val", "tom"]).status() == 200
+    expect coauthors_of(wes, story) == `["uma","val","tom"]`
+    expect put_coauthors(wes, story, []).status() == 200
+    expect wes.get("/stories/{story}").body == before.body
+  })
+}
+
+test "a co-author's name matches as at login, and is shown as they spelled it" with scenarios {
+  with_server(() => {
+    Newsroom { chief, wes, story, .. } = newsroom()
+    for name in ["Zed", "eve@campus.example"] { _ = hire(chief, name, "writer") }
+    shared = put_coauthors(wes, story, [" zED ", "EVE@campus.example", "Chief"])
+    expect shared.json_at("coauthors") == `["Zed","eve@campus.example","chief"]`
+  })
+}
+
+test "a list of co-authors that's refused changes nothing" with scenarios {
+  with_server(() => {
+    Newsroom { chief, wes, story, .. } = newsroom()
+    _ = (sign_up("oz"), put_coauthors(wes, story, ["wyn"]))
+    path = "/stories/{story}/coauthors"
+    for body in [
+      `{}`,
+      `{"names":null}`,
+      `{"names":["wyn","val","uma","tom"]}`,
+      `{"names":["val","Val"]}`,
+      `{"names":["wes"]}`,
+    ] {
+      for by in [wes, chief] { expect by.put(path, body).status() == 400 }
+    }
+
+    expect put_coauthors(wes, story, ["val", "nobody"]).status() == 404
+    expect is_conflict(put_coauthors(wes, story, ["val", "oz"]), "not_staff")
+    for by in [log_in("wyn"), log_in("val"), hire(chief, "ann", "editor")] {
+      for body in [`{"names":["val"]}`, `{"names":["nobody"]}`, `{}`] {
+        expect by.put(path, body).status() == 403
+        for caller in [wes, by] {
+          expect caller.put("/stories/no-such-story/coauthors", body).status() == 404
+        }
+      }
+    }
+
+    expect coauthors_of(wes, story) == `["wyn"]`
+  })
+}
+
+test "a late story shows its co-authors, who can't patch, file or withdraw it" with scenarios {
+  with_server(() => {
+    Newsroom { chief, wes, page, .. } = newsroom()
+    story = add_expected(chief, page, "wes", 500, "08:50")
+    expect put_coauthors(chief, story, ["wyn"]).status() == 200
+    plan = chief.get("/plan")
+    expect plan.text_at("late_stories.0.author") == "wes"
+    expect plan.json_at("late_stories.0.coauthors") == `["wyn"]`
+
+    wyn = log_in("wyn")
+    expect wyn.patch("/stories/{story}", `{"words":600}`).status() == 403
+    expect post_text(wyn, story, 300).status() == 403
+    expect wyn.delete("/stories/{story}").status() == 403
+    expect post_text(wes, story, 300).json_at("coauthors") == `["wyn"]`
+  })
+}
+
+test "a byline can change while its story is edited, until the page closes" with scenarios {
+  with_server(() => {
+    Newsroom { chief, wes, page, story } = newsroom()
+    _ = put_coauthors(wes, story, ["wyn"])
+    ann = on_shift(chief, "ann", "12:00")
+    handout = next(ann)
+    expect handout.json_at("story.coauthors") == `["wyn"]`
+    done = finish(ann, handout)
+    shared = put_coauthors(wes, story, ["wyn", "val"])
+    expect shared.status() == 200 and shared.json_at("tasks") == done.json_at("tasks")
+
+    _ = (work(ann), work(on_shift(chief, "bo", "12:00")))
+    expect chief.post("/pages/{page}/close", "").status() == 200
+    for by in [wes, chief] {
+      expect is_conflict(put_coauthors(by, story, []), "page_closed")
+    }
+
+    expect put_coauthors(ann, story, []).status() == 403
+    expect coauthors_of(wes, story) == `["wyn","val"]`
+  })
+}
+
+test "a co-author who's let go stays on the byline, until it's replaced" with scenarios {
+  with_server(() => {
+    Newsroom { chief, wes, story, .. } = newsroom()
+    _ = put_coauthors(wes, story, ["wyn", "val"])
+    expect set_role(chief, "wyn", "outsider").status() == 200
+    expect is_conflict(put_coauthors(wes, story, ["val", "wyn"]), "not_staff")
+    expect coauthors_of(wes, story) == `["wyn","val"]`
+    expect put_coauthors(wes, story, ["val"]).json_at("coauthors") == `["val"]`
+  })
+}
+
+test "a co-author who becomes an editor may only headline the story" with scenarios {
+  with_server(() => {
+    Newsroom { chief, wes, story, .. } = newsroom()
+    _ = (put_coauthors(wes, story, ["wyn"]), set_role(chief, "wyn", "editor"))
+    _ = (put_shifts(chief, "wyn", [("09:00", "12:00")]), on_shift(chief, "ann", "12:00"))
+    expect chief.get("/plan").text_at("let_slip.0.reason") == "nobody_in_time"
+    expect work(log_in("wyn")) == ["headline"]
+  })
+}
+
+test "a reader can join the byline only if their reading is put back" with scenarios {
+  with_server(() => {
+    Newsroom { chief, wes, story, .. } = newsroom()
+    (ann, bo) = (on_shift(chief, "ann", "09:30"), on_shift(chief, "bo", "09:30"))
+    (anns, bos) = (next_reading(ann), next_reading(bo))
+    _ = finish(bo, bos)
+
+    // After an hour Ann's shift is over, but she could still finish.
+    move_clock(each(1m, 1h))
+    before = wes.get("/stories/{story}").body
+    for name in ["ann", "bo"] {
+      for by in [wes, chief] {
+        expect is_conflict(put_coauthors(by, story, ["val", name]), "is_reader")
+      }
+    }
+
+    expect wes.get("/stories/{story}").body == before
+    expect chief.post("{task_path(anns)}/release", "").status() == 204
+    expect put_coauthors(wes, story, ["ann"]).status() == 200
+    expect is_conflict(finish(ann, anns), "not_yours")
+  })
+}
+
+test "an editor who asks for work as they're made a co-author gets the reading or the byline"
+    with scenarios {
+  with_server(() => {
+    Newsroom { chief, wes, story, .. } = newsroom()
+    ann = on_shift(chief, "ann", "12:00")
+    (shared, handout) =
+      simulate(only: [], () => tasks.all(() => put_coauthors(wes, story, ["ann"]), () => next(ann)))
+
+    is_reader = handout.text_at("task") != "headline"
+    expect shared.status() == if is_reader { 409 } else { 200 }
+    expect coauthors_of(wes, story) == if is_reader { "[]" } else { `["ann"]` }
   })
 }
 
@@ -1214,6 +1399,7 @@ fn set_up_team(name: Str) -> Customer {
   _ = editor.delete("/editors/{name}-a/pace")
   expected = add_expected(chief, page, "{name}-writer", 500, "10:00")
   _ = writer.patch("/stories/{expected}", `{"words":400}`)
+  _ = put_coauthors(writer, expected, ["{name}-b"])
   _ = post_text(writer, expected, 400)
   _ = chief.patch("/pages/{page}", `{"slipped":false}`)
   _ = chief.delete("/pages/{add_page(chief, "{name} spare", "11:00")}")

@@ -13,7 +13,7 @@ pub fn add_routes(edit router: http.Router<Text>) {
   router.with(planning_limits, group => group.write("GET /plan", show))
 }
 
-// Here an assignment's `editor` and a story's `author` are names.
+// Here an assignment's `editor` and a story's `author` and `coauthors` are names.
 data PlanView is Json {
   let_slip: List<Forecast>,
   pages: List<Forecast>,
@@ -54,7 +54,10 @@ fn plan_view(state: State, schedule: Schedule, people: Members) -> PlanView {
       ..it,
       editor: name_of(people, it.editor),
     }),
-    late_stories: late_stories(state, schedule.plan.night.now)
-      .map(it => LateStory { ..it, author: name_of(people, it.author) }),
+    late_stories: late_stories(state, schedule.plan.night.now).map(it => LateStory {
+      ..it,
+      author: name_of(people, it.author),
+      coauthors: it.coauthors.map(id => name_of(people, id)),
+    }),
   }
 }

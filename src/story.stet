@@ -21,6 +21,7 @@ pub fn count_words(text: Str) -> WordCount? {
 expect count_words(" Dean\u{a0}quits,\n\nagain ") == 3
 expect count_words("\u{a0}") is none
 
+// Members are named in a request, and are stored by id.
 pub type Coauthors = List<Text> where it.size <= 3, "must have at most three people"
 
 // The text is stored apart, since it's long and never changes. `author` and `coauthors` are

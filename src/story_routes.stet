@@ -1,12 +1,13 @@
-// The routes by which the chief lists the stories to expect, and writers file stories.
+// The routes by which the chief lists the stories to expect, and writers file stories and
+// share their bylines.
 import error
 import json { Json }
 import server/http { Created, Later, Reply, Request, Response }
 import server/verbs { Verbs }
-import ./access { AtLeastWriter, Chief, Role }
+import ./access { AtLeastWriter, Chief }
 import ./sent_time { SentTime }
 import ./state { database }
-import ./story { count_words, Line, max_text_size, Story, WordCount }
+import ./story { Coauthors, count_words, Line, max_text_size, Story, WordCount }
 import ./views { StoryView }
 
 pub fn add_routes(edit router: http.Router<Text>) {
@@ -19,6 +20,7 @@ pub fn add_routes(edit router: http.Router<Text>) {
   router.write("POST /pages/:id/expected", list_expected)
   router.read("GET /stories/:id", show)
   router.write("PATCH /stories/:id", revise)
+  router.write("PUT /stories/:id/coauthors", set_coauthors)
   router.write("DELETE /stories/:id", withdraw)
 }
 
@@ -43,11 +45,7 @@ data Listing is Json { title: Line, author: Text, words: ExpectedWords, expected
 
 fn list_expected(chief: Chief, request: Request, id: Str, listing: Listing) -> Response {
   database.write(request, chief, (state, tx) => {
-    author = access.member_named(tx, listing.author)
-    if author.role < Role.writer.rank {
-      fail error.conflict("That person isn't on the staff.", code: "not_staff")
-    }
-
+    author = access.staff_named(tx, listing.author)
     story =
       Story.expected(tx.new_id(), listing.title, author.id, listing.words, listing.expected_at)
     state.add_story(id, story, none)
@@ -83,6 +81,24 @@ fn file_expected(
     story.check_expected()
     text = body.read().text
     state.file_expected(id, text, words_in(text))
+    http.json_of(200, views.story_view(tx.members, state.locate(id).story()))
+  })
+}
+
+data Byline is Json { names: Coauthors }
+
+fn set_coauthors(
+  writer: AtLeastWriter,
+  request: Request,
+  id: Str,
+  body: Later<Byline>,
+) -> Response {
+  database.write(request, writer.caller, (state, tx) => {
+    found = state.locate(id)
+    access.permit_self_or_chief(tx, found.story().author)
+    found.page.check_open()
+    ids = body.read().names.map(name => access.staff_named(tx, name).id)
+    state.change_story(id, it => it.set_coauthors(ids))
     http.json_of(200, views.story_view(tx.members, state.locate(id).story()))
   })
 }

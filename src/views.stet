@@ -40,6 +40,7 @@ pub data StoryView is Json {
   id: Text,
   title: Text,
   author: Text,
+  coauthors: List<Text>,
   words: Int,
   expected_at: Moment?,
   headline: Text?,
@@ -52,6 +53,7 @@ pub fn story_view(people: Members, story: Story) -> StoryView {
     id: story.id,
     title: story.title,
     author: name_of(people, story.author),
+    coauthors: story.coauthors.map(id => name_of(people, id)),
     words: story.words,
     expected_at: story.expected_at,
     headline: story.headline,
