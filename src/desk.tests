@@ -358,6 +358,7 @@ type Harmless =
   | close_later
   | withdraw_story
   | finish_early
+  | share_byline
 
 // Makes the change once for each editor, at minute 0.
 fn make_change(edit state: State, change: Harmless, shown: Schedule, edit rng: Rng) {
@@ -379,6 +380,13 @@ fn make_change(edit state: State, change: Harmless, shown: Schedule, edit rng: R
         _ = revise_page(edit state, page_id, Revision { closes_at: page.closes_at + extra }, now)
       :withdraw_story => if page.stories.size > 1 { state.withdraw(page.stories[0].id) }
       :finish_early => if state.task_of(id) is some(held) { finish_at(edit state, held, now) }
+      :share_byline => for story in page.stories {
+        has_task = Task.all.any(task => story.progress(task).is_by(id))
+        is_booked = shown.assignments.any(it => it.story == story.id and it.editor == id)
+        if id != story.author and not has_task and not is_booked {
+          state.change_story(story.id, it => it.set_coauthors([id]))
+        }
+      }
     }
 
     set_shifts(edit state, id, shifts, now)
@@ -541,6 +549,7 @@ type Step =
   | release(Who)
   | change_shift(Who, Minutes)
   | let_go(Who)
+  | share_bylines(Who)
   | wait(Minutes)
   | set_clock_back(Minutes)
 
@@ -559,6 +568,11 @@ fn take_step(edit state: State, edit now: Int, step: Step) {
       set_shifts(edit state, "editor{who}", [shift], minute(now))
     }
     :let_go(who) => remove_editor(edit state, "editor{who}")
+    :share_bylines(who) => for id in state.manuscripts.all().keys() {
+      state.change_story(id, story => {
+        story.set_coauthors(["editor{who}"]) catch error.Error { status: 400 | 409, .. } {}
+      })
+    }
     :wait(length) => now += length
     :set_clock_back(length) => now -= length
   }

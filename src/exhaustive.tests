@@ -15,6 +15,13 @@ fn stints_of(night: MadeUpNight) -> List<Stint> {
   })
 }
 
+// The author and co-authors of the story at this position, none of whom may read it.
+fn writers_of(night: MadeUpNight, page: MadeUpPage, position: Size) -> List<Text> {
+  var writers: List<Text> = [page.stories[position].0]
+  if night.coauthors.get("{page.id}{position}") is some(others) { writers.extend(others) }
+  writers
+}
+
 // When each stint's editor is next free, in seconds. They then need 15 to ask for a task.
 type Clocks = List<Int>
 
@@ -26,7 +33,10 @@ pub fn most_pages(night: MadeUpNight) -> Int {
   kept[stints.map(stint => 60 * stint.arrives)] = 0
   for page in night.pages.sorted_by(page => page.closes) {
     var ways = copy kept
-    for (author, words) in page.stories { ways = do_story(ways, stints, page, author, words) }
+    for position, (_, words) in page.stories {
+      ways = do_story(ways, stints, page, writers_of(night, page, position), words)
+    }
+
     for clocks, count in ways { keep_best(edit kept, clocks, count + 1) }
   }
 
@@ -37,14 +47,16 @@ fn do_story(
   ways: Map<Clocks, Int>,
   stints: [Stint],
   page: MadeUpPage,
-  author: Str,
+  writers: [Text],
   words: Int,
 ) -> Map<Clocks, Int> {
   var proofread = Map<Clocks, Int>(), headlined = Map<Clocks, Int>()
   for clocks, count in ways {
     for i, first in stints {
       for j, second in stints[..i] {
-        if first.editor == author or second.editor == author or first.editor == second.editor {
+        if writers.has(first.editor)
+            or writers.has(second.editor)
+            or first.editor == second.editor {
           continue
         }
 
@@ -77,7 +89,7 @@ fn keep_best(edit ways: Map<Clocks, Int>, clocks: Clocks, count: Int) {
 // ## Nights with copy still to come
 
 // A story's tasks can be done from 15 seconds after it arrives until its page closes, in minutes.
-data Draft { author: Text, words: Int, arrives: Int, closes: Int }
+data Draft { writers: List<Text>, words: Int, arrives: Int, closes: Int }
 
 // One task, for an editor who takes so many seconds over it.
 data Work { arrives: Int, closes: Int, seconds: Int }
@@ -94,9 +106,10 @@ pub fn most_pages_with_copy_out(night: MadeUpNight) -> Int {
     for i, page in night.pages {
       if ((choice >> i) & 1) == 0 { continue }
       count += 1
-      for position, (author, words) in page.stories {
+      for position, (_, words) in page.stories {
         arrives = night.expected.get("{page.id}{position}") else 0
-        stories.push(Draft { author, words, arrives, closes: page.closes })
+        writers = writers_of(night, page, position)
+        stories.push(Draft { writers, words, arrives, closes: page.closes })
       }
     }
 
@@ -116,10 +129,10 @@ pub fn most_pages_with_copy_out(night: MadeUpNight) -> Int {
 fn can_read(stories: [Draft], done: Int, stints: [Stint], given: [List<Work>]) -> Bool {
   story = stories.get(done) else return can_headline(stories, stints, given)
   for i, first in stints {
-    if first.editor == story.author { continue }
+    if story.writers.has(first.editor) { continue }
     one_read = with_task(given, stints, i, story, 60 * story.words / 100) else continue
     for j, second in stints[..i] {
-      if second.editor == story.author or second.editor == first.editor { continue }
+      if story.writers.has(second.editor) or second.editor == first.editor { continue }
       both_read = with_task(one_read, stints, j, story, 60 * story.words / 100) else continue
       if can_read(stories, done + 1, stints, both_read) { return true }
     }

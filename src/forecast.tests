@@ -1,4 +1,5 @@
 import error
+import random
 import ./desk
 import ./editor { Shift }
 import ./made_up { add_editor, add_expected, add_page, minute, move_closing }
@@ -361,4 +362,28 @@ test "a new co-author's booking goes to someone else, or else their page is let 
   readings = Schedule(state, evening(0)).assignments.filter(it => it.task.is_reading())
   expect readings.map(it => it.editor).sorted() == ["bo", "cy"]
   expect outlooks(state) == [:on_time]
+}
+
+test "whenever bylines change, the schedule can still be carried out, and no co-author reads" (
+  seed: Int,
+) {
+  (under_way, minutes) = night_under_way(seed, has_copy_out: each(false, true))
+  var state = copy under_way, rng = random.new(seed)
+  now = minute(minutes)
+  shown = Schedule(state, now)
+  shown.plan.save(edit state)
+
+  // Each new co-author was booked to read that story.
+  var barred = Map<Text, Text>()
+  for it in shown.assignments.filter(it => it.task.is_reading() and rng.chance(0.3)) {
+    state.change_story(it.story, story => {
+      story.set_coauthors([it.editor]) catch error.Error { code: "is_reader", .. } { return }
+      barred[it.story] = it.editor
+    })
+  }
+
+  expect_true_schedule(state, now)
+  for it in Schedule(state, now).assignments {
+    expect it.task is :headline or barred.get(it.story) != it.editor
+  }
 }

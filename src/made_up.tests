@@ -3,7 +3,7 @@ import random
 import ./editor { Editor, Shift }
 import ./page { Page }
 import ./state { Manuscript, State }
-import ./story { Story, WordCount }
+import ./story { Coauthors, Story, WordCount }
 
 pub fn minute(n: Int) -> Moment { Moment.epoch() + n * 1m }
 
@@ -66,6 +66,7 @@ pub data MadeUpNight {
   editors: List<MadeUpEditor>,
   pages: List<MadeUpPage>,
   expected: Map<Text, Int> = Map(),
+  coauthors: Map<Text, Coauthors> = Map(),  // by story id
 }
 
 // Returns a night of about `length` minutes. Editors write many of its stories.
@@ -110,6 +111,20 @@ pub fn MadeUpNight.with_copy_out(self, seed: Int) -> MadeUpNight {
   MadeUpNight { ..self, expected }
 }
 
+// Returns this night with up to three co-authors on each story, some of whom are editors.
+pub fn MadeUpNight.with_bylines(self, seed: Int) -> MadeUpNight {
+  var rng = random.new(seed ^ 1), coauthors = Map<Text, Coauthors>()
+  people = List.filled_by<Text>(3 * @editors.size, it => "editor{it}")
+  for page in @pages {
+    for position, (author, _) in page.stories {
+      others = people.filter(it => it != author)
+      coauthors["{page.id}{position}"] = rng.sample(others, Size(rng.below(4)))
+    }
+  }
+
+  MadeUpNight { ..self, coauthors }
+}
+
 pub fn MadeUpNight.state(self) -> State {
   var state = State {}
   for editor in @editors {
@@ -119,6 +134,8 @@ pub fn MadeUpNight.state(self) -> State {
   for page in @pages {
     add_page(edit state, page.id, page.closes, page.stories, @expected)
   }
+
+  for id, ids in @coauthors { state.change_story(id, story => story.set_coauthors(ids)) }
 
   state
 }

@@ -123,3 +123,23 @@ test "on 200 small nights with copy still to come, no way or order of working ke
 
   expect overloaded >= 50
 }
+
+test "on 200 small nights with shared bylines, no way of sharing out the work keeps more pages" {
+  set_time_limit(120s)
+  var costly = 0
+  for seed in 0..200 {
+    var night = random_night(seed, editors: 3, pages: 5, max_stories: 2, length: 80)
+    if seed >= 150 { night = night.with_copy_out(seed) }
+    shared = night.with_bylines(seed)
+    most = if seed >= 150 {
+      exhaustive.most_pages_with_copy_out(shared)
+    } else {
+      exhaustive.most_pages(shared)
+    }
+
+    expect kept_pages(shared.state()).size == most
+    if kept_pages(night.state()).size > most { costly += 1 }
+  }
+
+  expect costly >= 50
+}
