@@ -1,7 +1,8 @@
 #!/usr/bin/env python3
 """Runs the largest night that the limits allow through the built server, and kills it midway.
 
-It then plans that night again with half of its stories still to come."""
+It then plans that night again with half of its stories still to come, and then with three
+co-authors on every story."""
 import http.client
 import json
 import os
@@ -111,6 +112,28 @@ def await_copy(chief, editors, pages, rng):
     return len(kept)
 
 
+def share_bylines(chief, editors, pages, rng):
+    """Gives every story three co-authors, from the editors who haven't had a task."""
+    bylines, idle = {}, [f"editor{i}" for i in range(20, EDITORS)]
+    for page in pages:
+        for story in call(chief, "GET /pages/{}", page)["stories"]:
+            names = rng.sample([name for name in idle if name != story["author"]], 3)
+            call(chief, "PUT /stories/{}/coauthors", story["id"], body={"names": names})
+            bylines[story["id"]] = names
+    assert sorted(open_pages(chief)) == sorted(pages)
+
+    plan = call(chief, "GET /plan")
+    assert all(story["coauthors"] == bylines[story["id"]] for story in plan["late_stories"])
+    readings = [it for it in plan["bookings"] if it["task"] != "headline"]
+    assert readings and all(it["editor"] not in bylines[it["story"]] for it in readings)
+
+    for i in range(20, 25):
+        handout = call(editors[i], "POST /next")
+        assert handout["story"]["coauthors"] == bylines[handout["story"]["id"]]
+        assert handout["task"] == "headline" or f"editor{i}" not in handout["story"]["coauthors"]
+    return sum(page["outlook"] == "on_time" for page in plan["pages"])
+
+
 def main():
     rng = random.Random(1)
     server = start()
@@ -153,6 +176,8 @@ def main():
         new_chief = {"name": f"editor{EDITORS - 2}", "password": "a long password"}
         chief = call(None, "POST /login", body=new_chief)["token"]
         print(f"{await_copy(chief, editors, pages, rng)} kept with copy out")
+        report_times()
+        print(f"{share_bylines(chief, editors, pages, rng)} kept with shared bylines")
         report_times()
 
         server.terminate()
