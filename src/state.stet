@@ -259,7 +259,7 @@ pub State is saved_state.Stored {
 
     // This proves those two for every route, and more besides (see valid_state.stet).
     if not tx.skips_proof {
-      proved require after.keeps_desk_rules(before, tx.user_id, tx.now)
+      proved require after.keeps_desk_rules_as(before, tx.user_id, tx.now, access.is_chief(tx))
     }
 
     same_decisions = pages.all_changes(before.pages, (_, was, now) => {

@@ -114,6 +114,15 @@ pub fn Story.file(edit self, words: WordCount) {
 }
 
 pub fn Story.set_coauthors(edit self, take ids: Coauthors) {
+  // Nothing else of the story changes, and a list that's refused changes nothing.
+  claim identical(self, if succeeds { Story { ..old self, coauthors: old ids } } else { old self })
+
+  // Nobody is left off for no reason.
+  spec readers = [assignee(old @first_reading), assignee(old @second_reading)]
+  claim succeeds == every j, id in old ids {
+    id != @author and not readers.has(id) and every i in 0..j { (old ids)[i] != id }
+  }
+
   if ids.has(@author) or Set.of(ids).size < ids.size {
     fail error.bad_request("Name each co-author once, and leave out the story's author.")
   }

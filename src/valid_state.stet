@@ -45,11 +45,23 @@ pub spec fn State.has_one_task_each(self) -> Bool {
 
 // What's proved of each change that's made to a valid state, for this user at this time.
 pub spec fn State.keeps_desk_rules(self, earlier: State, user_id: Str, now: Moment) -> Bool {
+  @keeps_desk_rules_as(earlier, user_id, now, is_chief: false)
+}
+
+// The chief may also change anyone's byline.
+spec fn State.keeps_desk_rules_as(
+  self,
+  earlier: State,
+  user_id: Str,
+  now: Moment,
+  is_chief: Bool,
+) -> Bool {
   not earlier.is_valid()
     or (@is_valid()
       and @keeps_shifts(earlier, now)
       and @finishes_own_work(earlier, user_id)
-      and @credits_filer(earlier, user_id))
+      and @credits_filer(earlier, user_id)
+      and (is_chief or @changes_own_bylines(earlier, user_id)))
 }
 
 // No editor is given a task that's estimated to run past the end of their shift. A Hold's `where`
@@ -100,6 +112,18 @@ spec fn State.credits_filer(self, earlier: State, user_id: Str) -> Bool {
   }
 }
 
+// Only a story's author changes its co-authors, and a new story has none.
+spec fn State.changes_own_bylines(self, earlier: State, user_id: Str) -> Bool {
+  every id: Text {
+    if @story(id) is some(story) {
+      match earlier.story(id) {
+        some(was) => story.coauthors == was.coauthors or was.author == user_id
+        none => story.coauthors.is_empty()
+      }
+    }
+  }
+}
+
 // ## Terms for the claims of functions that make changes
 
 pub spec fn State.differs_only_in_tasks(self, earlier: State) -> Bool {
@@ -107,7 +131,8 @@ pub spec fn State.differs_only_in_tasks(self, earlier: State) -> Bool {
     and (@finds_every_story() or not earlier.finds_every_story())
     and every id: Text {
       (@story(id)?.words, @story(id)?.author, @story(id)?.expected_at)
-        == (earlier.story(id)?.words, earlier.story(id)?.author, earlier.story(id)?.expected_at)
+          == (earlier.story(id)?.words, earlier.story(id)?.author, earlier.story(id)?.expected_at)
+        and @story(id)?.coauthors == earlier.story(id)?.coauthors
     }
 }
 
@@ -118,10 +143,11 @@ pub spec fn State.differs_only_in(self, earlier: State, story_id: Str, task: Tas
 }
 
 // Whether each task is as it was or has been put back, those who still have one are as they were,
-// and no story has been filed. Unlike `keeps_desk_rules`, two such steps make one.
+// no story has been filed and no byline has changed. Unlike `keeps_desk_rules`, two such steps make
+// one.
 pub spec fn State.only_takes_back(self, earlier: State) -> Bool {
   not earlier.is_valid()
-    or (@is_valid() and @expects_the_same(earlier) and every id: Text, task: Task {
+    or (@is_valid() and @has_same_copy(earlier) and every id: Text, task: Task {
       match @progress(id, task) {
         :waiting => true
         :held(hold) => earlier.progress(id, task) == :held(hold)
@@ -131,8 +157,11 @@ pub spec fn State.only_takes_back(self, earlier: State) -> Bool {
     })
 }
 
-spec fn State.expects_the_same(self, earlier: State) -> Bool {
-  every id: Text { @story(id)?.expected_at == earlier.story(id)?.expected_at }
+spec fn State.has_same_copy(self, earlier: State) -> Bool {
+  every id: Text {
+    @story(id)?.expected_at == earlier.story(id)?.expected_at
+      and @story(id)?.coauthors == earlier.story(id)?.coauthors
+  }
 }
 
 // Whether the two have the same pages and stories, which differ only in tasks that weren't done.
