@@ -59,6 +59,7 @@ Bodies are JSON, times are RFC 3339, and a failure is `{"error": code, "message"
 | `POST /pages/:id/expected` | chief | `{title, author, words, expected_at}` lists a story that's still to come, or fails with 409 `not_staff` for an outsider |
 | `PATCH /stories/:id` | its author, or chief | Any of `{words, expected_at}`, or 409 `already_filed` |
 | `POST /stories/:id/file` | its author | `{text}` files an expected story, or 409 `already_filed` |
+| `PUT /stories/:id/coauthors` | its author, or chief | `{names}` replaces its `coauthors` with up to three people on the staff |
 | `GET /stories/:id` | writer | Its text, its headline and who has each task. An expected story has `expected_at`, and no text |
 | `DELETE /stories/:id` | its author, or chief | Withdraws it |
 | `GET /editors` | writer | The shifts and pace of each editor who has listed shifts |
@@ -71,18 +72,25 @@ Bodies are JSON, times are RFC 3339, and a failure is `{"error": code, "message"
 
 If a list of people or pages has a `next`, pass that as `?from=` for the rest.
 
+A story, expected or filed, shows its `coauthors` in the order given. Their names match as at login, and an empty list clears them. **A co-author is never given or booked one of its readings,** but may write its headline. They can't file, patch or withdraw it. A list that's refused changes nothing, and gets:
+- 400 if it's missing, has more than three names, or names the author or someone twice
+- 404 for an unknown name, and 409 `not_staff` for an outsider
+- 409 `page_closed` once the page has closed
+- 409 `is_reader` if it names someone who has or did one of the story's readings. If they haven't finished, they or the chief can release that task, and the list can be sent again
+
 In the plan, a page's `outlook` is `empty`, `on_time` (with `ready_at`), `ready` to close, `slipped` or `let_slip`. The `reason` to let one slip is `past_closing`, `nobody_in_time` (one of its tasks can't be done in time, whatever else is dropped, even with all its stories in now), `copy_too_late` (one can't, but each could with the stories in) or `no_room` (the plan couldn't fit it in).
 
 The plan leaves editors 15 seconds to ask for each task. A booking starts no sooner than that after the start of its shift, the editor's booking before it, the expected end of the task that they hold, and the moment when they last finished one. Those seconds aren't started over, so **an editor who has been free for longer is booked from now, with no margin,** and any wait of theirs can cost a page. Nobody has to wait: an editor who asks sooner gets their task at once.
 
-An expected story is booked by its `words`, from 15 seconds after it should arrive, and counts in its page's `awaiting`. Once its `expected_at` has passed, it's in `late_stories` as `{id, title, author, page, expected_at}`, and is taken to arrive one minute from now. **That minute is a guess,** made again at every look, so a page with a late story can show as `on_time` until just before it's lost. Chase the writer, and patch in their new time.
+An expected story is booked by its `words`, from 15 seconds after it should arrive, and counts in its page's `awaiting`. Once its `expected_at` has passed, it's in `late_stories` as `{id, title, author, coauthors, page, expected_at}`, and is taken to arrive one minute from now. **That minute is a guess,** made again at every look, so a page with a late story can show as `on_time` until just before it's lost. Chase the writer, and patch in their new time.
 
 An editor who's booked for an expected story is given filed work meanwhile, if that leaves every kept page on time. Otherwise they get `waiting_for_copy` if the booking is in this shift, and should stay. Bookings can move earlier, as when a story is filed, so they should watch the plan or keep asking.
 
 ## How sure it is
 
 **Proved, for every route**
-- No story has a reading held or done by its author, or both readings by one editor. Its author is the person who filed it, so only the author who was named files an expected story.
+- No story has a reading held or done by its author or a co-author, or both readings by one editor. Its author is the person who filed it, so only the author who was named files an expected story.
+- A story has at most three co-authors, who are all different, and none is its author. A new story has none, and only its author or the chief changes them.
 - No task of an expected story is held or done. That filing it saves its text is only tested.
 - Every story on a closed page is filed and every task is done, and a closed page is never changed or removed.
 - A task is given only if it's estimated to end within a saved shift that has begun. If the shifts are edited, it's kept only if it still fits, or its old shift had already ended.
@@ -95,22 +103,23 @@ An editor who's booked for an expected story is given filed work meanwhile, if t
 - The bookings can all be carried out. Each is for an open task and an editor who may have it, takes as long as their pace says, and lies within one of their shifts. It starts at least 15 seconds after that shift does, after the task that they have now should end, and after their saved last finish. For an expected story, it also starts at least 15 seconds after `expected_at`, and if that has passed, 75 seconds from now. No two are less than 15 seconds apart for an editor, give one task to two editors, or give one editor both readings.
 - The planner and the story agree on who may have a task and when, so `POST /next` never chooses one that's then refused.
 - An open page whose work is done can be closed, and a task's holder can finish it.
+- A story takes a list of up to three co-authors unless it has a repeat, the author or one of its readers, and nothing else of it changes. Finding those people by name, and that they're on the staff, is only tested.
 - A story never gives away a task that's done, or whose holder's shift is still running.
 - A task that's finished within its shift adds its time to the editor's pace, which is their last ten measurements of that kind. Finishing any task saves that moment as their last finish. That other changes keep it is only tested.
 
 The proofs stop here:
 - They take the store's word that rows read back as they were saved.
-- Those about who filed a story, saved shifts, one task each, who finishes a task and the plan start from valid data, in which each story's id leads to it and nobody has two tasks. A new server's data is proved to be valid, and to stay so. Nothing checks data that an earlier version saved.
+- Those about who filed a story or changes its co-authors, saved shifts, one task each, who finishes a task and the plan start from valid data, in which each story's id leads to it and nobody has two tasks. A new server's data is proved to be valid, and to stay so. Nothing checks data that an earlier version saved.
 - They don't say that a request is answered. That the search never books a task twice is checked on every call, and would end in a 500.
 - They'd allow a plan that let every page slip, and a desk that handed out nothing.
 
-**Checked at every change,** which is refused otherwise: only the chief decides about pages, lists an expected story or speaks for another editor (but an old chief's shifts and pace go with their role), a story's text never changes once it's filed, and the limits on open pages and editors. The rules about closed pages, finished work, one task each and fitting a shift are checked as well as proved.
+**Checked at every change,** which is refused otherwise: only the chief decides about pages, lists an expected story or speaks for another editor (but an old chief's shifts and pace go with their role), a story's text never changes once it's filed, and the limits on open pages and editors. The rules about closed pages, finished work, one task each, fitting a shift and who changes co-authors are checked as well as proved.
 
 **Only tested**
-- How many pages the plan keeps. It comes from a limited search, so it can keep fewer than is possible. It matches an exhaustive search on 499 of 500 small nights, and keeps one page fewer on the other. With half of the stories expected, it matches on 200 of 200, and larger such nights haven't been compared. Before it left time to ask, on nights of 12 to 24 pages with 5% or less to spare, it could name one page too many, and with two editors and 64 full pages it kept 40 where 44 fit.
+- How many pages the plan keeps. It comes from a limited search, so it can keep fewer than is possible. It matches an exhaustive search on 499 of 500 small nights, and keeps one page fewer on the other. With half of the stories expected, it matches on 200 of 200, and larger such nights haven't been compared. With shared bylines, it also matches on 200 of 200. Before it left time to ask, on nights of 12 to 24 pages with 5% or less to spare, it could name one page too many, and with two editors and 64 full pages it kept 40 where 44 fit.
 - That it keeps its word. On simulated nights where the estimates hold and editors take up to 15 seconds to ask, from the start or from partway through, the pages it keeps close on time unless it finds a way to close more. So they do on nights with expected stories that come by their time and within their words, where editors ask as their bookings start, or sooner. Nor is a page given up for nothing when editors finish early, offer more time or leave once their booked work is done.
-- The rest of what the chief is shown: the other outlooks, the reasons, `awaiting`, `late_stories`, editors' names, and that bookings and `ready_at` are no later than they need be. Schedules are carried out on nights with held, overdue and lapsed tasks and an earlier plan.
+- The rest of what the chief is shown: the other outlooks, the reasons, `awaiting`, `late_stories`, editors' and co-authors' names, and that bookings and `ready_at` are no later than they need be. Schedules are carried out on nights with held, overdue and lapsed tasks and an earlier plan.
 - Which task an editor gets next, and that they get one if they can, without waiting out the 15 seconds. So are `waiting_for_copy`, and that work given meanwhile makes no kept page late.
 - Who may call each route, and that someone who isn't on the staff can't tell that a story was filed. package.stet keeps the callers that name no role, such as `SignedIn`, to the routes for accounts. Only the tests would notice a route that asks for too low a role.
 - That the account in `CHIEF_NAME` becomes the only chief, and which passwords and sessions open an account after a promotion or a new password.
-- Recovery from crashes, and the largest night, which takes up to 200 ms to plan, with or without expected stories. `GET /plan` plans twice when it has a new plan to save, and so does a `POST /next` that says `waiting_for_copy`.
+- Recovery from crashes, and the largest night, which takes up to 200 ms to plan, with or without expected stories and co-authors. `GET /plan` plans twice when it has a new plan to save, and so does a `POST /next` that says `waiting_for_copy`.

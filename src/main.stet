@@ -2,8 +2,10 @@
 // desk.stet hands out tasks, and plan.stet leads to the planner.
 //
 // What must never happen (see NOTES.md), and what stops it:
-// - Someone reads their own story, or does both its readings. The claims on Story, and
-//   `credits_filer` in valid_state.stet.
+// - Someone reads a story that they wrote or co-wrote, or does both its readings. The claims on
+//   Story, and `credits_filer` in valid_state.stet.
+// - A byline has too many people or someone twice, or the wrong person changes it. The claims on
+//   Story, `State.rules`, and `changes_own_bylines` in valid_state.stet.
 // - A task is handed out, or a page closes, before a story is filed. The claims on Story and Page.
 // - A page closes with work to do, or changes afterward. The claims on Page, and `State.rules`.
 // - An editor is given more than their shift has time for. The claims on `Story.give` and
