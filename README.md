@@ -89,8 +89,9 @@ An editor who's booked for an expected story is given filed work meanwhile, if t
 ## How sure it is
 
 **Proved, for every route**
-- No story has a reading held or done by its author or a co-author, or both readings by one editor. Its author is the person who filed it, so only the author who was named files an expected story.
-- A story has at most three co-authors, who are all different, and none is its author. A new story has none, and only its author or the chief changes them.
+- Nobody has or did a reading of a story while they're its author or a co-author, and no editor has or did both its readings.
+- A story's author is the person who filed it, so only its named author can file an expected story.
+- A story has at most three co-authors, who are all different, and none is its author. Only its author or the chief changes them. A new story has none, which is only tested for one that the chief files or lists.
 - No task of an expected story is held or done. That filing it saves its text is only tested.
 - Every story on a closed page is filed and every task is done, and a closed page is never changed or removed.
 - A task is given only if it's estimated to end within a saved shift that has begun. If the shifts are edited, it's kept only if it still fits, or its old shift had already ended.
@@ -100,24 +101,27 @@ An editor who's booked for an expected story is given filed work meanwhile, if t
 
 **Proved, of the functions that the routes call**
 - If the plan calls a page `on_time`, its `ready_at` is no later than its closing time. By then each of its tasks is done, or its holder is expected to have finished, or its booking has ended.
-- The bookings can all be carried out. Each is for an open task and an editor who may have it, takes as long as their pace says, and lies within one of their shifts. It starts at least 15 seconds after that shift does, after the task that they have now should end, and after their saved last finish. For an expected story, it also starts at least 15 seconds after `expected_at`, and if that has passed, 75 seconds from now. No two are less than 15 seconds apart for an editor, give one task to two editors, or give one editor both readings.
-- The planner and the story agree on who may have a task and when, so `POST /next` never chooses one that's then refused.
+- Each booking is for an open task and an editor who may have it, takes as long as their pace says, and lies within one of their shifts. No task is booked to two editors, and no editor is booked both readings of a story.
+- A booking leaves its editor 15 seconds to ask, after the start of their shift, their booking before it, the expected end of the task that they hold, and their saved last finish.
+- An expected story is booked no sooner than 15 seconds after its `expected_at`, or 75 seconds from now if it's late.
+- `POST /next` never chooses a task that the story's rules then refuse to give.
 - An open page whose work is done can be closed, and a task's holder can finish it.
 - A story takes a list of up to three co-authors unless it has a repeat, the author or one of its readers, and nothing else of it changes. Finding those people by name, and that they're on the staff, is only tested.
-- A story never gives away a task that's done, or whose holder's shift is still running.
+- A task isn't given to someone else if it's done, or while it's held and its holder's shift is still running. A held task can be put back first, and who may do that is only tested.
 - A task that's finished within its shift adds its time to the editor's pace, which is their last ten measurements of that kind. Finishing any task saves that moment as their last finish. That other changes keep it is only tested.
 
 The proofs stop here:
+- They're about what's saved and planned. Reading a request and writing its reply are only tested.
 - They take the store's word that rows read back as they were saved.
 - Those about who filed a story or changes its co-authors, saved shifts, one task each, who finishes a task and the plan start from valid data, in which each story's id leads to it and nobody has two tasks. A new server's data is proved to be valid, and to stay so. Nothing checks data that an earlier version saved.
 - They don't say that a request is answered. That the search never books a task twice is checked on every call, and would end in a 500.
-- They'd allow a plan that let every page slip, and a desk that handed out nothing.
+- They'd allow a plan that let every page slip or left one out, and a desk that handed out nothing.
 
-**Checked at every change,** which is refused otherwise: only the chief decides about pages, lists an expected story or speaks for another editor (but an old chief's shifts and pace go with their role), a story's text never changes once it's filed, and the limits on open pages and editors. The rules about closed pages, finished work, one task each, fitting a shift and who changes co-authors are checked as well as proved.
+**Checked at every change,** which is refused otherwise: only the chief decides about pages, lists an expected story or changes another editor's shifts or pace (but an old chief's shifts and pace go with their role), a story's text never changes once it's filed, and the limits on open pages and editors. The rules about closed pages, finished work, one task each, fitting a shift and who changes co-authors are checked as well as proved.
 
 **Only tested**
-- How many pages the plan keeps. It comes from a limited search, so it can keep fewer than is possible. It matches an exhaustive search on 499 of 500 small nights, and keeps one page fewer on the other. With half of the stories expected, it matches on 200 of 200, and larger such nights haven't been compared. With shared bylines, it also matches on 200 of 200. Before it left time to ask, on nights of 12 to 24 pages with 5% or less to spare, it could name one page too many, and with two editors and 64 full pages it kept 40 where 44 fit.
-- That it keeps its word. On simulated nights where the estimates hold and editors take up to 15 seconds to ask, from the start or from partway through, the pages it keeps close on time unless it finds a way to close more. So they do on nights with expected stories that come by their time and within their words, where editors ask as their bookings start, or sooner. Nor is a page given up for nothing when editors finish early, offer more time or leave once their booked work is done.
+- How many pages the plan keeps. It comes from a limited search, so it can keep fewer than is possible. It matches an exhaustive search on 499 of 500 small nights, and keeps one page fewer on the other. With half of the stories expected, or with shared bylines, it matches on 200 of 200. On larger nights with bylines, it has given up a page that fitted with 20% to spare (see REVIEWS.md). Before it left time to ask, on nights of 12 to 24 pages with 5% or less to spare, it could name one page too many, and with two editors and 64 full pages it kept 40 where 44 fit.
+- That it keeps its word. On simulated nights where the estimates hold and editors take up to 15 seconds to ask, from the start or from partway through, the pages it keeps close on time unless it finds a way to close more. So they do on nights with expected stories that come by their time and within their words, where editors ask as their bookings start, or sooner. Nor is a page given up for nothing when editors finish early, offer more time or leave once their booked work is done. But even an early finish can slow an editor's pace and so cost a page, as their oldest measurement drops out.
 - The rest of what the chief is shown: the other outlooks, the reasons, `awaiting`, `late_stories`, editors' and co-authors' names, and that bookings and `ready_at` are no later than they need be. Schedules are carried out on nights with held, overdue and lapsed tasks and an earlier plan.
 - Which task an editor gets next, and that they get one if they can, without waiting out the 15 seconds. So are `waiting_for_copy`, and that work given meanwhile makes no kept page late.
 - Who may call each route, and that someone who isn't on the staff can't tell that a story was filed. package.stet keeps the callers that name no role, such as `SignedIn`, to the routes for accounts. Only the tests would notice a route that asks for too low a role.
