@@ -387,3 +387,57 @@ test "whenever bylines change, the schedule can still be carried out, and no co-
     expect it.task is :headline or barred.get(it.story) != it.editor
   }
 }
+
+// ## Work that's held for other pages
+
+// Ann and Bo each hold a reading of Arts, which is due at 19:40. Front has one story of 300 words.
+fn busy_with_arts(closes_at: Moment, expected: Map<Text, Int> = Map()) -> State {
+  var state = ann_and_bo(evening(-60), leave: evening(180))
+  add_page(edit state, "arts", 21 * 60, [("wes", 2000)])
+  for id in ["ann", "bo"] {
+    expect desk.next_task(edit state, id, evening(0)).hold.due_at == evening(40)
+  }
+
+  add_page(edit state, "front", 0, [("wes", 300)], expected)
+  move_closing(edit state, "front", closes_at)
+  state
+}
+
+fn reasons(state: State) -> List<Obstacle> {
+  Schedule(state, evening(0)).pages.filter_map(it => it.reason)
+}
+
+test "a page isn't called hopeless because its editors hold work for another" {
+  slipped = each(false, true)
+  for (closes_at, reason) in [
+    (evening(30), Obstacle.no_room),
+    (evening(6), Obstacle.no_room),
+    (evening(5, 59), Obstacle.nobody_in_time),
+  ] {
+    var state = busy_with_arts(closes_at)
+    _ = desk.revise_page(edit state, "arts", desk.Revision { slipped }, evening(0))
+    expect reasons(state) == [reason]
+  }
+}
+
+test "that goes for a page whose copy is out, too" {
+  for (minutes, reason) in [(20, Obstacle.no_room), (25, Obstacle.copy_too_late)] {
+    expected = Map.of_pairs<Text, Int>([("front0", 19 * 60 + minutes)])
+    expect reasons(busy_with_arts(evening(30), expected)) == [reason]
+  }
+}
+
+test "the page is only on time once that work is released" {
+  var state = busy_with_arts(closes_at: evening(30))
+  expect outlooks(state) == [:let_slip, :on_time]
+  for held in state.held_tasks() { desk.release(edit state, held.story_id, held.task) }
+  expect outlooks(state) == [:on_time, :on_time]
+}
+
+test "a page is hopeless if its own tasks keep its editors too long" {
+  var state = newcomers(evening(-60), closes_at: evening(13, 15))
+  for id in ["ann", "bo"] { expect ask(edit state, id).1.is_reading() }
+  expect outlooks(state) == [:on_time]
+  move_closing(edit state, "front", evening(13, 14))
+  expect reasons(state) == [:nobody_in_time]
+}
