@@ -441,3 +441,26 @@ test "a page is hopeless if its own tasks keep its editors too long" {
   move_closing(edit state, "front", evening(13, 14))
   expect reasons(state) == [:nobody_in_time]
 }
+
+// Returns the page's reason, if it's one that tells the chief that dropping other work won't help.
+fn hopeless_reason(schedule: Schedule, page_id: Str) -> Obstacle? {
+  reason = schedule.pages.first_where(it => it.id == page_id)?.reason
+  if reason == :no_room { none } else { reason }
+}
+
+test "a page is called hopeless just if it would be with every other page's tasks released" {
+  set_time_limit(120s)
+  for seed in 0..100 {
+    (state, minutes) = night_under_way(seed, has_copy_out: seed % 2 == 1)
+    now = minute(minutes)
+    shown = Schedule(state, now)
+    for page in shown.pages.filter(it => it.outlook is :let_slip) {
+      var released = copy state
+      for held in state.held_tasks().filter(it => state.locate(it.story_id).page_id != page.id) {
+        desk.release(edit released, held.story_id, held.task)
+      }
+
+      expect hopeless_reason(shown, page.id) == hopeless_reason(Schedule(released, now), page.id)
+    }
+  }
+}
