@@ -16,6 +16,7 @@
 10. No task of a story is handed out before its author files it, and its page can't close while it's expected.
 11. A story has at most three co-authors. They're all different people, and none is its author.
 12. Only a story's author or the chief changes its co-authors.
+13. A page is never called `nobody_in_time` or `copy_too_late` just because editors hold work for other pages.
 
 ## Other rules
 - A server is one newspaper. Its one chief is named in its settings, and can also write and edit.

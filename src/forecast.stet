@@ -110,7 +110,7 @@ fn forecast(
   if page.stories.is_empty() { return Forecast { ..slip, outlook: :empty } }
   if page.is_done() { return Forecast { ..slip, outlook: :ready } }
   if page.has_slipped { return Forecast { ..slip, outlook: :slipped } }
-  if night.obstacle(work) is some(reason) { return Forecast { ..slip, reason } }
+  if work.obstacle is some(reason) { return Forecast { ..slip, reason } }
   if work.jobs.any(job => timetable.slot_of[job] is none) {
     return Forecast { ..slip, reason: :no_room }
   }

@@ -15,6 +15,8 @@
 //   before it should arrive. The claim on `Schedule.new`, whose terms are in true_schedule.stet.
 // - The plan gives up a page that it promised, and gains nothing. Each plan that's shown or
 //   followed is saved for the next to start from, and desk.tests plays nights out.
+// - A page is called hopeless because of work that's held for others. `PageWork.new` finds its
+//   obstacle from that page alone, and forecast.tests releases the rest to compare.
 // - An outsider sees a story, or someone takes the chief's decisions. Each handler's caller, from
 //   access.stet, the `only` lines in package.stet, and `State.rules`.
 // - There are two chiefs, or a promoted account opens to its old password. succession.stet does it

@@ -38,7 +38,8 @@ pub data PageWork {
   has_slipped: Bool,
   jobs: List<Size>,     // the longest first
   held_until: Moment?,  // when the tasks that editors have now should be done
-}
+  obstacle: Obstacle?,  // what would stop it, even if it had the editors to itself
+} where obstacle is not none or (held_until else closes_at) <= closes_at
 
 pub data Night {
   now: Moment,
@@ -72,7 +73,7 @@ pub fn Night.new(state: State, now: Moment, asker: Str? = none) -> Night {
     added = jobs_of(page, position, first_job, editors, now)
     proof stories_are_new(state, pages, position, jobs, editors, now)
     jobs.append(added)
-    work.push(PageWork(id, page, position, first_job, jobs, now))
+    work.push(PageWork(id, page, position, first_job, jobs, editors, now))
   }
 
   slots = free_slots(state, now, asker)
@@ -87,18 +88,23 @@ fn PageWork.new(
   position: Size,
   first_job: Size,
   jobs: [Job],
+  editors: [(Text, Editor)],
   now: Moment,
 ) -> PageWork {
   proved require first_job <= jobs.size and has_jobs_of(jobs[first_job..], page, position, now)
   claim result.id == old id and result.has_work_of(page, position, jobs, now)
 
   positions = List.filled_by<Size>(jobs.size - first_job, i => first_job + i)
+  held = held_tasks_on(page)
+  held_until = busy_until(held, now)
+  slots = slots_after(held, editors, now)
   PageWork {
     id,
     closes_at: page.closes_at,
     has_slipped: page.has_slipped,
     jobs: positions,
-    held_until: busy_until(held_tasks_on(page), now),
+    held_until,
+    obstacle: find_obstacle(jobs[first_job..], held_until, slots, page.closes_at, now),
   }
 }
 
@@ -128,6 +134,17 @@ fn free_slots(state: State, now: Moment, asker: Str?) -> List<Slot> {
 
     prove is_free_by(state, id, free_at, now)
     slots.append(slots_of(position, editor, free_at, is_asking))
+  }
+
+  slots
+}
+
+// The slots that there would be if every task but these were released, and nobody were asking.
+fn slots_after(held: [HeldTask], editors: [(Text, Editor)], now: Moment) -> List<Slot> {
+  var slots = List<Slot>()
+  for position, (id, editor) in editors {
+    held_until = busy_until(held.filter(it => it.hold.editor == id), now)
+    slots.append(slots_of(position, editor, asks_by(editor, held_until, now), is_asking: false))
   }
 
   slots
@@ -256,30 +273,43 @@ fn arrival(story: Story, now: Moment) -> Moment? {
 pub type Obstacle = past_closing | nobody_in_time | copy_too_late | no_room
 pub Obstacle is Json
 
-// Returns what would keep a page with work left from being on time, even if every other page
-// slipped.
-pub fn Night.obstacle(self, page: PageWork) -> Obstacle? {
-  claim if result is none and page.held_until is some(until) { until <= page.closes_at }
+// Returns what would keep a page with this work left from being on time, even if it had all of
+// these slots.
+fn find_obstacle(
+  jobs: [Job],
+  held_until: Moment?,
+  slots: [Slot],
+  closes_at: Moment,
+  now: Moment,
+) -> Obstacle? {
+  claim if result is none and held_until is some(until) { until <= closes_at }
 
-  if @now > page.closes_at { return :past_closing }
-  if page.held_until is some(until) and until > page.closes_at { return :nobody_in_time }
+  if now > closes_at { return :past_closing }
+  if held_until is some(until) and until > closes_at { return :nobody_in_time }
 
   var found: Obstacle? = none
-  for position in page.jobs {
-    job = @jobs[position]
-    if @has_editors_for(job, job.start_from(@now), page.closes_at) { continue }
-    if not @has_editors_for(job, @now, page.closes_at) { return :nobody_in_time }
+  for job in jobs {
+    if job.has_editors_in(slots, job.start_from(now), closes_at) { continue }
+    if not job.has_editors_in(slots, now, closes_at) { return :nobody_in_time }
     found = :copy_too_late
   }
 
   found
 }
 
-fn Night.has_editors_for(self, job: Job, from: Moment, deadline: Moment) -> Bool {
-  needed = if job.other_reading is none { 1 } else { 2 }
+// Whether each of the page's tasks could be done in time, with every held task left where it is.
+pub fn Night.is_within_reach(self, page: PageWork) -> Bool {
+  (page.held_until else page.closes_at) <= page.closes_at and page.jobs.all(position => {
+    job = @jobs[position]
+    job.has_editors_in(@slots, job.start_from(@now), page.closes_at)
+  })
+}
+
+fn Job.has_editors_in(self, slots: [Slot], from: Moment, deadline: Moment) -> Bool {
+  needed = if @other_reading is none { 1 } else { 2 }
   var able = List<Size>()
-  for slot in @slots {
-    cost = job.costs[slot.editor] else continue
+  for slot in slots {
+    cost = @costs[slot.editor] else continue
     ends_at = max(slot.starts_at, from) + cost
     if ends_at <= min(slot.ends_at, deadline) { able.push_unique(slot.editor) }
     if able.size == needed { return true }

@@ -46,8 +46,7 @@ test "a task whose holder has left is a job again, and they may have either read
 fn obstacle(closes: Duration, now: Int) -> Obstacle? {
   var state = under_way(90)
   move_closing(edit state, "front", minute(0) + closes)
-  night = Night(state, minute(now))
-  night.obstacle(night.pages[0])
+  Night(state, minute(now)).pages[0].obstacle
 }
 
 test "a page has an obstacle if its time has passed, or one of its tasks can't be done by then" {
@@ -65,6 +64,5 @@ test "nobody is in time if a task is longer than every shift, however late the p
   var state = State {}
   for id in ["ann", "bo"] { add_editor(edit state, id, 1, [(0, 9), (10, 19)]) }
   add_page(edit state, "front", 600, [("wes", 1000)])
-  night = Night(state, minute(0))
-  expect night.obstacle(night.pages[0]) == :nobody_in_time
+  expect Night(state, minute(0)).pages[0].obstacle == :nobody_in_time
 }

@@ -33,7 +33,7 @@ pub fn make_timetable(night: Night, last_slots: [Size?], last_order: [Size]) -> 
 fn contenders(night: Night) -> List<Size> {
   List.filled_by<Size>(night.pages.size, position => position).filter(position => {
     page = night.pages[position]
-    not page.has_slipped and not page.jobs.is_empty() and night.obstacle(page) is none
+    not page.has_slipped and not page.jobs.is_empty() and night.is_within_reach(page)
   })
 }
 
