@@ -464,3 +464,77 @@ test "a page is called hopeless just if it would be with every other page's task
     }
   }
 }
+
+// ## Spare work
+
+// Ann and Bo take 10 minutes for 1,000 words, and Di takes 20.
+fn with_slow_di() -> State {
+  var state = ann_and_bo(evening(-60), leave: evening(180))
+  for id in ["ann", "bo"] {
+    _ = state.editors.update(id, editor => {
+      for _ in 0..10 { editor.record(:first_reading, 1000, 10m) }
+    })
+  }
+
+  desk.set_shifts(edit state, "di", state.editor("ann").shifts, evening(-60))
+  state
+}
+
+// Has the editor do at once all that they're given at 19:00, and returns those stories and tasks.
+fn work(edit state: State, editor_id: Str) -> List<(Text, Task)> {
+  var done = List<(Text, Task)>()
+  loop {
+    held = desk.next_task(
+      edit state,
+      editor_id,
+      evening(0),
+    ) catch error.Error { code: "nothing_fits", .. } {
+      return done
+    }
+
+    finish_at(edit state, held, evening(0))
+    done.push((held.story_id, held.task))
+  }
+}
+
+test "spare work doesn't ruin a page that there's no room for, before the chief has decided" {
+  var state = with_slow_di()
+  add_page(edit state, "arts", 19 * 60 + 16, [("wes", 1000)])
+  add_page(edit state, "front", 19 * 60 + 17, [("wes", 1000)])
+  expect outlooks(state) == [:on_time, :let_slip] and reasons(state) == [:no_room]
+  expect work(edit state, "di") == [("arts0", :headline), ("front0", :headline)]
+  expect outlooks(state) == [:on_time, :let_slip] and reasons(state) == [:no_room]
+
+  _ = desk.revise_page(edit state, "arts", desk.Revision { slipped: true }, evening(0))
+  expect outlooks(state) == [:slipped, :on_time]
+  held = desk.next_task(edit state, "di", evening(0))
+  expect held.story_id == "arts0" and held.task.is_reading() and held.hold.due_at == evening(20)
+}
+
+test "nor does it ruin one whose copy is too late, but it may end just as the page closes" {
+  for closes_at in [evening(17), evening(19, 59), evening(20)] {
+    var state = with_slow_di()
+    add_page(edit state, "front", 0, [("wes", 1000)])
+    add_expected(edit state, "front", "wes", 100, evening(30))
+    move_closing(edit state, "front", closes_at)
+    expect reasons(state) == [:copy_too_late]
+
+    readings: List<(Text, Task)> = if closes_at == evening(20) {
+      [("front0", :first_reading)]
+    } else {
+      []
+    }
+
+    expect work(edit state, "di") == readings + [("front0", :headline)]
+    (story_id, task) = ask(edit state, "ann")
+    expect story_id == "front0" and task.is_reading()
+    expect reasons(state) == [:copy_too_late]
+  }
+}
+
+test "a page that nobody can do in time still gets spare work" {
+  var state = with_slow_di()
+  add_page(edit state, "front", 19 * 60 + 17, [("wes", 2000)])
+  expect reasons(state) == [:nobody_in_time]
+  expect ask(edit state, "di").1.is_reading()
+}
