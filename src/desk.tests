@@ -348,6 +348,34 @@ test "letting one of the proposed pages slip doesn't change which of the others 
   }
 }
 
+test "a task is only due after its page closes if the page was shown as slipped or past saving" {
+  set_time_limit(120s)
+  var in_time = Set<Text>(), too_late = Set<Text>()
+  for seed in 0..100 {
+    (under_way, minutes) = night_under_way(seed, has_copy_out: seed % 2 == 1)
+    var state = copy under_way, rng = random.new(seed)
+    now = minute(minutes) + 5s
+
+    // Each page closes so soon that a slow editor could make it late.
+    for id in state.pages.all().keys() {
+      move_closing(edit state, id, minute(minutes + rng.below(20)))
+    }
+
+    for id in state.editors.all().keys() {
+      if state.task_of(id) is some(held) { finish_at(edit state, held, minute(minutes)) }
+      shown = show_plan(edit state, now).pages
+      held = next_task(edit state, id, now) catch error.Error { status: 409, .. } { continue }
+      page_id = state.locate(held.story_id).page_id
+      page = shown.first_where(it => it.id == page_id) else panic("the plan has every open page")
+      edit seen = if held.hold.due_at <= page.closes_at { in_time } else { too_late }
+      seen.add(page.reason?.name else page.outlook.name)
+    }
+  }
+
+  expect too_late == Set.of<Text>(["slipped", "past_closing", "nobody_in_time"])
+  expect in_time.has_all(Set.of<Text>(["on_time", "no_room", "copy_too_late"]))
+}
+
 // Changes that leave all the planned work possible.
 type Harmless =
   | stay_longer

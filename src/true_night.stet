@@ -166,9 +166,13 @@ pub spec fn Night.are_paired(self, job: Size, other: Size) -> Bool {
 }
 
 // Whether the job's story is in, and the slot's editor may do it, and has time if they do it first.
+// It also ends by its page's closing time, unless that page has slipped or is past saving.
 pub spec fn Night.can_start(self, job: Size, slot: Slot) -> Bool {
   @jobs.get(job) is some(it)
     and it.not_before is none
     and it.cost_for(slot) is some(cost)
     and slot.starts_at + cost <= slot.ends_at
+    and if @pages.get(it.page) is some(page) and slot.starts_at + cost > page.closes_at {
+      page.has_slipped or page.obstacle is some(:past_closing | :nobody_in_time)
+    }
 }
