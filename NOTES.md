@@ -17,6 +17,7 @@
 11. A story has at most three co-authors. They're all different people, and none is its author.
 12. Only a story's author or the chief changes its co-authors.
 13. A page is never called `nobody_in_time` or `copy_too_late` just because editors hold work for other pages.
+14. Nobody is given a task that would be due after its page closes, while that page is proposed with `no_room` or `copy_too_late`.
 
 ## Other rules
 - A server is one newspaper. Its one chief is named in its settings, and can also write and edit.
@@ -36,7 +37,7 @@
 - Patching or filing a story is refused with 404, 403, 409 `already_filed` and 400, in that order. A patch may be empty.
 - An expected story stays if its author is let go, until the chief withdraws it or takes them on again.
 - A plan is saved before it's shown, and the next one starts from it. So on a full disk, `GET /plan` fails with 507 once the plan has changed. So does a `POST /next` that would have said `waiting_for_copy`.
-- A proposal changes nothing until the chief acts on it, but editors work on the kept pages first. Time that those can't use goes to the other pages by closing time, with the slipped ones last.
+- A proposal changes nothing until the chief acts on it, but editors work on the kept pages first. Time that those can't use goes to the other pages by closing time, with the slipped ones last. A task may be due after its page closes only if that page has slipped, or is `past_closing` or `nobody_in_time`.
 - An editor who asks may get a task that the plan had for someone else, if its page is earlier than their own and nothing becomes late.
 - A word is anything between spaces, and a title or a headline is any text that isn't blank.
 - Editors don't change a story's text here, so a new draft is withdrawn and filed again, and its tasks start over.

@@ -80,6 +80,8 @@ A story, expected or filed, shows its `coauthors` in the order given. Their name
 
 In the plan, a page's `outlook` is `empty`, `on_time` (with `ready_at`), `ready` to close, `slipped` or `let_slip`. The `reason` to let one slip is `past_closing`, `nobody_in_time` (one of its tasks can't be done in time, whatever else is dropped, even with all its stories in now), `copy_too_late` (one can't, but each could with the stories in) or `no_room` (the plan couldn't fit it in). The middle two are judged as if every task that's held for another page were released, whether or not that page has slipped. Bookings and `on_time` allow for every held task, so to save a `no_room` page the chief may have to release some.
 
+Time that the kept pages can't use goes to the others. While a page is proposed with `no_room` or `copy_too_late`, nobody is given a task of it that would be due after it closes, since the chief may yet save it.
+
 The plan leaves editors 15 seconds to ask for each task. A booking starts no sooner than that after the start of its shift, the editor's booking before it, the expected end of the task that they hold, and the moment when they last finished one. Those seconds aren't started over, so **an editor who has been free for longer is booked from now, with no margin,** and any wait of theirs can cost a page. Nobody has to wait: an editor who asks sooner gets their task at once.
 
 An expected story is booked by its `words`, from 15 seconds after it should arrive, and counts in its page's `awaiting`. Once its `expected_at` has passed, it's in `late_stories` as `{id, title, author, coauthors, page, expected_at}`, and is taken to arrive one minute from now. **That minute is a guess,** made again at every look, so a page with a late story can show as `on_time` until just before it's lost. Chase the writer, and patch in their new time.

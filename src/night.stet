@@ -41,6 +41,11 @@ pub data PageWork {
   obstacle: Obstacle?,  // what would stop it, even if it had the editors to itself
 } where obstacle is not none or (held_until else closes_at) <= closes_at
 
+// Whether it could still close on time, if the chief dropped other work or hurried its copy.
+pub fn PageWork.can_be_saved(self) -> Bool {
+  not @has_slipped and @obstacle is not some(:past_closing | :nobody_in_time)
+}
+
 pub data Night {
   now: Moment,
   editor_ids: List<Text>,

@@ -165,7 +165,8 @@ fn Queue.free_at(self, slot: Slot, position: Size) -> Micros {
 }
 
 // Whether the slot's editor could do this job before their others, and leave every booked page on
-// time. The job may be booked anywhere, or nowhere.
+// time. The job may be booked anywhere, or nowhere. It may only be late itself if it isn't booked,
+// and its page can't be saved.
 pub fn Timetable.can_go_first(self, night: Night, job: Size, slot: Size) -> Bool {
   claim if result {
     night.slots.get(slot) is some(free) and night.can_start(job, free)
@@ -176,7 +177,8 @@ pub fn Timetable.can_go_first(self, night: Night, job: Size, slot: Size) -> Bool
   if not wanted.is_filed() or @has_other_reading(night, job, free.editor) { return false }
 
   var ends_at = free.starts_at.micros() + cost.micros()
-  if @slot_of[job] is not none and ends_at > closing(night, wanted.page) { return false }
+  must_be_on_time = @slot_of[job] is not none or night.pages[wanted.page].can_be_saved()
+  if must_be_on_time and ends_at > closing(night, wanted.page) { return false }
   for entry in @queues[slot].entries {
     if entry.job == job { continue }
     ends_at = end_of(night.jobs[entry.job], entry.cost, ends_at + gap)
