@@ -4,6 +4,7 @@ import ./desk
 import ./editor { Shift }
 import ./made_up { add_editor, add_expected, add_page, minute, move_closing }
 import ./state { HeldTask }
+import ./story { Line }
 import ./under_way { finish_at, night_under_way }
 
 // Finishes the tasks that editors have, each when it's due. One that's overdue takes another minute
@@ -537,4 +538,77 @@ test "a page that nobody can do in time still gets spare work" {
   add_page(edit state, "front", 19 * 60 + 17, [("wes", 2000)])
   expect reasons(state) == [:nobody_in_time]
   expect ask(edit state, "di").1.is_reading()
+}
+
+// ## Finishing on time
+
+// Finishes the editor's task, and has it measured.
+fn finish_task(edit state: State, editor_id: Str, now: Moment) {
+  held = state.task_of(editor_id) else panic("they have a task")
+  headline: Line? = if held.task is :headline { "Headline" } else { none }
+  desk.finish(edit state, held.story_id, held.task, editor_id, headline, now)
+}
+
+fn time_for_1000_words(state: State, editor_id: Str) -> Duration {
+  state.editor(editor_id).estimate(:first_reading, 1000)
+}
+
+// Ann and Bo each hold a reading of a 6-word story, which is due at 19:00:08.
+fn reading_a_brief() -> State {
+  var state = ann_and_bo(evening(-60), leave: evening(180))
+  add_page(edit state, "back", 21 * 60, [("wes", 6)])
+  for id in ["ann", "bo"] {
+    expect desk.next_task(edit state, id, evening(0)).hold.due_at == evening(0, 8)
+  }
+
+  state
+}
+
+test "editors who finish just on time don't cost a page that has a second to spare" {
+  var state = reading_a_brief()
+  add_page(edit state, "front", 0, [("wes", 2000)])
+  move_closing(edit state, "front", evening(40, 24))
+  shift = Shift { starts_at: evening(-60), ends_at: evening(3) }
+  desk.set_shifts(edit state, "cy", [shift], evening(0))
+  expect ask(edit state, "cy") == ("front0", :headline)
+  expect Schedule(state, evening(0)).pages[0].ready_at == evening(40, 23)
+
+  for id in ["ann", "bo"] {
+    finish_task(edit state, id, evening(0, 8))
+    expect time_for_1000_words(state, id) == 1200s
+    expect state.editor(id).last_finished_at == evening(0, 8)
+  }
+
+  expect Schedule(state, evening(0, 8)).pages[0].ready_at == evening(40, 23)
+  for id in ["ann", "bo"] {
+    held = desk.next_task(edit state, id, evening(0, 23))
+    expect held.story_id == "front0" and held.hold.due_at == evening(40, 23)
+  }
+
+  finish_task(edit state, "cy", evening(3))
+  for id in ["ann", "bo"] { finish_task(edit state, id, evening(40, 23)) }
+  expect Schedule(state, evening(40, 23)).pages[0].outlook is :ready
+}
+
+test "a finish counts toward the pace if it's quicker, or if it's overdue" {
+  for (took, pace) in [(4s, 1194s), (8s + 1ms, 1202s), (9s, 1204s)] {
+    var state = reading_a_brief()
+    finish_task(edit state, "ann", evening(0) + took)
+    expect time_for_1000_words(state, "ann") == pace
+  }
+}
+
+test "an early finish doesn't push out a measurement that kept the pace quick" {
+  var state = ann_and_bo(evening(-60), leave: evening(180))
+  _ = state.editors.update("ann", editor => {
+    editor.record(:first_reading, 5000, 50m)
+    for _ in 0..9 { editor.record(:first_reading, 10, 1m) }
+  })
+
+  before = state.editor("ann").reading_pace
+  expect time_for_1000_words(state, "ann") == 696s
+  add_page(edit state, "back", 21 * 60, [("wes", 10)])
+  expect desk.next_task(edit state, "ann", evening(0)).hold.due_at == evening(0, 7)
+  finish_task(edit state, "ann", evening(0, 6))
+  expect time_for_1000_words(state, "ann") == 696s and state.editor("ann").reading_pace == before
 }
