@@ -113,6 +113,11 @@ pub fn finish(
       }
   }
 
+  // Finishing a task by its `due_at` never makes that editor's estimates longer.
+  claim if succeeds and (old state).progress(story_id, task) is :held(hold) and now <= hold.due_at {
+    state.editor(editor_id).is_as_quick_as((old state).editor(editor_id))
+  }
+
   (hold, words) =
     state.change_story(story_id, it => (it.finish(task, editor_id, headline, now), it.words))
   spec finished = state

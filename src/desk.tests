@@ -481,13 +481,14 @@ fn check_plan(edit state: State, now: Moment, edit kept: Set<Text>) -> Schedule 
   schedule
 }
 
-// Plays a night in which every task takes its estimate, and looks at the plan all through it.
-// Returns the pages that were done in time.
+// Plays a night in which every task takes its estimate and is measured, and looks at the plan all
+// through it. Returns the pages that were done in time.
 fn play_with_writers(take state: State, deliveries: [Delivery], habit: Habit) -> Set<Text> {
   var on_time = Set<Text>(), kept = Set<Text>(), now = minute(0)
   loop {
     for held in state.held_tasks().filter(it => it.hold.due_at == now) {
-      finish_at(edit state, held, now)
+      headline: Line? = if held.task is :headline { "Headline" } else { none }
+      finish(edit state, held.story_id, held.task, held.hold.editor, headline, now)
     }
 
     for (id, page) in state.open_pages() {
@@ -567,6 +568,39 @@ test "while copy is out, no look at the plan gives up a page except to keep more
 
 // This night lost a page when the saved plan had each task's shift, but not its turn.
 test "the next plan can keep the last one's order" { play_tight_night(96, :only_when_booked) }
+
+// ## Nights whose paces are measured as they go
+
+// Half of its editors are newcomers, whose paces a single measurement moves a long way.
+fn night_of_any_lengths(seed: Int) -> State {
+  var night =
+    random_night(seed, editors: 6, pages: 12, max_stories: 3, length: 160).with_any_lengths(seed)
+  if seed % 2 == 1 { night = night.with_copy_out(seed).with_bylines(seed) }
+  var state = night.state()
+  for editor in night.editors[..3] { _ = state.editors.update(editor.id, it => it.forget_pace()) }
+
+  state
+}
+
+test "with stories of any length, the pages of the first plan close on time, or else more do" {
+  set_time_limit(120s)
+  is_tight = each(false, true)
+  var overloaded = 0
+  for seed in 0..10 {
+    var state = night_of_any_lengths(seed)
+    for page in show_plan(edit state, minute(0)).pages {
+      if is_tight and page.ready_at is some(at) { move_closing(edit state, page.id, at) }
+    }
+
+    shown = show_plan(edit state, minute(0))
+    if shown.pages.any(it => it.reason == :no_room) { overloaded += 1 }
+    on_time =
+      play_with_writers(state, deliveries(state, seed, may_be_shorter: false), :only_when_booked)
+    expect on_time == kept_pages(shown.plan) or on_time.size > kept_pages(shown.plan).size
+  }
+
+  expect overloaded >= 8
+}
 
 type Who = Int where 0 <= it <= 3
 type Minutes = Int where 1 <= it <= 40

@@ -67,6 +67,11 @@ pub fn Editor.estimate(self, task: Task, words: WordCount) -> Duration {
   }
 }
 
+// Whether no task is estimated to take this editor longer than the other.
+pub spec fn Editor.is_as_quick_as(self, other: Editor) -> Bool {
+  every task: Task, words: WordCount { @estimate(task, words) <= other.estimate(task, words) }
+}
+
 // A measurement goes to the pace for its own kind of task, and changes nothing else.
 pub spec fn Editor.has_measured(
   self,

@@ -125,6 +125,16 @@ pub fn MadeUpNight.with_bylines(self, seed: Int) -> MadeUpNight {
   MadeUpNight { ..self, coauthors }
 }
 
+// Returns this night with stories of 80 to 900 words, so that most estimates are rounded.
+pub fn MadeUpNight.with_any_lengths(self, seed: Int) -> MadeUpNight {
+  var rng = random.new(seed ^ 2), night = copy self
+  for edit page in night.pages {
+    for edit story in page.stories { story.1 = rng.between(80, 900) }
+  }
+
+  night
+}
+
 pub fn MadeUpNight.state(self) -> State {
   var state = State {}
   for editor in @editors {
