@@ -18,6 +18,7 @@
 12. Only a story's author or the chief changes its co-authors.
 13. A page is never called `nobody_in_time` or `copy_too_late` just because editors hold work for other pages.
 14. Nobody is given a task that would be due after its page closes, while that page is proposed with `no_room` or `copy_too_late`.
+15. Finishing a task by its `due_at` never makes that editor's estimates longer.
 
 ## Other rules
 - A server is one newspaper. Its one chief is named in its settings, and can also write and edit.
@@ -42,6 +43,7 @@
 - A word is anything between spaces, and a title or a headline is any text that isn't blank.
 - Editors don't change a story's text here, so a new draft is withdrawn and filed again, and its tasks start over.
 - A pace is the total of an editor's last ten readings, or headlines, each timed from hand-out to finish. A newcomer starts with one made-up measurement of each: 500 words in 10 minutes, and a headline in 3.
+- A task that's finished by its `due_at` isn't measured if that would slow the pace at all, even by pushing out the oldest measurement. It's still their last finish.
 - An editor who's overdue is planned as needing one more minute, or the rest of their shift if that's less.
 - Once its holder's shift ends, a task can go to anyone. Until it does, or they're given another, it shows as theirs and they may finish it, but that doesn't count toward their pace.
 - A task is put back if its holder's new shifts leave no time for it. Someone who stops being an editor also loses their shifts and pace, and the time of their last finish.

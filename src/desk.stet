@@ -100,7 +100,8 @@ pub fn finish(
   claim if succeeds { state.progress(story_id, task) is :done(_) }
   claim if succeeds { state.editor(editor_id).last_finished_at == now }
 
-  // The time since it was handed out goes to the editor's saved pace, unless their shift has ended.
+  // The time since it was handed out goes to the editor's saved pace, unless their shift has ended,
+  // or they were on time and it would slow them.
   claim if succeeds {
     (was, editor) = ((old state).editor(editor_id), state.editor(editor_id))
     (old state).story(story_id) is some(story)
@@ -109,7 +110,7 @@ pub fn finish(
         (editor.shifts, editor.reading_pace, editor.headline_pace)
           == (was.shifts, was.reading_pace, was.headline_pace)
       } else {
-        editor.has_measured(was, task, story.words, now - hold.given_at)
+        editor.has_measured(was, task, story.words, now - hold.given_at, now <= hold.due_at)
       }
   }
 
@@ -126,7 +127,10 @@ pub fn finish(
   editor.note_finish(now)
 
   // Once their shift is over, the time may include a class, so it says nothing about their pace.
-  if not hold.has_lapsed(now) { editor.record(task, words, now - hold.given_at) }
+  if not hold.has_lapsed(now) {
+    editor.record(task, words, now - hold.given_at, on_time: now <= hold.due_at)
+  }
+
   state.editors.put(editor_id, editor)
 
   proof finishing_keeps_rules(old state, finished, state, story_id, task, editor_id, now)

@@ -79,19 +79,32 @@ pub spec fn Editor.has_measured(
   task: Task,
   words: WordCount,
   took: Duration,
+  on_time: Bool,
 ) -> Bool {
   @shifts == earlier.shifts and match task {
-    :first_reading | :second_reading => @reading_pace.follows(earlier.reading_pace, words, took)
-      and @headline_pace == earlier.headline_pace
-    :headline => @headline_pace.follows(earlier.headline_pace, 1, took)
+    :first_reading | :second_reading => @reading_pace.follows(
+      earlier.reading_pace, words, took, on_time,
+    ) and @headline_pace == earlier.headline_pace
+    :headline => @headline_pace.follows(earlier.headline_pace, 1, took, on_time)
       and @reading_pace == earlier.reading_pace
   }
 }
 
-pub fn Editor.record(edit self, task: Task, words: WordCount, took: Duration) {
-  claim @has_measured(old self, task, words, took)
+pub fn Editor.record(
+  edit self,
+  task: Task,
+  words: WordCount,
+  took: Duration,
+  on_time: Bool = false,
+) {
+  claim @has_measured(old self, task, words, took, on_time)
+  claim if on_time { @is_as_quick_as(old self) }
 
-  if task.is_reading() { @reading_pace.record(words, took) } else { @headline_pace.record(1, took) }
+  if task.is_reading() {
+    @reading_pace.record(words, took, on_time)
+  } else {
+    @headline_pace.record(1, took, on_time)
+  }
 }
 
 pub fn Editor.note_finish(edit self, now: Moment) { @last_finished_at = now }

@@ -18,6 +18,14 @@ test "only the last ten measurements count" {
   expect pace.rate().time_for(500) == 5m
 }
 
+test "a measurement that's on time is kept if it leaves the pace as it was, but not if it's slower" {
+  var pace = Pace(500, 10m)
+  pace.record(500, 10m + 1us, on_time: true)
+  expect pace == Pace(500, 10m)
+  pace.record(500, 10m, on_time: true)
+  expect pace.samples.size == 2
+}
+
 test "no task is estimated to take no time, even if the clock ran backward" {
   var pace = Pace(500, 10m)
   for _ in 0..10 { pace.record(100_000, -1h) }
