@@ -31,6 +31,7 @@
 - A list of co-authors is refused in this order: 404 for the story, 403, 409 `page_closed`, 400 for a missing or long list, 404 or 409 `not_staff` for the first name that isn't on the staff, 400 for a repeat or the author, and 409 `is_reader`. An outsider gets 403 even for an unknown story.
 - A co-author who's let go stays on the byline, but a new list can't name them.
 - Pages count the same, and the plan keeps as many as its limited search finds room for. To save the front page, the chief lets another page slip.
+- Among plans that keep as many pages, the search prefers the one with the fewest that have a late story, even if another was shown before. That can also cost a page whose own stories are in. A page that gave way doesn't get its place back just because its story is then filed.
 - No time is needed after a task, so it may end exactly at a closing time or a shift's end. Estimates, `due_at` and paces don't include the 15 seconds.
 - The plan only knows of stories that are filed or expected. It books an expected one no sooner than 15 seconds after it should arrive, and the time before that can go to any page.
 - An expected story isn't late at its `expected_at`, only after it. Late stories are listed even if their page has slipped.

@@ -86,6 +86,8 @@ The plan leaves editors 15 seconds to ask for each task. A booking starts no soo
 
 An expected story is booked by its `words`, from 15 seconds after it should arrive, and counts in its page's `awaiting`. Once its `expected_at` has passed, it's in `late_stories` as `{id, title, author, coauthors, page, expected_at}`, and is taken to arrive one minute from now. **That minute is a guess,** made again at every look, so a page with a late story can show as `on_time` until just before it's lost. Chase the writer, and patch in their new time.
 
+Among plans that keep as many pages, the plan prefers the one that keeps the fewest with a late story, even if it showed another before. **A late story's page can still win where that keeps more pages.**
+
 An editor who's booked for an expected story is given filed work meanwhile, if that leaves every kept page on time. Otherwise they get `waiting_for_copy` if the booking is in this shift, and should stay. Bookings can move earlier, as when a story is filed, so they should watch the plan or keep asking.
 
 ## How sure it is

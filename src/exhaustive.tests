@@ -94,20 +94,30 @@ data Draft { writers: List<Text>, words: Int, arrives: Int, closes: Int }
 // One task, for an editor who takes so many seconds over it.
 data Work { arrives: Int, closes: Int, seconds: Int }
 
-// Like `most_pages`, but the order within a stint now matters, so this tries every order too.
-pub fn most_pages_with_copy_out(night: MadeUpNight) -> Int {
+// How many pages a plan keeps, and how many of those have a late story.
+pub data Kept { pages: Int, late: Int }
+
+// Like `most_pages`, but the order within a stint now matters, so this tries every order too. Of
+// the plans that keep the most, it finds the one with the fewest pages that have a late story. It's
+// minute 0, and a story that was expected before that is taken to arrive at minute 1.
+pub fn best_with_copy_out(night: MadeUpNight) -> Kept {
   stints = stints_of(night)
-  var most = 0, too_much = List<Int>()
+  var best = Kept { pages: 0, late: 0 }, too_much = List<Int>()
 
   // Each bit of `choice` is a page. If some pages don't fit, they don't with others added.
   for choice in 0..1 << night.pages.size {
     if too_much.any(fewer => (fewer & choice) == fewer) { continue }
-    var stories = List<Draft>(), count = 0
+    var stories = List<Draft>(), count = 0, late = Set<Text>()
     for i, page in night.pages {
       if ((choice >> i) & 1) == 0 { continue }
       count += 1
       for position, (_, words) in page.stories {
-        arrives = night.expected.get("{page.id}{position}") else 0
+        var arrives = night.expected.get("{page.id}{position}") else 0
+        if arrives < 0 {
+          arrives = 1
+          late.add(page.id)
+        }
+
         writers = writers_of(night, page, position)
         stories.push(Draft { writers, words, arrives, closes: page.closes })
       }
@@ -115,13 +125,15 @@ pub fn most_pages_with_copy_out(night: MadeUpNight) -> Int {
 
     stories.sort_by(story => -story.words)
     if can_read(stories, 0, stints, stints.map(_ => List<Work>())) {
-      most = max(most, count)
+      if count > best.pages or (count == best.pages and late.size < best.late) {
+        best = Kept { pages: count, late: late.size }
+      }
     } else {
       too_much.push(choice)
     }
   }
 
-  most
+  best
 }
 
 // Whether the stints have time to read the stories after the first `done`, and then headline them

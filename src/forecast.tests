@@ -350,6 +350,56 @@ test "stories are late once their time has passed, and are listed by that time a
   expect Schedule(state, evening(0)).pages.map(it => it.awaiting) == [1, 3]
 }
 
+// ## Late stories
+
+// Sport's only story is expected, and the chief has been shown it as on time. Then Wes files 1,000
+// words to Front.
+fn sport_and_front(expected_at: Moment, front_closes: Int = 19 * 60 + 27) -> State {
+  var state = ann_and_bo(evening(-60), leave: evening(180))
+  add_page(edit state, "sport", 19 * 60 + 26, [])
+  add_expected(edit state, "sport", "wes", 500, expected_at)
+  expect shown_as_on_time(edit state, evening(0)) == ["sport"]
+  add_page(edit state, "front", front_closes, [("wes", 1000)])
+  state
+}
+
+// As `GET /plan` does, this saves the plan. Any other page has to be one that there's no room for.
+fn shown_as_on_time(edit state: State, now: Moment) -> List<Text> {
+  schedule = Schedule(state, now)
+  schedule.plan.save(edit state)
+  expect schedule.pages.all(it => it.outlook is :on_time or it.reason == :no_room)
+  schedule.pages.filter(it => it.outlook is :on_time).map(it => it.id)
+}
+
+test "a page with a late story gives way to one that's filed, even if it was shown as on time" {
+  var state = sport_and_front(expected_at: evening(-10))
+  expect shown_as_on_time(edit state, evening(0)) == ["front"]
+  expect Schedule(state, evening(0)).pages[1].ready_at == evening(23, 15)
+  for id in ["ann", "bo"] { expect ask(edit state, id).0 == "front0" }
+
+  var roomy = sport_and_front(expected_at: evening(-10), front_closes: 20 * 60)
+  expect shown_as_on_time(edit roomy, evening(0)) == ["sport", "front"]
+}
+
+test "it only gives way once its story is late, and filing that doesn't win its place back" {
+  var state = sport_and_front(expected_at: evening(1))
+  for now in [evening(0), evening(1)] { expect shown_as_on_time(edit state, now) == ["sport"] }
+  expect shown_as_on_time(edit state, evening(1, 1)) == ["front"]
+  state.file_expected("sport0", "Text", 500)
+  expect shown_as_on_time(edit state, evening(1, 1)) == ["front"]
+}
+
+test "pages with late stories still win if that keeps more pages" {
+  var state = ann_and_bo(evening(-60), leave: evening(180))
+  add_page(edit state, "front", 19 * 60 + 27, [("wes", 1000)])
+  for id in ["arts", "sport"] {
+    add_page(edit state, id, 19 * 60 + 26, [])
+    add_expected(edit state, id, "wes", 500, evening(-10))
+  }
+
+  expect shown_as_on_time(edit state, evening(0)) == ["arts", "sport"]
+}
+
 // ## Co-authors
 
 test "a new co-author's booking goes to someone else, or else their page is let slip" {

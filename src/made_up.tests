@@ -111,6 +111,16 @@ pub fn MadeUpNight.with_copy_out(self, seed: Int) -> MadeUpNight {
   MadeUpNight { ..self, expected }
 }
 
+// Returns this night with about half of its expected stories already late at minute 0.
+pub fn MadeUpNight.with_late_copy(self, seed: Int) -> MadeUpNight {
+  var rng = random.new(seed ^ 3), night = copy self
+  for id in @expected.keys() {
+    if rng.chance(0.5) { night.expected[id] = -rng.between(1, 20) }
+  }
+
+  night
+}
+
 // Returns this night with up to three co-authors on each story, some of whom are editors.
 pub fn MadeUpNight.with_bylines(self, seed: Int) -> MadeUpNight {
   var rng = random.new(seed ^ 1), coauthors = Map<Text, Coauthors>()

@@ -36,6 +36,7 @@ pub data PageWork {
   id: Text,
   closes_at: Moment,
   has_slipped: Bool,
+  has_late_story: Bool,
   jobs: List<Size>,     // the longest first
   held_until: Moment?,  // when the tasks that editors have now should be done
   obstacle: Obstacle?,  // what would stop it, even if it had the editors to itself
@@ -107,6 +108,7 @@ fn PageWork.new(
     id,
     closes_at: page.closes_at,
     has_slipped: page.has_slipped,
+    has_late_story: page.stories.any(story => story.is_late(now)),
     jobs: positions,
     held_until,
     obstacle: find_obstacle(jobs[first_job..], held_until, slots, page.closes_at, now),

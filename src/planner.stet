@@ -12,8 +12,8 @@ const max_rounds = 1000
 const max_effort = 10_000_000
 
 // `last_slots` has each job's slot in the last plan, if it had one, and `last_order` has their
-// order if that matters. The pages of that plan are only given up if they no longer fit, or for a
-// plan that keeps more.
+// order if that matters. The pages of that plan are only given up if they no longer fit, for a
+// plan that keeps more, or for one that keeps as many and fewer with a late story.
 pub fn make_timetable(night: Night, last_slots: [Size?], last_order: [Size]) -> Timetable {
   claim result.is_sound(night)
 
@@ -26,7 +26,36 @@ pub fn make_timetable(night: Night, last_slots: [Size?], last_order: [Size]) -> 
   var start = restore(night, pages, last_slots, last_order)
   if by_closing_time.pages.size > start.pages.size { start = by_closing_time }
   if smallest_first.pages.size > start.pages.size { start = smallest_first }
-  improve(night, work, start)
+  avoid_late_stories(night, work, improve(night, work, start, avoided: Set()))
+}
+
+// A late story may never come, and waiting for it could lose another page as well. This is a search
+// of its own, so that it takes no effort from the one for more pages.
+fn avoid_late_stories(night: Night, work: Map<Size, Int>, take start: Timetable) -> Timetable {
+  proved require start.is_sound(night)
+  claim result.is_sound(night)
+
+  pages = work.keys()
+  late = Set.of(pages.filter(page => night.pages[page].has_late_story))
+  left_out = pages.filter(page => not late.has(page) and not start.pages.has(page))
+  if left_out.is_empty() { return start }
+
+  // First each page that's left out is tried in place of one late page, which leaves the others
+  // alone. The likeliest to make room is the largest of those that close before it.
+  for page in left_out.sorted_by(page => work[page]) {
+    dropped =
+      start.pages.filter(it => late.has(it)).max_by(it => (it < page, work[it])) else return start
+    var trial = copy start
+    trial.remove_page(night, dropped)
+    if trial.add_page(night, page, it => score(:soonest_done, it)) { start = trial }
+  }
+
+  improve(night, work, start, avoided: late)
+}
+
+// More pages are better, and then fewer of the avoided ones.
+fn merit(timetable: Timetable, avoided: Set<Size>) -> (Int, Int) {
+  (timetable.pages.size, -timetable.pages.count(page => avoided.has(page)))
 }
 
 // The pages that need an editor's time and might be kept, the first to close first.
@@ -84,9 +113,9 @@ fn restore(night: Night, pages: [Size], last_slots: [Size?], last_order: [Size])
 }
 
 // Each round takes a few pages out, and tries all the missing ones in a new order. It goes on from
-// there if that's no worse. The result only changes for a timetable that keeps more pages.
-// `work` has the seconds that each contender needs.
-fn improve(night: Night, work: Map<Size, Int>, start: Timetable) -> Timetable {
+// there if that's no worse. The result only changes for a timetable with more merit.
+// `work` has the seconds that each contender needs, and the `avoided` pages are tried last.
+fn improve(night: Night, work: Map<Size, Int>, start: Timetable, avoided: Set<Size>) -> Timetable {
   proved require start.is_sound(night)
   claim result.is_sound(night)
 
@@ -102,17 +131,17 @@ fn improve(night: Night, work: Map<Size, Int>, start: Timetable) -> Timetable {
 
     var missing = pages
       .filter(page => not trial.pages.has(page))
-      .map(page => { (work[page] * rng.between(10, 30), page) })
+      .map(page => { (avoided.has(page), work[page] * rng.between(10, 30), page) })
 
     missing.sort()
-    for (_, page) in missing {
+    for (_, _, page) in missing {
       if effort > max_effort { return best }
       effort += night.pages[page].jobs.size * (night.slots.size + night.jobs.size / 2)
       add_somehow(night, edit trial, page, edit rng)
-      if trial.pages.size > best.pages.size { best = trial }
+      if merit(trial, avoided) > merit(best, avoided) { best = trial }
     }
 
-    if trial.pages.size >= current.pages.size { current = trial }
+    if merit(trial, avoided) >= merit(current, avoided) { current = trial }
   }
 
   best

@@ -1,4 +1,5 @@
 import ./exhaustive
+import ./forecast { late_stories }
 import ./made_up { add_editor, add_page, minute, move_closing, random_night }
 import ./state { State }
 import ./story { Line }
@@ -116,7 +117,7 @@ test "on 200 small nights with copy still to come, no way or order of working ke
   var overloaded = 0
   for seed in 0..200 {
     night = random_night(seed, editors: 3, pages: 5, max_stories: 2, length: 80).with_copy_out(seed)
-    most = exhaustive.most_pages_with_copy_out(night)
+    most = exhaustive.best_with_copy_out(night).pages
     expect kept_pages(night.state()).size == most
     if contenders(Night(night.state(), minute(0))).size > most { overloaded += 1 }
   }
@@ -132,7 +133,7 @@ test "on 200 small nights with shared bylines, no way of sharing out the work ke
     if seed >= 150 { night = night.with_copy_out(seed) }
     shared = night.with_bylines(seed)
     most = if seed >= 150 {
-      exhaustive.most_pages_with_copy_out(shared)
+      exhaustive.best_with_copy_out(shared).pages
     } else {
       exhaustive.most_pages(shared)
     }
@@ -142,4 +143,43 @@ test "on 200 small nights with shared bylines, no way of sharing out the work ke
   }
 
   expect costly >= 50
+}
+
+test "on 200 small nights with late stories, no plan keeps more pages, or as many and fewer late" {
+  set_time_limit(120s)
+  var ties = 0
+  for seed in 0..200 {
+    night = random_night(seed, editors: 3, pages: 5, max_stories: 2, length: 80)
+      .with_copy_out(seed)
+      .with_late_copy(seed)
+    state = night.state()
+    late = Set.of(late_stories(state, minute(0)).map(it => it.page))
+    kept = kept_pages(state)
+    best = exhaustive.best_with_copy_out(night)
+    expect (kept.size, kept.count(id => late.has(id))) == (best.pages, best.late)
+
+    // These stories are planned for the same time, but aren't late yet.
+    var punctual = copy night
+    for id, at in night.expected {
+      if at < 0 { punctual.expected[id] = 1 }
+    }
+
+    if kept_pages(punctual.state()).count(id => late.has(id)) > best.late { ties += 1 }
+  }
+
+  expect ties >= 20
+}
+
+test "on the largest night, every page with a late story gives way to an equal one that's filed" {
+  set_time_limit(120s)
+  var state = State {}
+  for i in 0..100 { add_editor(edit state, "editor{i}", 1, [(0, 600)]) }
+  for i in 0..64 {
+    id = "{if i < 32 { "late" } else { "page" }}{i}-"
+    expected = Map.of_pairs<Text, Int>(if i < 32 { [("{id}0", -10)] } else { [] })
+    add_page(edit state, id, 100, List.filled<(Text, Int)>(30, ("wes", 500)), expected)
+  }
+
+  kept = kept_pages(state)
+  expect kept.size >= 20 and kept.all(id => id.starts_with("page"))
 }
