@@ -46,6 +46,7 @@
 - A pace is the total of an editor's last ten readings, or headlines, each timed from hand-out to finish. A newcomer starts with one made-up measurement of each: 500 words in 10 minutes, and a headline in 3.
 - A task that's finished by its `due_at` isn't measured if that would slow the pace at all, even by pushing out the oldest measurement. It's still their last finish.
 - An editor who's overdue is planned as needing one more minute, or the rest of their shift if that's less.
+- A task isn't overdue at its `due_at`, only after it. Overdue tasks with the same `due_at` go by their editors' names as spelled, with capitals first.
 - Once its holder's shift ends, a task can go to anyone. Until it does, or they're given another, it shows as theirs and they may finish it, but that doesn't count toward their pace.
 - A task is put back if its holder's new shifts leave no time for it. Someone who stops being an editor also loses their shifts and pace, and the time of their last finish.
 - An editor's shifts can't touch or overlap, and a task is never split between two.

@@ -68,7 +68,7 @@ Bodies are JSON, times are RFC 3339, and a failure is `{"error": code, "message"
 | `POST /next` | editor | The caller's task with its story, or 409 `off_shift`, `waiting_for_copy` or `nothing_fits` |
 | `POST /stories/:id/:task/finish` | its holder | `{}` for `first_reading` and `second_reading`, and `{headline}` for `headline` |
 | `POST /stories/:id/:task/release` | its holder, or chief | Puts the task back |
-| `GET /plan` | writer | The pages to `let_slip`, all open `pages`, the `bookings` of editors to tasks, and the `late_stories` |
+| `GET /plan` | writer | The pages to `let_slip`, all open `pages`, the `bookings` of editors to tasks, the `late_stories` and the `overdue_tasks` |
 
 If a list of people or pages has a `next`, pass that as `?from=` for the rest.
 
@@ -87,6 +87,8 @@ The plan leaves editors 15 seconds to ask for each task. A booking starts no soo
 An expected story is booked by its `words`, from 15 seconds after it should arrive, and counts in its page's `awaiting`. Once its `expected_at` has passed, it's in `late_stories` as `{id, title, author, coauthors, page, expected_at}`, and is taken to arrive one minute from now. **That minute is a guess,** made again at every look, so a page with a late story can show as `on_time` until just before it's lost. Chase the writer, and patch in their new time.
 
 Among plans that keep as many pages, the plan prefers the one that keeps the fewest with a late story, even if it showed another before. **A late story's page can still win where that keeps more pages.**
+
+A task that still shows as held after its `due_at` is in `overdue_tasks` as `{story, title, page, task, editor, due_at}`, by `due_at` and then `editor`. That includes slipped pages, and holders whose shift has ended. While their shift lasts, the editor is taken to need one more minute. **That minute is a guess** too, so the page can show as `on_time` until just before it's lost. Nothing is released by itself, but the chief can release the task, for someone else to take.
 
 An editor who's booked for an expected story is given filed work meanwhile, if that leaves every kept page on time. Otherwise they get `waiting_for_copy` if the booking is in this shift, and should stay. Bookings can move earlier, as when a story is filed, so they should watch the plan or keep asking.
 

@@ -76,6 +76,39 @@ pub fn late_stories(state: State, now: Moment) -> List<LateStory> {
   late.sorted_by(it => (it.expected_at, it.id[..]))
 }
 
+// `story` and `page` are ids, and `editor` is a member's.
+pub data OverdueTask {
+  story: Text,
+  title: Text,
+  page: Text,
+  task: Task,
+  editor: Text,
+  due_at: Moment,
+}
+
+// Returns the tasks that are still held after they were due, even if the hold has lapsed.
+pub fn overdue_tasks(state: State, now: Moment) -> List<OverdueTask> {
+  var overdue = List<OverdueTask>()
+  for (page_id, page) in state.open_pages() {
+    for story in page.stories {
+      for task in Task.all {
+        if story.hold_on(task) is some(hold) and now > hold.due_at {
+          overdue.push(OverdueTask {
+            story: story.id,
+            title: story.title,
+            page: page_id,
+            task,
+            editor: hold.editor,
+            due_at: hold.due_at,
+          })
+        }
+      }
+    }
+  }
+
+  overdue
+}
+
 fn assignment(night: Night, booking: Booking) -> Assignment {
   claim result.shows(booking, night)
 

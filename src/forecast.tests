@@ -662,3 +662,31 @@ test "an early finish doesn't push out a measurement that kept the pace quick" {
   finish_task(edit state, "ann", evening(0, 6))
   expect time_for_1000_words(state, "ann") == 696s and state.editor("ann").reading_pace == before
 }
+
+// ## Overdue tasks
+
+test "a task is overdue once its time has passed, even after its holder's shift" {
+  var state = newcomers(evening(-60), closes_at: evening(60))
+  shifts = state.editor("ann").shifts
+  desk.set_shifts(edit state, "cy", shifts, evening(0))
+  leaves = each(evening(10), evening(180))
+  desk.set_shifts(edit state, "ann", [Shift { ..shifts[0], ends_at: leaves }], evening(0))
+  (story, task) = ask(edit state, "ann")
+  expect task.is_reading()
+  for id in ["bo", "cy"] { _ = work(edit state, id) }
+
+  expect overdue_tasks(state, evening(10)).is_empty()
+  anns = OverdueTask {
+    story,
+    title: "Title",
+    page: "front",
+    task,
+    editor: "ann",
+    due_at: evening(10),
+  }
+
+  for now in [evening(10) + 1us, evening(10, 1), evening(11)] {
+    expect overdue_tasks(state, now) == [anns]
+    expect Schedule(state, now).pages[0].outlook is :on_time
+  }
+}

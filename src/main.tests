@@ -1253,6 +1253,68 @@ test "editors who finish early don't cost a page that the chief was shown as on 
   })
 }
 
+test "the plan names an editor who walked off, until their task is released" with scenarios {
+  with_server(() => {
+    chief = log_in("chief")
+    (ann, bo) = (on_shift(chief, "ann", "12:00"), on_shift(chief, "bo", "12:00"))
+    cy = on_shift(chief, "cy", "12:00")
+    page = add_page(chief, "Front", "10:00")
+    story = file(chief, page, 500)
+    anns = next(ann)
+    expect work(bo).size + work(cy).size == 2
+    move_clock(9m)
+    expect chief.get("/plan").json_at("overdue_tasks") == "[]"
+
+    move_clock(61s)
+    overdue = json.object()
+      .put("story", story)
+      .put("title", "Dean quits")
+      .put("page", page)
+      .put("task", anns.text_at("task"))
+      .put("editor", "ann")
+      .put("due_at", anns.text_at("due_at"))
+    listed = "[{overdue.finish()}]"
+    expect chief.get("/plan").json_at("overdue_tasks") == listed
+    expect outlooks(chief) == ["on_time"] and next(cy).text_at("error") == "nothing_fits"
+
+    power_loss()
+    start([])
+    expect chief.get("/plan").json_at("overdue_tasks") == listed
+    expect chief.patch("/pages/{page}", `{"slipped":true}`).status() == 200
+    expect chief.get("/plan").json_at("overdue_tasks") == listed
+    expect chief.post("{task_path(anns)}/release", "").status() == 204
+    expect chief.get("/plan").json_at("overdue_tasks") == "[]"
+  })
+}
+
+test "overdue tasks are listed by when they were due, and then by their editor's name"
+    with scenarios {
+  with_server(() => {
+    chief = log_in("chief")
+    editors = ["di", "bo", "cy", "ann", "ed"].map(name => on_shift(chief, name, "12:00"))
+    page = add_page(chief, "Front", "11:00")
+    for _ in 0..2 { _ = file(chief, page, 500) }
+
+    // The clock is set back after each request, so that they all ask at the same moment.
+    handouts = editors.map(editor => {
+      began = Clock.monotonic()
+      handout = next(editor)
+      move_clock(began - Clock.monotonic())
+      handout
+    })
+
+    expect Set.of(handouts[..4].map(it => it.text_at("due_at"))).size == 1
+    expect handouts[4].text_at("task") == "headline"
+
+    move_clock(11m)
+    plan = chief.get("/plan")
+    expect List.filled_by(
+      Size(plan.int_at("overdue_tasks.size")),
+      i => plan.text_at("overdue_tasks.{i}.editor"),
+    ) == ["ed", "ann", "bo", "cy", "di"]
+  })
+}
+
 // Three of the staff look at once. Returns the positions of the pages to let slip.
 fn slips_shown_to(staff: [TestClient]) -> List<Size> {
   seen = tasks.map_index(3, i => outlooks(staff[i]))

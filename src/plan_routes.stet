@@ -4,7 +4,9 @@ import server/http { Request }
 import server/members { Members }
 import server/verbs { Verbs }
 import ./access { AtLeastWriter }
-import ./forecast { Assignment, Forecast, late_stories, LateStory, Schedule }
+import ./forecast {
+  Assignment, Forecast, late_stories, LateStory, overdue_tasks, OverdueTask, Schedule,
+}
 import ./plan { planning_limits }
 import ./state { database, State }
 import ./views { name_of }
@@ -13,12 +15,13 @@ pub fn add_routes(edit router: http.Router<Text>) {
   router.with(planning_limits, group => group.write("GET /plan", show))
 }
 
-// Here an assignment's `editor` and a story's `author` and `coauthors` are names.
+// Here each `editor` and a story's `author` and `coauthors` are names.
 data PlanView is Json {
   let_slip: List<Forecast>,
   pages: List<Forecast>,
   bookings: List<Assignment>,
   late_stories: List<LateStory>,
+  overdue_tasks: List<OverdueTask>,
 }
 
 // People act on what they're shown, so it's saved for the next plan to start from. Other changes
@@ -59,5 +62,8 @@ fn plan_view(state: State, schedule: Schedule, people: Members) -> PlanView {
       author: name_of(people, it.author),
       coauthors: it.coauthors.map(id => name_of(people, id)),
     }),
+    overdue_tasks: overdue_tasks(state, schedule.plan.night.now)
+      .map(it => OverdueTask { ..it, editor: name_of(people, it.editor) })
+      .sorted_by(it => (it.due_at, it.editor[..])),
   }
 }
