@@ -1,7 +1,7 @@
 # Notes
 
 ## Open questions about the spec
-- **Should someone who has read a story be able to join its byline?** The ticket for co-authors doesn't mention readings. A shared story is taken to be each co-author's own, so rule 1 bars them from reading it. Finished work can't be undone, so a list that names one of its readers is refused. To credit them, the story has to be withdrawn and filed again.
+None.
 
 ## Rules that must always hold
 1. Nobody reads their own story, or is booked to, whether they're its author or a co-author, and whether it's expected or filed, even after a promotion or a new password.
@@ -26,7 +26,7 @@
 - The chief can replace anyone else's password, and so could log in as them. Nothing else of theirs changes but their sessions.
 - A story's tasks have no order, so its two readings and its headline can be done at the same time.
 - An author or a co-author may headline their own story.
-- Someone who has one of a story's readings, even past the end of their shift, can't be made its co-author until that task is put back. Someone who's taken off a byline may read the story.
+- Someone who has or did one of a story's readings can't join its byline. If they only have it, even past the end of their shift, they can once that task is put back. Someone who's taken off a byline may read the story.
 - A byline is taken even if it leaves too few editors to read the story. The plan then proposes to let its page slip.
 - A list of co-authors is refused in this order: 404 for the story, 403, 409 `page_closed`, 400 for a missing or long list, 404 or 409 `not_staff` for the first name that isn't on the staff, 400 for a repeat or the author, and 409 `is_reader`. An outsider gets 403 even for an unknown story.
 - A co-author who's let go stays on the byline, but a new list can't name them.
