@@ -15,7 +15,8 @@ import ./task { Task }
 
 // Returns the task that the editor should work on. Asking again returns the same one.
 pub fn next_task(edit state: State, editor_id: Str, now: Moment) -> HeldTask {
-  claim if succeeds { state.keeps_desk_rules(old state, editor_id, now) }
+  // This holds even if it fails, since the change that has an editor wait is saved.
+  claim state.keeps_desk_rules(old state, editor_id, now)
   claim state.keeps_work_of(old state)
 
   // A story never refuses the task that the planner chose, so the panic in `give` isn't reached.
@@ -61,7 +62,7 @@ fn hand_out(edit state: State, story_id: Str, task: Task, editor_id: Str, now: M
     Story.give never returned false
   }
 
-  claim if succeeds { state.keeps_desk_rules(old state, editor_id, now) }
+  claim state.keeps_desk_rules(old state, editor_id, now)
   claim state.keeps_work_of(old state)
 
   release_task_of(edit state, editor_id)
@@ -80,6 +81,7 @@ fn give(edit state: State, story_id: Str, task: Task, editor_id: Str, now: Momen
 
   claim state.only_advances(old state)
   claim if succeeds { has_given(state, old state, story_id, task, editor_id, now) }
+  claim if fails { identical(state, old state) }
 
   editor = state.editor(editor_id)
   if not state.change_story(story_id, it => it.give(task, editor_id, editor, now)) {
@@ -151,6 +153,7 @@ pub fn release(edit state: State, story_id: Str, task: Task) {
 fn release_task_of(edit state: State, editor_id: Str) {
   claim state.only_advances(old state)
   claim if succeeds and (old state).is_valid() { has_released(state, old state, editor_id) }
+  claim if fails { identical(state, old state) }
 
   if state.task_of(editor_id) is some(held) { release(edit state, held.story_id, held.task) }
 }
