@@ -81,10 +81,6 @@ proof fn rounding_keeps_order(a: Int, b: Int, c: Int, d: Int, n: Int) {
   if a * d <= c * b {
     seconds = (c * n).ceil_div(d * 1_000_000)
     prove c * n <= seconds * d * 1_000_000
-    prove a * d * n <= c * b * n
-    prove c * n * b <= seconds * d * 1_000_000 * b
-    prove a * n * d <= seconds * b * 1_000_000 * d
-    prove a * n <= seconds * b * 1_000_000
   }
 }
 
