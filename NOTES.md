@@ -1,7 +1,7 @@
 # Notes
 
 ## Open questions about the spec
-None.
+- **Should spare work that's in time also be held back, if it would make its page hopeless?** Rule 14 only bars a task that's late itself. Say that Front is `no_room`, closes in 17 minutes, and has 600 words by Wes and 300 by Ann. Di is given a 12-minute reading of Wes's story, and then has no time for Ann's, which only she and Bo may read. Front becomes `nobody_in_time` until her task is released. Such work goes out in the usual order.
 
 ## Rules that must always hold
 1. Nobody reads their own story, or is booked to, whether they're its author or a co-author, and whether it's expected or filed, even after a promotion or a new password.

@@ -111,10 +111,12 @@ An editor who's booked for an expected story is given filed work meanwhile, if t
 - A booking leaves its editor 15 seconds to ask, after the start of their shift, their booking before it, the expected end of the task that they hold, and their saved last finish.
 - An expected story is booked no sooner than 15 seconds after its `expected_at`, or 75 seconds from now if it's late.
 - `POST /next` never chooses a task that the story's rules then refuse to give.
+- Nor does it choose one that would be due after its page closes, unless it has found that page to be slipped, `past_closing` or `nobody_in_time`. Finding that, and that the plan shows the same, is only tested.
 - An open page whose work is done can be closed, and a task's holder can finish it.
 - A story takes a list of up to three co-authors unless it has a repeat, the author or one of its readers, and nothing else of it changes. Finding those people by name, and that they're on the staff, is only tested.
 - A task isn't given to someone else if it's done, or while it's held and its holder's shift is still running. A held task can be put back first, and who may do that is only tested.
-- A task that's finished within its shift adds its time to the editor's pace, which is their last ten measurements of that kind. Finishing any task saves that moment as their last finish. That other changes keep it is only tested.
+- A task that's finished within its shift adds its time to the editor's pace, which is their last ten measurements of that kind. But if it's finished by its `due_at` and that would slow the pace, the measurements stay as they were. Finishing any task saves that moment as their last finish. That other changes keep it is only tested.
+- Finishing a task by its `due_at` never makes that editor's estimate longer, for any task or length of story.
 
 The proofs stop here:
 - They're about what's saved and planned. Reading a request and writing its reply are only tested.
@@ -126,9 +128,9 @@ The proofs stop here:
 **Checked at every change,** which is refused otherwise: only the chief decides about pages, lists an expected story or changes another editor's shifts or pace (but an old chief's shifts and pace go with their role), a story's text never changes once it's filed, and the limits on open pages and editors. The rules about closed pages, finished work, one task each, fitting a shift and who changes co-authors are checked as well as proved.
 
 **Only tested**
-- How many pages the plan keeps. It comes from a limited search, so it can keep fewer than is possible. It matches an exhaustive search on 499 of 500 small nights, and keeps one page fewer on the other. With half of the stories expected, or with shared bylines, it matches on 200 of 200. On larger nights with bylines, it has given up a page that fitted with 20% to spare (see REVIEWS.md). Before it left time to ask, on nights of 12 to 24 pages with 5% or less to spare, it could name one page too many, and with two editors and 64 full pages it kept 40 where 44 fit.
-- That it keeps its word. On simulated nights where the estimates hold and editors take up to 15 seconds to ask, from the start or from partway through, the pages it keeps close on time unless it finds a way to close more. So they do on nights with expected stories that come by their time and within their words, where editors ask as their bookings start, or sooner. Nor is a page given up for nothing when editors finish early, offer more time or leave once their booked work is done. But even an early finish can slow an editor's pace and so cost a page, as their oldest measurement drops out.
-- The rest of what the chief is shown: the other outlooks, the reasons, `awaiting`, `late_stories`, editors' and co-authors' names, and that bookings and `ready_at` are no later than they need be. Schedules are carried out on nights with held, overdue and lapsed tasks and an earlier plan.
+- How many pages the plan keeps. It comes from a limited search, so it can keep fewer than is possible. It matches an exhaustive search on 499 of 500 small nights, and keeps one page fewer on the other. With half of the stories expected, or with shared bylines, it matches on 200 of 200. With late stories it does too, and also keeps the fewest pages that have one. On larger nights with bylines, it has given up a page that fitted with 20% to spare (see REVIEWS.md). Before it left time to ask, on nights of 12 to 24 pages with 5% or less to spare, it could name one page too many, and with two editors and 64 full pages it kept 40 where 44 fit.
+- That it keeps its word. On simulated nights where the estimates hold and editors take up to 15 seconds to ask, from the start or from partway through, the pages it keeps close on time unless it finds a way to close more. So they do on nights with expected stories that come by their time and within their words, where editors ask as their bookings start, or sooner, and with stories of 80 to 900 words and paces measured as they go. Nor is a page given up for nothing when editors finish early, offer more time or leave once their booked work is done.
+- The rest of what the chief is shown: the other outlooks, the reasons, `awaiting`, `late_stories`, `overdue_tasks`, editors' and co-authors' names, and that bookings and `ready_at` are no later than they need be. Schedules are carried out on nights with held, overdue and lapsed tasks and an earlier plan. On those nights, a page is `nobody_in_time` or `copy_too_late` just if it still is once every other page's tasks are released.
 - Which task an editor gets next, and that they get one if they can, without waiting out the 15 seconds. So are `waiting_for_copy`, and that work given meanwhile makes no kept page late.
 - Who may call each route, and that someone who isn't on the staff can't tell that a story was filed. package.stet keeps the callers that name no role, such as `SignedIn`, to the routes for accounts. Only the tests would notice a route that asks for too low a role.
 - That the account in `CHIEF_NAME` becomes the only chief, and which passwords and sessions open an account after a promotion or a new password.
