@@ -82,15 +82,23 @@ In the plan, a page's `outlook` is `empty`, `on_time` (with `ready_at`), `ready`
 
 Time that the kept pages can't use goes to the others. While a page is proposed with `no_room` or `copy_too_late`, nobody is given a task of it that would be due after it closes, since the chief may yet save it.
 
-The plan leaves editors 15 seconds to ask for each task. A booking starts no sooner than that after the start of its shift, the editor's booking before it, the expected end of the task that they hold, and the moment when they last finished one. Those seconds aren't started over, so **an editor who has been free for longer is booked from now, with no margin,** and any wait of theirs can cost a page. Nobody has to wait: an editor who asks sooner gets their task at once.
+The plan leaves editors 15 seconds to ask for each task. A booking starts no sooner than that after the start of its shift, the editor's booking before it, the expected end of the task that they hold, and the moment when they last finished one. Those seconds aren't started over, so an editor who has been free for longer is booked from now. Nobody has to wait: an editor who asks sooner gets their task at once.
 
-An expected story is booked by its `words`, from 15 seconds after it should arrive, and counts in its page's `awaiting`. Once its `expected_at` has passed, it's in `late_stories` as `{id, title, author, coauthors, page, expected_at}`, and is taken to arrive one minute from now. **That minute is a guess,** made again at every look, so a page with a late story can show as `on_time` until just before it's lost. Chase the writer, and patch in their new time.
+An expected story is booked by its `words`, from 15 seconds after it should arrive, and counts in its page's `awaiting`. Once its `expected_at` has passed, it's in `late_stories` as `{id, title, author, coauthors, page, expected_at}`, and is taken to arrive one minute from now. Among plans that keep as many pages, the plan prefers the one that keeps the fewest with a late story, even if it showed another before.
 
-Among plans that keep as many pages, the plan prefers the one that keeps the fewest with a late story, even if it showed another before. **A late story's page can still win where that keeps more pages.**
-
-A task that still shows as held after its `due_at` is in `overdue_tasks` as `{story, title, page, task, editor, due_at}`, by `due_at` and then `editor`. That includes slipped pages, and holders whose shift has ended. While their shift lasts, the editor is taken to need one more minute. **That minute is a guess** too, so the page can show as `on_time` until just before it's lost. Nothing is released by itself, but the chief can release the task, for someone else to take.
+A task that still shows as held after its `due_at` is in `overdue_tasks` as `{story, title, page, task, editor, due_at}`, by `due_at` and then `editor`. That includes slipped pages, and holders whose shift has ended. The editor is taken to need one more minute, or the rest of their shift if that's less.
 
 An editor who's booked for an expected story is given filed work meanwhile, if that leaves every kept page on time. Otherwise they get `waiting_for_copy` if the booking is in this shift, and should stay. Bookings can move earlier, as when a story is filed, so they should watch the plan or keep asking.
+
+## What can cost a page
+
+- **The search is limited,** so it can give up a page that would fit, even one with 20% to spare on a night with shared bylines. A second look at the plan can keep more pages than the first, and different ones.
+- **The minute for a late story or an overdue task is a guess,** made again at every look, so its page can show as `on_time` until just before it's lost. A late story's page can still be kept in place of another, where that keeps more pages. Chase the writer and patch in their new time, or release the task, since nothing is released by itself.
+- **An idle editor has no margin.** They're counted on from now, even if they never turn up, so any wait of theirs can lose a page.
+- **Spare work can make its own page hopeless.** A task that's in time itself goes out even if its editor was needed for another of that page's tasks, and the page then goes from `no_room` to `nobody_in_time`. The chief can release the task to undo that.
+- **One late finish can spoil a pace.** An editor who sends a brief's finish an hour late looks several times as slow. `DELETE /editors/:name/pace` forgets their measurements.
+- **A released task can come back to the same editor,** if they ask again before someone else takes it.
+- **Text without spaces is one word,** since a word is anything between spaces. So a story in Chinese gets far too little time.
 
 ## How sure it is
 
@@ -128,7 +136,7 @@ The proofs stop here:
 **Checked at every change,** which is refused otherwise: only the chief decides about pages, lists an expected story or changes another editor's shifts or pace (but an old chief's shifts and pace go with their role), a story's text never changes once it's filed, and the limits on open pages and editors. The rules about closed pages, finished work, one task each, fitting a shift and who changes co-authors are checked as well as proved.
 
 **Only tested**
-- How many pages the plan keeps. It comes from a limited search, so it can keep fewer than is possible. It matches an exhaustive search on 499 of 500 small nights, and keeps one page fewer on the other. With half of the stories expected, or with shared bylines, it matches on 200 of 200. With late stories it does too, and also keeps the fewest pages that have one. On larger nights with bylines, it has given up a page that fitted with 20% to spare (see REVIEWS.md). Before it left time to ask, on nights of 12 to 24 pages with 5% or less to spare, it could name one page too many, and with two editors and 64 full pages it kept 40 where 44 fit.
+- How many pages the plan keeps. It comes from a limited search, so it can keep fewer than is possible. It matches an exhaustive search on 499 of 500 small nights, and keeps one page fewer on the other. With half of the stories expected, or with shared bylines, it matches on 200 of 200. With late stories it does too, and also keeps the fewest pages that have one.
 - That it keeps its word. On simulated nights where the estimates hold and editors take up to 15 seconds to ask, from the start or from partway through, the pages it keeps close on time unless it finds a way to close more. So they do on nights with expected stories that come by their time and within their words, where editors ask as their bookings start, or sooner, and with stories of 80 to 900 words and paces measured as they go. Nor is a page given up for nothing when editors finish early, offer more time or leave once their booked work is done.
 - The rest of what the chief is shown: the other outlooks, the reasons, `awaiting`, `late_stories`, `overdue_tasks`, editors' and co-authors' names, and that bookings and `ready_at` are no later than they need be. Schedules are carried out on nights with held, overdue and lapsed tasks and an earlier plan. On those nights, a page is `nobody_in_time` or `copy_too_late` just if it still is once every other page's tasks are released.
 - Which task an editor gets next, and that they get one if they can, without waiting out the 15 seconds. So are `waiting_for_copy`, and that work given meanwhile makes no kept page late.

@@ -6,8 +6,8 @@
 //   Story, and `credits_filer` in valid_state.stet.
 // - A byline has too many people or someone twice, or the wrong person changes it. The claims on
 //   Story, `State.rules`, and `changes_own_bylines` in valid_state.stet.
-// - A task is handed out, or a page closes, before a story is filed. The claims on Story and Page.
-// - A page closes with work to do, or changes afterward. The claims on Page, and `State.rules`.
+// - A task is handed out before its story is filed, or a page closes with work to do or changes
+//   afterward. The claims on Story and Page, and `State.rules`.
 // - An editor is given more than their shift has time for. The claims on `Story.give` and
 //   `Editor.estimate`, and `keeps_shifts` in valid_state.stet.
 // - An editor has two tasks, or finished work is undone. `State.rules`, and valid_state.stet.
