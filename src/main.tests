@@ -2,6 +2,7 @@
 // 09:00 on 2027-03-01.
 import json
 import random
+import sim
 import tasks
 import time
 import server/access_test { Customer }
@@ -103,6 +104,18 @@ fn work(editor: TestClient) -> List<Text> {
     expect finish(editor, handout).status() == 200
     done.push(handout.text_at("task"))
   }
+}
+
+// Makes it 19:00, and returns the chief.
+fn begin_evening() -> TestClient {
+  move_clock(10h)
+  log_in("chief")
+}
+
+fn on_evening_shift(chief: TestClient, name: Str) -> TestClient {
+  editor = hire(chief, name, "editor")
+  expect put_shifts(editor, name, [("18:00", "22:00")]).status() == 200
+  editor
 }
 
 // ## People
@@ -534,6 +547,29 @@ test "64 pages can be open at once" with scenarios {
   })
 }
 
+test "closed pages are listed 64 at a time, the latest closing time first" with scenarios {
+  with_server(() => {
+    chief = begin_evening()
+    clocks = List.filled_by(65, i => "{20 + i / 60}:{(i % 60).zero_pad(2)}")
+
+    // They're closed in another order than their times'.
+    for i in 0..65 {
+      page = add_page(chief, "Page", clocks[(7 * i + 3) % 65])
+      expect chief.post("/pages/{page}/close", "").status() == 200
+    }
+
+    first = chief.get("/pages?closed=true")
+    expect first.int_at("pages.size") == 64
+    for i in 0..64 {
+      expect first.text_at("pages.{i}.closes_at") == at(clocks[64 - i])
+    }
+
+    rest = chief.get("/pages?closed=true&from={first.text_at("next")}")
+    expect rest.int_at("pages.size") == 1 and rest.text_at("pages.0.closes_at") == at("20:00")
+    expect not rest.contains(`"next"`)
+  })
+}
+
 // ## Stories
 
 test "a story is filed to a page, and its words are counted" with scenarios {
@@ -572,6 +608,29 @@ test "only its author or the chief withdraws a story" with scenarios {
     expect wes.get("/stories/{first}").status() == 404
     expect chief.delete("/stories/{second}").status() == 204
     expect wes.get("/pages/{page}").int_at("stories.size") == 0
+  })
+}
+
+test "a page's name, a title and a headline have up to 200 characters" with scenarios {
+  with_server(() => {
+    chief = begin_evening()
+    (longest, too_long) = ("é".repeat(200), "é".repeat(201))
+    expect post_page(chief, too_long, "20:00").status() == 400
+    page = post_page(chief, longest, "20:00")
+    expect page.text_at("name") == longest
+
+    ann = on_evening_shift(chief, "ann")
+    for (title, status) in [(too_long, 400), (longest, 201)] {
+      story = json.object().put("title", title).put("text", "word").finish()
+      expect ann.post("/pages/{page.text_at("id")}/stories", story).status() == status
+    }
+
+    handout = next(ann)
+    expect handout.text_at("story.title") == longest
+    path = "{task_path(handout)}/finish"
+    expect ann.post(path, json.object().put("headline", too_long).finish()).status() == 400
+    expect ann.post(path, json.object().put("headline", longest).finish()).text_at("headline")
+      == longest
   })
 }
 
@@ -769,6 +828,23 @@ test "the plan that has an editor wait is the one that's kept to" with scenarios
 
     _ = add_expected(chief, add_page(chief, "Arts", "09:45"), "chief", 500, "09:30")
     expect outlooks(chief) == ["let_slip", "on_time"]
+  })
+}
+
+test "an expected story stays in the plan while its author is let go" with scenarios {
+  with_server(() => {
+    chief = begin_evening()
+    for name in ["ann", "bo"] { _ = on_evening_shift(chief, name) }
+    wes = hire(chief, "wes", "writer")
+    story = add_expected(chief, add_page(chief, "Front", "20:00"), "wes", 500, "19:30")
+
+    expect set_role(chief, "wes", "outsider").status() == 200
+    plan = chief.get("/plan")
+    expect plan.text_at("pages.0.outlook") == "on_time" and plan.int_at("pages.0.awaiting") == 1
+    expect post_text(wes, story, 500).status() == 403
+
+    expect set_role(chief, "wes", "writer").status() == 200
+    expect post_text(wes, story, 500).status() == 200
   })
 }
 
@@ -972,6 +1048,20 @@ test "an editor lists their shifts in any order, with gaps between them" with sc
   })
 }
 
+test "an editor has at most 12 shifts" with scenarios {
+  with_server(() => {
+    ann = hire(begin_evening(), "ann", "editor")
+    clocks = List.filled_by(13, i => ("{10 + i}:00", "{10 + i}:30"))
+    shifts = clocks.map(it => (it.0[..], it.1[..]))
+    twelve = put_shifts(ann, "ann", shifts[..12])
+    expect twelve.status() == 200 and twelve.int_at("shifts.size") == 12
+
+    thirteen = put_shifts(ann, "ann", shifts)
+    expect thirteen.status() == 400 and thirteen.text_at("error") == "too_many_shifts"
+    expect ann.get("/editors").json_at("editors.0") == twelve.body
+  })
+}
+
 test "only editors have shifts, which they or the chief can set" with scenarios {
   with_server(() => {
     chief = log_in("chief")
@@ -1071,6 +1161,40 @@ test "an editor's estimates follow their measured pace, until it's forgotten" wi
     editors = ann.get("/editors")
     expect editors.int_at("editors.0.seconds_per_1000_words") == 1200
     expect editors.int_at("editors.0.shifts.size") == 1
+  })
+}
+
+test "a reading that's finished with a headline is refused, and stays its holder's" with scenarios {
+  with_server(() => {
+    chief = begin_evening()
+    ann = on_evening_shift(chief, "ann")
+    _ = file(hire(chief, "wes", "writer"), add_page(chief, "Front", "20:00"), 500)
+    handout = next_reading(ann)
+    refused = ann.post("{task_path(handout)}/finish", `{"headline":"Dean out"}`)
+    expect refused.status() == 400 and refused.text_at("error") == "bad_headline"
+    expect next(ann).body == handout.body
+    expect ann.post("{task_path(handout)}/finish", `{}`).status() == 200
+  })
+}
+
+test "an editor who's taken on again starts afresh, but still isn't given the other reading"
+    with scenarios {
+  with_server(() => {
+    chief = begin_evening()
+    (ann, _) = (on_evening_shift(chief, "ann"), on_evening_shift(chief, "bo"))
+    _ = file(hire(chief, "wes", "writer"), add_page(chief, "Front", "20:00"), 500)
+    reading = next(ann)
+    expect reading.text_at("task") != "headline" and finish(ann, reading).status() == 200
+    expect ann.get("/editors").text_at("editors.0.name") == "ann"
+    expect ann.get("/editors").int_at("editors.0.seconds_per_1000_words") == 601
+
+    for role in ["writer", "editor"] { expect set_role(chief, "ann", role).status() == 200 }
+    listed = ann.get("/editors")
+    expect listed.int_at("editors.size") == 1 and listed.text_at("editors.0.name") == "bo"
+    expect is_conflict(next(ann), "off_shift")
+
+    expect put_shifts(ann, "ann", [("18:00", "22:00")]).int_at("seconds_per_1000_words") == 1200
+    expect work(ann) == ["headline"] and is_conflict(next(ann), "nothing_fits")
   })
 }
 
@@ -1287,6 +1411,23 @@ test "the plan names an editor who walked off, until their task is released" wit
   })
 }
 
+// The clock is set back after each request.
+fn ask_at_one_moment(editors: [TestClient]) -> List<Reply> {
+  editors.map(editor => {
+    began = Clock.monotonic()
+    handout = next(editor)
+    move_clock(began - Clock.monotonic())
+    handout
+  })
+}
+
+fn overdue_editors(client: TestClient) -> List<Text> {
+  plan = client.get("/plan")
+  List.filled_by(Size(plan.int_at("overdue_tasks.size")), i => {
+    plan.text_at("overdue_tasks.{i}.editor")
+  })
+}
+
 test "overdue tasks are listed by when they were due, and then by their editor's name"
     with scenarios {
   with_server(() => {
@@ -1295,23 +1436,26 @@ test "overdue tasks are listed by when they were due, and then by their editor's
     page = add_page(chief, "Front", "11:00")
     for _ in 0..2 { _ = file(chief, page, 500) }
 
-    // The clock is set back after each request, so that they all ask at the same moment.
-    handouts = editors.map(editor => {
-      began = Clock.monotonic()
-      handout = next(editor)
-      move_clock(began - Clock.monotonic())
-      handout
-    })
-
+    handouts = ask_at_one_moment(editors)
     expect Set.of(handouts[..4].map(it => it.text_at("due_at"))).size == 1
     expect handouts[4].text_at("task") == "headline"
 
     move_clock(11m)
-    plan = chief.get("/plan")
-    expect List.filled_by(
-      Size(plan.int_at("overdue_tasks.size")),
-      i => plan.text_at("overdue_tasks.{i}.editor"),
-    ) == ["ed", "ann", "bo", "cy", "di"]
+    expect overdue_editors(chief) == ["ed", "ann", "bo", "cy", "di"]
+  })
+}
+
+test "those names go as they're spelled, with capitals first" with scenarios {
+  sim.set_max_delay(0ms)  // Otherwise one request may take a millisecond longer to arrive.
+  with_server(() => {
+    chief = begin_evening()
+    editors = ["ann", "Zed"].map(name => on_evening_shift(chief, name))
+    _ = file(hire(chief, "wes", "writer"), add_page(chief, "Front", "20:00"), 500)
+    handouts = ask_at_one_moment(editors)
+    expect handouts[0].text_at("due_at") == handouts[1].text_at("due_at")
+
+    move_clock(10m + 1s)
+    expect overdue_editors(chief) == ["Zed", "ann"]
   })
 }
 
