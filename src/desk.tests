@@ -4,7 +4,7 @@ import ./access { Role }
 import ./editor { Editor }
 import ./forecast { Schedule }
 import ./made_up {
-  add_editor, add_expected, add_page, MadeUpNight, minute, move_closing, random_night,
+  add_editor, add_expected, add_page, MadeUpNight, minute, move_closing, random_night, with_editors,
 }
 import ./story { WordCount }
 import ./under_way { finish_at, night_under_way }
@@ -16,26 +16,18 @@ fn ask(edit state: State, editor_id: Str, now: Int = 0) -> Text {
   }
 }
 
-// Each of them reads 100 words a minute.
-fn with_editors(ids: [Str]) -> State {
-  var state = State {}
-  for id in ids { add_editor(edit state, id, 1, [(0, 600)]) }
-
-  state
-}
-
 test "editors work on the page that closes first" {
   var state = with_editors(["ann", "bo", "cy", "di"])
-  add_page(edit state, "back", 200, [("wes", 1000)])
-  add_page(edit state, "front", 100, [("wes", 1000)])
+  add_page(edit state, "back", minute(200), [("wes", 1000)])
+  add_page(edit state, "front", minute(100), [("wes", 1000)])
   for id in ["di", "bo", "ann"] { expect ask(edit state, id) == "front0" }
   expect ask(edit state, "cy") == "back0"
 }
 
 test "a page that can't be saved doesn't take time from one that can" {
   var state = with_editors(["ann", "bo"])
-  add_page(edit state, "big", 23, [("wes", 2000)])
-  for id in ["a", "b"] { add_page(edit state, id, 24, [("wes", 1000)]) }
+  add_page(edit state, "big", minute(23), [("wes", 2000)])
+  for id in ["a", "b"] { add_page(edit state, id, minute(24), [("wes", 1000)]) }
   expect ask(edit state, "ann") == "a0"
 }
 
@@ -43,16 +35,16 @@ test "a slow editor takes work from fast ones who haven't asked, if it'll still 
   for closes in [29, 30] {
     var state = with_editors(["ann", "bo", "cy"])
     add_editor(edit state, "di", 3, [(0, 600)])
-    add_page(edit state, "front", closes, [("wes", 1000)])
+    add_page(edit state, "front", minute(closes), [("wes", 1000)])
     expect next_task(edit state, "di", minute(0)).task.is_reading() == (closes == 30)
   }
 }
 
 test "spare time goes to a late page, and then to one that has slipped" {
   var state = with_editors(["ann", "bo", "cy", "di"])
-  add_page(edit state, "slipped", 1, [("wes", 1000)])
+  add_page(edit state, "slipped", minute(1), [("wes", 1000)])
   _ = state.pages.update("slipped", page => page.revise("slipped", minute(1), has_slipped: true))
-  add_page(edit state, "late", 2, [("wes", 1000)])
+  add_page(edit state, "late", minute(2), [("wes", 1000)])
   for id in ["ann", "bo", "cy"] { expect ask(edit state, id, now: 5) == "late0" }
   expect ask(edit state, "di", now: 5) == "slipped0"
 }
@@ -60,7 +52,7 @@ test "spare time goes to a late page, and then to one that has slipped" {
 test "an editor with time to spare doesn't take a task that they'd make late" {
   var state = with_editors(["ann", "bo"])
   add_editor(edit state, "di", 3, [(0, 600)])
-  add_page(edit state, "front", 29, [("wes", 1000)])
+  add_page(edit state, "front", minute(29), [("wes", 1000)])
   finish_at(edit state, next_task(edit state, "di", minute(0)), minute(6))
   expect ask(edit state, "di", now: 6) == ""
   expect ask(edit state, "ann", now: 6) == "front0"
@@ -70,14 +62,14 @@ test "spare work may end just as the shift does, but no later" {
   for leaves in [6, 7] {
     var state = State {}
     add_editor(edit state, "ann", 1, [(0, leaves)])
-    add_page(edit state, "late", 1, [("wes", 1000)])
+    add_page(edit state, "late", minute(1), [("wes", 1000)])
     expect (ask(edit state, "ann", now: 5) == "late0") == (leaves == 7)
   }
 }
 
 test "a co-author is given no reading, not even as spare work" {
   var state = with_editors(["ann", "bo", "cy"])
-  add_page(edit state, "front", each(1, 100), [("wes", 1000)])
+  add_page(edit state, "front", minute(each(1, 100)), [("wes", 1000)])
   state.change_story("front0", story => story.set_coauthors(["ann"]))
   held = next_task(edit state, "ann", minute(5))
   expect held.task is :headline
@@ -88,7 +80,7 @@ test "a co-author is given no reading, not even as spare work" {
 
 test "no task of an expected story is handed out, even when it's late or its page has slipped" {
   var state = with_editors(["ann", "bo"])
-  add_page(edit state, "front", 100, [])
+  add_page(edit state, "front", minute(100), [])
   add_expected(edit state, "front", "wes", 1000, minute(10))
   _ = revise_page(edit state, "front", Revision { slipped: each(false, true) }, minute(0))
   for now in [0, 10, 20, 200] { expect ask(edit state, "ann", now) == "" }
@@ -98,7 +90,7 @@ test "an editor is only told to wait for copy that they're booked for in this sh
   for (expected_at, code) in [(10, "waiting_for_copy"), (40, "nothing_fits")] {
     var state = with_editors(["bo"])
     add_editor(edit state, "ann", 1, [(0, 30), (35, 90)])
-    add_page(edit state, "front", 100, [])
+    add_page(edit state, "front", minute(100), [])
     add_expected(edit state, "front", "wes", 1000, minute(expected_at))
     _ = next_task(edit state, "ann", minute(0)) catch e {
       expect e.code == code
@@ -113,10 +105,10 @@ test "an editor who's waiting for copy takes filed work from someone else, earli
   var state = State {}
   for id in ["ann", "bo"] { add_editor(edit state, id, 5, [(0, 600)]) }
   for id in ["cy", "di"] { add_editor(edit state, id, 1, [(0, 30)]) }
-  add_page(edit state, "front", 90, [])
+  add_page(edit state, "front", minute(90), [])
   add_expected(edit state, "front", "wes", 500, minute(40))
   for (id, closes) in [("arts", 100), ("back", 200)] {
-    add_page(edit state, id, closes, [("wes", 200)])
+    add_page(edit state, id, minute(closes), [("wes", 200)])
   }
 
   bos = show_plan(edit state, minute(0)).assignments.filter(it => it.editor == "bo")
@@ -126,7 +118,7 @@ test "an editor who's waiting for copy takes filed work from someone else, earli
 
 test "the saved plan forgets the tasks that no longer need an editor" {
   var state = with_editors(["ann", "bo"])
-  add_page(edit state, "front", 100, [("wes", 1000)])
+  add_page(edit state, "front", minute(100), [("wes", 1000)])
   _ = ask(edit state, "ann")
   expect state.last_plan.size() == 3
   _ = ask(edit state, "bo")
@@ -136,9 +128,9 @@ test "the saved plan forgets the tasks that no longer need an editor" {
 test "an editor who's back from class loses their old task as they get a new one" {
   var state = with_editors(["bo"])
   add_editor(edit state, "ann", 1, [(0, 15), (60, 90)])
-  add_page(edit state, "back", 200, [("wes", 1000)])
+  add_page(edit state, "back", minute(200), [("wes", 1000)])
   expect ask(edit state, "ann") == "back0"
-  add_page(edit state, "front", 100, [("wes", 1000)])
+  add_page(edit state, "front", minute(100), [("wes", 1000)])
   expect ask(edit state, "ann", now: 60) == "front0"
   expect state.held_tasks().size == 1
 }
@@ -146,7 +138,7 @@ test "an editor who's back from class loses their old task as they get a new one
 test "the desk remembers when an editor last finished, in their shift or after it" {
   var state = State {}
   add_editor(edit state, "ann", 1, [(0, 15)])
-  add_page(edit state, "late", 1, [("ann", 1000)])
+  add_page(edit state, "late", minute(1), [("ann", 1000)])
   (held, now) = (next_task(edit state, "ann", minute(0)), minute(each(2, 16)))
   finish(edit state, held.story_id, held.task, "ann", "Headline", now)
 
@@ -425,15 +417,13 @@ fn to_slip(schedule: Schedule) -> Set<Text> {
   Set.of(schedule.pages.filter(it => it.outlook is :let_slip).map(it => it.id))
 }
 
-// Half of its stories came in after work began, so a search from scratch would keep other pages.
-fn night_with_late_stories(seed: Int, has_copy_out: Bool) -> State {
+// Half of its pages were listed after work began, so a search from scratch would keep other pages.
+fn night_with_pages_added(seed: Int, has_copy_out: Bool) -> State {
   var night = random_night(seed, editors: 6, pages: 14, max_stories: 3, length: 160)
   if has_copy_out { night = night.with_copy_out(seed) }
   var state = MadeUpNight { ..night, pages: night.pages[..7] }.state()
   ask_until_settled(edit state, minute(0))
-  for page in night.pages[7..] {
-    add_page(edit state, page.id, page.closes, page.stories, night.expected)
-  }
+  for page in night.pages[7..] { night.list_page(edit state, page) }
 
   state
 }
@@ -442,7 +432,7 @@ test "after a change that harms no planned work, a page is only given up to keep
   set_time_limit(120s)
   (change, has_copy_out) = (each(Harmless.all), each(false, true))
   for seed in 0..20 {
-    var state = night_with_late_stories(seed, has_copy_out), rng = random.new(seed)
+    var state = night_with_pages_added(seed, has_copy_out), rng = random.new(seed)
     shown = show_plan(edit state, minute(0))
     make_change(edit state, change, shown, edit rng)
     (before, after) = (to_slip(shown), to_slip(Schedule(state, minute(0))))

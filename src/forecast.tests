@@ -2,7 +2,7 @@ import error
 import random
 import ./desk
 import ./editor { Shift }
-import ./made_up { add_editor, add_expected, add_page, minute, move_closing }
+import ./made_up { add_editor, add_expected, add_filed, add_page, minute, move_closing }
 import ./state { HeldTask }
 import ./story { Line }
 import ./under_way { finish_at, night_under_way }
@@ -131,7 +131,7 @@ test "an overdue editor isn't counted on past the end of their shift" {
   var state = State {}
   add_editor(edit state, "ann", 1, [(0, 15)])
   add_editor(edit state, "bo", 1, [(0, 15)])
-  add_page(edit state, "front", 60, [("wes", 1000)])
+  add_page(edit state, "front", minute(60), [("wes", 1000)])
   for _ in 0..2 {
     finish_at(edit state, desk.next_task(edit state, "bo", minute(0)), minute(0))
   }
@@ -157,8 +157,7 @@ fn ann_and_bo(arrive: Moment, leave: Moment) -> State {
 // Ann and Bo are newcomers who stay until 22:00, and Front has one story of 500 words.
 fn newcomers(arrive: Moment, closes_at: Moment) -> State {
   var state = ann_and_bo(arrive, leave: evening(180))
-  add_page(edit state, "front", 0, [("wes", 500)])
-  move_closing(edit state, "front", closes_at)
+  add_page(edit state, "front", closes_at, [("wes", 500)])
   state
 }
 
@@ -223,9 +222,8 @@ test "an editor who asks sooner gets their task at once, which can save its page
 // Ann and Bo have been there since 18:00. Front's only story has 500 words, and is due at 19:30.
 fn awaiting_front(closes_at: Moment, author: Str = "wes", leave: Moment = evening(180)) -> State {
   var state = ann_and_bo(evening(-60), leave)
-  add_page(edit state, "front", 0, [])
+  add_page(edit state, "front", closes_at, [])
   add_expected(edit state, "front", author, 500, evening(30))
-  move_closing(edit state, "front", closes_at)
   state
 }
 
@@ -282,9 +280,9 @@ test "a late story is taken to come in a minute, until its writer gives a new ti
 
 test "one filed page slips so that two whose copy is still out can close" {
   var state = ann_and_bo(evening(0), leave: evening(60))
-  add_page(edit state, "arts", 20 * 60, [("wes", 2000)])
+  add_page(edit state, "arts", evening(60), [("wes", 2000)])
   for id in ["front", "sport"] {
-    add_page(edit state, id, 20 * 60, [])
+    add_page(edit state, id, evening(60), [])
     add_expected(edit state, id, "wes", 1000, evening(10))
   }
 
@@ -305,7 +303,7 @@ fn outlooks(state: State) -> List<Outlook> {
 
 test "the time before the copy comes goes to a page that closes later" {
   var state = awaiting_front(closes_at: evening(43, 30), leave: evening(43, 30))
-  add_page(edit state, "arts", 21 * 60, [("wes", 1000)])
+  add_page(edit state, "arts", evening(120), [("wes", 1000)])
   readings = Schedule(state, evening(0)).assignments.filter(it => it.task.is_reading())
   expect readings.map(it => it.story) == ["arts0", "arts0", "front0", "front0"]
   expect outlooks(state) == [:on_time, :on_time]
@@ -316,7 +314,7 @@ test "the time before the copy comes goes to a page that closes later" {
 
 test "an editor who's waiting for copy gets no work that would cost its page" {
   var state = awaiting_front(closes_at: evening(43, 30))
-  add_page(edit state, "arts", 21 * 60, [("wes", 2000)])
+  add_page(edit state, "arts", evening(120), [("wes", 2000)])
   slipped = each(false, true)
   _ = desk.revise_page(edit state, "arts", desk.Revision { slipped }, evening(0))
 
@@ -330,7 +328,7 @@ test "an editor who's waiting for copy gets no work that would cost its page" {
 test "work that's given meanwhile may push a booking back, until its page would be late" {
   for closes_at in [evening(53, 29), evening(53, 30)] {
     var state = awaiting_front(closes_at)
-    add_page(edit state, "arts", 0, [("wes", 2000)])
+    add_page(edit state, "arts", evening(-60), [("wes", 2000)])
     expect ask(edit state, "ann").1.is_reading() == (closes_at == evening(53, 30))
     expect outlooks(state) == [:let_slip, :on_time]
   }
@@ -338,7 +336,7 @@ test "work that's given meanwhile may push a booking back, until its page would 
 
 test "stories are late once their time has passed, and are listed by that time and then by id" {
   var state = awaiting_front(closes_at: evening(60))
-  add_page(edit state, "arts", 21 * 60, [("wes", 100)])
+  add_page(edit state, "arts", evening(120), [("wes", 100)])
   for minutes in [30, 20, 40] {
     add_expected(edit state, "arts", "wes", 100, evening(minutes))
   }
@@ -354,9 +352,9 @@ test "stories are late once their time has passed, and are listed by that time a
 
 // Sport's only story is expected, and the chief has been shown it as on time. Then Wes files 1,000
 // words to Front.
-fn sport_and_front(expected_at: Moment, front_closes: Int = 19 * 60 + 27) -> State {
+fn sport_and_front(expected_at: Moment, front_closes: Moment = evening(27)) -> State {
   var state = ann_and_bo(evening(-60), leave: evening(180))
-  add_page(edit state, "sport", 19 * 60 + 26, [])
+  add_page(edit state, "sport", evening(26), [])
   add_expected(edit state, "sport", "wes", 500, expected_at)
   expect shown_as_on_time(edit state, evening(0)) == ["sport"]
   add_page(edit state, "front", front_closes, [("wes", 1000)])
@@ -377,7 +375,7 @@ test "a page with a late story gives way to one that's filed, even if it was sho
   expect Schedule(state, evening(0)).pages[1].ready_at == evening(23, 15)
   for id in ["ann", "bo"] { expect ask(edit state, id).0 == "front0" }
 
-  var roomy = sport_and_front(expected_at: evening(-10), front_closes: 20 * 60)
+  var roomy = sport_and_front(expected_at: evening(-10), front_closes: evening(60))
   expect shown_as_on_time(edit roomy, evening(0)) == ["sport", "front"]
 }
 
@@ -391,9 +389,9 @@ test "it only gives way once its story is late, and filing that doesn't win its 
 
 test "pages with late stories still win if that keeps more pages" {
   var state = ann_and_bo(evening(-60), leave: evening(180))
-  add_page(edit state, "front", 19 * 60 + 27, [("wes", 1000)])
+  add_page(edit state, "front", evening(27), [("wes", 1000)])
   for id in ["arts", "sport"] {
-    add_page(edit state, id, 19 * 60 + 26, [])
+    add_page(edit state, id, evening(26), [])
     add_expected(edit state, id, "wes", 500, evening(-10))
   }
 
@@ -442,15 +440,19 @@ test "whenever bylines change, the schedule can still be carried out, and no co-
 // ## Work that's held for other pages
 
 // Ann and Bo each hold a reading of Arts, which is due at 19:40. Front has one story of 300 words.
-fn busy_with_arts(closes_at: Moment, expected: Map<Text, Int> = Map()) -> State {
+fn busy_with_arts(closes_at: Moment, expected_at: Moment? = none) -> State {
   var state = ann_and_bo(evening(-60), leave: evening(180))
-  add_page(edit state, "arts", 21 * 60, [("wes", 2000)])
+  add_page(edit state, "arts", evening(120), [("wes", 2000)])
   for id in ["ann", "bo"] {
     expect desk.next_task(edit state, id, evening(0)).hold.due_at == evening(40)
   }
 
-  add_page(edit state, "front", 0, [("wes", 300)], expected)
-  move_closing(edit state, "front", closes_at)
+  add_page(edit state, "front", closes_at, [])
+  match expected_at {
+    some(at) => add_expected(edit state, "front", "wes", 300, at)
+    none => add_filed(edit state, "front", "wes", 300)
+  }
+
   state
 }
 
@@ -473,8 +475,7 @@ test "a page isn't called hopeless because its editors hold work for another" {
 
 test "that goes for a page whose copy is out, too" {
   for (minutes, reason) in [(20, Obstacle.no_room), (25, Obstacle.copy_too_late)] {
-    expected = Map.of_pairs<Text, Int>([("front0", 19 * 60 + minutes)])
-    expect reasons(busy_with_arts(evening(30), expected)) == [reason]
+    expect reasons(busy_with_arts(evening(30), expected_at: evening(minutes))) == [reason]
   }
 }
 
@@ -550,8 +551,8 @@ fn work(edit state: State, editor_id: Str) -> List<(Text, Task)> {
 
 test "spare work doesn't ruin a page that there's no room for, before the chief has decided" {
   var state = with_slow_di()
-  add_page(edit state, "arts", 19 * 60 + 16, [("wes", 1000)])
-  add_page(edit state, "front", 19 * 60 + 17, [("wes", 1000)])
+  add_page(edit state, "arts", evening(16), [("wes", 1000)])
+  add_page(edit state, "front", evening(17), [("wes", 1000)])
   expect outlooks(state) == [:on_time, :let_slip] and reasons(state) == [:no_room]
   expect work(edit state, "di") == [("arts0", :headline), ("front0", :headline)]
   expect outlooks(state) == [:on_time, :let_slip] and reasons(state) == [:no_room]
@@ -565,9 +566,8 @@ test "spare work doesn't ruin a page that there's no room for, before the chief 
 test "nor does it ruin one whose copy is too late, but it may end just as the page closes" {
   for closes_at in [evening(17), evening(19, 59), evening(20)] {
     var state = with_slow_di()
-    add_page(edit state, "front", 0, [("wes", 1000)])
+    add_page(edit state, "front", closes_at, [("wes", 1000)])
     add_expected(edit state, "front", "wes", 100, evening(30))
-    move_closing(edit state, "front", closes_at)
     expect reasons(state) == [:copy_too_late]
 
     readings: List<(Text, Task)> = if closes_at == evening(20) {
@@ -585,7 +585,7 @@ test "nor does it ruin one whose copy is too late, but it may end just as the pa
 
 test "a page that nobody can do in time still gets spare work" {
   var state = with_slow_di()
-  add_page(edit state, "front", 19 * 60 + 17, [("wes", 2000)])
+  add_page(edit state, "front", evening(17), [("wes", 2000)])
   expect reasons(state) == [:nobody_in_time]
   expect ask(edit state, "di").1.is_reading()
 }
@@ -606,7 +606,7 @@ fn time_for_1000_words(state: State, editor_id: Str) -> Duration {
 // Ann and Bo each hold a reading of a 6-word story, which is due at 19:00:08.
 fn reading_a_brief() -> State {
   var state = ann_and_bo(evening(-60), leave: evening(180))
-  add_page(edit state, "back", 21 * 60, [("wes", 6)])
+  add_page(edit state, "back", evening(120), [("wes", 6)])
   for id in ["ann", "bo"] {
     expect desk.next_task(edit state, id, evening(0)).hold.due_at == evening(0, 8)
   }
@@ -616,8 +616,7 @@ fn reading_a_brief() -> State {
 
 test "editors who finish just on time don't cost a page that has a second to spare" {
   var state = reading_a_brief()
-  add_page(edit state, "front", 0, [("wes", 2000)])
-  move_closing(edit state, "front", evening(40, 24))
+  add_page(edit state, "front", evening(40, 24), [("wes", 2000)])
   shift = Shift { starts_at: evening(-60), ends_at: evening(3) }
   desk.set_shifts(edit state, "cy", [shift], evening(0))
   expect ask(edit state, "cy") == ("front0", :headline)
@@ -657,7 +656,7 @@ test "an early finish doesn't push out a measurement that kept the pace quick" {
 
   before = state.editor("ann").reading_pace
   expect time_for_1000_words(state, "ann") == 696s
-  add_page(edit state, "back", 21 * 60, [("wes", 10)])
+  add_page(edit state, "back", evening(120), [("wes", 10)])
   expect desk.next_task(edit state, "ann", evening(0)).hold.due_at == evening(0, 7)
   finish_task(edit state, "ann", evening(0, 6))
   expect time_for_1000_words(state, "ann") == 696s and state.editor("ann").reading_pace == before

@@ -1,8 +1,8 @@
-// Helpers that make up nights for the tests. Times are in minutes.
+// Helpers that make up nights for the tests. A time that's an Int is in minutes.
 import random
 import ./editor { Editor, Shift }
 import ./page { Page }
-import ./state { Manuscript, State }
+import ./state { State }
 import ./story { Coauthors, Story, WordCount }
 
 pub fn minute(n: Int) -> Moment { Moment.epoch() + n * 1m }
@@ -23,38 +23,36 @@ pub fn add_editor(edit state: State, id: Str, slowness: Int, shifts: [(Int, Int)
   state.editors.put(id, editor)
 }
 
-// Each story is an author and a count of words. Its id is the page's, with its position.
-// `expected` has the minute for each story that isn't filed yet.
-pub fn add_page(
-  edit state: State,
-  id: Str,
-  closes: Int,
-  stories: [(Text, Int)],
-  expected: Map<Text, Int> = Map(),
-) {
-  var page = Page(id, minute(closes))
-  for position, (author, words) in stories {
-    story_id = "{id}{position}"
-    if expected.get(story_id) is some(at) {
-      page.add(Story.expected(story_id, "Title", author, WordCount(words), minute(at)))
-      state.manuscripts.put(story_id, Manuscript { page_id: id, text: none })
-    } else {
-      page.add(Story(story_id, "Title", author, WordCount(words)))
-      state.manuscripts.put(story_id, Manuscript { page_id: id, text: "" })
-    }
-  }
+// Each of them reads 100 words a minute, and is there all night.
+pub fn with_editors(ids: [Str]) -> State {
+  var state = State {}
+  for id in ids { add_editor(edit state, id, 1, [(0, 600)]) }
 
-  state.pages.put(id, page)
+  state
 }
 
-// Lists an expected story, whose id is the page's with its position.
+// Each story is filed, and is an author and a count of words.
+pub fn add_page(edit state: State, id: Str, closes_at: Moment, stories: [(Text, Int)]) {
+  state.pages.put(id, Page(id, closes_at))
+  for (author, words) in stories { add_filed(edit state, id, author, words) }
+}
+
+pub fn add_filed(edit state: State, page_id: Str, author: Str, words: Int) {
+  story = Story(next_story_id(state, page_id), "Title", author, WordCount(words))
+  state.add_story(page_id, story, "")
+}
+
 pub fn add_expected(edit state: State, page_id: Str, author: Str, words: Int, at: Moment) {
-  page = state.pages.get(page_id) else panic("the page comes first")
-  story = Story.expected("{page_id}{page.stories.size}", "Title", author, WordCount(words), at)
+  story = Story.expected(next_story_id(state, page_id), "Title", author, WordCount(words), at)
   state.add_story(page_id, story, none)
 }
 
-// This is for a closing time that isn't a whole minute.
+// A story's id is its page's, with its position.
+fn next_story_id(state: State, page_id: Str) -> Text {
+  page = state.pages.get(page_id) else panic("the page comes first")
+  "{page_id}{page.stories.size}"
+}
+
 pub fn move_closing(edit state: State, id: Str, closes_at: Moment) {
   expect state.pages.update(id, page => page.revise(page.name, closes_at, page.has_slipped))
 }
@@ -65,7 +63,7 @@ pub data MadeUpPage { id: Text, closes: Int, stories: List<(Text, Int)> }
 pub data MadeUpNight {
   editors: List<MadeUpEditor>,
   pages: List<MadeUpPage>,
-  expected: Map<Text, Int> = Map(),
+  expected: Map<Text, Int> = Map(),         // by story id, for those that aren't filed yet
   coauthors: Map<Text, Coauthors> = Map(),  // by story id
 }
 
@@ -151,11 +149,19 @@ pub fn MadeUpNight.state(self) -> State {
     add_editor(edit state, editor.id, editor.slowness, editor.shifts)
   }
 
-  for page in @pages {
-    add_page(edit state, page.id, page.closes, page.stories, @expected)
-  }
-
+  for page in @pages { @list_page(edit state, page) }
   for id, ids in @coauthors { state.change_story(id, story => story.set_coauthors(ids)) }
 
   state
+}
+
+// Adds one of this night's pages to the state.
+pub fn MadeUpNight.list_page(self, edit state: State, page: MadeUpPage) {
+  add_page(edit state, page.id, minute(page.closes), [])
+  for position, (author, words) in page.stories {
+    match @expected.get("{page.id}{position}") {
+      some(at) => add_expected(edit state, page.id, author, words, minute(at))
+      none => add_filed(edit state, page.id, author, words)
+    }
+  }
 }

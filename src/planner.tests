@@ -1,6 +1,8 @@
 import ./exhaustive
 import ./forecast { late_stories }
-import ./made_up { add_editor, add_page, minute, move_closing, random_night }
+import ./made_up {
+  add_editor, add_expected, add_filed, add_page, minute, random_night, with_editors,
+}
 import ./state { State }
 import ./story { Line }
 
@@ -35,27 +37,18 @@ fn kept_pages(start: State) -> List<Text> {
   done
 }
 
-// Each of them reads 100 words a minute.
-fn two_editors() -> State {
-  var state = State {}
-  for id in ["ann", "bo"] { add_editor(edit state, id, 1, [(0, 600)]) }
-
-  state
-}
-
 test "a page is kept if its work ends just as it closes" {
   for seconds in [29s, 30s] {
-    var state = two_editors()
-    add_page(edit state, "front", 12, [("wes", 1000)])
-    move_closing(edit state, "front", minute(12) + seconds)
+    var state = with_editors(["ann", "bo"])
+    add_page(edit state, "front", minute(12) + seconds, [("wes", 1000)])
     expect kept_pages(state).has("front") == (seconds == 30s)
   }
 }
 
 test "a page isn't kept if only one editor may read one of its stories" {
-  var state = two_editors()
-  add_page(edit state, "front", 600, [("wes", 100), ("ann", 100)])
-  add_page(edit state, "back", 600, [("wes", 100)])
+  var state = with_editors(["ann", "bo"])
+  add_page(edit state, "front", minute(600), [("wes", 100), ("ann", 100)])
+  add_page(edit state, "back", minute(600), [("wes", 100)])
   expect kept_pages(state) == ["back"]
 }
 
@@ -63,13 +56,13 @@ test "a reading isn't split across a class" {
   var state = State {}
   add_editor(edit state, "ann", 1, [(0, 600)])
   add_editor(edit state, "bo", 1, [(0, 9), (10, 19)])
-  add_page(edit state, "front", 600, [("wes", 1000)])
+  add_page(edit state, "front", minute(600), [("wes", 1000)])
   expect kept_pages(state).is_empty()
 }
 
 test "no time is planned for a page that the chief has let slip" {
-  var state = two_editors()
-  for id in ["a", "b"] { add_page(edit state, id, 13, [("wes", 1000)]) }
+  var state = with_editors(["ann", "bo"])
+  for id in ["a", "b"] { add_page(edit state, id, minute(13), [("wes", 1000)]) }
   expect kept_pages(state) == ["a"]
   _ = state.pages.update("a", page => page.revise("a", minute(13), has_slipped: true))
   expect kept_pages(state) == ["b"]
@@ -77,8 +70,8 @@ test "no time is planned for a page that the chief has let slip" {
 
 test "a night with no editors or no pages has an empty plan" {
   var state = State {}
-  add_page(edit state, "front", 60, [("wes", 100)])
-  expect kept_pages(state).is_empty() and kept_pages(two_editors()).is_empty()
+  add_page(edit state, "front", minute(60), [("wes", 100)])
+  expect kept_pages(state).is_empty() and kept_pages(with_editors(["ann", "bo"])).is_empty()
 }
 
 test "every timetable can be carried out" (seed: Int) {
@@ -86,9 +79,9 @@ test "every timetable can be carried out" (seed: Int) {
 }
 
 test "one big page slips so that two small ones can close" {
-  var state = two_editors()
-  add_page(edit state, "big", 23, [("wes", 2000)])
-  for id in ["a", "b"] { add_page(edit state, id, 24, [("wes", 1000)]) }
+  var state = with_editors(["ann", "bo"])
+  add_page(edit state, "big", minute(23), [("wes", 2000)])
+  for id in ["a", "b"] { add_page(edit state, id, minute(24), [("wes", 1000)]) }
   expect kept_pages(state) == ["a", "b"]
 }
 
@@ -96,8 +89,8 @@ test "the only editors who may read a story are saved for it" {
   var state = State {}
   for id in ["ann", "bo"] { add_editor(edit state, id, 1, [(0, 11)]) }
   for id in ["cy", "di"] { add_editor(edit state, id, 1, [(1, 20)]) }
-  add_page(edit state, "a", 20, [("wes", 1000)])
-  add_page(edit state, "b", 20, [("cy", 1000)])
+  add_page(edit state, "a", minute(20), [("wes", 1000)])
+  add_page(edit state, "b", minute(20), [("cy", 1000)])
   expect kept_pages(state) == ["a", "b"]
 }
 
@@ -176,8 +169,14 @@ test "on the largest night, every page with a late story gives way to an equal o
   for i in 0..100 { add_editor(edit state, "editor{i}", 1, [(0, 600)]) }
   for i in 0..64 {
     id = "{if i < 32 { "late" } else { "page" }}{i}-"
-    expected = Map.of_pairs<Text, Int>(if i < 32 { [("{id}0", -10)] } else { [] })
-    add_page(edit state, id, 100, List.filled<(Text, Int)>(30, ("wes", 500)), expected)
+    add_page(edit state, id, minute(100), [])
+    if i < 32 {
+      add_expected(edit state, id, "wes", 500, minute(-10))
+    } else {
+      add_filed(edit state, id, "wes", 500)
+    }
+
+    for _ in 1..30 { add_filed(edit state, id, "wes", 500) }
   }
 
   kept = kept_pages(state)

@@ -1,13 +1,10 @@
-import ./made_up { add_editor, add_expected, add_page, minute, move_closing }
-import ./state { State }
+import ./made_up { add_expected, add_page, minute, with_editors }
 
 test "a job goes ahead of those for later pages, unless that would make one of them late" {
   for closes_at in [minute(25) - 1s, minute(25)] {
-    var state = State {}
-    for id in ["ann", "bo"] { add_editor(edit state, id, 1, [(0, 600)]) }
-    add_page(edit state, "front", 13, [("wes", 1000)])
-    add_page(edit state, "back", 25, [("wes", 1000)])
-    move_closing(edit state, "back", closes_at)
+    var state = with_editors(["ann", "bo"])
+    add_page(edit state, "front", minute(13), [("wes", 1000)])
+    add_page(edit state, "back", closes_at, [("wes", 1000)])
     night = Night(state, minute(0))
 
     // The score gives each job to the first editor who can have it, and Ann has the later headline.
@@ -22,11 +19,10 @@ test "a job goes ahead of those for later pages, unless that would make one of t
 }
 
 test "a job fills the wait for copy, whichever page is booked first" {
-  var state = State {}
-  for id in ["ann", "bo"] { add_editor(edit state, id, 1, [(0, 600)]) }
-  add_page(edit state, "front", 100, [])
+  var state = with_editors(["ann", "bo"])
+  add_page(edit state, "front", minute(100), [])
   add_expected(edit state, "front", "wes", 1000, minute(30))
-  add_page(edit state, "back", 200, [("wes", 1000)])
+  add_page(edit state, "back", minute(200), [("wes", 1000)])
   night = Night(state, minute(0))
 
   var timetable = Timetable(night)

@@ -41,7 +41,7 @@ pub fn night_under_way(seed: Int, has_copy_out: Bool = false) -> (State, Int) {
       }
       18 => {
         stories = List.filled_by(Size(rng.below(3)), _ => (id, 200 * rng.between(1, 4)))
-        add_page(edit state, "late{step}-", now + rng.between(5, 80), stories)
+        add_page(edit state, "late{step}-", minute(now + rng.between(5, 80)), stories)
       }
       else => _ = state.pages.update("page{rng.below(8)}-", page => {
         page.revise(page.name, page.closes_at, not page.has_slipped)
