@@ -7,7 +7,7 @@ import ./made_up {
   add_editor, add_expected, add_page, MadeUpNight, minute, move_closing, random_night, with_editors,
 }
 import ./story { WordCount }
-import ./under_way { finish_at, night_under_way }
+import ./under_way { finish_measured, finish_unmeasured, night_under_way }
 
 // Returns the id of the story that the editor is given, or else "".
 fn ask(edit state: State, editor_id: Str, now: Int = 0) -> Text {
@@ -53,7 +53,7 @@ test "an editor with time to spare doesn't take a task that they'd make late" {
   var state = with_editors(["ann", "bo"])
   add_editor(edit state, "di", 3, [(0, 600)])
   add_page(edit state, "front", minute(29), [("wes", 1000)])
-  finish_at(edit state, next_task(edit state, "di", minute(0)), minute(6))
+  finish_unmeasured(edit state, next_task(edit state, "di", minute(0)), minute(6))
   expect ask(edit state, "di", now: 6) == ""
   expect ask(edit state, "ann", now: 6) == "front0"
 }
@@ -73,7 +73,7 @@ test "a co-author is given no reading, not even as spare work" {
   state.change_story("front0", story => story.set_coauthors(["ann"]))
   held = next_task(edit state, "ann", minute(5))
   expect held.task is :headline
-  finish_at(edit state, held, minute(7))
+  finish_unmeasured(edit state, held, minute(7))
   expect ask(edit state, "ann", now: 7) == ""
   for id in ["bo", "cy"] { expect ask(edit state, id, now: 7) == "front0" }
 }
@@ -140,7 +140,7 @@ test "the desk remembers when an editor last finished, in their shift or after i
   add_editor(edit state, "ann", 1, [(0, 15)])
   add_page(edit state, "late", minute(1), [("ann", 1000)])
   (held, now) = (next_task(edit state, "ann", minute(0)), minute(each(2, 16)))
-  finish(edit state, held.story_id, held.task, "ann", "Headline", now)
+  finish_measured(edit state, held, now)
 
   // Nothing else that they do makes it forget.
   state.withdraw(held.story_id)
@@ -162,11 +162,10 @@ fn play_with(
   var on_time = Set<Text>(), now = minute(from)
   while now <= minute(from + length) {
     for held in state.held_tasks().filter(it => finish_time(it, from) == now) {
-      headline: Line? = if held.task is :headline { "Headline" } else { none }
       if held.hold.due_at < now {
-        finish_at(edit state, held, now)
+        finish_unmeasured(edit state, held, now)
       } else {
-        finish(edit state, held.story_id, held.task, held.hold.editor, headline, now)
+        finish_measured(edit state, held, now)
       }
     }
 
@@ -354,7 +353,7 @@ test "a task is only due after its page closes if the page was shown as slipped 
     }
 
     for id in state.editors.all().keys() {
-      if state.task_of(id) is some(held) { finish_at(edit state, held, minute(minutes)) }
+      if state.task_of(id) is some(held) { finish_unmeasured(edit state, held, minute(minutes)) }
       shown = show_plan(edit state, now).pages
       held = next_task(edit state, id, now) catch error.Error { status: 409, .. } { continue }
       page_id = state.locate(held.story_id).page_id
@@ -399,7 +398,9 @@ fn make_change(edit state: State, change: Harmless, shown: Schedule, edit rng: R
       :close_later =>
         _ = revise_page(edit state, page_id, Revision { closes_at: page.closes_at + extra }, now)
       :withdraw_story => if page.stories.size > 1 { state.withdraw(page.stories[0].id) }
-      :finish_early => if state.task_of(id) is some(held) { finish_at(edit state, held, now) }
+      :finish_early => if state.task_of(id) is some(held) {
+        finish_unmeasured(edit state, held, now)
+      }
       :share_byline => for story in page.stories {
         has_task = Task.all.any(task => story.progress(task).is_by(id))
         is_booked = shown.assignments.any(it => it.story == story.id and it.editor == id)
@@ -477,8 +478,7 @@ fn play_with_writers(take state: State, deliveries: [Delivery], habit: Habit) ->
   var on_time = Set<Text>(), kept = Set<Text>(), now = minute(0)
   loop {
     for held in state.held_tasks().filter(it => it.hold.due_at == now) {
-      headline: Line? = if held.task is :headline { "Headline" } else { none }
-      finish(edit state, held.story_id, held.task, held.hold.editor, headline, now)
+      finish_measured(edit state, held, now)
     }
 
     for (id, page) in state.open_pages() {
@@ -609,8 +609,7 @@ fn take_step(edit state: State, edit now: Int, step: Step) {
   match step {
     :ask(who) => _ = ask(edit state, "editor{who}", now)
     :finish(who) => if state.task_of("editor{who}") is some(held) {
-      headline: Line? = if held.task is :headline { "Headline" } else { none }
-      finish(edit state, held.story_id, held.task, "editor{who}", headline, minute(now))
+      finish_measured(edit state, held, minute(now))
     }
     :release(who) => if state.task_of("editor{who}") is some(held) {
       release(edit state, held.story_id, held.task)

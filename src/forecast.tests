@@ -4,15 +4,14 @@ import ./desk
 import ./editor { Shift }
 import ./made_up { add_editor, add_expected, add_filed, add_page, minute, move_closing }
 import ./state { HeldTask }
-import ./story { Line }
-import ./under_way { finish_at, night_under_way }
+import ./under_way { finish_measured, finish_unmeasured, night_under_way }
 
 // Finishes the tasks that editors have, each when it's due. One that's overdue takes another minute
 // if the shift has that long.
 fn finish_held_tasks(edit state: State, now: Moment) {
   for held in state.held_tasks().filter(it => now <= it.hold.shift_ends_at) {
     at = if now <= held.hold.due_at { held.hold.due_at } else { now + 1m }
-    finish_at(edit state, held, min(at, held.hold.shift_ends_at))
+    finish_unmeasured(edit state, held, min(at, held.hold.shift_ends_at))
   }
 }
 
@@ -44,7 +43,7 @@ fn carry_out(start: State, schedule: Schedule, now: Moment) -> State {
     )
     held = state.task_of(it.editor) else panic("it has just been given")
     expect held.hold.due_at == it.ends_at
-    finish_at(edit state, held, it.ends_at)
+    finish_unmeasured(edit state, held, it.ends_at)
   }
 
   state
@@ -133,7 +132,7 @@ test "an overdue editor isn't counted on past the end of their shift" {
   add_editor(edit state, "bo", 1, [(0, 15)])
   add_page(edit state, "front", minute(60), [("wes", 1000)])
   for _ in 0..2 {
-    finish_at(edit state, desk.next_task(edit state, "bo", minute(0)), minute(0))
+    finish_unmeasured(edit state, desk.next_task(edit state, "bo", minute(0)), minute(0))
   }
 
   _ = desk.next_task(edit state, "ann", minute(0))
@@ -187,7 +186,7 @@ test "the 15 seconds at the start of a shift run out, however often the plan is 
 fn after_last_reading(leaves: Moment) -> State {
   var state = newcomers(evening(-60), closes_at: evening(60))
   for held in ["ann", "bo"].map(id => desk.next_task(edit state, id, evening(-10))) {
-    desk.finish(edit state, held.story_id, held.task, held.hold.editor, none, evening(0))
+    finish_measured(edit state, held, evening(0))
   }
 
   desk.set_shifts(edit state, "bo", [], evening(0))
@@ -544,7 +543,7 @@ fn work(edit state: State, editor_id: Str) -> List<(Text, Task)> {
       return done
     }
 
-    finish_at(edit state, held, evening(0))
+    finish_unmeasured(edit state, held, evening(0))
     done.push((held.story_id, held.task))
   }
 }
@@ -592,11 +591,8 @@ test "a page that nobody can do in time still gets spare work" {
 
 // ## Finishing on time
 
-// Finishes the editor's task, and has it measured.
-fn finish_task(edit state: State, editor_id: Str, now: Moment) {
-  held = state.task_of(editor_id) else panic("they have a task")
-  headline: Line? = if held.task is :headline { "Headline" } else { none }
-  desk.finish(edit state, held.story_id, held.task, editor_id, headline, now)
+fn held_by(state: State, editor_id: Str) -> HeldTask {
+  state.task_of(editor_id) else panic("they have a task")
 }
 
 fn time_for_1000_words(state: State, editor_id: Str) -> Duration {
@@ -623,7 +619,7 @@ test "editors who finish just on time don't cost a page that has a second to spa
   expect Schedule(state, evening(0)).pages[0].ready_at == evening(40, 23)
 
   for id in ["ann", "bo"] {
-    finish_task(edit state, id, evening(0, 8))
+    finish_measured(edit state, held_by(state, id), evening(0, 8))
     expect time_for_1000_words(state, id) == 1200s
     expect state.editor(id).last_finished_at == evening(0, 8)
   }
@@ -634,15 +630,18 @@ test "editors who finish just on time don't cost a page that has a second to spa
     expect held.story_id == "front0" and held.hold.due_at == evening(40, 23)
   }
 
-  finish_task(edit state, "cy", evening(3))
-  for id in ["ann", "bo"] { finish_task(edit state, id, evening(40, 23)) }
+  finish_measured(edit state, held_by(state, "cy"), evening(3))
+  for id in ["ann", "bo"] {
+    finish_measured(edit state, held_by(state, id), evening(40, 23))
+  }
+
   expect Schedule(state, evening(40, 23)).pages[0].outlook is :ready
 }
 
 test "a finish counts toward the pace if it's quicker, or if it's overdue" {
   for (took, pace) in [(4s, 1194s), (8s + 1ms, 1202s), (9s, 1204s)] {
     var state = reading_a_brief()
-    finish_task(edit state, "ann", evening(0) + took)
+    finish_measured(edit state, held_by(state, "ann"), evening(0) + took)
     expect time_for_1000_words(state, "ann") == pace
   }
 }
@@ -658,7 +657,7 @@ test "an early finish doesn't push out a measurement that kept the pace quick" {
   expect time_for_1000_words(state, "ann") == 696s
   add_page(edit state, "back", evening(120), [("wes", 10)])
   expect desk.next_task(edit state, "ann", evening(0)).hold.due_at == evening(0, 7)
-  finish_task(edit state, "ann", evening(0, 6))
+  finish_measured(edit state, held_by(state, "ann"), evening(0, 6))
   expect time_for_1000_words(state, "ann") == 696s and state.editor("ann").reading_pace == before
 }
 

@@ -3,7 +3,8 @@ import random
 import ./editor { Editor, Shift }
 import ./page { Page }
 import ./state { State }
-import ./story { Coauthors, Story, WordCount }
+import ./story { Coauthors, Line, Story, WordCount }
+import ./task { Task }
 
 pub fn minute(n: Int) -> Moment { Moment.epoch() + n * 1m }
 
@@ -55,6 +56,11 @@ fn next_story_id(state: State, page_id: Str) -> Text {
 
 pub fn move_closing(edit state: State, id: Str, closes_at: Moment) {
   expect state.pages.update(id, page => page.revise(page.name, closes_at, page.has_slipped))
+}
+
+// What an editor sends with this task as they finish it.
+pub fn headline_for(task: Task, headline: Line = "Headline") -> Line? {
+  if task is :headline { headline } else { none }
 }
 
 pub data MadeUpEditor { id: Text, slowness: Int, shifts: List<(Int, Int)> }

@@ -1,10 +1,9 @@
 import ./exhaustive
 import ./forecast { late_stories }
 import ./made_up {
-  add_editor, add_expected, add_filed, add_page, minute, random_night, with_editors,
+  add_editor, add_expected, add_filed, add_page, headline_for, minute, random_night, with_editors,
 }
 import ./state { State }
-import ./story { Line }
 
 // Plans the night and returns the ids of the pages that are kept. It also carries the timetable
 // out, under the stories' own rules, to see that each of those pages is really done in time.
@@ -25,7 +24,7 @@ fn kept_pages(start: State) -> List<Text> {
 
     expect state.change_story(job.story_id, it => it.give(job.task, id, editor, booking.starts_at))
 
-    headline: Line? = if job.task is :headline { "Headline" } else { none }
+    headline = headline_for(job.task)
     hold =
       state.change_story(job.story_id, it => it.finish(job.task, id, headline, booking.ends_at))
     expect hold.due_at == booking.ends_at <= state.locate(job.story_id).page.closes_at

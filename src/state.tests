@@ -2,6 +2,7 @@
 // would notice if a rule were weakened or removed.
 import ./access { Role }
 import ./editor { Shift }
+import ./made_up { headline_for }
 import ./story { Coauthors, Line, WordCount }
 
 const start = Moment.epoch()
@@ -67,7 +68,7 @@ fn finished_page(author: Str, words: Int, readers: [Str], headline: Line) -> Pag
   for position, task in Task.all {
     editor_id = readers.get(position) else "cy"
     expect story.give(task, editor_id, on_shift_for(1h), start)
-    _ = story.finish(task, editor_id, if task is :headline { headline } else { none }, start)
+    _ = story.finish(task, editor_id, headline_for(task, headline), start)
   }
 
   var page = Page("Front", start + 2h)

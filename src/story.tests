@@ -1,5 +1,5 @@
 import ./editor { Shift }
-import ./made_up { minute }
+import ./made_up { headline_for, minute }
 
 fn editor_between(start: Int, end: Int) -> Editor {
   var editor = Editor()
@@ -115,9 +115,8 @@ test "a co-author may write the headline, but not read until they're off the byl
 test "whoever has or did a reading can't become a co-author, but a headline's writer can" {
   var story = story_by("wes")
   task = each(Task.all)
-  headline: Line? = if task is :headline { "Dean out" } else { none }
   expect story.give(task, "ann", editor_between(0, 60), minute(0))
-  if each(false, true) { _ = story.finish(task, "ann", headline, minute(1)) }
+  if each(false, true) { _ = story.finish(task, "ann", headline_for(task), minute(1)) }
 
   before = copy story
   if task is :headline {

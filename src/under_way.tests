@@ -3,16 +3,19 @@ import error
 import random
 import ./desk
 import ./editor { Shift }
-import ./made_up { add_page, minute, random_night }
+import ./made_up { add_page, headline_for, minute, random_night }
 import ./state { HeldTask, State }
-import ./story { Line }
+
+// Finishes the task as its route would, so that it can change its holder's pace.
+pub fn finish_measured(edit state: State, held: HeldTask, now: Moment) {
+  desk.finish(edit state, held.story_id, held.task, held.hold.editor, headline_for(held.task), now)
+}
 
 // Finishes the task, but leaves its holder's pace as it was, so that the estimates go on holding.
-pub fn finish_at(edit state: State, held: HeldTask, now: Moment) {
+pub fn finish_unmeasured(edit state: State, held: HeldTask, now: Moment) {
   var editor = state.editor(held.hold.editor)
   editor.note_finish(now)
-  headline: Line? = if held.task is :headline { "Headline" } else { none }
-  desk.finish(edit state, held.story_id, held.task, held.hold.editor, headline, now)
+  finish_measured(edit state, held, now)
   state.editors.put(held.hold.editor, editor)
 }
 
@@ -30,7 +33,9 @@ pub fn night_under_way(seed: Int, has_copy_out: Bool = false) -> (State, Int) {
         id,
         minute(now),
       ) catch error.Error { status: 409, .. } {}
-      9..=12 => if state.task_of(id) is some(held) { finish_at(edit state, held, minute(now)) }
+      9..=12 => if state.task_of(id) is some(held) {
+        finish_unmeasured(edit state, held, minute(now))
+      }
       13..=16 => now += rng.between(1, 8)
       17 => {
         leaves = now + rng.between(1, 15)
