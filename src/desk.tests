@@ -149,18 +149,20 @@ test "the desk remembers when an editor last finished, in their shift or after i
   expect state.editor("ann").last_finished_at == now
 }
 
-// Plays a night in which tasks take just as long as was estimated, or a minute more if they start
-// out overdue. Editors need `delay` to ask after a task or the start of a shift, and `ask_round` is
-// called whenever a task ends or one of them is ready. Returns the pages that were done in time.
+// ## Playing a night out
+
+// Plays a night to its end, and returns the pages that were done in time. Tasks take just as long
+// as was estimated, or a minute more if they start out overdue. Editors need `delay` to ask after a
+// task or the start of a shift. `ask_round` is called whenever a task ends or one of them is ready,
+// and at any other moments that its last call returned.
 fn play_with(
   take state: State,
-  length: Int,
   from: Int,
   delay: Duration,
-  ask_round: fn(edit State, Moment),
+  ask_round: fn(edit State, Moment) -> List<Moment>,
 ) -> Set<Text> {
   var on_time = Set<Text>(), now = minute(from)
-  while now <= minute(from + length) {
+  loop {
     for held in state.held_tasks().filter(it => finish_time(it, from) == now) {
       if held.hold.due_at < now {
         finish_unmeasured(edit state, held, now)
@@ -173,8 +175,9 @@ fn play_with(
       if page.is_done() and now <= page.closes_at { on_time.add(id) }
     }
 
-    ask_round(edit state, now)
-    events = state.held_tasks().map(it => finish_time(it, from))
+    wanted = ask_round(edit state, now)
+    events = wanted
+      + state.held_tasks().map(it => finish_time(it, from))
       + state.editors.all().values().flat_map(it => asking_times(it, delay))
     now = events.filter(it => it > now).min() else break
   }
@@ -183,8 +186,11 @@ fn play_with(
 }
 
 // Here editors ask for work whenever they're free.
-fn play(take start: State, length: Int, from: Int = 0) -> Set<Text> {
-  play_with(start, length, from, 0s, (state, now) => ask_until_settled(edit state, now))
+fn play(take start: State, from: Int = 0) -> Set<Text> {
+  play_with(start, from, 0s, (state, now) => {
+    ask_until_settled(edit state, now)
+    []
+  })
 }
 
 fn finish_time(held: HeldTask, from: Int) -> Moment {
@@ -241,6 +247,29 @@ fn show_plan(edit state: State, now: Moment) -> Schedule {
   schedule
 }
 
+// Looks at the plan, which may only give up one of the `kept` pages if it now keeps more.
+fn check_plan(edit state: State, now: Moment, edit kept: Set<Text>) -> Schedule {
+  schedule = show_plan(edit state, now)
+  in_time = schedule.pages.filter(it => {
+    it.outlook is :on_time or (it.outlook is :ready and (kept.has(it.id) or now <= it.closes_at))
+  })
+
+  latest = Set.of(in_time.map(it => it.id))
+
+  // An overdue task is an estimate that didn't hold, and each look gives it another minute.
+  is_overdue = state.held_tasks().any(it => it.hold.due_at < now <= it.hold.shift_ends_at)
+  expect is_overdue or latest == kept or latest.size > kept.size
+  kept = latest
+  schedule
+}
+
+// Has each page that's on time close just when it was shown to be ready.
+fn leave_no_time_to_spare(edit state: State, shown: Schedule) {
+  for page in shown.pages {
+    if page.ready_at is some(at) { move_closing(edit state, page.id, at) }
+  }
+}
+
 fn busy_night(seed: Int) -> State {
   random_night(seed, editors: 6, pages: 12, max_stories: 3, length: 160).state()
 }
@@ -250,7 +279,7 @@ test "if the estimates hold, the pages of the first plan close on time, or else 
   for seed in 0..30 {
     var state = busy_night(seed)
     promised = kept_pages(show_plan(edit state, minute(0)).plan)
-    on_time = play(state, length: 160)
+    on_time = play(state)
     expect on_time == promised or on_time.size > promised.size
   }
 }
@@ -262,7 +291,7 @@ test "that's also true of the pages that are shown as on time partway through a 
     var state = copy start
     shown = show_plan(edit state, minute(now)).pages
     promised = shown.filter(it => it.outlook is :on_time).map(it => it.id)
-    done = play(state, length: 200, from: now)
+    done = play(state, from: now)
     on_time = shown.filter(it => it.outlook is :on_time | :let_slip and done.has(it.id))
     expect on_time.map(it => it.id) == promised or on_time.size > promised.size
   }
@@ -276,8 +305,11 @@ test "it's still true if editors take 5 or 15 seconds to ask" {
     var start = busy_night(seed)
     shown = show_plan(edit start, minute(0))
     if shown.pages.any(it => it.reason == :no_room) { overloaded += 1 }
-    on_time =
-      play_with(start, 160, 0, delay, (state, now) => ask_by_the_plan(edit state, now, delay))
+    on_time = play_with(start, from: 0, delay, (state, now) => {
+      ask_by_the_plan(edit state, now, delay)
+      []
+    })
+
     expect on_time == kept_pages(shown.plan) or on_time.size > kept_pages(shown.plan).size
   }
 
@@ -293,24 +325,12 @@ test "while editors ask in time, no look at the plan gives up a page except to k
   set_time_limit(120s)
   (under_way, from) = night_under_way(seed)
   var start = copy under_way, kept = Set<Text>()
-
-  // This leaves the pages no time to spare.
-  for page in show_plan(edit start, minute(from)).pages {
-    if page.ready_at is some(at) { move_closing(edit start, page.id, at) }
-  }
-
-  _ = play_with(start, 200, from, seconds * 1s, (state, now) => {
-    in_time = show_plan(edit state, now).pages.filter(it => {
-      it.outlook is :on_time or (it.outlook is :ready and (kept.has(it.id) or now <= it.closes_at))
-    })
-
-    latest = Set.of(in_time.map(it => it.id))
-
-    // An overdue task is an estimate that didn't hold, and each look gives it another minute.
-    is_overdue = state.held_tasks().any(it => it.hold.due_at < now <= it.hold.shift_ends_at)
-    expect is_overdue or latest == kept or latest.size > kept.size
-    kept = latest
+  shown = show_plan(edit start, minute(from))
+  leave_no_time_to_spare(edit start, shown)
+  _ = play_with(start, from, seconds * 1s, (state, now) => {
+    _ = check_plan(edit state, now, edit kept)
     ask_by_the_plan(edit state, now, seconds * 1s)
+    []
   })
 }
 
@@ -323,7 +343,7 @@ test "once the chief lets the proposed pages slip, all the others are on time" {
       _ = revise_page(edit state, id, Revision { slipped: true }, minute(0))
     }
 
-    expect play(state, length: 160).has_all(kept)
+    expect play(state).has_all(kept)
   }
 }
 
@@ -459,32 +479,10 @@ fn deliveries(state: State, seed: Int, may_be_shorter: Bool) -> List<Delivery> {
   })
 }
 
-// Looks at the plan, which may only give up one of the `kept` pages if it now keeps more.
-fn check_plan(edit state: State, now: Moment, edit kept: Set<Text>) -> Schedule {
-  schedule = show_plan(edit state, now)
-  in_time = schedule.pages.filter(it => {
-    it.outlook is :on_time or (it.outlook is :ready and (kept.has(it.id) or now <= it.closes_at))
-  })
-
-  latest = Set.of(in_time.map(it => it.id))
-  expect latest == kept or latest.size > kept.size
-  kept = latest
-  schedule
-}
-
-// Plays a night in which every task takes its estimate and is measured, and looks at the plan all
-// through it. Returns the pages that were done in time.
-fn play_with_writers(take state: State, deliveries: [Delivery], habit: Habit) -> Set<Text> {
-  var on_time = Set<Text>(), kept = Set<Text>(), now = minute(0)
-  loop {
-    for held in state.held_tasks().filter(it => it.hold.due_at == now) {
-      finish_measured(edit state, held, now)
-    }
-
-    for (id, page) in state.open_pages() {
-      if page.is_done() and now <= page.closes_at { on_time.add(id) }
-    }
-
+// Plays a night in which stories come in, and looks at the plan all through it.
+fn play_with_writers(take start: State, deliveries: [Delivery], habit: Habit) -> Set<Text> {
+  var kept = Set<Text>()
+  on_time = play_with(start, from: 0, delay: 0s, (state, now) => {
     filed = deliveries.filter(it => it.at == now)
     for it in filed { state.file_expected(it.story_id, "Text", it.words) }
 
@@ -507,12 +505,8 @@ fn play_with_writers(take state: State, deliveries: [Delivery], habit: Habit) ->
       deliveries.all(it => it.story_id != held.story_id or it.at <= held.hold.given_at)
     })
 
-    events = state.held_tasks().map(it => it.hold.due_at)
-      + state.editors.all().values().flat_map(it => asking_times(it, 0s))
-      + deliveries.map(it => it.at)
-      + bookings.map(it => it.starts_at)
-    now = events.filter(it => it > now).min() else break
-  }
+    deliveries.map(it => it.at) + bookings.map(it => it.starts_at)
+  })
 
   expect on_time.has_all(kept)
   on_time
@@ -539,12 +533,8 @@ test "if stories come by their time, the pages of the first plan close on time, 
 
 fn play_tight_night(seed: Int, habit: Habit) {
   var state = night_with_copy_out(seed)
-
-  // This leaves the pages no time to spare.
-  for page in show_plan(edit state, minute(0)).pages {
-    if page.ready_at is some(at) { move_closing(edit state, page.id, at) }
-  }
-
+  shown = show_plan(edit state, minute(0))
+  leave_no_time_to_spare(edit state, shown)
   _ = play_with_writers(state, deliveries(state, seed, may_be_shorter: true), habit)
 }
 
@@ -578,9 +568,8 @@ test "with stories of any length, the pages of the first plan close on time, or 
   var overloaded = 0
   for seed in 0..10 {
     var state = night_of_any_lengths(seed)
-    for page in show_plan(edit state, minute(0)).pages {
-      if is_tight and page.ready_at is some(at) { move_closing(edit state, page.id, at) }
-    }
+    draft = show_plan(edit state, minute(0))
+    if is_tight { leave_no_time_to_spare(edit state, draft) }
 
     shown = show_plan(edit state, minute(0))
     if shown.pages.any(it => it.reason == :no_room) { overloaded += 1 }
@@ -591,6 +580,8 @@ test "with stories of any length, the pages of the first plan close on time, or 
 
   expect overloaded >= 8
 }
+
+// ## The store's rules
 
 type Who = Int where 0 <= it <= 3
 type Minutes = Int where 1 <= it <= 40
