@@ -7,14 +7,7 @@ import ./made_up {
   add_editor, add_expected, add_page, MadeUpNight, minute, move_closing, random_night, with_editors,
 }
 import ./story { WordCount }
-import ./under_way { finish_measured, finish_unmeasured, night_under_way }
-
-// Returns the id of the story that the editor is given, or else "".
-fn ask(edit state: State, editor_id: Str, now: Int = 0) -> Text {
-  next_task(edit state, editor_id, minute(now)).story_id catch error.Error { status: 409, .. } {
-    ""
-  }
-}
+import ./under_way { ask, finish_measured, finish_unmeasured, night_under_way, show_plan }
 
 test "editors work on the page that closes first" {
   var state = with_editors(["ann", "bo", "cy", "di"])
@@ -37,33 +30,6 @@ test "a slow editor takes work from fast ones who haven't asked, if it'll still 
     add_editor(edit state, "di", 3, [(0, 600)])
     add_page(edit state, "front", minute(closes), [("wes", 1000)])
     expect next_task(edit state, "di", minute(0)).task.is_reading() == (closes == 30)
-  }
-}
-
-test "spare time goes to a late page, and then to one that has slipped" {
-  var state = with_editors(["ann", "bo", "cy", "di"])
-  add_page(edit state, "slipped", minute(1), [("wes", 1000)])
-  _ = state.pages.update("slipped", page => page.revise("slipped", minute(1), has_slipped: true))
-  add_page(edit state, "late", minute(2), [("wes", 1000)])
-  for id in ["ann", "bo", "cy"] { expect ask(edit state, id, now: 5) == "late0" }
-  expect ask(edit state, "di", now: 5) == "slipped0"
-}
-
-test "an editor with time to spare doesn't take a task that they'd make late" {
-  var state = with_editors(["ann", "bo"])
-  add_editor(edit state, "di", 3, [(0, 600)])
-  add_page(edit state, "front", minute(29), [("wes", 1000)])
-  finish_unmeasured(edit state, next_task(edit state, "di", minute(0)), minute(6))
-  expect ask(edit state, "di", now: 6) == ""
-  expect ask(edit state, "ann", now: 6) == "front0"
-}
-
-test "spare work may end just as the shift does, but no later" {
-  for leaves in [6, 7] {
-    var state = State {}
-    add_editor(edit state, "ann", 1, [(0, leaves)])
-    add_page(edit state, "late", minute(1), [("wes", 1000)])
-    expect (ask(edit state, "ann", now: 5) == "late0") == (leaves == 7)
   }
 }
 
@@ -240,13 +206,6 @@ fn kept_pages(plan: Plan) -> Set<Text> {
   Set.of(plan.timetable.pages.map(page => plan.night.pages[page].id))
 }
 
-// As `GET /plan` does, this saves the plan that it shows.
-fn show_plan(edit state: State, now: Moment) -> Schedule {
-  schedule = Schedule(state, now)
-  schedule.plan.save(edit state)
-  schedule
-}
-
 // Looks at the plan, which may only give up one of the `kept` pages if it now keeps more.
 fn check_plan(edit state: State, now: Moment, edit kept: Set<Text>) -> Schedule {
   schedule = show_plan(edit state, now)
@@ -357,34 +316,6 @@ test "letting one of the proposed pages slip doesn't change which of the others 
     still_kept = kept_pages(Plan(state, minute(0)))
     expect still_kept == kept or still_kept.size > kept.size
   }
-}
-
-test "a task is only due after its page closes if the page was shown as slipped or past saving" {
-  set_time_limit(120s)
-  var in_time = Set<Text>(), too_late = Set<Text>()
-  for seed in 0..100 {
-    (under_way, minutes) = night_under_way(seed, has_copy_out: seed % 2 == 1)
-    var state = copy under_way, rng = random.new(seed)
-    now = minute(minutes) + 5s
-
-    // Each page closes so soon that a slow editor could make it late.
-    for id in state.pages.all().keys() {
-      move_closing(edit state, id, minute(minutes + rng.below(20)))
-    }
-
-    for id in state.editors.all().keys() {
-      if state.task_of(id) is some(held) { finish_unmeasured(edit state, held, minute(minutes)) }
-      shown = show_plan(edit state, now).pages
-      held = next_task(edit state, id, now) catch error.Error { status: 409, .. } { continue }
-      page_id = state.locate(held.story_id).page_id
-      page = shown.first_where(it => it.id == page_id) else panic("the plan has every open page")
-      edit seen = if held.hold.due_at <= page.closes_at { in_time } else { too_late }
-      seen.add(page.reason?.name else page.outlook.name)
-    }
-  }
-
-  expect too_late == Set.of<Text>(["slipped", "past_closing", "nobody_in_time"])
-  expect in_time.has_all(Set.of<Text>(["on_time", "no_room", "copy_too_late"]))
 }
 
 // Changes that leave all the planned work possible.

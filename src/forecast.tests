@@ -2,9 +2,12 @@ import error
 import random
 import ./desk
 import ./editor { Shift }
+import ./evenings {
+  ann_and_bo, awaiting_front, evening, newcomers, outlooks, reasons, task_for, work,
+}
 import ./made_up { add_editor, add_expected, add_filed, add_page, minute, move_closing }
 import ./state { HeldTask }
-import ./under_way { finish_measured, finish_unmeasured, night_under_way }
+import ./under_way { finish_measured, finish_unmeasured, night_under_way, show_plan }
 
 // Finishes the tasks that editors have, each when it's due. One that's overdue takes another minute
 // if the shift has that long.
@@ -142,24 +145,6 @@ test "an overdue editor isn't counted on past the end of their shift" {
 
 // ## Time to ask
 
-fn evening(minutes: Int, seconds: Int = 0) -> Moment { minute(19 * 60 + minutes) + seconds * 1s }
-
-fn ann_and_bo(arrive: Moment, leave: Moment) -> State {
-  var state = State {}
-  for id in ["ann", "bo"] {
-    desk.set_shifts(edit state, id, [Shift { starts_at: arrive, ends_at: leave }], arrive)
-  }
-
-  state
-}
-
-// Ann and Bo are newcomers who stay until 22:00, and Front has one story of 500 words.
-fn newcomers(arrive: Moment, closes_at: Moment) -> State {
-  var state = ann_and_bo(arrive, leave: evening(180))
-  add_page(edit state, "front", closes_at, [("wes", 500)])
-  state
-}
-
 test "there are 15 seconds between an editor's tasks, and none after the last" {
   fits = Schedule(newcomers(evening(-60), closes_at: evening(13, 15)), evening(0)).pages[0]
   expect fits.outlook is :on_time and fits.ready_at == evening(13, 15)
@@ -175,8 +160,7 @@ test "the 15 seconds at the start of a shift run out, however often the plan is 
     (evening(0, 10), evening(0, 15), evening(13, 30)),
     (evening(0, 20), evening(0, 20), evening(13, 35)),
   ] {
-    schedule = Schedule(state, now)
-    schedule.plan.save(edit state)
+    schedule = show_plan(edit state, now)
     expect schedule.assignments[..2].all(it => it.starts_at == starts_at)
     expect schedule.pages[0].ready_at == ready_at
   }
@@ -218,14 +202,6 @@ test "an editor who asks sooner gets their task at once, which can save its page
 
 // ## Expected stories
 
-// Ann and Bo have been there since 18:00. Front's only story has 500 words, and is due at 19:30.
-fn awaiting_front(closes_at: Moment, author: Str = "wes", leave: Moment = evening(180)) -> State {
-  var state = ann_and_bo(evening(-60), leave)
-  add_page(edit state, "front", closes_at, [])
-  add_expected(edit state, "front", author, 500, evening(30))
-  state
-}
-
 test "an expected story is booked from 15 seconds after it should arrive" {
   schedule = Schedule(awaiting_front(closes_at: evening(43, 30)), evening(0))
   expect schedule.pages[0].outlook is :on_time and schedule.pages[0].ready_at == evening(43, 30)
@@ -257,11 +233,10 @@ test "the copy is too late only if each task could be done with the stories in n
 
 test "a late story is taken to come in a minute, until its writer gives a new time or files it" {
   var state = awaiting_front(closes_at: evening(60))
-  expect ask(edit state, "ann") fails error.Error { code: "waiting_for_copy", .. }
+  expect task_for(edit state, "ann") fails error.Error { code: "waiting_for_copy", .. }
   expect Schedule(state, evening(30)).assignments[0].starts_at == evening(30, 15)
 
-  late = Schedule(state, evening(31))
-  late.plan.save(edit state)
+  late = show_plan(edit state, evening(31))
   expect late.assignments[..2].all(it => it.starts_at == evening(32, 15))
   expect late.pages[0].ready_at == evening(45, 30)
 
@@ -290,16 +265,6 @@ test "one filed page slips so that two whose copy is still out can close" {
   expect pages[0].reason == :no_room
 }
 
-// Has the editor ask at 19:00, and returns the story and task that they're given.
-fn ask(edit state: State, editor_id: Str) -> (Text, Task) {
-  held = desk.next_task(edit state, editor_id, evening(0))
-  (held.story_id, held.task)
-}
-
-fn outlooks(state: State) -> List<Outlook> {
-  Schedule(state, evening(0)).pages.map(it => it.outlook)
-}
-
 test "the time before the copy comes goes to a page that closes later" {
   var state = awaiting_front(closes_at: evening(43, 30), leave: evening(43, 30))
   add_page(edit state, "arts", evening(120), [("wes", 1000)])
@@ -307,7 +272,7 @@ test "the time before the copy comes goes to a page that closes later" {
   expect readings.map(it => it.story) == ["arts0", "arts0", "front0", "front0"]
   expect outlooks(state) == [:on_time, :on_time]
 
-  for id in ["ann", "bo"] { expect ask(edit state, id).0 == "arts0" }
+  for id in ["ann", "bo"] { expect task_for(edit state, id).0 == "arts0" }
   expect outlooks(state) == [:on_time, :on_time]
 }
 
@@ -318,8 +283,8 @@ test "an editor who's waiting for copy gets no work that would cost its page" {
   _ = desk.revise_page(edit state, "arts", desk.Revision { slipped }, evening(0))
 
   (first, second) = each(("ann", "bo"), ("bo", "ann"))
-  expect ask(edit state, first) == ("arts0", :headline)
-  expect ask(edit state, second) fails error.Error { code: "waiting_for_copy", .. }
+  expect task_for(edit state, first) == ("arts0", :headline)
+  expect task_for(edit state, second) fails error.Error { code: "waiting_for_copy", .. }
   expect outlooks(state) == [:on_time, if slipped { :slipped } else { :on_time }]
 }
 
@@ -328,7 +293,7 @@ test "work that's given meanwhile may push a booking back, until its page would 
   for closes_at in [evening(53, 29), evening(53, 30)] {
     var state = awaiting_front(closes_at)
     add_page(edit state, "arts", evening(-60), [("wes", 2000)])
-    expect ask(edit state, "ann").1.is_reading() == (closes_at == evening(53, 30))
+    expect task_for(edit state, "ann").1.is_reading() == (closes_at == evening(53, 30))
     expect outlooks(state) == [:let_slip, :on_time]
   }
 }
@@ -360,10 +325,9 @@ fn sport_and_front(expected_at: Moment, front_closes: Moment = evening(27)) -> S
   state
 }
 
-// As `GET /plan` does, this saves the plan. Any other page has to be one that there's no room for.
+// Any other page has to be one that there's no room for.
 fn shown_as_on_time(edit state: State, now: Moment) -> List<Text> {
-  schedule = Schedule(state, now)
-  schedule.plan.save(edit state)
+  schedule = show_plan(edit state, now)
   expect schedule.pages.all(it => it.outlook is :on_time or it.reason == :no_room)
   schedule.pages.filter(it => it.outlook is :on_time).map(it => it.id)
 }
@@ -372,7 +336,7 @@ test "a page with a late story gives way to one that's filed, even if it was sho
   var state = sport_and_front(expected_at: evening(-10))
   expect shown_as_on_time(edit state, evening(0)) == ["front"]
   expect Schedule(state, evening(0)).pages[1].ready_at == evening(23, 15)
-  for id in ["ann", "bo"] { expect ask(edit state, id).0 == "front0" }
+  for id in ["ann", "bo"] { expect task_for(edit state, id).0 == "front0" }
 
   var roomy = sport_and_front(expected_at: evening(-10), front_closes: evening(60))
   expect shown_as_on_time(edit roomy, evening(0)) == ["sport", "front"]
@@ -402,7 +366,7 @@ test "pages with late stories still win if that keeps more pages" {
 test "a new co-author's booking goes to someone else, or else their page is let slip" {
   var state = awaiting_front(closes_at: evening(120))
   if each(false, true) { state.file_expected("front0", "Text", 500) }
-  Schedule(state, evening(0)).plan.save(edit state)
+  _ = show_plan(edit state, evening(0))
   state.change_story("front0", story => story.set_coauthors(["ann"]))
   expect Schedule(state, evening(0)).pages[0].reason == :nobody_in_time
 
@@ -418,8 +382,7 @@ test "whenever bylines change, the schedule can still be carried out, and no co-
   (under_way, minutes) = night_under_way(seed, has_copy_out: each(false, true))
   var state = copy under_way, rng = random.new(seed)
   now = minute(minutes)
-  shown = Schedule(state, now)
-  shown.plan.save(edit state)
+  shown = show_plan(edit state, now)
 
   // Each new co-author was booked to read that story.
   var barred = Map<Text, Text>()
@@ -455,10 +418,6 @@ fn busy_with_arts(closes_at: Moment, expected_at: Moment? = none) -> State {
   state
 }
 
-fn reasons(state: State) -> List<Obstacle> {
-  Schedule(state, evening(0)).pages.filter_map(it => it.reason)
-}
-
 test "a page isn't called hopeless because its editors hold work for another" {
   slipped = each(false, true)
   for (closes_at, reason) in [
@@ -487,7 +446,7 @@ test "the page is only on time once that work is released" {
 
 test "a page is hopeless if its own tasks keep its editors too long" {
   var state = newcomers(evening(-60), closes_at: evening(13, 15))
-  for id in ["ann", "bo"] { expect ask(edit state, id).1.is_reading() }
+  for id in ["ann", "bo"] { expect task_for(edit state, id).1.is_reading() }
   expect outlooks(state) == [:on_time]
   move_closing(edit state, "front", evening(13, 14))
   expect reasons(state) == [:nobody_in_time]
@@ -516,151 +475,6 @@ test "a page is called hopeless just if it would be with every other page's task
   }
 }
 
-// ## Spare work
-
-// Ann and Bo take 10 minutes for 1,000 words, and Di takes 20.
-fn with_slow_di() -> State {
-  var state = ann_and_bo(evening(-60), leave: evening(180))
-  for id in ["ann", "bo"] {
-    _ = state.editors.update(id, editor => {
-      for _ in 0..10 { editor.record(:first_reading, 1000, 10m) }
-    })
-  }
-
-  desk.set_shifts(edit state, "di", state.editor("ann").shifts, evening(-60))
-  state
-}
-
-// Has the editor do at once all that they're given at 19:00, and returns those stories and tasks.
-fn work(edit state: State, editor_id: Str) -> List<(Text, Task)> {
-  var done = List<(Text, Task)>()
-  loop {
-    held = desk.next_task(
-      edit state,
-      editor_id,
-      evening(0),
-    ) catch error.Error { code: "nothing_fits", .. } {
-      return done
-    }
-
-    finish_unmeasured(edit state, held, evening(0))
-    done.push((held.story_id, held.task))
-  }
-}
-
-test "spare work doesn't ruin a page that there's no room for, before the chief has decided" {
-  var state = with_slow_di()
-  add_page(edit state, "arts", evening(16), [("wes", 1000)])
-  add_page(edit state, "front", evening(17), [("wes", 1000)])
-  expect outlooks(state) == [:on_time, :let_slip] and reasons(state) == [:no_room]
-  expect work(edit state, "di") == [("arts0", :headline), ("front0", :headline)]
-  expect outlooks(state) == [:on_time, :let_slip] and reasons(state) == [:no_room]
-
-  _ = desk.revise_page(edit state, "arts", desk.Revision { slipped: true }, evening(0))
-  expect outlooks(state) == [:slipped, :on_time]
-  held = desk.next_task(edit state, "di", evening(0))
-  expect held.story_id == "arts0" and held.task.is_reading() and held.hold.due_at == evening(20)
-}
-
-test "nor does it ruin one whose copy is too late, but it may end just as the page closes" {
-  for closes_at in [evening(17), evening(19, 59), evening(20)] {
-    var state = with_slow_di()
-    add_page(edit state, "front", closes_at, [("wes", 1000)])
-    add_expected(edit state, "front", "wes", 100, evening(30))
-    expect reasons(state) == [:copy_too_late]
-
-    readings: List<(Text, Task)> = if closes_at == evening(20) {
-      [("front0", :first_reading)]
-    } else {
-      []
-    }
-
-    expect work(edit state, "di") == readings + [("front0", :headline)]
-    (story_id, task) = ask(edit state, "ann")
-    expect story_id == "front0" and task.is_reading()
-    expect reasons(state) == [:copy_too_late]
-  }
-}
-
-test "a page that nobody can do in time still gets spare work" {
-  var state = with_slow_di()
-  add_page(edit state, "front", evening(17), [("wes", 2000)])
-  expect reasons(state) == [:nobody_in_time]
-  expect ask(edit state, "di").1.is_reading()
-}
-
-// ## Finishing on time
-
-fn held_by(state: State, editor_id: Str) -> HeldTask {
-  state.task_of(editor_id) else panic("they have a task")
-}
-
-fn time_for_1000_words(state: State, editor_id: Str) -> Duration {
-  state.editor(editor_id).estimate(:first_reading, 1000)
-}
-
-// Ann and Bo each hold a reading of a 6-word story, which is due at 19:00:08.
-fn reading_a_brief() -> State {
-  var state = ann_and_bo(evening(-60), leave: evening(180))
-  add_page(edit state, "back", evening(120), [("wes", 6)])
-  for id in ["ann", "bo"] {
-    expect desk.next_task(edit state, id, evening(0)).hold.due_at == evening(0, 8)
-  }
-
-  state
-}
-
-test "editors who finish just on time don't cost a page that has a second to spare" {
-  var state = reading_a_brief()
-  add_page(edit state, "front", evening(40, 24), [("wes", 2000)])
-  shift = Shift { starts_at: evening(-60), ends_at: evening(3) }
-  desk.set_shifts(edit state, "cy", [shift], evening(0))
-  expect ask(edit state, "cy") == ("front0", :headline)
-  expect Schedule(state, evening(0)).pages[0].ready_at == evening(40, 23)
-
-  for id in ["ann", "bo"] {
-    finish_measured(edit state, held_by(state, id), evening(0, 8))
-    expect time_for_1000_words(state, id) == 1200s
-    expect state.editor(id).last_finished_at == evening(0, 8)
-  }
-
-  expect Schedule(state, evening(0, 8)).pages[0].ready_at == evening(40, 23)
-  for id in ["ann", "bo"] {
-    held = desk.next_task(edit state, id, evening(0, 23))
-    expect held.story_id == "front0" and held.hold.due_at == evening(40, 23)
-  }
-
-  finish_measured(edit state, held_by(state, "cy"), evening(3))
-  for id in ["ann", "bo"] {
-    finish_measured(edit state, held_by(state, id), evening(40, 23))
-  }
-
-  expect Schedule(state, evening(40, 23)).pages[0].outlook is :ready
-}
-
-test "a finish counts toward the pace if it's quicker, or if it's overdue" {
-  for (took, pace) in [(4s, 1194s), (8s + 1ms, 1202s), (9s, 1204s)] {
-    var state = reading_a_brief()
-    finish_measured(edit state, held_by(state, "ann"), evening(0) + took)
-    expect time_for_1000_words(state, "ann") == pace
-  }
-}
-
-test "an early finish doesn't push out a measurement that kept the pace quick" {
-  var state = ann_and_bo(evening(-60), leave: evening(180))
-  _ = state.editors.update("ann", editor => {
-    editor.record(:first_reading, 5000, 50m)
-    for _ in 0..9 { editor.record(:first_reading, 10, 1m) }
-  })
-
-  before = state.editor("ann").reading_pace
-  expect time_for_1000_words(state, "ann") == 696s
-  add_page(edit state, "back", evening(120), [("wes", 10)])
-  expect desk.next_task(edit state, "ann", evening(0)).hold.due_at == evening(0, 7)
-  finish_measured(edit state, held_by(state, "ann"), evening(0, 6))
-  expect time_for_1000_words(state, "ann") == 696s and state.editor("ann").reading_pace == before
-}
-
 // ## Overdue tasks
 
 test "a task is overdue once its time has passed, even after its holder's shift" {
@@ -669,7 +483,7 @@ test "a task is overdue once its time has passed, even after its holder's shift"
   desk.set_shifts(edit state, "cy", shifts, evening(0))
   leaves = each(evening(10), evening(180))
   desk.set_shifts(edit state, "ann", [Shift { ..shifts[0], ends_at: leaves }], evening(0))
-  (story, task) = ask(edit state, "ann")
+  (story, task) = task_for(edit state, "ann")
   expect task.is_reading()
   for id in ["bo", "cy"] { _ = work(edit state, id) }
 

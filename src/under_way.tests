@@ -1,10 +1,29 @@
-// Helpers that make up nights which are already under way.
+// Helpers that work the desk, and make up nights which are already under way.
 import error
 import random
 import ./desk
 import ./editor { Shift }
+import ./forecast { Schedule }
 import ./made_up { add_page, headline_for, minute, random_night }
 import ./state { HeldTask, State }
+
+// Returns the id of the story that the editor is given, or else "".
+pub fn ask(edit state: State, editor_id: Str, now: Int = 0) -> Text {
+  desk.next_task(
+    edit state,
+    editor_id,
+    minute(now),
+  ).story_id catch error.Error { status: 409, .. } {
+    ""
+  }
+}
+
+// As `GET /plan` does, this saves the plan that it shows.
+pub fn show_plan(edit state: State, now: Moment) -> Schedule {
+  schedule = Schedule(state, now)
+  schedule.plan.save(edit state)
+  schedule
+}
 
 // Finishes the task as its route would, so that it can change its holder's pace.
 pub fn finish_measured(edit state: State, held: HeldTask, now: Moment) {
@@ -28,11 +47,7 @@ pub fn night_under_way(seed: Int, has_copy_out: Bool = false) -> (State, Int) {
   for step in 0..rng.between(10, 80) {
     id = "editor{rng.below(6)}"
     match rng.below(20) {
-      0..=8 => _ = desk.next_task(
-        edit state,
-        id,
-        minute(now),
-      ) catch error.Error { status: 409, .. } {}
+      0..=8 => _ = ask(edit state, id, now)
       9..=12 => if state.task_of(id) is some(held) {
         finish_unmeasured(edit state, held, minute(now))
       }
