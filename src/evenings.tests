@@ -2,9 +2,8 @@
 import error
 import ./desk
 import ./editor { Shift }
-import ./forecast { Outlook, Schedule }
+import ./forecast { Outlook, Reason, Schedule }
 import ./made_up { add_expected, add_page, minute }
-import ./night { Obstacle }
 import ./state { State }
 import ./task { Task }
 import ./under_way { finish_unmeasured }
@@ -69,6 +68,6 @@ pub fn outlooks(state: State) -> List<Outlook> {
   Schedule(state, evening(0)).pages.map(it => it.outlook)
 }
 
-pub fn reasons(state: State) -> List<Obstacle> {
+pub fn reasons(state: State) -> List<Reason> {
   Schedule(state, evening(0)).pages.filter_map(it => it.reason)
 }

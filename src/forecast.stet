@@ -1,6 +1,7 @@
 // What the plan means for each page, and who is booked to do what.
 part true_schedule, proofs/forecast
 
+import json { Json }
 import ./night { is_free_by, is_in_by, is_over_by, Night, Obstacle }
 import ./page { Page }
 import ./plan { Plan }
@@ -10,6 +11,16 @@ import ./timetable { Booking, Timetable }
 
 pub type Outlook = empty | ready | slipped | on_time | let_slip
 
+// Why to let a page slip. It has an Obstacle, or else the plan has no room for it.
+pub type Reason = past_closing | nobody_in_time | copy_too_late | no_room
+pub Reason is Json
+
+table reason_for(obstacle: Obstacle) -> Reason {
+  :past_closing   => :past_closing
+  :nobody_in_time => :nobody_in_time
+  :copy_too_late  => :copy_too_late
+}
+
 pub data Forecast {
   id: Text,
   name: Text,
@@ -17,7 +28,7 @@ pub data Forecast {
   outlook: Outlook,
   awaiting: Size,            // how many of its stories are still expected
   ready_at: Moment? = none,  // for a page that's on time
-  reason: Obstacle? = none,  // for one to let slip
+  reason: Reason? = none,    // for one to let slip
 }
 
 // `editor` is a member's id.
@@ -143,7 +154,7 @@ fn forecast(
   if page.stories.is_empty() { return Forecast { ..slip, outlook: :empty } }
   if page.is_done() { return Forecast { ..slip, outlook: :ready } }
   if page.has_slipped { return Forecast { ..slip, outlook: :slipped } }
-  if work.obstacle is some(reason) { return Forecast { ..slip, reason } }
+  if work.obstacle is some(it) { return Forecast { ..slip, reason: reason_for(it) } }
   if work.jobs.any(job => timetable.slot_of[job] is none) {
     return Forecast { ..slip, reason: :no_room }
   }

@@ -211,12 +211,12 @@ test "an expected story is booked from 15 seconds after it should arrive" {
 
 test "the copy is too late only if each task could be done with the stories in now" {
   for (closes_at, reason) in [
-    (evening(43, 29), Obstacle.no_room),
-    (evening(40, 15), Obstacle.no_room),
-    (evening(40, 14), Obstacle.copy_too_late),
-    (evening(10), Obstacle.copy_too_late),
-    (evening(9, 59), Obstacle.nobody_in_time),
-    (evening(0, -1), Obstacle.past_closing),
+    (evening(43, 29), Reason.no_room),
+    (evening(40, 15), Reason.no_room),
+    (evening(40, 14), Reason.copy_too_late),
+    (evening(10), Reason.copy_too_late),
+    (evening(9, 59), Reason.nobody_in_time),
+    (evening(0, -1), Reason.past_closing),
   ] {
     page = Schedule(awaiting_front(closes_at), evening(0)).pages[0]
     expect page.outlook is :let_slip and page.reason == reason
@@ -421,9 +421,9 @@ fn busy_with_arts(closes_at: Moment, expected_at: Moment? = none) -> State {
 test "a page isn't called hopeless because its editors hold work for another" {
   slipped = each(false, true)
   for (closes_at, reason) in [
-    (evening(30), Obstacle.no_room),
-    (evening(6), Obstacle.no_room),
-    (evening(5, 59), Obstacle.nobody_in_time),
+    (evening(30), Reason.no_room),
+    (evening(6), Reason.no_room),
+    (evening(5, 59), Reason.nobody_in_time),
   ] {
     var state = busy_with_arts(closes_at)
     _ = desk.revise_page(edit state, "arts", desk.Revision { slipped }, evening(0))
@@ -432,7 +432,7 @@ test "a page isn't called hopeless because its editors hold work for another" {
 }
 
 test "that goes for a page whose copy is out, too" {
-  for (minutes, reason) in [(20, Obstacle.no_room), (25, Obstacle.copy_too_late)] {
+  for (minutes, reason) in [(20, Reason.no_room), (25, Reason.copy_too_late)] {
     expect reasons(busy_with_arts(evening(30), expected_at: evening(minutes))) == [reason]
   }
 }
@@ -453,7 +453,7 @@ test "a page is hopeless if its own tasks keep its editors too long" {
 }
 
 // Returns the page's reason, if it's one that tells the chief that dropping other work won't help.
-fn hopeless_reason(schedule: Schedule, page_id: Str) -> Obstacle? {
+fn hopeless_reason(schedule: Schedule, page_id: Str) -> Reason? {
   reason = schedule.pages.first_where(it => it.id == page_id)?.reason
   if reason == :no_room { none } else { reason }
 }

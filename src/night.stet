@@ -2,7 +2,6 @@
 // Everything here refers to everything else by its position in the Night's lists.
 part true_night, proofs/night
 
-import json { Json }
 import ./editor { Editor }
 import ./page { Page }
 import ./state { held_tasks_on, HeldTask, State }
@@ -11,6 +10,11 @@ import ./task { Hold, Task }
 
 // The plan leaves this long before each booking, for its editor to ask for the task.
 pub const time_to_ask = 15s
+
+// Two guesses, which are made again at every look: how much longer an overdue task will take, and
+// how soon a late story will come in.
+const overdue_task_needs = 1m
+const late_story_needs = 1m
 
 // The part of a shift that can still be booked.
 pub data Slot { editor: Size, starts_at: Moment, ends_at: Moment }
@@ -32,6 +36,12 @@ pub fn Job.is_filed(self) -> Bool { @not_before is none }
 // When it would start, for an editor who's free at this time.
 pub fn Job.start_from(self, free_at: Moment) -> Moment { max(free_at, @not_before else free_at) }
 
+// What would keep a page from closing on time, even if it had the editors to itself.
+pub type Obstacle = past_closing | nobody_in_time | copy_too_late
+
+// The last two fields both ask whether each of the page's tasks has an editor in time. The planner
+// has to leave every held task where it is, so `is_within_reach` asks that of the night's slots.
+// The chief could release those of other pages, so `obstacle` asks it as if that had been done.
 pub data PageWork {
   id: Text,
   closes_at: Moment,
@@ -39,7 +49,8 @@ pub data PageWork {
   has_late_story: Bool,
   jobs: List<Size>,     // the longest first
   held_until: Moment?,  // when the tasks that editors have now should be done
-  obstacle: Obstacle?,  // what would stop it, even if it had the editors to itself
+  is_within_reach: Bool,
+  obstacle: Obstacle?,
 } where obstacle is not none or (held_until else closes_at) <= closes_at
 
 // Whether it could still close on time, if the chief dropped other work or hurried its copy.
@@ -63,6 +74,10 @@ pub fn Night.new(state: State, now: Moment, asker: Str? = none) -> Night {
   claim if asker is none { result.leaves_time_to_ask(state) }
 
   (editors, pages) = (state.editors.all().to_list(), state.open_pages())
+  held = state.held_tasks()
+  slots = slots_after(held, editors, now, asker)
+  proof slots_are_free(state, held, editors, slots, now)
+
   var work = List<PageWork>(), jobs = List<Job>()
   for position, (id, page) in pages {
     invariant work.size == position and every i in 0..position {
@@ -79,21 +94,21 @@ pub fn Night.new(state: State, now: Moment, asker: Str? = none) -> Night {
     added = jobs_of(page, position, first_job, editors, now)
     proof stories_are_new(state, pages, position, jobs, editors, now)
     jobs.append(added)
-    work.push(PageWork(id, page, position, first_job, jobs, editors, now))
+    work.push(PageWork(id, page, position, first_job, jobs, slots, editors, now))
   }
 
-  slots = free_slots(state, now, asker)
   awaits_copy = jobs.any(job => not job.is_filed())
   Night { now, editor_ids: editors.map(((id, _)) => id), slots, pages: work, jobs, awaits_copy }
 }
 
-// The page's jobs are the last in `jobs`.
+// The page's jobs are the last in `jobs`, and `slots` are the night's.
 fn PageWork.new(
   take id: Text,
   page: Page,
   position: Size,
   first_job: Size,
   jobs: [Job],
+  slots: [Slot],
   editors: [(Text, Editor)],
   now: Moment,
 ) -> PageWork {
@@ -102,56 +117,51 @@ fn PageWork.new(
 
   positions = List.filled_by<Size>(jobs.size - first_job, i => first_job + i)
   held = held_tasks_on(page)
-  held_until = busy_until(held, now)
-  slots = slots_after(held, editors, now)
+  left = WorkLeft {
+    jobs: jobs[first_job..],
+    held_until: busy_until(held, now),
+    closes_at: page.closes_at,
+  }
+
   PageWork {
     id,
     closes_at: page.closes_at,
     has_slipped: page.has_slipped,
     has_late_story: page.stories.any(story => story.is_late(now)),
     jobs: positions,
-    held_until,
-    obstacle: find_obstacle(jobs[first_job..], held_until, slots, page.closes_at, now),
+    held_until: left.held_until,
+    is_within_reach: left.has_editors_in(slots, job => job.start_from(now)),
+    obstacle: left.find_obstacle(slots_after(held, editors, now, asker: none), now),
   }
 }
 
-fn free_slots(state: State, now: Moment, asker: Str?) -> List<Slot> {
-  claim are_apart(result) and every slot in result { slot.is_free(state, now) }
+// The editors' slots, if these are the only tasks that they hold.
+fn slots_after(
+  held: [HeldTask],
+  editors: [(Text, Editor)],
+  now: Moment,
+  asker: Str?,
+) -> List<Slot> {
+  claim are_apart(result) and every slot in result { slot.is_free_after(held, editors, now) }
   claim if asker is none {
-    every slot in result { slot.leaves_time_to_ask(state, now) }
+    every slot in result { slot.leaves_time_after(held, editors, now) }
   }
 
-  (editors, held) = (state.editors.all().to_list(), state.held_tasks())
   var slots = List<Slot>()
   for position, (id, editor) in editors {
-    invariant every slot in slots { slot.editor < position and slot.is_free(state, now) }
-    invariant if asker is none {
-      every slot in slots { slot.leaves_time_to_ask(state, now) }
+    invariant every slot in slots {
+      slot.editor < position and slot.is_free_after(held, editors, now)
     }
 
-    theirs = held.filter(it => it.hold.editor == id)
-    held_until = busy_until(theirs, now)
+    invariant if asker is none {
+      every slot in slots { slot.leaves_time_after(held, editors, now) }
+    }
+
+    held_until = busy_until(held.filter(it => it.hold.editor == id), now)
     is_asking = asker == id
     free_at = if is_asking { held_until else now } else { asks_by(editor, held_until, now) }
-    prove every story_id: Text, task: Task {
-      if state.progress(story_id, task) is :held(hold) and hold.editor == id {
-        theirs.has(HeldTask { story_id, task, hold })
-      }
-    }
-
-    prove is_free_by(state, id, free_at, now)
+    prove are_over_by(held, id, free_at, now)
     slots.append(slots_of(position, editor, free_at, is_asking))
-  }
-
-  slots
-}
-
-// The slots that there would be if every task but these were released, and nobody were asking.
-fn slots_after(held: [HeldTask], editors: [(Text, Editor)], now: Moment) -> List<Slot> {
-  var slots = List<Slot>()
-  for position, (id, editor) in editors {
-    held_until = busy_until(held.filter(it => it.hold.editor == id), now)
-    slots.append(slots_of(position, editor, asks_by(editor, held_until, now), is_asking: false))
   }
 
   slots
@@ -193,9 +203,9 @@ fn busy_until(held: [HeldTask], now: Moment) -> Moment? {
   held.filter(it => not it.hold.has_lapsed(now)).map(it => expected_finish(it.hold, now)).max()
 }
 
-// An editor who's overdue is taken to need one more minute, but isn't counted on after their shift.
+// An editor who's overdue isn't counted on after their shift.
 fn expected_finish(hold: Hold, now: Moment) -> Moment {
-  if now <= hold.due_at { hold.due_at } else { min(now + 1m, hold.shift_ends_at) }
+  if now <= hold.due_at { hold.due_at } else { min(now + overdue_task_needs, hold.shift_ends_at) }
 }
 
 // The page is at `position` in the night, and its jobs will start at `first_job`.
@@ -271,45 +281,30 @@ fn Job.new(
   Job { page, story_id: story.id, task, costs, other_reading, not_before }
 }
 
-// When an expected story should come in. For a late one that's a guess, of one more minute.
+// When an expected story should come in.
 fn arrival(story: Story, now: Moment) -> Moment? {
-  if story.is_late(now) { now + 1m } else { story.expected_at }
+  if story.is_late(now) { now + late_story_needs } else { story.expected_at }
 }
 
-// Why a page won't close on time.
-pub type Obstacle = past_closing | nobody_in_time | copy_too_late | no_room
-pub Obstacle is Json
+// What one page still needs, and by when.
+data WorkLeft { jobs: [Job], held_until: Moment?, closes_at: Moment }
 
-// Returns what would keep a page with this work left from being on time, even if it had all of
-// these slots.
-fn find_obstacle(
-  jobs: [Job],
-  held_until: Moment?,
-  slots: [Slot],
-  closes_at: Moment,
-  now: Moment,
-) -> Obstacle? {
-  claim if result is none and held_until is some(until) { until <= closes_at }
+// Returns what would keep the page from being on time, even if it had all of these slots.
+fn WorkLeft.find_obstacle(self, slots: [Slot], now: Moment) -> Obstacle? {
+  claim if result is none and @held_until is some(until) { until <= @closes_at }
 
-  if now > closes_at { return :past_closing }
-  if held_until is some(until) and until > closes_at { return :nobody_in_time }
+  if now > @closes_at { return :past_closing }
+  if @has_editors_in(slots, job => job.start_from(now)) { return none }
 
-  var found: Obstacle? = none
-  for job in jobs {
-    if job.has_editors_in(slots, job.start_from(now), closes_at) { continue }
-    if not job.has_editors_in(slots, now, closes_at) { return :nobody_in_time }
-    found = :copy_too_late
-  }
-
-  found
+  // It's the copy that's at fault if it would help to have every story in now.
+  if @has_editors_in(slots, _ => now) { :copy_too_late } else { :nobody_in_time }
 }
 
-// Whether each of the page's tasks could be done in time, with every held task left where it is.
-pub fn Night.is_within_reach(self, page: PageWork) -> Bool {
-  (page.held_until else page.closes_at) <= page.closes_at and page.jobs.all(position => {
-    job = @jobs[position]
-    job.has_editors_in(@slots, job.start_from(@now), page.closes_at)
-  })
+// Whether each task, taken by itself, could be done by the closing time. `soonest` says when a job
+// may start.
+fn WorkLeft.has_editors_in(self, slots: [Slot], soonest: fn(Job) -> Moment) -> Bool {
+  (@held_until else @closes_at) <= @closes_at
+    and @jobs.all(job => job.has_editors_in(slots, soonest(job), @closes_at))
 }
 
 fn Job.has_editors_in(self, slots: [Slot], from: Moment, deadline: Moment) -> Bool {

@@ -62,7 +62,7 @@ fn merit(timetable: Timetable, avoided: Set<Size>) -> (Int, Int) {
 fn contenders(night: Night) -> List<Size> {
   List.filled_by<Size>(night.pages.size, position => position).filter(position => {
     page = night.pages[position]
-    not page.has_slipped and not page.jobs.is_empty() and night.is_within_reach(page)
+    not page.has_slipped and not page.jobs.is_empty() and page.is_within_reach
   })
 }
 
