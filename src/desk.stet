@@ -9,14 +9,14 @@ import ./night { Night }
 import ./page { Page }
 import ./plan { Plan }
 import ./sent_time { SentTime }
-import ./state { advances_add_up, HeldTask, is_same_handout, State }
+import ./state { kept_stories_add_up, HeldTask, is_same_handout, State }
 import ./story { lasts_for_shift, Line, Story }
 import ./task { Task }
 
 // Returns the task that the editor should work on. Asking again returns the same one.
 pub fn next_task(edit state: State, editor_id: Str, now: Moment) -> HeldTask {
   // This holds even if it fails, since the change that has an editor wait is saved.
-  claim state.keeps_desk_rules(old state, editor_id, now)
+  claim state.keeps_desk_rules(old state, editor_id, now) and state.keeps_bylines(old state)
   claim state.keeps_work_of(old state)
 
   // A story never refuses the task that the planner chose, so the panic in `give` isn't reached.
@@ -62,7 +62,7 @@ fn hand_out(edit state: State, story_id: Str, task: Task, editor_id: Str, now: M
     Story.give never returned false
   }
 
-  claim state.keeps_desk_rules(old state, editor_id, now)
+  claim state.keeps_desk_rules(old state, editor_id, now) and state.keeps_bylines(old state)
   claim state.keeps_work_of(old state)
 
   release_task_of(edit state, editor_id)
@@ -70,7 +70,7 @@ fn hand_out(edit state: State, story_id: Str, task: Task, editor_id: Str, now: M
   proof release_keeps_offer(old state, state, story_id, task, editor_id, now)
   give(edit state, story_id, task, editor_id, now)
   proof giving_keeps_rules(old state, released, state, story_id, task, editor_id, now)
-  proof advances_add_up(old state, released, state)
+  proof kept_stories_add_up(old state, released, state)
 }
 
 fn give(edit state: State, story_id: Str, task: Task, editor_id: Str, now: Moment) {
@@ -79,7 +79,7 @@ fn give(edit state: State, story_id: Str, task: Task, editor_id: Str, now: Momen
     Story.give never returned false
   }
 
-  claim state.only_advances(old state)
+  claim state.keeps_stories_of(old state)
   claim if succeeds { has_given(state, old state, story_id, task, editor_id, now) }
   claim if fails { identical(state, old state) }
 
@@ -98,6 +98,7 @@ pub fn finish(
   now: Moment,
 ) {
   claim if succeeds { state.keeps_desk_rules(old state, editor_id, now) }
+  claim if succeeds { state.keeps_bylines(old state) }
   claim state.keeps_work_of(old state)
   claim if succeeds { state.progress(story_id, task) is :done(_) }
   claim if succeeds { state.editor(editor_id).last_finished_at == now }
@@ -140,7 +141,7 @@ pub fn finish(
 
 // Puts the task back, if someone has it.
 pub fn release(edit state: State, story_id: Str, task: Task) {
-  claim state.only_advances(old state)
+  claim state.keeps_stories_of(old state)
   claim if succeeds {
     was = (old state).progress(story_id, task)
     state.differs_only_in(old state, story_id, task)
@@ -151,7 +152,7 @@ pub fn release(edit state: State, story_id: Str, task: Task) {
 }
 
 fn release_task_of(edit state: State, editor_id: Str) {
-  claim state.only_advances(old state)
+  claim state.keeps_stories_of(old state)
   claim if succeeds and (old state).is_valid() { has_released(state, old state, editor_id) }
   claim if fails { identical(state, old state) }
 
@@ -164,6 +165,7 @@ pub fn set_shifts(edit state: State, editor_id: Str, shifts: [Shift], now: Momen
     every user_id: Text { state.keeps_desk_rules(old state, user_id, now) }
   }
 
+  claim if succeeds { state.keeps_bylines(old state) }
   claim state.keeps_work_of(old state)
   claim if succeeds { is_permutation(state.editor(editor_id).shifts, shifts) }
 
@@ -178,7 +180,7 @@ pub fn set_shifts(edit state: State, editor_id: Str, shifts: [Shift], now: Momen
 }
 
 fn follow_shifts(edit state: State, held: HeldTask, now: Moment) {
-  claim state.only_advances(old state)
+  claim state.keeps_stories_of(old state)
   claim if succeeds { has_followed(state, old state, held, now) }
 
   editor = state.editor(held.hold.editor)
@@ -191,7 +193,7 @@ pub fn remove_editor(edit state: State, editor_id: Str) {
   }
 
   claim if succeeds { state.only_takes_back(old state) }
-  claim state.only_advances(old state) and state.keeps_closed_pages(old state)
+  claim state.keeps_stories_of(old state) and state.keeps_closed_pages(old state)
 
   release_task_of(edit state, editor_id)
   spec released = state

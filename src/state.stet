@@ -66,7 +66,7 @@ pub fn State.change_story<R: Owned, E>(
   id: Str,
   change: fn(edit Story) -> R fails E,
 ) -> R {
-  claim @only_advances(old self)
+  claim @keeps_stories_of(old self)
   claim if (old self).finds_every_story() { @finds_every_story() }
   claim every other: Text { other == id or @story(other) == (old self).story(other) }
 
@@ -232,86 +232,106 @@ pub State is saved_state.Stored {
 
   fn rules(before: State, after: State, edit tx: Tx) {
     // A new table won't compile until it's listed here.
-    State { pages, manuscripts, editors, last_plan: _ } = after
+    State { pages: _, manuscripts: _, editors: _, last_plan: _ } = after
 
-    closed_is_final = pages.all_old_rows(before.pages, page => page.closed_at is none)
+    // The rules that are proved for every route have to be here, and not in a helper.
+    closed_is_final = after.pages.all_old_rows(before.pages, page => page.closed_at is none)
     kept_closed_is_final = tx.keeps_rule("a closed page never changes", closed_is_final)
     proved require kept_closed_is_final
 
-    work_is_kept = pages.all_changes(before.pages, (_, was, now) => {
-      if was is some(a) and now is some(b) { keeps_finished_work(a, b) } else { true }
-    })
-
+    work_is_kept = all_edits(before.pages, after.pages, keeps_finished_work)
     kept_work = tx.keeps_rule("finished work is never undone", work_is_kept)
     proved require kept_work
 
-    // Otherwise a page could close with words that nobody had read or counted.
-    same_texts = manuscripts.all_changes(before.manuscripts, (_, was, now) => {
-      if was is some(a) and now is some(b) { a.text is none or a.text == b.text } else { true }
-    })
-
-    tx.guard_rule("a story's text never changes", same_texts)
-
-    held = after.held_tasks()
-    one_each = Set.of(held.map(it => it.hold.editor)).size == held.size
-    tx.guard_rule("an editor has one task at a time", one_each)
-    tx.guard_rule("a task fits in its editor's shift", holds_fit(before, after, tx.now))
-
-    // This proves those two for every route, and more besides (see valid_state.stet).
+    // These prove what's guarded below of held tasks and bylines, and more (see valid_state.stet).
     if not tx.skips_proof {
-      proved require after.keeps_desk_rules_as(before, tx.user_id, tx.now, access.is_chief(tx))
+      proved require after.keeps_desk_rules(before, tx.user_id, tx.now)
+      proved require access.is_chief(tx) or after.changes_own_bylines(before, tx.user_id)
     }
 
-    same_decisions = pages.all_changes(before.pages, (_, was, now) => {
-      was is some(a)
-        and now is some(b)
-        and (a.name, a.closes_at, a.has_slipped, a.closed_at)
-          == (b.name, b.closes_at, b.has_slipped, b.closed_at)
-    })
-
-    tx.guard_rule("only the chief decides about pages", same_decisions or access.is_chief(tx))
-
-    // Whoever lists a story names its author, and so could bar an editor from reading it.
-    lists_nothing = pages.all_changes(before.pages, (_, was, now) => {
-      if was is some(a) and now is some(b) { expects_no_more(a, b) } else { true }
-    })
-
-    tx.guard_rule("only the chief lists an expected story", lists_nothing or access.is_chief(tx))
-
-    only_own_bylines = pages.all_changes(before.pages, (_, was, now) => {
-      if was is some(a) and now is some(b) { keeps_others_bylines(a, b, tx.user_id) } else { true }
-    })
-
-    tx.guard_rule(
-      "only its author or the chief changes a story's co-authors",
-      only_own_bylines or access.is_chief(tx),
-    )
-
-    // The settings can let a chief go, in a change that has no caller.
-    only_own_row = editors.all_changes(before.editors, (id, _, now) => {
-      id == tx.user_id or (now is none and access.is_letting_go(tx, id))
-    })
-
-    tx.guard_rule("only the chief speaks for another editor", only_own_row or access.is_chief(tx))
-
-    tx.guard_rule(
-      "there are at most 64 open pages",
-      pages.all_by(it => it.open).count() <= max_open_pages,
-      message: "There are already 64 open pages.",
-    )
-
-    tx.guard_rule(
-      "there are at most 100 editors",
-      editors.size() <= max_editors,
-      message: "The desk already has 100 editors.",
-    )
+    guard_texts(before, after, edit tx)
+    guard_held_tasks(before, after, edit tx)
+    if not access.is_chief(tx) { guard_chiefs_powers(before, after, edit tx) }
+    guard_limits(after, edit tx)
   }
+}
+
+fn guard_texts(before: State, after: State, edit tx: Tx) {
+  // Otherwise a page could close with words that nobody had read or counted.
+  same_texts = all_edits(before.manuscripts, after.manuscripts, (was, manuscript) => {
+    was.text is none or was.text == manuscript.text
+  })
+
+  tx.guard_rule("a story's text never changes once it's filed", same_texts)
+}
+
+fn guard_held_tasks(before: State, after: State, edit tx: Tx) {
+  held = after.held_tasks()
+  one_each = Set.of(held.map(it => it.hold.editor)).size == held.size
+  tx.guard_rule("an editor has one task at a time", one_each)
+  tx.guard_rule("a task fits in its editor's shift", holds_fit(before, after, tx.now))
+}
+
+// The rules for a change that isn't the chief's.
+fn guard_chiefs_powers(before: State, after: State, edit tx: Tx) {
+  same_decisions = after.pages.all_changes(before.pages, (_, old_row, new_row) => {
+    old_row is some(was) and new_row is some(page) and has_same_decisions(was, page)
+  })
+
+  tx.guard_rule("only the chief decides about pages", same_decisions)
+
+  // Whoever lists a story names its author, and so could bar an editor from reading it.
+  lists_nothing = all_edits(before.pages, after.pages, expects_no_more)
+  tx.guard_rule("only the chief lists an expected story", lists_nothing)
+
+  only_own_bylines = all_edits(before.pages, after.pages, (was, page) => {
+    keeps_others_bylines(was, page, tx.user_id)
+  })
+
+  tx.guard_rule("only its author or the chief changes a story's co-authors", only_own_bylines)
+
+  // The settings can let a chief go, in a change that has no caller.
+  only_own_row = after.editors.all_changes(before.editors, (id, _, new_row) => {
+    id == tx.user_id or (new_row is none and access.is_letting_go(tx, id))
+  })
+
+  tx.guard_rule("only the chief speaks for another editor", only_own_row)
+}
+
+fn guard_limits(state: State, edit tx: Tx) {
+  tx.guard_rule(
+    "there are at most 64 open pages",
+    state.pages.all_by(it => it.open).count() <= max_open_pages,
+    message: "There are already 64 open pages.",
+  )
+
+  tx.guard_rule(
+    "there are at most 100 editors",
+    state.editors.size() <= max_editors,
+    message: "The desk already has 100 editors.",
+  )
+}
+
+// Tests each row that was edited, as it was and as it is. One that was added or removed passes.
+inline fn all_edits<V: Equal + Copy + Owned, In: store.Place<V>, By: store.Indexes<Text, V>>(
+  before: store.Table<Text, V, In, By>,
+  after: store.Table<Text, V, In, By>,
+  rule: fn(V, V) -> Bool,
+) -> Bool {
+  after.all_changes(before, (_, old_row, new_row) => {
+    if old_row is some(was) and new_row is some(row) { rule(was, row) } else { true }
+  })
 }
 
 // A story may be withdrawn, but while it's on the page its finished work stays as it is. That
 // includes the writer's.
 fn keeps_finished_work(before: Page, after: Page) -> Bool {
-  before.stories.all(was => after.stories.all(now => now.id != was.id or now.keeps_work_of(was)))
+  before.stories.all(was => after.stories.all(it => it.id != was.id or it.keeps_work_of(was)))
+}
+
+fn has_same_decisions(before: Page, after: Page) -> Bool {
+  (before.name, before.closes_at, before.has_slipped, before.closed_at)
+    == (after.name, after.closes_at, after.has_slipped, after.closed_at)
 }
 
 fn expects_no_more(before: Page, after: Page) -> Bool {
@@ -319,9 +339,9 @@ fn expects_no_more(before: Page, after: Page) -> Bool {
 }
 
 fn keeps_others_bylines(before: Page, after: Page, user_id: Str) -> Bool {
-  after.stories.all(now => {
+  after.stories.all(story => {
     before.stories.all(was => {
-      was.id != now.id or was.coauthors == now.coauthors or was.author == user_id
+      was.id != story.id or was.coauthors == story.coauthors or was.author == user_id
     })
   })
 }

@@ -90,7 +90,7 @@ test "nobody rewrites who wrote or read a story, its length or its headline" {
 test "not even its author changes a story's text" {
   redraft = Manuscript { page_id: "front", text: "other words" }
   expect broken_by("wes", :writer, it => it.manuscripts.put("dean", redraft))
-    == "a story's text never changes"
+    == "a story's text never changes once it's filed"
   expect broken_by("wes", :writer, it => it.withdraw("dean")) == ""
 }
 

@@ -67,7 +67,7 @@ fn take_over_account(edit tx: Tx, name: Str, password: members.PasswordHash) -> 
 fn let_other_chiefs_go(edit state: State, edit tx: Tx, chief_id: Str) {
   claim if succeeds { state.only_takes_back(old state) }
   claim if succeeds {
-    state.only_advances(old state) and state.keeps_closed_pages(old state)
+    state.keeps_stories_of(old state) and state.keeps_closed_pages(old state)
   }
 
   for member in tx.members.list().items {

@@ -43,25 +43,13 @@ pub spec fn State.has_one_task_each(self) -> Bool {
   }
 }
 
-// What's proved of each change that's made to a valid state, for this user at this time.
+// What's proved of each change that's made to a valid state, by any user at any time.
 pub spec fn State.keeps_desk_rules(self, earlier: State, user_id: Str, now: Moment) -> Bool {
-  @keeps_desk_rules_as(earlier, user_id, now, is_chief: false)
-}
-
-// The chief may also change anyone's byline.
-spec fn State.keeps_desk_rules_as(
-  self,
-  earlier: State,
-  user_id: Str,
-  now: Moment,
-  is_chief: Bool,
-) -> Bool {
   not earlier.is_valid()
     or (@is_valid()
       and @keeps_shifts(earlier, now)
       and @finishes_own_work(earlier, user_id)
-      and @credits_filer(earlier, user_id)
-      and (is_chief or @changes_own_bylines(earlier, user_id)))
+      and @credits_filer(earlier, user_id))
 }
 
 // No editor is given a task that's estimated to run past the end of their shift. A Hold's `where`
@@ -112,9 +100,10 @@ spec fn State.credits_filer(self, earlier: State, user_id: Str) -> Bool {
   }
 }
 
-// Only a story's author changes its co-authors, and a new story has none.
+// What's also proved if the user isn't the chief: only a story's author changes its co-authors, and
+// a new story has none.
 spec fn State.changes_own_bylines(self, earlier: State, user_id: Str) -> Bool {
-  every id: Text {
+  not earlier.is_valid() or every id: Text {
     if @story(id) is some(story) {
       match earlier.story(id) {
         some(was) => story.coauthors == was.coauthors or was.author == user_id
@@ -147,30 +136,35 @@ pub spec fn State.differs_only_in(self, earlier: State, story_id: Str, task: Tas
 // one.
 pub spec fn State.only_takes_back(self, earlier: State) -> Bool {
   not earlier.is_valid()
-    or (@is_valid() and @has_same_copy(earlier) and every id: Text, task: Task {
-      match @progress(id, task) {
-        :waiting => true
-        :held(hold) => earlier.progress(id, task) == :held(hold)
-          and @editor(hold.editor).shifts == earlier.editor(hold.editor).shifts
-        :done(_) => earlier.progress(id, task) is :done(_)
-      }
-    })
+    or (@is_valid()
+      and @expects_same_copy(earlier)
+      and @keeps_bylines(earlier)
+      and every id: Text, task: Task {
+        match @progress(id, task) {
+          :waiting => true
+          :held(hold) => earlier.progress(id, task) == :held(hold)
+            and @editor(hold.editor).shifts == earlier.editor(hold.editor).shifts
+          :done(_) => earlier.progress(id, task) is :done(_)
+        }
+      })
 }
 
-spec fn State.has_same_copy(self, earlier: State) -> Bool {
-  every id: Text {
-    @story(id)?.expected_at == earlier.story(id)?.expected_at
-      and @story(id)?.coauthors == earlier.story(id)?.coauthors
-  }
+spec fn State.expects_same_copy(self, earlier: State) -> Bool {
+  every id: Text { @story(id)?.expected_at == earlier.story(id)?.expected_at }
 }
 
-// Whether the two have the same pages and stories, which differ only in tasks that weren't done.
-pub spec fn State.only_advances(self, earlier: State) -> Bool {
+// Whether no byline of a valid state has changed, which meets `changes_own_bylines` for any user.
+pub spec fn State.keeps_bylines(self, earlier: State) -> Bool {
+  not earlier.is_valid() or every id: Text { @story(id)?.coauthors == earlier.story(id)?.coauthors }
+}
+
+// Whether the two have the same pages and stories, and no work that was finished on them is lost.
+pub spec fn State.keeps_stories_of(self, earlier: State) -> Bool {
   every page_id: Text {
     match (earlier.pages.row(page_id), @pages.row(page_id)) {
-      (some(was), some(now)) => was.stories.size == now.stories.size
-        and every i in 0..was.stories.size { now.stories[i].keeps_work_of(was.stories[i]) }
-      (was, now) => was is none and now is none
+      (some(was), some(page)) => was.stories.size == page.stories.size
+        and every i in 0..was.stories.size { page.stories[i].keeps_work_of(was.stories[i]) }
+      (was, page) => was is none and page is none
     }
   }
 }
@@ -187,15 +181,15 @@ pub spec fn State.keeps_closed_pages(self, earlier: State) -> Bool {
 // The rule that finished work is never undone, for a function to claim.
 pub spec fn State.keeps_work_of(self, earlier: State) -> Bool {
   every page_id: Text {
-    if earlier.pages.row(page_id) is some(was) and @pages.row(page_id) is some(now) {
-      keeps_finished_work(was, now)
+    if earlier.pages.row(page_id) is some(was) and @pages.row(page_id) is some(page) {
+      keeps_finished_work(was, page)
     }
   }
 }
 
 // `keeps_work_of` allows a story to be withdrawn and filed again, so two such steps don't make one.
-pub proof fn advances_add_up(first: State, second: State, third: State) {
-  claim if second.only_advances(first) and third.only_advances(second) {
+pub proof fn kept_stories_add_up(first: State, second: State, third: State) {
+  claim if second.keeps_stories_of(first) and third.keeps_stories_of(second) {
     third.keeps_work_of(first)
   }
 }

@@ -97,7 +97,7 @@ proof fn giving_keeps_rules(
 ) {
   require not earlier.is_valid() or has_released(released, earlier, editor_id)
   require has_given(state, released, story_id, task, editor_id, now)
-  claim state.keeps_desk_rules(earlier, editor_id, now)
+  claim state.keeps_desk_rules(earlier, editor_id, now) and state.keeps_bylines(earlier)
 
   if earlier.is_valid() {
     prove released.is_valid() and released.is_free(editor_id)
@@ -127,7 +127,7 @@ proof fn finishing_keeps_rules(
   require finished.progress(story_id, task) is :done(work) and work.editor == editor_id
   require has_same_stories(state, finished)
   require every id: Text { state.editor(id).shifts == finished.editor(id).shifts }
-  claim state.keeps_desk_rules(earlier, editor_id, now)
+  claim state.keeps_desk_rules(earlier, editor_id, now) and state.keeps_bylines(earlier)
 
   prove every id: Text { state.story(id) == finished.story(id) }
 }
@@ -162,6 +162,7 @@ proof fn following_keeps_rules(
   require not listed.finds_every_story()
     or listed.progress(held.story_id, held.task) == :held(held.hold)
   claim every user_id: Text { state.keeps_desk_rules(earlier, user_id, now) }
+  claim state.keeps_bylines(earlier)
 
   if earlier.is_valid() {
     prove every id: Text { listed.story(id) == earlier.story(id) }
