@@ -77,8 +77,8 @@ test "an editor who's waiting for copy takes filed work from someone else, earli
     add_page(edit state, id, minute(closes), [("wes", 200)])
   }
 
-  bos = show_plan(edit state, minute(0)).assignments.filter(it => it.editor == "bo")
-  expect bos.map(it => it.story) == ["front0"]
+  bos = show_plan(edit state, minute(0)).assignments.filter(it => it.editor_id == "bo")
+  expect bos.map(it => it.story_id) == ["front0"]
   expect ask(edit state, "bo") == "arts0"
 }
 
@@ -190,15 +190,15 @@ fn ask_by_the_plan(edit state: State, now: Moment, delay: Duration) {
 
   loop {
     booked = show_plan(edit state, now).assignments.first_where(booking => {
-      editor = state.editor(booking.editor)
-      state.task_of(booking.editor)?.hold.has_lapsed(now) != false
+      editor = state.editor(booking.editor_id)
+      state.task_of(booking.editor_id)?.hold.has_lapsed(now) != false
         and editor.shifts.find_where(it => it.starts_at <= now and booking.ends_at <= it.ends_at)
           is some(shift)
         and asking_times(editor, delay)[shift] <= now
     })
 
     // This fails if they're turned away.
-    _ = next_task(edit state, booked?.editor else return, now)
+    _ = next_task(edit state, booked?.editor_id else return, now)
   }
 }
 
@@ -342,7 +342,7 @@ fn make_change(edit state: State, change: Harmless, shown: Schedule, edit rng: R
       :skip_class => shifts = [Shift { ..shifts[0], ends_at: shifts[last].ends_at }]
       :come_earlier => shifts[0].starts_at -= extra
       :leave_when_done => {
-        done = shown.assignments.filter(it => it.editor == id).map(it => it.ends_at).max()
+        done = shown.assignments.filter(it => it.editor_id == id).map(it => it.ends_at).max()
         if done is some(at) and at > shifts[last].starts_at { shifts[last].ends_at = at }
       }
       :new_editor => add_editor(edit state, "friend of {id}", 3, [(0, rng.between(1, 10))])
@@ -354,7 +354,7 @@ fn make_change(edit state: State, change: Harmless, shown: Schedule, edit rng: R
       }
       :share_byline => for story in page.stories {
         has_task = Task.all.any(task => story.progress(task).is_by(id))
-        is_booked = shown.assignments.any(it => it.story == story.id and it.editor == id)
+        is_booked = shown.assignments.any(it => it.story_id == story.id and it.editor_id == id)
         if id != story.author and not has_task and not is_booked {
           state.change_story(story.id, it => it.set_coauthors([id]))
         }
@@ -428,7 +428,7 @@ fn play_with_writers(take start: State, deliveries: [Delivery], habit: Habit) ->
     // This fails if an editor is turned away as their booking starts.
     var bookings = check_plan(edit state, now, edit kept).assignments
     while bookings.first() is some(first) and first.starts_at == now {
-      _ = next_task(edit state, first.editor, now)
+      _ = next_task(edit state, first.editor_id, now)
       bookings = check_plan(edit state, now, edit kept).assignments
     }
 

@@ -31,8 +31,14 @@ pub data Forecast {
   reason: Reason? = none,    // for one to let slip
 }
 
-// `editor` is a member's id.
-pub data Assignment { editor: Text, story: Text, task: Task, starts_at: Moment, ends_at: Moment }
+// A timetable's Booking, with ids in place of its positions in the Night.
+pub data Assignment {
+  editor_id: Text,
+  story_id: Text,
+  task: Task,
+  starts_at: Moment,
+  ends_at: Moment,
+}
 
 // Pages are in order of their closing times, and assignments of their starts.
 pub data Schedule { plan: Plan, pages: List<Forecast>, assignments: List<Assignment> }
@@ -56,76 +62,12 @@ pub fn Schedule.new(state: State, now: Moment) -> Schedule {
   schedule
 }
 
-// `author` and `coauthors` are members' ids, and `page` is a page's.
-pub data LateStory {
-  id: Text,
-  title: Text,
-  author: Text,
-  coauthors: List<Text>,
-  page: Text,
-  expected_at: Moment,
-}
-
-// Returns the stories whose time has passed, the longest overdue first.
-pub fn late_stories(state: State, now: Moment) -> List<LateStory> {
-  var late = List<LateStory>()
-  for (page_id, page) in state.open_pages() {
-    for story in page.stories {
-      if story.is_late(now) and story.expected_at is some(expected_at) {
-        late.push(LateStory {
-          id: story.id,
-          title: story.title,
-          author: story.author,
-          coauthors: story.coauthors,
-          page: page_id,
-          expected_at,
-        })
-      }
-    }
-  }
-
-  late.sorted_by(it => (it.expected_at, it.id[..]))
-}
-
-// `story` and `page` are ids, and `editor` is a member's.
-pub data OverdueTask {
-  story: Text,
-  title: Text,
-  page: Text,
-  task: Task,
-  editor: Text,
-  due_at: Moment,
-}
-
-// Returns the tasks that are still held after they were due, even if the hold has lapsed.
-pub fn overdue_tasks(state: State, now: Moment) -> List<OverdueTask> {
-  var overdue = List<OverdueTask>()
-  for (page_id, page) in state.open_pages() {
-    for story in page.stories {
-      for task in Task.all {
-        if story.hold_on(task) is some(hold) and now > hold.due_at {
-          overdue.push(OverdueTask {
-            story: story.id,
-            title: story.title,
-            page: page_id,
-            task,
-            editor: hold.editor,
-            due_at: hold.due_at,
-          })
-        }
-      }
-    }
-  }
-
-  overdue
-}
-
 fn assignment(night: Night, booking: Booking) -> Assignment {
   claim result.shows(booking, night)
 
   Assignment {
-    editor: night.editor_ids[night.slots[booking.slot].editor],
-    story: night.jobs[booking.job].story_id,
+    editor_id: night.editor_ids[night.slots[booking.slot].editor],
+    story_id: night.jobs[booking.job].story_id,
     task: night.jobs[booking.job].task,
     starts_at: booking.starts_at,
     ends_at: booking.ends_at,

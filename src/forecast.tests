@@ -1,5 +1,6 @@
 import error
 import random
+import ./delays { late_stories }
 import ./desk
 import ./editor { Shift }
 import ./evenings {
@@ -25,26 +26,26 @@ fn carry_out(start: State, schedule: Schedule, now: Moment) -> State {
   var state = copy start
   finish_held_tasks(edit state, now)
   for it in schedule.assignments {
-    editor = state.editor(it.editor)
+    editor = state.editor(it.editor_id)
     shift = editor.shift_covering(it.starts_at, it.ends_at) else panic("it's outside their shifts")
     since = max(shift.starts_at, editor.last_finished_at else shift.starts_at)
     var soonest = max(now, since + 15s)
-    if start.locate(it.story).story().expected_at is some(at) {
+    if start.locate(it.story_id).story().expected_at is some(at) {
       soonest = max(soonest, (if at < now { now + 1m } else { at }) + 15s)
-      story = state.locate(it.story).story()
-      if not story.is_filed() { state.file_expected(it.story, "Text", story.words) }
+      story = state.locate(it.story_id).story()
+      if not story.is_filed() { state.file_expected(it.story_id, "Text", story.words) }
     }
 
     expect it.starts_at == soonest
-    if state.task_of(it.editor) is some(lapsed) {
+    if state.task_of(it.editor_id) is some(lapsed) {
       desk.release(edit state, lapsed.story_id, lapsed.task)
     }
 
     expect state.change_story(
-      it.story,
-      story => story.give(it.task, it.editor, editor, it.starts_at),
+      it.story_id,
+      story => story.give(it.task, it.editor_id, editor, it.starts_at),
     )
-    held = state.task_of(it.editor) else panic("it has just been given")
+    held = state.task_of(it.editor_id) else panic("it has just been given")
     expect held.hold.due_at == it.ends_at
     finish_unmeasured(edit state, held, it.ends_at)
   }
@@ -113,7 +114,7 @@ test "that holds of nights with held, overdue and lapsed tasks, a last plan and 
     expect_true_schedule(state, now)
 
     if state.last_plan.size() > 0 { seen.add("last plan") }
-    if not late_stories(state, now).is_empty() { seen.add("late") }
+    if not late_stories(state, now, id => id).is_empty() { seen.add("late") }
     for page in Schedule(state, now).pages { seen.add(page.reason?.name else page.outlook.name) }
 
     for HeldTask { hold, .. } in state.held_tasks() {
@@ -269,7 +270,7 @@ test "the time before the copy comes goes to a page that closes later" {
   var state = awaiting_front(closes_at: evening(43, 30), leave: evening(43, 30))
   add_page(edit state, "arts", evening(120), [("wes", 1000)])
   readings = Schedule(state, evening(0)).assignments.filter(it => it.task.is_reading())
-  expect readings.map(it => it.story) == ["arts0", "arts0", "front0", "front0"]
+  expect readings.map(it => it.story_id) == ["arts0", "arts0", "front0", "front0"]
   expect outlooks(state) == [:on_time, :on_time]
 
   for id in ["ann", "bo"] { expect task_for(edit state, id).0 == "arts0" }
@@ -296,20 +297,6 @@ test "work that's given meanwhile may push a booking back, until its page would 
     expect task_for(edit state, "ann").1.is_reading() == (closes_at == evening(53, 30))
     expect outlooks(state) == [:let_slip, :on_time]
   }
-}
-
-test "stories are late once their time has passed, and are listed by that time and then by id" {
-  var state = awaiting_front(closes_at: evening(60))
-  add_page(edit state, "arts", evening(120), [("wes", 100)])
-  for minutes in [30, 20, 40] {
-    add_expected(edit state, "arts", "wes", 100, evening(minutes))
-  }
-
-  _ = desk.revise_page(edit state, "arts", desk.Revision { slipped: true }, evening(0))
-
-  expect late_stories(state, evening(30)).map(it => it.id) == ["arts2"]
-  expect late_stories(state, evening(30) + 1ms).map(it => it.id) == ["arts2", "arts1", "front0"]
-  expect Schedule(state, evening(0)).pages.map(it => it.awaiting) == [1, 3]
 }
 
 // ## Late stories
@@ -372,7 +359,7 @@ test "a new co-author's booking goes to someone else, or else their page is let 
 
   add_editor(edit state, "cy", 3, [(18 * 60, 22 * 60)])
   readings = Schedule(state, evening(0)).assignments.filter(it => it.task.is_reading())
-  expect readings.map(it => it.editor).sorted() == ["bo", "cy"]
+  expect readings.map(it => it.editor_id).sorted() == ["bo", "cy"]
   expect outlooks(state) == [:on_time]
 }
 
@@ -387,15 +374,15 @@ test "whenever bylines change, the schedule can still be carried out, and no co-
   // Each new co-author was booked to read that story.
   var barred = Map<Text, Text>()
   for it in shown.assignments.filter(it => it.task.is_reading() and rng.chance(0.3)) {
-    state.change_story(it.story, story => {
-      story.set_coauthors([it.editor]) catch error.Error { code: "is_reader", .. } { return }
-      barred[it.story] = it.editor
+    state.change_story(it.story_id, story => {
+      story.set_coauthors([it.editor_id]) catch error.Error { code: "is_reader", .. } { return }
+      barred[it.story_id] = it.editor_id
     })
   }
 
   expect_true_schedule(state, now)
   for it in Schedule(state, now).assignments {
-    expect it.task is :headline or barred.get(it.story) != it.editor
+    expect it.task is :headline or barred.get(it.story_id) != it.editor_id
   }
 }
 
@@ -472,33 +459,5 @@ test "a page is called hopeless just if it would be with every other page's task
 
       expect hopeless_reason(shown, page.id) == hopeless_reason(Schedule(released, now), page.id)
     }
-  }
-}
-
-// ## Overdue tasks
-
-test "a task is overdue once its time has passed, even after its holder's shift" {
-  var state = newcomers(evening(-60), closes_at: evening(60))
-  shifts = state.editor("ann").shifts
-  desk.set_shifts(edit state, "cy", shifts, evening(0))
-  leaves = each(evening(10), evening(180))
-  desk.set_shifts(edit state, "ann", [Shift { ..shifts[0], ends_at: leaves }], evening(0))
-  (story, task) = task_for(edit state, "ann")
-  expect task.is_reading()
-  for id in ["bo", "cy"] { _ = work(edit state, id) }
-
-  expect overdue_tasks(state, evening(10)).is_empty()
-  anns = OverdueTask {
-    story,
-    title: "Title",
-    page: "front",
-    task,
-    editor: "ann",
-    due_at: evening(10),
-  }
-
-  for now in [evening(10) + 1us, evening(10, 1), evening(11)] {
-    expect overdue_tasks(state, now) == [anns]
-    expect Schedule(state, now).pages[0].outlook is :on_time
   }
 }

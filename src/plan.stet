@@ -1,5 +1,18 @@
 // The plan is made afresh whenever it's needed, starting from the last one that was saved. Many
 // plans are equally good, so without that the pages to let slip would keep changing.
+//
+// From the saved State to what the chief is shown, each of these is made from the one before:
+// - A Night (night.stet) is the work that's left, as jobs, and the editors' time, as slots.
+// - A Timetable (timetable.stet) puts the jobs of whole pages in slots. planner.stet searches for
+//   one that keeps the most pages.
+// - A Plan is a Night with its Timetable. It's all that dispatch.stet needs to choose an editor's
+//   task, and its placements are what's saved.
+// - A Schedule (forecast.stet) is a Plan with what it means: a Forecast for each page, and an
+//   Assignment for each job that's booked.
+//
+// So a booked job has three forms. The search is quicker with positions in the Night, and calls it
+// a Booking. An Assignment has ids, so that the claims in true_schedule.stet can compare it with
+// the saved data. People want names, so plan_routes.stet sends a BookingView in `bookings`.
 import server/http
 import ./night { Job, Night }
 import ./planner

@@ -4,22 +4,24 @@ import server/http { Request }
 import server/members { Members }
 import server/verbs { Verbs }
 import ./access { AtLeastWriter }
-import ./forecast {
-  Assignment, Forecast, late_stories, LateStory, overdue_tasks, OverdueTask, Schedule,
-}
+import ./delays { late_stories, LateStory, overdue_tasks, OverdueTask }
+import ./forecast { Assignment, Forecast, Schedule }
 import ./plan { planning_limits }
 import ./state { database, State }
+import ./task { Task }
 import ./views { name_of }
 
 pub fn add_routes(edit router: http.Router<Text>) {
   router.with(planning_limits, group => group.write("GET /plan", show))
 }
 
-// Here each `editor` and a story's `author` and `coauthors` are names.
+// `editor` is a name, and `story` is an id.
+data BookingView { editor: Text, story: Text, task: Task, starts_at: Moment, ends_at: Moment }
+
 data PlanView is Json {
   let_slip: List<Forecast>,
   pages: List<Forecast>,
-  bookings: List<Assignment>,
+  bookings: List<BookingView>,
   late_stories: List<LateStory>,
   overdue_tasks: List<OverdueTask>,
 }
@@ -50,20 +52,22 @@ fn plan_view(state: State, schedule: Schedule, people: Members) -> PlanView {
   claim result.pages == schedule.pages
   claim result.let_slip == schedule.pages.filter(page => page.outlook is :let_slip)
 
+  now = schedule.plan.night.now
   PlanView {
     let_slip: schedule.pages.filter(page => page.outlook is :let_slip),
     pages: schedule.pages,
-    bookings: schedule.assignments.map(it => Assignment {
-      ..it,
-      editor: name_of(people, it.editor),
-    }),
-    late_stories: late_stories(state, schedule.plan.night.now).map(it => LateStory {
-      ..it,
-      author: name_of(people, it.author),
-      coauthors: it.coauthors.map(id => name_of(people, id)),
-    }),
-    overdue_tasks: overdue_tasks(state, schedule.plan.night.now)
-      .map(it => OverdueTask { ..it, editor: name_of(people, it.editor) })
-      .sorted_by(it => (it.due_at, it.editor[..])),
+    bookings: schedule.assignments.map(it => booking_view(people, it)),
+    late_stories: late_stories(state, now, id => name_of(people, id)),
+    overdue_tasks: overdue_tasks(state, now, id => name_of(people, id)),
+  }
+}
+
+fn booking_view(people: Members, assignment: Assignment) -> BookingView {
+  BookingView {
+    editor: name_of(people, assignment.editor_id),
+    story: assignment.story_id,
+    task: assignment.task,
+    starts_at: assignment.starts_at,
+    ends_at: assignment.ends_at,
   }
 }

@@ -1,5 +1,5 @@
+import ./delays { late_stories }
 import ./exhaustive
-import ./forecast { late_stories }
 import ./made_up {
   add_editor, add_expected, add_filed, add_page, headline_for, minute, random_night, with_editors,
 }
@@ -145,7 +145,7 @@ test "on 200 small nights with late stories, no plan keeps more pages, or as man
       .with_copy_out(seed)
       .with_late_copy(seed)
     state = night.state()
-    late = Set.of(late_stories(state, minute(0)).map(it => it.page))
+    late = Set.of(late_stories(state, minute(0), id => id).map(it => it.page))
     kept = kept_pages(state)
     best = exhaustive.best_with_copy_out(night)
     expect (kept.size, kept.count(id => late.has(id))) == (best.pages, best.late)

@@ -13,17 +13,17 @@ spec fn Schedule.can_be_done(self, state: State, now: Moment) -> Bool {
 // is expected, it also starts at least 15 seconds after that should arrive.
 spec fn Assignment.can_be_done(self, state: State, now: Moment) -> Bool {
   opaque
-  state.story(@story) is some(story)
-    and state.editors.row(@editor) is some(editor)
+  state.story(@story_id) is some(story)
+    and state.editors.row(@editor_id) is some(editor)
     and is_left(story.progress(@task), now)
-    and story.could_go_to(@task, @editor, now)
+    and story.could_go_to(@task, @editor_id, now)
     and @ends_at - @starts_at == editor.estimate(@task, story.words)
     and now <= @starts_at
     and is_in_by(story, @starts_at, now)
     and (any shift in editor.shifts {
       shift.starts_at + 15s <= @starts_at and @ends_at <= shift.ends_at
     })
-    and is_free_by(state, @editor, @starts_at - 15s, now)
+    and is_free_by(state, @editor_id, @starts_at - 15s, now)
     and if editor.last_finished_at is some(at) { at + 15s <= @starts_at } else { true }
 }
 
@@ -35,12 +35,12 @@ spec fn is_left(progress: Progress, now: Moment) -> Bool {
 // readings of a story.
 spec fn Assignment.can_go_with(self, other: Assignment) -> Bool {
   opaque
-  is_same_task = @story == other.story and @task == other.task
+  is_same_task = @story_id == other.story_id and @task == other.task
   are_both_readings =
-    @story == other.story and @task is not :headline and other.task is not :headline
+    @story_id == other.story_id and @task is not :headline and other.task is not :headline
   are_too_near = @starts_at < other.ends_at + 15s and other.starts_at < @ends_at + 15s
   self == other
-    or not (is_same_task or (@editor == other.editor and (are_too_near or are_both_readings)))
+    or not (is_same_task or (@editor_id == other.editor_id and (are_too_near or are_both_readings)))
 }
 
 spec fn Schedule.keeps_promises(self, state: State, now: Moment) -> Bool {
@@ -60,7 +60,7 @@ spec fn Forecast.keeps_promise(self, assignments: [Assignment], state: State, no
         :done(_) => true
         :held(hold) if now <= hold.shift_ends_at => is_over_by(hold, ready_at, now)
         else => any it in assignments {
-          it.story == story.id and it.task == task and it.ends_at <= ready_at
+          it.story_id == story.id and it.task == task and it.ends_at <= ready_at
         }
       }
     }

@@ -4,8 +4,8 @@ part of forecast
 spec fn Assignment.shows(self, booking: Booking, night: Night) -> Bool {
   night.slots.get(booking.slot) is some(slot)
     and night.jobs.get(booking.job) is some(job)
-    and night.editor_ids.get(slot.editor) == @editor
-    and (@story, @task, @starts_at, @ends_at)
+    and night.editor_ids.get(slot.editor) == @editor_id
+    and (@story_id, @task, @starts_at, @ends_at)
       == (job.story_id, job.task, booking.starts_at, booking.ends_at)
 }
 
