@@ -106,15 +106,10 @@ pub fn finish(
   // The time since it was handed out goes to the editor's saved pace, unless their shift has ended,
   // or they were on time and it would slow them.
   claim if succeeds {
-    (was, editor) = ((old state).editor(editor_id), state.editor(editor_id))
     (old state).story(story_id) is some(story)
       and story.progress(task) is :held(hold)
-      and if now > hold.shift_ends_at {
-        (editor.shifts, editor.reading_pace, editor.headline_pace)
-          == (was.shifts, was.reading_pace, was.headline_pace)
-      } else {
-        editor.has_measured(was, task, story.words, now - hold.given_at, now <= hold.due_at)
-      }
+      and state.editor(editor_id)
+        .has_timed((old state).editor(editor_id), task, story.words, hold, now)
   }
 
   // Finishing a task by its `due_at` never makes that editor's estimates longer.
@@ -128,12 +123,7 @@ pub fn finish(
 
   var editor = state.editor(editor_id)
   editor.note_finish(now)
-
-  // Once their shift is over, the time may include a class, so it says nothing about their pace.
-  if not hold.has_lapsed(now) {
-    editor.record(task, words, now - hold.given_at, on_time: now <= hold.due_at)
-  }
-
+  editor.time_task(task, words, hold, now)
   state.editors.put(editor_id, editor)
 
   proof finishing_keeps_rules(old state, finished, state, story_id, task, editor_id, now)

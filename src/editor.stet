@@ -4,7 +4,7 @@ import json { Json }
 import server/store
 import ./pace { Pace }
 import ./story { WordCount }
-import ./task { Task }
+import ./task { Hold, Task }
 
 pub const max_shifts = 12
 
@@ -73,38 +73,70 @@ pub spec fn Editor.is_as_quick_as(self, other: Editor) -> Bool {
 }
 
 // A measurement goes to the pace for its own kind of task, and changes nothing else.
-pub spec fn Editor.has_measured(
+spec fn Editor.has_measured(
   self,
   earlier: Editor,
   task: Task,
   words: WordCount,
   took: Duration,
-  on_time: Bool,
 ) -> Bool {
   @shifts == earlier.shifts and match task {
-    :first_reading | :second_reading => @reading_pace.follows(
-      earlier.reading_pace, words, took, on_time,
-    ) and @headline_pace == earlier.headline_pace
-    :headline => @headline_pace.follows(earlier.headline_pace, 1, took, on_time)
+    :first_reading | :second_reading => @reading_pace.follows(earlier.reading_pace, words, took)
+      and @headline_pace == earlier.headline_pace
+    :headline => @headline_pace.follows(earlier.headline_pace, 1, took)
       and @reading_pace == earlier.reading_pace
   }
 }
 
-pub fn Editor.record(
-  edit self,
+// Whether finishing this task now has added its time to the pace. Nothing changes if their shift
+// has ended, or if it's done by its `due_at` and would slow them.
+pub spec fn Editor.has_timed(
+  self,
+  earlier: Editor,
   task: Task,
   words: WordCount,
-  took: Duration,
-  on_time: Bool = false,
-) {
-  claim @has_measured(old self, task, words, took, on_time)
-  claim if on_time { @is_as_quick_as(old self) }
-
-  if task.is_reading() {
-    @reading_pace.record(words, took, on_time)
-  } else {
-    @headline_pace.record(1, took, on_time)
+  hold: Hold,
+  now: Moment,
+) -> Bool {
+  took = now - hold.given_at
+  would_slow = match task {
+    :first_reading | :second_reading => earlier.reading_pace.would_be_slowed_by(words, took)
+    :headline => earlier.headline_pace.would_be_slowed_by(1, took)
   }
+
+  if now > hold.shift_ends_at or (now <= hold.due_at and would_slow) {
+    (@shifts, @reading_pace, @headline_pace)
+      == (earlier.shifts, earlier.reading_pace, earlier.headline_pace)
+  } else {
+    @has_measured(earlier, task, words, took)
+  }
+}
+
+// Times a task that they're finishing now, and records that if it counts toward their pace.
+pub fn Editor.time_task(edit self, task: Task, words: WordCount, hold: Hold, now: Moment) {
+  claim @has_timed(old self, task, words, hold, now)
+  claim if now <= hold.due_at { @is_as_quick_as(old self) }
+
+  // Once their shift is over, the time may include a class, so it says nothing about their pace.
+  if hold.has_lapsed(now) { return }
+
+  var measured = copy self
+  measured.record(task, words, now - hold.given_at)
+
+  // A task that's done by its `due_at` never slows them. It otherwise could, since its estimate was
+  // rounded up, and since it may push out a quicker sample.
+  if now > hold.due_at or not measured.is_slower_than(self) { self = measured }
+}
+
+pub fn Editor.record(edit self, task: Task, words: WordCount, took: Duration) {
+  claim @has_measured(old self, task, words, took)
+
+  if task.is_reading() { @reading_pace.record(words, took) } else { @headline_pace.record(1, took) }
+}
+
+fn Editor.is_slower_than(self, other: Editor) -> Bool {
+  @reading_pace.is_slower_than(other.reading_pace)
+    or @headline_pace.is_slower_than(other.headline_pace)
 }
 
 pub fn Editor.note_finish(edit self, now: Moment) { @last_finished_at = now }

@@ -29,8 +29,8 @@ fn view(name: Str, editor: Editor) -> EditorView {
   EditorView {
     name,
     shifts: editor.shifts,
-    seconds_per_1000_words: editor.reading_pace.rate().time_for(1000),
-    seconds_per_headline: editor.headline_pace.rate().time_for(1),
+    seconds_per_1000_words: editor.estimate(:first_reading, 1000),
+    seconds_per_headline: editor.estimate(:headline, 1),
   }
 }
 

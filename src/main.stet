@@ -19,7 +19,8 @@
 //   obstacle from that page alone, and forecast.tests releases the rest to compare.
 // - Spare work makes a page late while the chief could still save it. The claim on `choose_job`,
 //   through `Night.can_start`.
-// - An editor who finishes on time is then taken to be slower. The claims on `desk.finish`.
+// - An editor who finishes on time is then taken to be slower. The claims on `desk.finish`, through
+//   `Editor.time_task`.
 // - An outsider sees a story, or someone takes the chief's decisions. Each handler's caller, from
 //   access.stet, the `only` lines in package.stet, and `State.rules`.
 // - There are two chiefs, or a promoted account opens to its old password. succession.stet does it

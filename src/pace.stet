@@ -1,4 +1,6 @@
 // How fast an editor works, measured on their latest tasks of one kind.
+part proofs/pace
+
 import server/store
 import ./story { WordCount }
 
@@ -27,61 +29,43 @@ spec fn are_slower(samples: [Sample], others: [Sample]) -> Bool {
     > others.sum(it => it.took.micros()) * samples.sum(it => it.units)
 }
 
-// Whether this is the earlier pace with one more measurement. Only the last ten are kept. But if
-// the task was on time and that would be slower, it's just the earlier pace.
-pub spec fn Pace.follows(self, earlier: Pace, units: Units, took: Duration, on_time: Bool) -> Bool {
-  measured = (earlier.samples + [Sample { units, took: max(took, 1s) }]).last_items(10)
-  if on_time and are_slower(measured, earlier.samples) {
-    self == earlier
-  } else {
-    @samples == measured
-  }
+// The samples with one more measurement. Only the last ten are kept.
+spec fn Pace.samples_with(self, units: Units, took: Duration) -> List<Sample> {
+  (@samples + [Sample { units, took: max(took, 1s) }]).last_items(10)
+}
+
+pub spec fn Pace.follows(self, earlier: Pace, units: Units, took: Duration) -> Bool {
+  @samples == earlier.samples_with(units, took)
+}
+
+pub spec fn Pace.would_be_slowed_by(self, units: Units, took: Duration) -> Bool {
+  are_slower(@samples_with(units, took), @samples)
 }
 
 // A newcomer starts with one made-up sample. It steadies their first few measurements, and is
 // dropped like any other.
 pub fn Pace.new(units: Units, took: Duration) -> Pace { Pace { samples: [Sample { units, took }] } }
 
-// A task that was `on_time` never slows the pace. It otherwise could, since its estimate was
-// rounded up, and since it may push out a quicker sample.
-pub fn Pace.record(edit self, units: Units, took: Duration, on_time: Bool = false) {
-  claim @follows(old self, units, took, on_time)
-  claim if on_time {
-    every n: Units { @seconds_for(n) <= (old self).seconds_for(n) }
-  }
+pub fn Pace.record(edit self, units: Units, took: Duration) {
+  claim @follows(old self, units, took)
 
   // Nothing takes less than a second, even if the clock was set back meanwhile.
-  var measured = copy self
-  measured.samples.push(Sample { units, took: max(took, 1s) })
-  if measured.samples.size > samples_kept { _ = measured.samples.remove(0) }
-  if not (on_time and measured.rate().is_slower_than(@rate())) { self = measured }
-
-  prove every n: Units {
-    if on_time { @seconds_for(n) <= (old self).seconds_for(n) }
-  } by {
-    estimates_follow_pace(self, old self, n)
-  }
+  @samples.push(Sample { units, took: max(took, 1s) })
+  if @samples.size > samples_kept { _ = @samples.remove(0) }
 }
 
-proof fn estimates_follow_pace(pace: Pace, other: Pace, n: Units) {
-  claim are_slower(pace.samples, other.samples) or pace.seconds_for(n) <= other.seconds_for(n)
-
-  (micros, units) = (pace.samples.sum(it => it.took.micros()), pace.samples.sum(it => it.units))
-  (other_micros, other_units) =
-    (other.samples.sum(it => it.took.micros()), other.samples.sum(it => it.units))
-  rounding_keeps_order(micros, units, other_micros, other_units, n)
-}
-
-proof fn rounding_keeps_order(a: Int, b: Int, c: Int, d: Int, n: Int) {
-  require b >= 1 and d >= 1 and n >= 1
-  claim if a * d <= c * b {
-    (a * n).ceil_div(b * 1_000_000) <= (c * n).ceil_div(d * 1_000_000)
+pub fn Pace.is_slower_than(self, other: Pace) -> Bool {
+  claim result == are_slower(@samples, other.samples)
+  claim result or every n: Units { @seconds_for(n) <= other.seconds_for(n) } by {
+    prove every n: Units {
+      are_slower(@samples, other.samples) or @seconds_for(n) <= other.seconds_for(n)
+    } by {
+      estimates_follow_pace(self, other, n)
+    }
   }
 
-  if a * d <= c * b {
-    seconds = (c * n).ceil_div(d * 1_000_000)
-    prove c * n <= seconds * d * 1_000_000
-  }
+  (rate, other_rate) = (@rate(), other.rate())
+  rate.micros * other_rate.units > other_rate.micros * rate.units
 }
 
 // The samples' totals. Long stories count for more than briefs, whose times are mostly noise.
@@ -97,8 +81,6 @@ pub fn Pace.rate(self) -> Rate {
 
   Rate { units: @samples.sum(sample => sample.units), micros }
 }
-
-fn Rate.is_slower_than(self, other: Rate) -> Bool { @micros * other.units > other.micros * @units }
 
 pub fn Rate.time_for(self, units: Units) -> Duration {
   spec exact = Int(@micros * units).ceil_div(@units * 1_000_000)

@@ -1,9 +1,10 @@
 import ./desk
-import ./editor { Shift }
+import ./editor { Editor, Shift }
 import ./evenings { ann_and_bo, evening, task_for }
 import ./forecast { Schedule }
 import ./made_up { add_page }
 import ./state { HeldTask, State }
+import ./task { Hold }
 import ./under_way { finish_measured }
 
 test "an estimate is in proportion to the words, and rounds up to a second" {
@@ -27,11 +28,18 @@ test "only the last ten measurements count" {
 }
 
 test "a measurement that's on time is kept if it leaves the pace as it was, but not if it's slower" {
-  var pace = Pace(500, 10m)
-  pace.record(500, 10m + 1us, on_time: true)
-  expect pace == Pace(500, 10m)
-  pace.record(500, 10m, on_time: true)
-  expect pace.samples.size == 2
+  var editor = Editor()
+  hold = Hold {
+    editor: "ann",
+    given_at: evening(0),
+    due_at: evening(11),
+    shift_ends_at: evening(60),
+  }
+
+  editor.time_task(:first_reading, 500, hold, evening(10) + 1us)
+  expect editor.reading_pace == Pace(500, 10m)
+  editor.time_task(:first_reading, 500, hold, evening(10))
+  expect editor.reading_pace.samples.size == 2
 }
 
 test "no task is estimated to take no time, even if the clock ran backward" {
