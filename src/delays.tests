@@ -4,6 +4,7 @@ import ./editor { Shift }
 import ./evenings { awaiting_front, evening, newcomers, task_for, work }
 import ./forecast { Schedule }
 import ./made_up { add_expected, add_page }
+import ./under_way { set_slipped }
 
 test "stories are late once their time has passed, and are listed by that time and then by id" {
   var state = awaiting_front(closes_at: evening(60))
@@ -12,7 +13,7 @@ test "stories are late once their time has passed, and are listed by that time a
     add_expected(edit state, "arts", "wes", 100, evening(minutes))
   }
 
-  _ = desk.revise_page(edit state, "arts", desk.Revision { slipped: true }, evening(0))
+  set_slipped(edit state, "arts", true, evening(0))
 
   expect late_stories(state, evening(30), id => id).map(it => it.id) == ["arts2"]
   expect late_stories(state, evening(30) + 1ms, id => id).map(it => it.id)

@@ -2,13 +2,11 @@
 part proofs/desk
 
 import error
-import json { Json }
 import ./dispatch
 import ./editor { Shift }
 import ./night { Night }
 import ./page { Page }
 import ./plan { Plan }
-import ./sent_time { SentTime }
 import ./state { kept_stories_add_up, HeldTask, is_same_handout, State }
 import ./story { lasts_for_shift, Line, Story }
 import ./task { Task }
@@ -191,18 +189,20 @@ pub fn remove_editor(edit state: State, editor_id: Str) {
   prove every id: Text { state.story(id) == released.story(id) }
 }
 
-pub data Revision is Json { name: Line? = none, closes_at: SentTime? = none, slipped: Bool? = none }
-
-pub fn revise_page(edit state: State, id: Str, new: Revision, now: Moment) -> Page {
+// What's none stays as it was.
+pub fn revise_page(
+  edit state: State,
+  id: Str,
+  name: Line?,
+  closes_at: Moment?,
+  has_slipped: Bool?,
+  now: Moment,
+) -> Page {
   var page = error.found(state.pages.get(id))
 
   // The chief may be acting on the plan's proposal, so the next plan has to start from this one.
   Plan(state, now).save(edit state)
-  page.revise(
-    new.name else page.name,
-    new.closes_at else page.closes_at,
-    new.slipped else page.has_slipped,
-  )
+  page.revise(name else page.name, closes_at else page.closes_at, has_slipped else page.has_slipped)
   state.pages.put(id, page)
   page
 }

@@ -7,7 +7,9 @@ import ./made_up {
   add_editor, add_expected, add_page, MadeUpNight, minute, move_closing, random_night, with_editors,
 }
 import ./story { WordCount }
-import ./under_way { ask, finish_measured, finish_unmeasured, night_under_way, show_plan }
+import ./under_way {
+  ask, finish_measured, finish_unmeasured, night_under_way, set_slipped, show_plan,
+}
 
 test "editors work on the page that closes first" {
   var state = with_editors(["ann", "bo", "cy", "di"])
@@ -48,7 +50,7 @@ test "no task of an expected story is handed out, even when it's late or its pag
   var state = with_editors(["ann", "bo"])
   add_page(edit state, "front", minute(100), [])
   add_expected(edit state, "front", "wes", 1000, minute(10))
-  _ = revise_page(edit state, "front", Revision { slipped: each(false, true) }, minute(0))
+  set_slipped(edit state, "front", each(false, true), minute(0))
   for now in [0, 10, 20, 200] { expect ask(edit state, "ann", now) == "" }
 }
 
@@ -299,7 +301,7 @@ test "once the chief lets the proposed pages slip, all the others are on time" {
     var state = busy_night(seed)
     kept = kept_pages(Plan(state, minute(0)))
     for id in state.pages.all().keys().filter(id => not kept.has(id)) {
-      _ = revise_page(edit state, id, Revision { slipped: true }, minute(0))
+      set_slipped(edit state, id, true, minute(0))
     }
 
     expect play(state).has_all(kept)
@@ -312,7 +314,7 @@ test "letting one of the proposed pages slip doesn't change which of the others 
     var state = busy_night(seed)
     kept = kept_pages(Plan(state, minute(0)))
     shown = Schedule(state, minute(0)).pages.first_where(it => it.reason == :no_room) else continue
-    _ = revise_page(edit state, shown.id, Revision { slipped: true }, minute(0))
+    set_slipped(edit state, shown.id, true, minute(0))
     still_kept = kept_pages(Plan(state, minute(0)))
     expect still_kept == kept or still_kept.size > kept.size
   }
@@ -346,8 +348,7 @@ fn make_change(edit state: State, change: Harmless, shown: Schedule, edit rng: R
         if done is some(at) and at > shifts[last].starts_at { shifts[last].ends_at = at }
       }
       :new_editor => add_editor(edit state, "friend of {id}", 3, [(0, rng.between(1, 10))])
-      :close_later =>
-        _ = revise_page(edit state, page_id, Revision { closes_at: page.closes_at + extra }, now)
+      :close_later => _ = revise_page(edit state, page_id, none, page.closes_at + extra, none, now)
       :withdraw_story => if page.stories.size > 1 { state.withdraw(page.stories[0].id) }
       :finish_early => if state.task_of(id) is some(held) {
         finish_unmeasured(edit state, held, now)

@@ -10,7 +10,7 @@ import ./plan { planning_limits }
 import ./state { database, State }
 import ./story { Line }
 import ./task { Task }
-import ./views { story_view, StoryView }
+import ./views { StoryView }
 
 pub fn add_routes(edit router: http.Router<Text>) {
   router.with(planning_limits, group => group.write("POST /next", next))
@@ -22,7 +22,7 @@ data Handout is Json { task: Task, due_at: Moment, page: Text, closes_at: Moment
 
 fn next(by: AtLeastEditor, request: Request) -> Response {
   database.write(request, by.caller, (state, tx) => {
-    http.json_of(200, hand_out(edit state, tx))
+    http.json_of(200, next_handout(edit state, tx))
   }) catch error.Error { code: "waiting_for_copy", .. } {
     save_and_wait(by)
   }
@@ -32,13 +32,13 @@ fn next(by: AtLeastEditor, request: Request) -> Response {
 // asks again, in a change that's kept either way.
 fn save_and_wait(by: AtLeastEditor) -> Response {
   handout = database.change<Handout?>(by.caller, (state, tx) => {
-    hand_out(edit state, tx) catch error.Error { code: "waiting_for_copy", .. } { none }
+    next_handout(edit state, tx) catch error.Error { code: "waiting_for_copy", .. } { none }
   })
 
   http.json_of(200, handout else fail desk.waiting_for_copy())
 }
 
-fn hand_out(edit state: State, tx: Tx) -> Handout {
+fn next_handout(edit state: State, tx: Tx) -> Handout {
   held = desk.next_task(edit state, tx.user_id, tx.now)
   found = state.locate(held.story_id)
   Handout {
@@ -46,10 +46,7 @@ fn hand_out(edit state: State, tx: Tx) -> Handout {
     due_at: held.hold.due_at,
     page: found.page.name,
     closes_at: found.page.closes_at,
-    story: StoryView {
-      ..story_view(tx.members, found.story()),
-      text: state.text_of(held.story_id),
-    },
+    story: views.story_view_with_text(tx.members, state, found.story()),
   }
 }
 
@@ -58,7 +55,7 @@ data Work is Json { headline: Line? = none }
 fn finish(by: AtLeastEditor, request: Request, id: Str, task: Task, work: Work) -> Response {
   database.write(request, by.caller, (state, tx) => {
     desk.finish(edit state, id, task, tx.user_id, work.headline, tx.now)
-    http.json_of(200, story_view(tx.members, state.locate(id).story()))
+    views.changed_story(tx.members, state, id)
   })
 }
 

@@ -7,7 +7,9 @@ import ./evenings { ann_and_bo, evening, outlooks, reasons, task_for, work }
 import ./made_up { add_editor, add_expected, add_page, minute, move_closing, with_editors }
 import ./state { State }
 import ./task { Task }
-import ./under_way { ask, finish_measured, finish_unmeasured, night_under_way, show_plan }
+import ./under_way {
+  ask, finish_measured, finish_unmeasured, night_under_way, set_slipped, show_plan,
+}
 
 test "spare time goes to a late page, and then to one that has slipped" {
   var state = with_editors(["ann", "bo", "cy", "di"])
@@ -59,7 +61,7 @@ test "spare work doesn't ruin a page that there's no room for, before the chief 
   expect work(edit state, "di") == [("arts0", :headline), ("front0", :headline)]
   expect outlooks(state) == [:on_time, :let_slip] and reasons(state) == [:no_room]
 
-  _ = desk.revise_page(edit state, "arts", desk.Revision { slipped: true }, evening(0))
+  set_slipped(edit state, "arts", true, evening(0))
   expect outlooks(state) == [:slipped, :on_time]
   held = desk.next_task(edit state, "di", evening(0))
   expect held.story_id == "arts0" and held.task.is_reading() and held.hold.due_at == evening(20)

@@ -8,7 +8,7 @@ import ./evenings {
 }
 import ./made_up { add_editor, add_expected, add_filed, add_page, minute, move_closing }
 import ./state { HeldTask }
-import ./under_way { finish_measured, finish_unmeasured, night_under_way, show_plan }
+import ./under_way { finish_measured, finish_unmeasured, night_under_way, set_slipped, show_plan }
 
 // Finishes the tasks that editors have, each when it's due. One that's overdue takes another minute
 // if the shift has that long.
@@ -281,7 +281,7 @@ test "an editor who's waiting for copy gets no work that would cost its page" {
   var state = awaiting_front(closes_at: evening(43, 30))
   add_page(edit state, "arts", evening(120), [("wes", 2000)])
   slipped = each(false, true)
-  _ = desk.revise_page(edit state, "arts", desk.Revision { slipped }, evening(0))
+  set_slipped(edit state, "arts", slipped, evening(0))
 
   (first, second) = each(("ann", "bo"), ("bo", "ann"))
   expect task_for(edit state, first) == ("arts0", :headline)
@@ -413,7 +413,7 @@ test "a page isn't called hopeless because its editors hold work for another" {
     (evening(5, 59), Reason.nobody_in_time),
   ] {
     var state = busy_with_arts(closes_at)
-    _ = desk.revise_page(edit state, "arts", desk.Revision { slipped }, evening(0))
+    set_slipped(edit state, "arts", slipped, evening(0))
     expect reasons(state) == [reason]
   }
 }

@@ -4,7 +4,7 @@ import json { Json }
 import server/http { Created, Reply, Request, Response }
 import server/verbs { Verbs }
 import ./access { AtLeastWriter, Chief }
-import ./desk { Revision }
+import ./desk
 import ./page { Page }
 import ./plan { planning_limits }
 import ./sent_time { SentTime }
@@ -21,11 +21,11 @@ pub fn add_routes(edit router: http.Router<Text>) {
   router.write("DELETE /pages/:id", delete)
 }
 
-data Listing is Json { name: Line, closes_at: SentTime }
+data NewPage is Json { name: Line, closes_at: SentTime }
 
-fn create(chief: Chief, request: Request, listing: Listing) -> Response {
+fn create(chief: Chief, request: Request, new: NewPage) -> Response {
   database.write(request, chief, (state, tx) => {
-    (id, page) = (tx.new_id(), Page(listing.name, listing.closes_at))
+    (id, page) = (tx.new_id(), Page(new.name, new.closes_at))
     state.pages.insert(id, page)
     Created(page_view(tx.members, id, page)).respond()
   })
@@ -54,9 +54,11 @@ fn list(_: AtLeastWriter, request: Request, wanted: Wanted) -> Pages {
   })
 }
 
-fn revise(chief: Chief, request: Request, id: Str, new: Revision) -> Response {
+data PageChanges is Json { name: Line? = none, closes_at: SentTime? = none, slipped: Bool? = none }
+
+fn revise(chief: Chief, request: Request, id: Str, new: PageChanges) -> Response {
   database.write(request, chief, (state, tx) => {
-    page = desk.revise_page(edit state, id, new, tx.now)
+    page = desk.revise_page(edit state, id, new.name, new.closes_at, new.slipped, tx.now)
     http.json_of(200, page_view(tx.members, id, page))
   })
 }

@@ -19,8 +19,7 @@ import ./planner
 import ./state { Placement, State }
 import ./timetable { Timetable }
 
-// The largest night takes about 100 ms to plan, which is too near the usual limit on a slow
-// machine.
+// The largest night takes up to 200 ms to plan, which is too near the usual limit of 250.
 pub const planning_limits = http.Options { cpu: 1s }
 
 pub data Plan { night: Night, timetable: Timetable }

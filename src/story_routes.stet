@@ -41,29 +41,28 @@ fn file(writer: AtLeastWriter, request: Request, id: Str, filing: Filing) -> Res
 
 type ExpectedWords = Int where 1 <= it <= 50_000
 
-data Listing is Json { title: Line, author: Text, words: ExpectedWords, expected_at: SentTime }
+data NewExpected is Json { title: Line, author: Text, words: ExpectedWords, expected_at: SentTime }
 
-fn list_expected(chief: Chief, request: Request, id: Str, listing: Listing) -> Response {
+fn list_expected(chief: Chief, request: Request, id: Str, new: NewExpected) -> Response {
   database.write(request, chief, (state, tx) => {
-    author = access.staff_named(tx, listing.author)
-    story =
-      Story.expected(tx.new_id(), listing.title, author.id, listing.words, listing.expected_at)
+    author = access.staff_named(tx, new.author)
+    story = Story.expected(tx.new_id(), new.title, author.id, new.words, new.expected_at)
     state.add_story(id, story, none)
     Created(views.story_view(tx.members, story)).respond()
   })
 }
 
-data Revision is Json { words: ExpectedWords? = none, expected_at: SentTime? = none }
+data StoryChanges is Json { words: ExpectedWords? = none, expected_at: SentTime? = none }
 
 // Here and below, the body is read last, so that someone who isn't allowed always gets 403.
-fn revise(writer: AtLeastWriter, request: Request, id: Str, body: Later<Revision>) -> Response {
+fn revise(writer: AtLeastWriter, request: Request, id: Str, body: Later<StoryChanges>) -> Response {
   database.write(request, writer.caller, (state, tx) => {
     story = state.locate(id).story()
     access.permit_self_or_chief(tx, story.author)
     story.check_expected()
     new = body.read()
     state.change_story(id, it => it.revise(new.words, new.expected_at))
-    http.json_of(200, views.story_view(tx.members, state.locate(id).story()))
+    views.changed_story(tx.members, state, id)
   })
 }
 
@@ -81,7 +80,7 @@ fn file_expected(
     story.check_expected()
     text = body.read().text
     state.file_expected(id, text, words_in(text))
-    http.json_of(200, views.story_view(tx.members, state.locate(id).story()))
+    views.changed_story(tx.members, state, id)
   })
 }
 
@@ -99,14 +98,13 @@ fn set_coauthors(
     found.page.check_open()
     ids = body.read().names.map(name => access.staff_named(tx, name).id)
     state.change_story(id, it => it.set_coauthors(ids))
-    http.json_of(200, views.story_view(tx.members, state.locate(id).story()))
+    views.changed_story(tx.members, state, id)
   })
 }
 
 fn show(_: AtLeastWriter, id: Str) -> StoryView {
   state = database.state()
-  story = state.locate(id).story()
-  StoryView { ..views.story_view(database.members(), story), text: state.text_of(id) }
+  views.story_view_with_text(database.members(), state, state.locate(id).story())
 }
 
 fn withdraw(writer: AtLeastWriter, request: Request, id: Str) -> Response {

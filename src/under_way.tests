@@ -25,6 +25,11 @@ pub fn show_plan(edit state: State, now: Moment) -> Schedule {
   schedule
 }
 
+// As `PATCH /pages/:id` does, this saves the plan first.
+pub fn set_slipped(edit state: State, page_id: Str, has_slipped: Bool, now: Moment) {
+  _ = desk.revise_page(edit state, page_id, name: none, closes_at: none, has_slipped, now)
+}
+
 // Finishes the task as its route would, so that it can change its holder's pace.
 pub fn finish_measured(edit state: State, held: HeldTask, now: Moment) {
   desk.finish(edit state, held.story_id, held.task, held.hold.editor, headline_for(held.task), now)

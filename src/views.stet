@@ -1,7 +1,9 @@
 // What clients are shown of pages and stories. People are stored by id, and shown by name.
 import json { Json }
+import server/http { Response }
 import server/members { Members }
 import ./page { Page }
+import ./state { State }
 import ./story { Story }
 import ./task { Progress }
 
@@ -63,6 +65,17 @@ pub fn story_view(people: Members, story: Story) -> StoryView {
       headline: task_view(people, story.headlining),
     },
   }
+}
+
+// The text is long, so it's only sent to someone who has asked for the story or has one of its
+// tasks.
+pub fn story_view_with_text(people: Members, state: State, story: Story) -> StoryView {
+  StoryView { ..story_view(people, story), text: state.text_of(story.id) }
+}
+
+// The reply to a request that has changed this story.
+pub fn changed_story(people: Members, state: State, id: Str) -> Response {
+  http.json_of(200, story_view(people, state.locate(id).story()))
 }
 
 pub data PageView is Json {
