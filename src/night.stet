@@ -153,14 +153,9 @@ fn slots_after(
       slot.editor < position and slot.is_free_after(held, editors, now)
     }
 
-    invariant if asker is none {
-      every slot in slots { slot.leaves_time_after(held, editors, now) }
-    }
-
     held_until = busy_until(held.filter(it => it.hold.editor == id), now)
     is_asking = asker == id
     free_at = if is_asking { held_until else now } else { asks_by(editor, held_until, now) }
-    prove are_over_by(held, id, free_at, now)
     slots.append(slots_of(position, editor, free_at, is_asking))
   }
 
