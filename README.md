@@ -135,7 +135,7 @@ An editor who's booked for an expected story is given filed work meanwhile, if t
 A rule that's *proved* holds for every input, as `stet prove` shows. One that's *checked* is tested by the running server at every change, which is refused if it breaks the rule. Everything else is *only tested*, by `stet test --scripts`. What's proved holds for every route, unless it's said of one function, one route or the plan.
 
 **Who reads a story**
-- It's proved that nobody has or did a reading of a story while they're its author or a co-author, and that no editor has or did both its readings. Nor does the plan book anyone such a reading.
+- It's proved that nobody has or did a reading of a story while they're its author or a co-author, and that no editor has or did both its readings. The plan is proved to book nobody a reading of their own story, or both readings of any.
 - It's proved that a story's author is the person who filed it, so only its named author can file an expected story.
 
 **Co-authors**
@@ -145,7 +145,8 @@ A rule that's *proved* holds for every input, as `stet prove` shows. One that's 
 
 **Closing a page, and keeping finished work**
 - It's proved that no task of an expected story is held or done, and that every story on a closed page is filed and has all its tasks done. The function that closes a page is proved to close any open one whose work is done.
-- It's proved and checked that a closed page is never changed or removed. So it is that, while a story is on its page, its finished tasks, headline, author and title never change, and that once it's filed it stays so, with the same length.
+- It's proved and checked that a closed page is never changed or removed.
+- It's proved and checked that, while a story is on its page, its finished tasks, headline, author and title never change. Once it's filed it stays so, with the same length.
 - It's checked that a story's text never changes once it's filed. That filing saves the text is only tested.
 
 **Shifts**
